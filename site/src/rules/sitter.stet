@@ -1,7 +1,11 @@
+import math { pi }
 import ./character { Character }
-import ./plane { Point, point, ramp, tick }
+import ./hand { Hand }
+import ./plane { Point, direction, point, ramp, tick }
 import ./pose { Activity, Pose, pose_for }
+import ./roller { Roller }
 import ./seat { Seam, Valley, cushion_count, cushion_width }
+import ./sight { Sight }
 
 pub const pocket_radius = 8.0
 
@@ -18,6 +22,7 @@ pub type Sitter {
   pub readonly seated: F64 = 0.0,
   pub readonly activity: Activity = :watch,
   pub readonly pose: Pose = Pose {},
+  pub readonly hand: Hand = :resting,
 }
 
 pub fn Sitter.new(who: Character) -> Sitter { Sitter { who } }
@@ -46,6 +51,25 @@ fn activity_at(routine: Routine, seconds: F64) -> (Activity, F64) {
 
   // Rounding can carry the time just past the routine's end.
   (routine[0], 0.0)
+}
+
+// Keeps an eye out for the coin for one tick, and returns whether they've caught it.
+pub fn Sitter.watch(edit self, roller: Roller?) -> Bool {
+  claim if result or @hand is :grabbing(_, _) {
+    roller is some(coin) and @sight().has_in_view(coin.at) and @sight().has_in_reach(coin.at)
+  }
+
+  sight = @sight()
+  @hand.follow(sight, @who.reflex, roller)
+}
+
+pub fn Sitter.sight(self) -> Sight {
+  Sight {
+    from: @at(),
+    facing: direction(pi / 2.0 - @pose.gaze),
+    are_eyes_open: @is_seated() and @pose.eyes > 0.5,
+    reach: @who.reach,
+  }
 }
 
 pub fn Sitter.is_seated(self) -> Bool { @seated >= 1.0 }

@@ -43,3 +43,17 @@ test "a lean opens only the seam that's behind it" {
   expect Seam.all.filter(seam => walt(:slouch).pulls_open(seam)) == [:left]
   expect not Seam.all.any(seam => walt(:watch).pulls_open(seam))
 }
+
+test "sitters see where they look, and nothing while they stretch or doze" {
+  (left, ahead, right) = (point(75.0, 60.0), point(120.0, 80.0), point(165.0, 60.0))
+  for (activity, expected) in [
+    (Activity.watch, [false, true, false]),
+    (Activity.look_left, [true, false, false]),
+    (Activity.look_right, [false, false, true]),
+    (Activity.stretch, [false, false, false]),
+    (Activity.doze, [false, false, false]),
+  ] {
+    sight = walt(activity).sight()
+    expect [left, ahead, right].map(at => sight.covers(at)) == expected
+  }
+}
