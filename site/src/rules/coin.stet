@@ -1,3 +1,5 @@
+import json { Json }
+
 pub type Radius = F64 where 3.0 <= it <= 7.0
 
 pub table Coin | cents: Int | radius: Radius | title: Str    | plural: Str {
@@ -8,6 +10,8 @@ pub table Coin | cents: Int | radius: Radius | title: Str    | plural: Str {
   half         | 50         | 5.7            | "Half dollar" | "Half dollars"
   dollar       | 100        | 6.6            | "Dollar"      | "Dollars"
 }
+
+pub Coin is Json
 
 pub fn total_cents(coins: [Coin]) -> Int { coins.sum(coin => coin.cents) }
 
