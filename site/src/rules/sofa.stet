@@ -1,0 +1,74 @@
+// The sofa with everyone on it, which is all that a coin can meet.
+import ./character { Character }
+import ./plane { Point, ease, point, tick }
+import ./roller { Roller }
+import ./seat { Seat, seat_width }
+import ./shows { Show }
+import ./sitter { Sitter }
+
+pub type Sofa { pub readonly sitters: List<Sitter>, pub readonly seat: Seat, seconds: F64 = 0.0 }
+
+// The nearest place outside an obstacle, and the way that its side faces there.
+pub data Contact { edge: Point, outward: Point }
+
+pub fn Sofa.new() -> Sofa {
+  Sofa { sitters: Character.all.map(who => Sitter(who)), seat: Seat.empty() }
+}
+
+// Lets everyone shift for one tick, and reshapes the seat under them.
+pub fn Sofa.shift(edit self, show: Show) {
+  @seconds += tick
+  for edit sitter in @sitters {
+    sitter.act(show.parts.first_where(part => part.who == sitter.who), @seconds)
+  }
+
+  @seat.valleys = @sitters.map(sitter => sitter.valley())
+  for edit crack in @seat.cracks {
+    is_held = crack.seam == show.seam or @sitters.any(sitter => sitter.pulls_open(crack.seam))
+    crack.gape = ease(crack.gape, if is_held { 1.0 } else { 0.0 }, 5.0)
+  }
+}
+
+// Gives every sitter a tick to go for the coin, and returns one who caught it.
+pub fn Sofa.watch(edit self, roller: Roller?) -> Character? {
+  claim every sitter in @sitters {
+    sitter.hand is not :grabbing(_, _) or may_grab(sitter, roller)
+  }
+
+  claim if result is some(who) {
+    any sitter in @sitters { sitter.who == who and may_grab(sitter, roller) }
+  }
+
+  var catcher: Int? = none
+  for index in 0..@sitters.size {
+    invariant @sitters.size == old @sitters.size
+    invariant every done in 0..index {
+      @sitters[done].hand is not :grabbing(_, _) or may_grab(@sitters[done], roller)
+    }
+
+    invariant if catcher is some(found) { 0 <= found < index and may_grab(@sitters[found], roller) }
+
+    // Once one hand has the coin, it isn't there for the next.
+    if @sitters[index].watch(if catcher is none { roller } else { none }) { catcher = index }
+  }
+
+  @sitters[try catcher].who
+}
+
+pub spec fn may_grab(sitter: Sitter, roller: Roller?) -> Bool {
+  roller is some(coin)
+    and sitter.sight().has_in_view(coin.at)
+    and sitter.sight().has_in_reach(coin.at)
+}
+
+// What a coin of this radius is pressed against: the back, an arm or a sitter.
+pub fn Sofa.contact(self, at: Point, radius: F64) -> Contact? {
+  inside = point(at.x.clamp(radius, seat_width - radius), max(at.y, radius))
+  if inside != at {
+    return Contact { edge: inside, outward: (inside - at).normalize_or_zero() }
+  }
+
+  sitter = try @sitters.first_where(sitter => (at - sitter.at()).length() < sitter.girth())
+  outward = (at - sitter.at()).normalize() else point(0.0, 1.0)
+  Contact { edge: sitter.at() + outward * sitter.girth(), outward }
+}

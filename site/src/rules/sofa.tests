@@ -1,0 +1,37 @@
+import ./seat { Seam }
+import ./shows { shows }
+
+// In the cooking show, Pip is on the first cushion, and Walt begins with a snack on the third.
+fn cooking_show(seconds: Int) -> Sofa {
+  var sofa = Sofa()
+  for _ in 0..seconds * 120 { sofa.shift(shows[3]) }
+  sofa
+}
+
+fn open_seams(sofa: Sofa) -> List<Seam> {
+  sofa.seat.cracks.filter(crack => crack.is_open()).map(crack => crack.seam)
+}
+
+test "the show's crack stays open, and another opens while someone leans away from it" {
+  expect open_seams(cooking_show(2)) == [:left, :middle]
+  expect open_seams(cooking_show(5)) == [:left]
+}
+
+test "the back, the arms and the sitters are in a coin's way" {
+  sofa = cooking_show(2)
+  expect sofa.contact(point(160.0, 1.0), 4.0)?.edge == point(160.0, 4.0)
+  expect sofa.contact(point(319.0, 90.0), 4.0)?.outward == point(-1.0, 0.0)
+  expect sofa.contact(point(200.0, 40.0), 4.0)?.edge == point(200.0, 42.0)
+  expect sofa.contact(point(120.0, 20.0), 4.0) is none
+}
+
+test "the one who can see and reach a coin is the one who catches it" {
+  var sofa = cooking_show(5)
+  roller = Roller(:dime, point(200.0, 80.0), 0.0, speed: 5.0)
+  var catchers = List<Character>()
+  for _ in 0..240 {
+    if sofa.watch(roller) is some(who) { catchers.push(who) }
+  }
+
+  expect catchers == [:walt]
+}
