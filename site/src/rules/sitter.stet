@@ -28,7 +28,7 @@ pub type Sitter {
 pub fn Sitter.new(who: Character) -> Sitter { Sitter { who } }
 
 // Plays one tick of a part, some seconds into the show. Someone who has no part gets up and goes.
-pub fn Sitter.act(edit self, part: Part?, seconds: F64) {
+pub fn Sitter.act(edit self, part: read Part?, seconds: F64) {
   if part is some(next) and @seated == 0.0 { @cushion = next.cushion }
 
   if part is some(own) and own.cushion == @cushion {

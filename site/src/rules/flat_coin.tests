@@ -1,0 +1,29 @@
+import ./shows { shows }
+
+fn after_sliding(take flat: FlatCoin, take sofa: Sofa, has_audience: Bool = false) -> Point {
+  for _ in 0..360 {
+    if has_audience { sofa.shift(shows[3]) }
+    flat.slide(sofa)
+  }
+
+  flat.at
+}
+
+test "a flat coin lies still on an empty sofa" {
+  expect after_sliding(FlatCoin { coin: :dime, at: point(100.0, 60.0) }, Sofa())
+    == point(100.0, 60.0)
+}
+
+test "a knock sends it sliding, and a near miss doesn't" {
+  var flat = FlatCoin { coin: :dime, at: point(100.0, 60.0) }
+  flat.meet(Roller(:penny, point(99.0, 52.0), 0.0, speed: 30.0))
+  expect flat.velocity == point(0.0, 0.0)
+  flat.meet(Roller(:penny, point(93.0, 60.0), 0.0, speed: 30.0))
+  at = after_sliding(flat, Sofa())
+  expect 135.0 < at.x < 141.0 and at.y == 60.0
+}
+
+test "it slides into a deep valley" {
+  at = after_sliding(FlatCoin { coin: :dime, at: point(220.0, 68.0) }, Sofa(), has_audience: true)
+  expect at.y < 60.0
+}
