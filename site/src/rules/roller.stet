@@ -1,7 +1,7 @@
 // A coin on its edge. Only this file can change its heading. The player, a slope and a bump all
 // have to work through its lean and its speed.
 import ./coin { Coin }
-import ./plane { Point, direction, ease, ramp, tick }
+import ./plane { Point, bearing, direction, ease, ramp, tick }
 import ./turning { Lean, Speed, max_speed, min_speed, turn_rate }
 
 pub const launch_speed = 44.0
@@ -44,6 +44,11 @@ pub fn Roller.is_flat(self) -> Bool { @wobble >= 1.0 }
 
 // How far the coin is through its last spiral, from 0 to 1.
 pub fn Roller.rattle(self) -> F64 { ramp(@wobble, lost_wobble, 1.0) }
+
+// The lean to ask for to head toward a place.
+pub fn Roller.lean_toward(self, target: Point) -> Lean {
+  (2.5 * bearing(@heading, target - @at)).clamp(-1.0, 1.0)
+}
 
 // Whether a tick turned the coin by just what its lean, size and speed called for.
 pub spec fn turned_lawfully(before: Roller, after: Roller) -> Bool {

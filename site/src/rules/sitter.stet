@@ -76,7 +76,10 @@ pub fn Sitter.is_seated(self) -> Bool { @seated >= 1.0 }
 
 pub fn Sitter.at(self) -> Point { point((F64(@cushion) + 0.5) * cushion_width, 20.0) }
 
-// The radius of the part of the cushion that they take up.
+// A sitter leans right against the sofa's back, which leaves no gap for a coin to wedge in.
+pub fn Sitter.spine_near(self, at: Point) -> Point { point(@at().x, min(at.y, @at().y)) }
+
+// How far the body spreads from the spine.
 pub fn Sitter.girth(self) -> F64 {
   @seated * if @who == :cat { 16.0 } else { 22.0 }
 }

@@ -1,10 +1,11 @@
 // The sofa with everyone on it, which is all that a coin can meet.
 import ./character { Character }
 import ./plane { Point, ease, point, tick }
-import ./roller { Roller }
+import ./roller { Roller, turned_lawfully }
 import ./seat { Seat, seat_width }
 import ./shows { Show }
 import ./sitter { Sitter }
+import ./turning { Lean }
 
 pub type Sofa { pub readonly sitters: List<Sitter>, pub readonly seat: Seat, seconds: F64 = 0.0 }
 
@@ -26,6 +27,16 @@ pub fn Sofa.shift(edit self, show: Show) {
   for edit crack in @seat.cracks {
     is_held = crack.seam == show.seam or @sitters.any(sitter => sitter.pulls_open(crack.seam))
     crack.gape = ease(crack.gape, if is_held { 1.0 } else { 0.0 }, 5.0)
+  }
+}
+
+// Rolls a coin over the seat for one tick.
+pub fn Sofa.carry(self, edit roller: Roller, steer: Lean) {
+  claim turned_lawfully(old roller, roller) and roller.coin == old roller.coin
+
+  roller.roll(steer, @seat.slope(roller.at))
+  if @contact(roller.at, roller.coin.radius) is some(contact) {
+    roller.scrape(contact.edge, contact.outward)
   }
 }
 
@@ -68,7 +79,9 @@ pub fn Sofa.contact(self, at: Point, radius: F64) -> Contact? {
     return Contact { edge: inside, outward: (inside - at).normalize_or_zero() }
   }
 
-  sitter = try @sitters.first_where(sitter => (at - sitter.at()).length() < sitter.girth())
-  outward = (at - sitter.at()).normalize() else point(0.0, 1.0)
-  Contact { edge: sitter.at() + outward * sitter.girth(), outward }
+  sitter =
+    try @sitters.first_where(sitter => (at - sitter.spine_near(at)).length() < sitter.girth())
+  spine = sitter.spine_near(at)
+  outward = (at - spine).normalize() else point(0.0, 1.0)
+  Contact { edge: spine + outward * sitter.girth(), outward }
 }

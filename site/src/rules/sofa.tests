@@ -35,3 +35,7 @@ test "the one who can see and reach a coin is the one who catches it" {
 
   expect catchers == [:walt]
 }
+
+test "a sitter never pushes a coin into the sofa's back" {
+  expect cooking_show(2).contact(point(190.0, 4.0), 4.0)?.edge == point(178.0, 4.0)
+}

@@ -1,0 +1,140 @@
+// One game: a purse of coins, which are rolled one to a show.
+import math { pi }
+import ./coin { Coin, total_cents }
+import ./fate { Fate, Outcome, fall }
+import ./flat_coin { FlatCoin }
+import ./plane { point, tick }
+import ./roller { Roller }
+import ./seat { seat_width }
+import ./shows { Show, shows }
+import ./sofa { Sofa }
+import ./turning { Lean }
+
+pub const full_purse: List<Coin> = [
+  :nickel, :dime, :quarter, :penny, :half, :dime, :quarter, :dollar, :nickel,
+]
+
+// The player chooses among this many coins from the top of the purse.
+const handful = 3
+const interval_seconds = 2.4
+
+// Between a roll and the next show there's an interval. Its fate is none if the coin came to rest.
+pub type Phase =
+  | choosing(choice: Size)
+  | rolling(Roller)
+  | interval(coin: Coin, fate: Fate?, until: F64)
+  | over
+
+pub type Evening {
+  pub readonly sofa: Sofa = Sofa(),
+  pub readonly show_number: Size = 0,
+  pub readonly phase: Phase = :choosing(0),
+  pub readonly purse: List<Coin> = full_purse,
+  pub readonly flat_coins: List<FlatCoin> = [],
+  pub readonly outcomes: List<Outcome> = [],
+  pub readonly clock: F64 = 0.0,
+  pub readonly stake: Int = total_cents(full_purse),
+}
+  // No money appears or vanishes, so no coin can be banked twice.
+  claim @stake
+    == total_cents(@purse)
+      + cents_rolling(@phase)
+      + @flat_coins.sum(flat => flat.coin.cents)
+      + @outcomes.sum(outcome => outcome.coin.cents)
+
+fn cents_rolling(phase: Phase) -> Int {
+  if phase is :rolling(roller) { roller.coin.cents } else { 0 }
+}
+
+pub fn Evening.new() -> Evening { Evening {} }
+
+pub fn Evening.show(self) -> read Show { shows[@show_number] }
+
+pub fn Evening.choices(self) -> [Coin] { @purse[..min(handful, @purse.size)] }
+
+pub fn Evening.cents_banked(self) -> Int { @outcomes.sum(outcome => outcome.cents_banked()) }
+
+pub fn Evening.roller(self) -> Roller? {
+  if @phase is :rolling(roller) { roller } else { none }
+}
+
+// The chosen coin, as it stands on its mark.
+pub fn Evening.waiting_coin(self) -> Roller? {
+  :choosing(choice) = @phase else return none
+  on_mark(@purse[choice], @show())
+}
+
+fn on_mark(coin: Coin, show: Show) -> Roller {
+  match show.from {
+    :left => Roller(coin, point(9.0, 98.0), 0.0)
+    :right => Roller(coin, point(seat_width - 9.0, 98.0), pi)
+  }
+}
+
+pub fn Evening.choose(edit self, choice: Size) {
+  if @phase is :choosing(_) and choice < @choices().size { @phase = :choosing(choice) }
+}
+
+pub fn Evening.launch(edit self) {
+  :choosing(choice) = @phase else return
+  @phase = :rolling(on_mark(@purse[choice], @show()))
+  _ = @purse.remove(choice)
+}
+
+// Plays one tick, with the lean that the player asks for.
+pub fn Evening.step(edit self, steer: Lean) {
+  @clock += tick
+  @sofa.shift(shows[@show_number])
+  @slide_flat_coins()
+  if @phase is :rolling(_) {
+    @roll(steer)
+  } else {
+    _ = @sofa.watch(none)
+    if @phase is :interval(_, _, until) and @clock >= until { @next_show() }
+  }
+}
+
+fn Evening.roll(edit self, steer: Lean) {
+  var roller = @roller() else return
+  @sofa.carry(edit roller, steer)
+  var fate = fall(roller.coin, roller.at, roller.velocity(), @sofa.seat, @sofa.sitters)
+  if @sofa.watch(if fate is none { roller } else { none }) is some(who) { fate = :grabbed(who) }
+
+  if fate is some(end) {
+    @outcomes.push(Outcome { coin: roller.coin, fate: end, at: roller.at, clock: @clock })
+  } else if roller.is_flat() {
+    @flat_coins.push(FlatCoin { coin: roller.coin, at: roller.at })
+  } else {
+    @phase = :rolling(roller)
+    return
+  }
+
+  @phase = :interval(roller.coin, fate, @clock + interval_seconds)
+}
+
+fn Evening.slide_flat_coins(edit self) {
+  for index in reverse 0..@flat_coins.size {
+    var flat = @flat_coins[index]
+    if @phase is :rolling(roller) { flat.meet(roller) }
+    flat.slide(@sofa)
+
+    // A flat coin can't carry over a crack as a rolling one does, so its speed doesn't count.
+    if fall(flat.coin, flat.at, point(0.0, 0.0), @sofa.seat, @sofa.sitters) is some(fate) {
+      @outcomes.push(Outcome { coin: flat.coin, fate, at: flat.at, clock: @clock })
+      _ = @flat_coins.remove(index)
+    } else {
+      @flat_coins[index] = flat
+    }
+  }
+}
+
+fn Evening.next_show(edit self) {
+  proved require @phase is not :rolling(_)
+
+  if @purse.is_empty() {
+    @phase = :over
+  } else {
+    @show_number += 1
+    @phase = :choosing(0)
+  }
+}
