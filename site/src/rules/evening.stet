@@ -4,10 +4,10 @@ import ./coin { Coin, total_cents }
 import ./fate { Fate, Outcome, fall }
 import ./flat_coin { FlatCoin }
 import ./plane { point, tick }
-import ./roller { Roller }
+import ./roller { Roller, turned_lawfully }
 import ./seat { seat_width }
 import ./shows { Show, shows }
-import ./sofa { Sofa }
+import ./sofa { Sofa, may_grab }
 import ./turning { Lean }
 
 pub const full_purse: List<Coin> = [
@@ -83,18 +83,56 @@ pub fn Evening.launch(edit self) {
 
 // Plays one tick, with the lean that the player asks for.
 pub fn Evening.step(edit self, steer: Lean) {
+  claim if @phase is :rolling(after) {
+    old @phase is :rolling(before) and turned_lawfully(before, after)
+  }
+
+  claim every sitter in @sofa.sitters {
+    if sitter.hand is :grabbing(_, _) and @phase is :rolling(roller) { may_grab(sitter, roller) }
+  }
+
+  claim grew_fairly(old @outcomes, @outcomes, @sofa)
+
   @clock += tick
   @sofa.shift(shows[@show_number])
-  @slide_flat_coins()
   if @phase is :rolling(_) {
     @roll(steer)
   } else {
     _ = @sofa.watch(none)
     if @phase is :interval(_, _, until) and @clock >= until { @next_show() }
   }
+
+  @slide_flat_coins()
+}
+
+// What has happened stays as it was, and whatever is new is fair.
+spec fn grew_fairly(before: [Outcome], after: [Outcome], sofa: Sofa) -> Bool {
+  before.size <= after.size and every index in 0..after.size {
+    if index < before.size {
+      identical(after[index], before[index])
+    } else {
+      is_fair(after[index], sofa)
+    }
+  }
+}
+
+// A banked coin was over an open crack, and a grabbed one was in its catcher's view and reach.
+spec fn is_fair(outcome: Outcome, sofa: Sofa) -> Bool {
+  at = outcome.at
+  match outcome.fate {
+    :banked(seam) => any crack in sofa.seat.cracks {
+      crack.seam == seam and crack.is_open() and crack.is_under(at)
+    }
+    :grabbed(who) => any sitter in sofa.sitters {
+      sitter.who == who and sitter.sight().has_in_view(at) and sitter.sight().has_in_reach(at)
+    }
+    :pocketed(_) | :dropped => true
+  }
 }
 
 fn Evening.roll(edit self, steer: Lean) {
+  claim grew_fairly(old @outcomes, @outcomes, @sofa)
+
   var roller = @roller() else return
   @sofa.carry(edit roller, steer)
   var fate = fall(roller.coin, roller.at, roller.velocity(), @sofa.seat, @sofa.sitters)
@@ -113,7 +151,11 @@ fn Evening.roll(edit self, steer: Lean) {
 }
 
 fn Evening.slide_flat_coins(edit self) {
+  claim grew_fairly(old @outcomes, @outcomes, @sofa)
+
   for index in reverse 0..@flat_coins.size {
+    invariant grew_fairly(old @outcomes, @outcomes, @sofa)
+
     var flat = @flat_coins[index]
     if @phase is :rolling(roller) { flat.meet(roller) }
     flat.slide(@sofa)
