@@ -1,0 +1,23 @@
+// The state of the game, and the clock that drives it.
+import ./rules/evening { Evening }
+import ./rules/plane { tick }
+
+// A hidden tab gets no frames, and the game shouldn't race to make up for them.
+const longest_frame = 0.25
+
+pub var evening = Evening()
+
+task keep_time {
+  var last_frame = await Window.next_frame(), seconds_owed = 0.0
+  loop {
+    now = await Window.next_frame()
+    seconds_owed += min((now - last_frame) / 1000.0, longest_frame)
+    last_frame = now
+    while seconds_owed >= tick {
+      step()
+      seconds_owed -= tick
+    }
+  }
+}
+
+fn step() { @evening.step(0.0) }

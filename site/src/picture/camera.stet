@@ -1,0 +1,49 @@
+// Goes from the seat to the scene, which has a fixed size, and from the scene to the canvas.
+import ../rules/plane { Point, point }
+import ../rules/seat { Seat, seat_depth, seat_width }
+
+pub const scene_width = 1280.0
+pub const scene_height = 740.0
+pub const scene_middle = scene_width / 2.0
+
+// Where the back of the seat is in the scene, and how far down each step toward the front goes.
+const back_row = 352.0
+pub const row_height = 2.15
+
+// A narrow canvas shows only this much of the scene, so that the coin stays big enough to see.
+const narrowest_view = 640.0
+
+// Things are drawn larger toward the front of the seat.
+pub fn zoom_at(y: F64) -> F64 { 2.75 + 0.5 * y / seat_depth }
+
+pub fn project(at: Point, height: F64) -> Point {
+  zoom = zoom_at(at.y)
+  point(
+    scene_middle + (at.x - seat_width / 2.0) * zoom,
+    back_row + at.y * row_height - height * zoom * 0.85,
+  )
+}
+
+// Where a point of the cloth is in the scene.
+pub fn on_seat(seat: Seat, at: Point) -> Point { project(at, seat.height(at)) }
+
+// The place on a level seat that's drawn at a point of the scene.
+pub fn unproject(at: Point) -> Point {
+  y = max((at.y - back_row) / row_height, -seat_depth)
+  point(seat_width / 2.0 + (at.x - scene_middle) / zoom_at(y), y)
+}
+
+// The part of the scene that a canvas shows.
+pub data Frame { corner: Point, size: Point, zoom: F64 }
+
+// Fits the scene to a canvas. If that's narrow, it shows the part around `focus_x`.
+pub fn Frame.new(canvas: Point, focus_x: F64) -> Frame {
+  wanted_width = (scene_width * canvas.x / 760.0).clamp(narrowest_view, scene_width)
+  zoom = min(canvas.x / wanted_width, canvas.y / scene_height)
+  size = canvas / zoom
+  spare = scene_width - size.x
+  left = if spare > 0.0 { (focus_x - size.x / 2.0).clamp(0.0, spare) } else { spare / 2.0 }
+  Frame { corner: point(left, (scene_height - size.y) / 2.0), size, zoom }
+}
+
+pub fn Frame.to_scene(self, pixel: Point) -> Point { @corner + pixel / @zoom }
