@@ -33,12 +33,17 @@ pub fn shape(pen: Pen, path: Str, color: Str) {
   pen.fill(Path2D(path))
 }
 
-// Fills an SVG path with a color that fades to another, from one height to another.
-pub fn shaded(pen: Pen, path: Str, top: (F64, Str), bottom: (F64, Str)) {
+// A color at one height that fades to another color at a second height.
+pub fn fade(pen: Pen, top: (F64, Str), bottom: (F64, Str)) -> CanvasGradient {
   gradient = pen.create_linear_gradient(0, top.0, 0, bottom.0)
   gradient.add_color_stop(0, top.1)
   gradient.add_color_stop(1, bottom.1)
-  pen.fill_style = gradient
+  gradient
+}
+
+// Fills an SVG path with such a fade.
+pub fn shaded(pen: Pen, path: Str, top: (F64, Str), bottom: (F64, Str)) {
+  pen.fill_style = fade(pen, top, bottom)
   pen.fill(Path2D(path))
 }
 

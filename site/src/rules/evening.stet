@@ -58,9 +58,9 @@ pub fn Evening.roller(self) -> Roller? {
   if @phase is :rolling(roller) { roller } else { none }
 }
 
-// The chosen coin, as it stands on its mark.
-pub fn Evening.waiting_coin(self) -> Roller? {
-  :choosing(choice) = @phase else return none
+// The coin that's rolling, or else the chosen one as it stands on its mark.
+pub fn Evening.upright_coin(self) -> Roller? {
+  :choosing(choice) = @phase else return @roller()
   on_mark(@purse[choice], @show())
 }
 
