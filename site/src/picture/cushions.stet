@@ -1,12 +1,12 @@
 // The seat. Its plaid follows the very surface that the coin rolls on, so the slopes can be read.
 import browser
-import math { pi }
 import ../rules/plane { Point, point }
 import ../rules/seat {
-  Crack, Seat, Valley, crack_half_length, cushion_count, cushion_width, seat_depth,
+  Crack, Seat, Valley, crack_half_length, crack_half_width, cushion_count, cushion_width,
+  seat_depth, seat_width,
 }
 import ./camera { on_seat, project, row_height, zoom_at }
-import ./pen { Pen, disc, fade, follow, glow, gold, line, polygon }
+import ./pen { Pen, disc, fade, follow, glow, gold, line, oval, polygon }
 import ./upholstery { piping }
 
 const thickness = 56.0
@@ -21,6 +21,7 @@ pub fn draw_cushions(pen: Pen, seat: Seat, clock: F64) {
     draw_front(pen, seat, left, right)
   }
 
+  line(pen, draped(seat, point(0.0, 0.0), point(seat_width, 0.0)), 7, "rgb(6 30 36 / 0.55)")
   for valley in seat.valleys { shade_valley(pen, seat, valley) }
   for crack in seat.cracks { draw_crack(pen, seat, crack, clock) }
 }
@@ -97,23 +98,39 @@ fn draw_crack(pen: Pen, seat: Seat, crack: Crack, clock: F64) {
   if crack.gape < 0.05 { return }
 
   middle = point(crack.seam.x, crack.seam.y)
-  lips = List.filled_by(25, step => {
-    angle = F64(step) * pi / 12.0
-    width = 4.2 * crack.gape * angle.sin() * angle.sin().abs().sqrt()
-    on_seat(seat, middle + point(width, (crack_half_length + 2.0) * angle.cos()))
-  })
+  across = point(crack_half_width * crack.gape, 0.0)
+  (back, front) = (middle - point(0.0, crack_half_length), middle + point(0.0, crack_half_length))
+  var slot =
+    draped(seat, back - across, front - across) + draped(seat, front + across, back + across)
+  slot.push(slot[0])
 
   // Only a crack that would take a coin gleams.
-  if not crack.is_open() { return polygon(pen, lips, "#0c0a14") }
+  if not crack.is_open() { return polygon(pen, slot, "#0c0a14") }
 
-  shine = crack.gape * (0.5 + 0.1 * (clock * 3.0).sin())
-  glow(pen, on_seat(seat, middle), 70, 110, "255 205 90", shine)
-  polygon(pen, lips, "#0c0a14")
-  line(pen, lips, 2.5, gold)
-  for mote in 0..7 {
-    rise = (clock * 0.4 + F64(mote) * 0.37).floor_mod(1.0)
-    from = on_seat(seat, middle + point(0.0, F64(mote - 3) * 6.0))
-    sway = 12.0 * rise * (F64(mote) * 2.0 + clock).sin()
-    disc(pen, from.x + sway, from.y - 50.0 * rise, 2.4 * (1.0 - rise), gold)
+  glow(
+    pen,
+    on_seat(seat, middle),
+    100,
+    100,
+    "255 205 90",
+    crack.gape * (0.45 + 0.1 * (clock * 3.0).sin()),
+  )
+  polygon(pen, slot, "#0c0a14")
+  line(pen, slot, 3, gold)
+  for glint in -3..=3 {
+    draw_glint(pen, on_seat(seat, middle + point(0.0, F64(glint) * 6.0)), clock + F64(glint) * 0.93)
   }
+}
+
+// One of the savings shows far down in the dark, and a mote of light rises from it.
+fn draw_glint(pen: Pen, from: Point, seconds: F64) {
+  oval(pen, from.x, from.y, 4, 2.4, "#6b4a1c")
+  rise = (seconds * 0.4).floor_mod(1.0)
+  disc(
+    pen,
+    from.x + 22.0 * rise * (seconds * 1.7).sin(),
+    from.y - 55.0 * rise,
+    2.4 * (1.0 - rise),
+    gold,
+  )
 }

@@ -3,19 +3,35 @@ import browser
 import ../rules/evening { Evening }
 import ../rules/plane { point }
 import ../rules/shows { start_minutes }
+import ../rules/sitter { Sitter }
 import ./camera { Frame }
 import ./coins { draw_flat_coin, draw_roller }
 import ./cushions { draw_cushions }
 import ./pen { Pen }
 import ./room { draw_room }
+import ./sitters { draw_arms, draw_sitter }
 import ./upholstery { draw_arms_and_base, draw_back }
 
 pub fn draw_scene(pen: Pen, frame: Frame, evening: Evening) {
+  seat = evening.sofa.seat
   draw_room(pen, frame, start_minutes(evening.show_number))
   draw_back(pen, point(640.0, 500.0), 0.3)
-  draw_cushions(pen, evening.sofa.seat, evening.clock)
+  draw_cushions(pen, seat, evening.clock)
   draw_arms_and_base(pen)
+  for_each_sitter(pen, evening, sitter => draw_sitter(pen, seat, sitter, evening.clock))
   draw_coins(pen, evening)
+  for_each_sitter(pen, evening, sitter => draw_arms(pen, seat, sitter))
+}
+
+// People fade in as they sit down, and out as they get up.
+fn for_each_sitter(pen: Pen, evening: Evening, draw: fn(Sitter)) {
+  for sitter in evening.sofa.sitters {
+    if sitter.seated == 0.0 { continue }
+    pen.global_alpha = min(2.0 * sitter.seated, 1.0)
+    draw(sitter)
+  }
+
+  pen.global_alpha = 1
 }
 
 fn draw_coins(pen: Pen, evening: Evening) {

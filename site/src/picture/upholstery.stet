@@ -21,7 +21,7 @@ pub fn draw_back(pen: Pen, looking_at: Point, delight: F64) {
 
     draw_face(pen, (looking_at - point(scene_middle, 175.0)).normalize_or_zero(), delight)
     mirrored(pen, () => draw_popcorn(pen))
-    shape(pen, "M-440 390 H440 L530 690 H-530 Z", deep_shade)
+    shape(pen, "M-450 352 H450 L550 600 V690 H-550 V600 Z", deep_shade)
   })
 }
 
@@ -43,6 +43,10 @@ fn draw_face(pen: Pen, glance: Point, delight: F64) {
   }
 
   stroke(pen, "M-17 198 Q0 {200.0 + 15.0 * delight} 17 198", 3.5, deep_shade)
+}
+
+pub fn popcorn_near(at: Point) -> Point {
+  point(scene_middle + 226.0 * (at.x - scene_middle).sign(), 156.0)
 }
 
 fn draw_popcorn(pen: Pen) {

@@ -10,7 +10,7 @@ pub const seat_depth = 120.0
 
 // A crack opens along this much of its seam, to either side of its middle.
 pub const crack_half_length = 24.0
-const crack_half_width = 3.6
+pub const crack_half_width = 3.6
 
 // A coin carries over a crack if its radius times its speed across it is more than this.
 const carry = 66.0

@@ -15,7 +15,7 @@ fn part(who: Character, cushion: Cushion, take routine: Routine) -> Part {
 pub const shows: List<Show> = [
   Show {
     title: "The news",
-    advice: "One more deposit, please. My crack is a slot, so roll along it, not across it.",
+    advice: "One more deposit, please. The gold crack is a coin slot: roll along it, not across it.",
     from: :left,
     seam: :middle,
     parts: [part(:gran, 0, [:doze]), part(:walt, 3, [:watch, :snack, :stretch])],
