@@ -27,4 +27,39 @@ main > header { display: flex; align-items: center; gap: 0.25rem 1.5rem; padding
 h1 { margin: 0 auto 0 0; font-size: 1.5rem; font-style: italic; white-space: nowrap }
 
 .stage { position: relative; flex: 1; min-height: 0 }
-.stage canvas { position: absolute; width: 100%; height: 100% }
+.stage canvas { position: absolute; width: 100%; height: 100%; touch-action: none; cursor: crosshair }
+
+h2 { margin: 0; font: 600 0.8rem var(--font-sans); letter-spacing: 0.04em; color: var(--gold) }
+
+.dock { display: flex; align-items: center; gap: 0.5rem 1.5rem; height: 6rem; padding: 0.5rem 1.25rem; outline: none }
+.commentary { flex: 1; min-width: 0 }
+.remark { margin: 0.25rem 0 0; font: italic 1.15rem/1.25 var(--font-heading) }
+.remark::before { content: "“" }
+.remark::after { content: "”" }
+
+.buttons { display: flex; gap: 0.5rem; width: 32rem; height: 4rem }
+.buttons button { flex: 1 1 0; height: 100%; min-width: 0; padding: 0 0.4rem; border-radius: 0.75rem }
+.buttons .roll { flex: 0 0 5rem; font-size: 1.15rem; font-weight: 700 }
+.choice, .lean { border: 2px solid var(--edge); background: var(--panel); color: var(--cream) }
+.choice { gap: 0.4rem; text-align: left; line-height: 1.15; white-space: nowrap }
+.choice small { display: block; color: var(--faint); font-size: 0.72rem }
+.choice[aria-pressed="true"], .lean.held { border-color: var(--gold); background: #47354a }
+.lean { font-size: 1.05rem; touch-action: none; user-select: none; -webkit-user-select: none }
+
+.token {
+  display: inline-grid;
+  flex: none;
+  place-items: center;
+  aspect-ratio: 1;
+  border-radius: 50%;
+  box-shadow: inset 0 0 0 2px rgb(255 255 255 / 0.55);
+  color: var(--night);
+  font: 700 0.72rem/1 var(--font-sans);
+}
+
+@media (max-width: 860px) and (orientation: portrait) {
+  .dock { flex-direction: column; align-items: stretch; height: 12rem; padding: 0.75rem }
+  .remark { font-size: 1.02rem }
+  .buttons { width: auto; height: 5.25rem }
+  .choice { flex-direction: column; gap: 0.15rem; text-align: center }
+}

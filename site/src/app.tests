@@ -1,11 +1,66 @@
-import test_tabs { css, open_tab, wait }
+import test_tabs { css, wait }
+import ./helpers { comes_to_say, lead_into_crack, open_game, pixel, text_of }
 
 with test_tabs
 
-test "the page opens on a green sofa" {
-  tab = open_tab("/")
-  wait(100ms)
-  stage = tab.bounding_box(css("canvas"))
-  color = tab.color_at(css("canvas"), stage.width * 0.45, stage.height * 0.4)
-  expect color.g > color.r + 40
+test "the page opens on a green sofa, with three coins to choose from" {
+  tab = open_game()
+  cloth = pixel(tab, 576.0, 296.0)
+  expect cloth.g > cloth.r + 40
+  expect text_of(tab, ".dock h2") == "Coin 1 of 9 · 7:00 pm · The news"
+  expect text_of(tab, ".choice small") == "steady|nimble|steady"
+  expect tab.attribute("Nickel", "aria-pressed") == "true"
+}
+
+test "the pointer leads a coin into the crack" {
+  tab = open_game()
+  lead_into_crack(tab)
+  expect text_of(tab, ".remark") == "One nickel, received with thanks."
+}
+
+test "leaning right takes the chosen coin over the edge, and the next show begins" {
+  tab = open_game()
+  tab.press("3")
+  tab.press("space")
+  tab.key_down("right")
+  expect comes_to_say(tab, "The quarter went over the edge.")
+  wait(3s)
+  expect text_of(tab, ".dock h2") == "Coin 2 of 9 · 7:30 pm · A quiz"
+  expect tab.is_visible("Penny") and not tab.is_visible("Quarter")
+}
+
+test "holding a lean button circles the coin until it comes to rest" {
+  tab = open_game()
+  tab.click("Dime")
+  tab.click("Roll")
+  wait(2.5s)
+  tab.hover("Lean left")
+  tab.pointer_down()
+  expect text_of(tab, ".held") == "Lean left"
+  expect comes_to_say(tab, "The dime has come to rest.")
+
+  // The button goes while it's still down, and mustn't lean the next coin.
+  wait(3s)
+  tab.pointer_up()
+  tab.press("space")
+  expect tab.is_visible("Lean left") and tab.count(css(".held")) == 0
+}
+
+test "letting go of one key leaves the other leaning" {
+  tab = open_game()
+  tab.press("space")
+  tab.key_down("left")
+  tab.key_down("d")
+  tab.key_up("left")
+  expect text_of(tab, ".held") == "Lean right"
+}
+
+test "rolling twice spends one coin" {
+  tab = open_game()
+  tab.double_click("Roll")
+  tab.press("space")
+  tab.key_down("right")
+  expect comes_to_say(tab, "The nickel went over the edge.")
+  wait(3s)
+  expect tab.is_visible("Dime") and tab.is_visible("Quarter") and tab.is_visible("Penny")
 }

@@ -1,4 +1,5 @@
 // The state of the game, and the clock that drives it.
+import ./controls
 import ./rules/evening { Evening }
 import ./rules/plane { tick }
 
@@ -20,4 +21,14 @@ task keep_time {
   }
 }
 
-fn step() { @evening.step(0.0) }
+fn step() {
+  @evening.step(if @evening.phase is :rolling(roller) { controls.steer(roller) } else { 0.0 })
+}
+
+pub fn choose(index: Size) { @evening.choose(index) }
+
+pub fn launch() {
+  // The lean buttons go away between shows, and can't then report that they've been let go.
+  if @evening.phase is :choosing(_) { controls.release_buttons() }
+  @evening.launch()
+}

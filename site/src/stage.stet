@@ -1,22 +1,49 @@
 // The canvas on which the evening is played.
 import browser
+import ./controls
 import ./game
-import ./picture/camera { Frame, scene_middle }
+import ./picture/camera { Frame, unproject }
 import ./picture/easel
-import ./picture/scene { draw_scene }
-
-fn paint(canvas: HTMLCanvasElement) {
-  pen = canvas.get_context("2d") else return
-  loop {
-    frame = Frame(easel.size_of(canvas), scene_middle)
-    easel.set_up(pen, frame)
-    draw_scene(pen, frame, game.evening)
-    _ = await Window.next_frame()
-  }
-}
+import ./picture/scene { draw_scene, focus_of }
+import ./rules/plane { Point, point }
 
 pub view Stage() {
+  // The pixel that the pointer is held on. What's under it changes as the camera moves.
+  var pressed: Point? = none
+
+  fn paint(canvas: HTMLCanvasElement) {
+    pen = canvas.get_context("2d") else return
+    var focus_x = 0.0, clock = game.evening.clock
+    loop {
+      if focus_of(game.evening) is some(focus) {
+        focus_x += (focus.x - focus_x) * min(4.0 * (game.evening.clock - clock), 1.0)
+      }
+
+      clock = game.evening.clock
+      frame = Frame(easel.size_of(canvas), focus_x)
+      controls.point_at(@pressed.map(pixel => unproject(frame.to_scene(pixel))))
+      easel.set_up(pen, frame)
+      draw_scene(pen, frame, game.evening)
+      _ = await Window.next_frame()
+    }
+  }
+
+  fn press(event: PointerEvent) {
+    if event.button != 0 { return }
+    @pressed = point(event.x, event.y)
+    game.launch()
+  }
+
   <div class="stage">
-    <canvas role="img" aria-label="A sofa" on.mount={await paint(element)}></canvas>
+    <canvas
+      role="img"
+      aria-label="A coin on a sofa"
+      on.mount={await paint(element)}
+      on.pointerdown={press(event)}
+      on.pointermove={if @pressed is not none { @pressed = point(event.x, event.y) }}
+      on.pointerup={@pressed = none}
+      on.pointercancel={@pressed = none}
+      on.contextmenu.prevent={}
+    ></canvas>
   </div>
 }

@@ -39,7 +39,7 @@ pub fn draw_coin(pen: Pen, coin: Coin, middle: Point, across: Point, down: Point
     disc(pen, 0, 0, 19, metal.face)
     pen.font = "bold 21px Arial, sans-serif"
     pen.fill_style = metal.rim
-    pen.fill_text(if coin == :dollar { "$1" } else { "{coin.cents}" }, 0, 1)
+    pen.fill_text(coin.figure(), 0, 1)
   })
 }
 

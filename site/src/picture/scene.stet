@@ -1,10 +1,10 @@
 // Puts the evening's picture together, from the back of the room to the front.
 import browser
 import ../rules/evening { Evening }
-import ../rules/plane { point }
+import ../rules/plane { Point, point }
 import ../rules/shows { start_minutes }
 import ../rules/sitter { Sitter }
-import ./camera { Frame }
+import ./camera { Frame, project }
 import ./coins { draw_flat_coin, draw_roller }
 import ./cushions { draw_cushions }
 import ./pen { Pen }
@@ -15,12 +15,27 @@ import ./upholstery { draw_arms_and_base, draw_back }
 pub fn draw_scene(pen: Pen, frame: Frame, evening: Evening) {
   seat = evening.sofa.seat
   draw_room(pen, frame, start_minutes(evening.show_number))
-  draw_back(pen, point(640.0, 500.0), 0.3)
+  draw_back(pen, focus_of(evening) else point(640.0, 500.0), delight_of(evening))
   draw_cushions(pen, seat, evening.clock)
   draw_arms_and_base(pen)
   for_each_sitter(pen, evening, sitter => draw_sitter(pen, seat, sitter, evening.clock))
   draw_coins(pen, evening)
   for_each_sitter(pen, evening, sitter => draw_arms(pen, seat, sitter))
+}
+
+// Where the action is, which is a little ahead of the coin.
+pub fn focus_of(evening: Evening) -> Point? {
+  roller = try evening.upright_coin()
+  project(roller.at + roller.velocity() * 0.9, 0.0)
+}
+
+fn delight_of(evening: Evening) -> F64 {
+  match evening.phase {
+    :rolling(roller) => 0.4 - 1.4 * roller.wobble
+    :interval(_, some(:banked(_)), _) => 1.0
+    :interval(_, _, _) => -1.0
+    else => 0.4
+  }
 }
 
 // People fade in as they sit down, and out as they get up.

@@ -13,6 +13,11 @@ pub table Coin | cents: Int | radius: Radius | title: Str    | plural: Str {
 
 pub Coin is Json
 
+// What's stamped on the coin.
+pub fn Coin.figure(self) -> Text {
+  if self == :dollar { "$1" } else { "{@cents}" }
+}
+
 pub fn total_cents(coins: [Coin]) -> Int { coins.sum(coin => coin.cents) }
 
 pub fn dollars(cents: Int) -> Text { "${(cents / 100).with_commas()}.{(cents % 100).zero_pad(2)}" }

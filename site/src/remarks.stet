@@ -1,0 +1,29 @@
+// What the sofa has to say about the evening so far.
+import ./rules/coin { Coin }
+import ./rules/evening { Evening }
+import ./rules/fate { Fate }
+
+pub fn remark(evening: Evening) -> Text {
+  match evening.phase {
+    :rolling(roller) if roller.is_rattling() => "Oh dear. I know that sound."
+    :rolling(roller) if roller.wobble > 0.0 => "It's wobbling! Find a downhill, quickly."
+    :choosing(_) | :rolling(_) => evening.show().advice
+    :interval(coin, fate, _) => verdict(coin, fate)
+    :over => "Good night."
+  }
+}
+
+fn verdict(coin: Coin, fate: Fate?) -> Text {
+  name = coin.title.lower_ascii()
+  match fate {
+    some(:banked(_)) => "One {name}, received with thanks."
+    some(:pocketed(who)) => "The {name} rolled into {who.title}'s pocket. A rival institution."
+    some(:grabbed(who)) => "{who.title} grabbed the {name}. In front of everyone!"
+    some(:dropped) => "The {name} went over the edge. The rug will only squander it."
+    none => "The {name} has come to rest. One good knock could still send it in."
+  }
+}
+
+expect verdict(:half, :banked(:left)) == "One half dollar, received with thanks."
+expect verdict(:dime, :grabbed(:cat)).starts_with("The cat grabbed the dime.")
+expect verdict(:dime, :pocketed(:walt)).starts_with("The dime rolled into Walt's pocket.")
