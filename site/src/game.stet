@@ -2,6 +2,7 @@
 import ./controls
 import ./rules/evening { Evening }
 import ./rules/plane { tick }
+import ./rules/turning { Lean }
 
 // A hidden tab gets no frames, and the game shouldn't race to make up for them.
 const longest_frame = 0.25
@@ -21,8 +22,11 @@ task keep_time {
   }
 }
 
-fn step() {
-  @evening.step(if @evening.phase is :rolling(roller) { controls.steer(roller) } else { 0.0 })
+fn step() { @evening.step(steer()) }
+
+// The lean that the player is asking for.
+pub fn steer() -> Lean {
+  if @evening.upright_coin() is some(roller) { controls.steer(roller) } else { 0.0 }
 }
 
 pub fn choose(index: Size) { @evening.choose(index) }

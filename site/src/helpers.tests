@@ -29,3 +29,13 @@ pub fn lead_into_crack(tab: BrowserTab) {
   wait(2s)
   tab.pointer_up()
 }
+
+// Rolls coins straight off the front, and waits each time for the next show.
+pub fn waste_coins(tab: BrowserTab, count: Int) {
+  for _ in 0..count {
+    tab.point_at(css("canvas"), 640.0, 735.0)
+    tab.pointer_down()
+    wait(5.5s)
+    tab.pointer_up()
+  }
+}

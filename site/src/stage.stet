@@ -23,7 +23,7 @@ pub view Stage() {
       frame = Frame(easel.size_of(canvas), focus_x)
       controls.point_at(@pressed.map(pixel => unproject(frame.to_scene(pixel))))
       easel.set_up(pen, frame)
-      draw_scene(pen, frame, game.evening)
+      draw_scene(pen, frame, game.evening, game.steer())
       _ = await Window.next_frame()
     }
   }

@@ -61,7 +61,7 @@ fn draw_cat(pen: Pen, look: Look) {
 }
 
 fn draw_eyes(pen: Pen, sitter: Sitter) {
-  is_keen = sitter.hand is :noticing(_) | :grabbing(_, _)
+  is_keen = sitter.hand.is_after_coin()
   for x in [-14.0, 14.0] {
     if sitter.sight().are_eyes_open {
       oval(

@@ -4,23 +4,30 @@ import ../rules/evening { Evening }
 import ../rules/plane { Point, point }
 import ../rules/shows { start_minutes }
 import ../rules/sitter { Sitter }
+import ../rules/turning { Lean }
 import ./camera { Frame, project }
 import ./coins { draw_flat_coin, draw_roller }
 import ./cushions { draw_cushions }
+import ./exits { draw_exit }
+import ./guides { draw_forecast, draw_sight, draw_signposts, draw_thought }
 import ./pen { Pen }
 import ./room { draw_room }
 import ./sitters { draw_arms, draw_sitter }
 import ./upholstery { draw_arms_and_base, draw_back }
 
-pub fn draw_scene(pen: Pen, frame: Frame, evening: Evening) {
+pub fn draw_scene(pen: Pen, frame: Frame, evening: Evening, steer: Lean) {
   seat = evening.sofa.seat
   draw_room(pen, frame, start_minutes(evening.show_number))
   draw_back(pen, focus_of(evening) else point(640.0, 500.0), delight_of(evening))
   draw_cushions(pen, seat, evening.clock)
+  for sitter in evening.sofa.sitters { draw_sight(pen, seat, sitter) }
   draw_arms_and_base(pen)
   for_each_sitter(pen, evening, sitter => draw_sitter(pen, seat, sitter, evening.clock))
-  draw_coins(pen, evening)
+  draw_coins(pen, evening, steer)
   for_each_sitter(pen, evening, sitter => draw_arms(pen, seat, sitter))
+  for_each_sitter(pen, evening, sitter => draw_thought(pen, seat, sitter, evening.clock))
+  for outcome in evening.outcomes { draw_exit(pen, seat, outcome, evening.clock) }
+  draw_signposts(pen, seat, frame)
 }
 
 // Where the action is, which is a little ahead of the coin.
@@ -49,8 +56,11 @@ fn for_each_sitter(pen: Pen, evening: Evening, draw: fn(Sitter)) {
   pen.global_alpha = 1
 }
 
-fn draw_coins(pen: Pen, evening: Evening) {
+fn draw_coins(pen: Pen, evening: Evening, steer: Lean) {
   seat = evening.sofa.seat
   for flat in evening.flat_coins { draw_flat_coin(pen, seat, flat.coin, flat.at) }
-  if evening.upright_coin() is some(roller) { draw_roller(pen, seat, roller) }
+  if evening.upright_coin() is some(roller) {
+    draw_forecast(pen, evening.sofa, roller, steer)
+    draw_roller(pen, seat, roller)
+  }
 }

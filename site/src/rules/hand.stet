@@ -13,6 +13,8 @@ pub type Hand =
   | grabbing(target: Point, seconds: F64)
   | withdrawing(from: Point, seconds: F64, prize: Coin?)
 
+pub fn Hand.is_after_coin(self) -> Bool { self is :noticing(_) | :grabbing(_, _) }
+
 // Moves the hand for one tick, and returns whether it closed on the coin.
 pub fn Hand.follow(edit self, sight: Sight, reflex: F64, roller: Roller?) -> Bool {
   claim if result or self is :grabbing(_, _) {

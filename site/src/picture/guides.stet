@@ -1,0 +1,89 @@
+// Marks that show the rules at work: where a coin is going, and where it would be grabbed.
+import browser
+import ../rules/hand { palm_radius }
+import ../rules/plane { direction, point }
+import ../rules/roller { Roller, stall_speed }
+import ../rules/seat { Seat, seat_depth, seat_width }
+import ../rules/sight { view_cosine }
+import ../rules/sitter { Sitter }
+import ../rules/sofa { Sofa }
+import ../rules/turning { Lean }
+import ./camera { Frame, on_seat, row_height, zoom_at }
+import ./pen { Pen, cream, disc, gold, label, line, oval, polygon }
+import ./sitters { head_of }
+
+const alarm = "#ff7a66"
+
+// Lights the patch of the seat that's both in a sitter's view and within their reach.
+pub fn draw_sight(pen: Pen, seat: Seat, sitter: Sitter) {
+  sight = sitter.sight()
+  if not sight.are_eyes_open { return }
+
+  rim = List.filled_by(17, step => {
+    sight.from
+      + sight.facing.rotate(direction(view_cosine.acos() * F64(step - 8) / 8.0)) * sight.reach
+  })
+
+  outward = List.filled_by(8, step => sight.from.mix(rim[0], F64(step) / 8.0))
+  inward = List.filled_by(8, step => rim[16].mix(sight.from, F64(step + 1) / 8.0))
+  outline = (outward + rim + inward).map(
+    at => on_seat(seat, point(at.x.clamp(0.0, seat_width), max(at.y, 0.0)))
+  )
+
+  rgb = if sitter.hand.is_after_coin() { "255 96 72" } else { "255 226 190" }
+  polygon(pen, outline, "rgb({rgb} / {if sitter.hand.is_after_coin() { 0.55 } else { 0.27 }})")
+  line(pen, outline, 2, "rgb({rgb} / 0.7)")
+  if sitter.hand is :grabbing(target, _) {
+    at = on_seat(seat, target)
+    oval(
+      pen,
+      at.x,
+      at.y,
+      palm_radius * zoom_at(target.y),
+      palm_radius * row_height,
+      "rgb(60 0 10 / 0.5)",
+    )
+  }
+}
+
+// Dots the next second of a coin's path, if the lean is held and nobody moves.
+pub fn draw_forecast(pen: Pen, sofa: Sofa, take roller: Roller, steer: Lean) {
+  for dot in 0..12 {
+    for _ in 0..10 { sofa.carry(edit roller, steer) }
+    if roller.is_rattling() { return }
+
+    at = on_seat(sofa.seat, roller.at)
+    if roller.at.y > seat_depth { return label(pen, "×", at, 24, alarm) }
+    disc(
+      pen,
+      at.x,
+      at.y,
+      3.6 - 0.15 * F64(dot),
+      if roller.speed < stall_speed { alarm } else { cream },
+    )
+  }
+}
+
+// On a narrow screen, this points the way to an open crack that's out of the frame.
+pub fn draw_signposts(pen: Pen, seat: Seat, frame: Frame) {
+  (left, right) = (frame.corner.x, frame.corner.x + frame.size.x)
+  places = seat.cracks
+    .filter(crack => crack.is_open())
+    .map(crack => on_seat(seat, point(crack.seam.x, crack.seam.y)))
+  if places.any(at => at.x < left) { label(pen, "← Crack", point(left + 75.0, 640.0), 26, gold) }
+  if places.any(at => at.x > right) { label(pen, "Crack →", point(right - 75.0, 640.0), 26, gold) }
+}
+
+pub fn draw_thought(pen: Pen, seat: Seat, sitter: Sitter, clock: F64) {
+  above = head_of(seat, sitter) + point(52.0, -38.0)
+  if sitter.hand.is_after_coin() {
+    label(pen, "!", above, 52, alarm)
+  } else if sitter.activity == :doze {
+    for snore in 0..3 {
+      rise = (clock * 0.3 + F64(snore) / 3.0).floor_mod(1.0)
+      pen.font = "italic bold 24px Georgia, serif"
+      pen.fill_style = "rgb(255 243 217 / {(4.0 * rise * (1.0 - rise)).to_fixed(2)})"
+      pen.fill_text("z", above.x + 26.0 * rise, above.y + 30.0 - 60.0 * rise)
+    }
+  }
+}
