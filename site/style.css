@@ -26,6 +26,12 @@ main {
 main > header { display: flex; align-items: center; gap: 0.25rem 1.5rem; padding: 0.5rem 1.25rem }
 h1 { margin: 0 auto 0 0; font-size: 1.5rem; font-style: italic; white-space: nowrap }
 
+.figures { display: flex; gap: 1.25rem; margin: 0 }
+.figures div { display: flex; align-items: baseline; gap: 0.45rem }
+.figures dt { margin: 0; color: var(--faint); font-size: 0.85rem; font-weight: 400; white-space: nowrap }
+.figures dd { margin: 0; font-size: 1.2rem; font-weight: 700; font-variant-numeric: tabular-nums }
+.figures .balance { color: var(--gold) }
+
 .stage { position: relative; flex: 1; min-height: 0 }
 .stage canvas { position: absolute; width: 100%; height: 100%; touch-action: none; cursor: crosshair }
 

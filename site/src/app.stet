@@ -1,10 +1,11 @@
 import ./dock { Dock }
 import ./keyboard
 import ./stage { Stage }
+import ./top_bar { TopBar }
 
 view Page() {
   <main class="dark" on.keydown={keyboard.press(event)} on.keyup={keyboard.release(event)}>
-    <header><h1>"A Coin Comes to Rest"</h1></header>
+    <TopBar/>
     <Stage/>
     <Dock/>
   </main>

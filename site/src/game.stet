@@ -3,6 +3,7 @@ import ./controls
 import ./rules/evening { Evening }
 import ./rules/plane { tick }
 import ./rules/turning { Lean }
+import ./savings
 
 // A hidden tab gets no frames, and the game shouldn't race to make up for them.
 const longest_frame = 0.25
@@ -22,7 +23,11 @@ task keep_time {
   }
 }
 
-fn step() { @evening.step(steer()) }
+fn step() {
+  recorded = @evening.outcomes.size
+  @evening.step(steer())
+  for outcome in @evening.outcomes[recorded..] { savings.record(outcome) }
+}
 
 // The lean that the player is asking for.
 pub fn steer() -> Lean {

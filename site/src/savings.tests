@@ -1,0 +1,42 @@
+import test_tabs { BrowserTab, wait }
+import ./helpers { lead_into_crack, open_game, text_of, waste_coins }
+
+with test_tabs
+
+fn figures(tab: BrowserTab) -> Text { text_of(tab, ".figures dd") }
+
+test "a deposit is added once, a lost coin isn't, and the balance outlasts a reload" {
+  tab = open_game()
+  expect figures(tab) == "$0.00|$10.13"
+  lead_into_crack(tab)
+  expect figures(tab) == "$0.05|$10.18"
+  wait(3s)
+  waste_coins(tab, 1)
+  expect figures(tab) == "$0.05|$10.18"
+  tab.reload()
+  expect figures(tab) == "$0.00|$10.18"
+}
+
+test "two tabs pay into the same sofa" {
+  (first, second) = (open_game(), open_game())
+  second.click("Dime")
+  lead_into_crack(first)
+  lead_into_crack(second)
+  expect figures(first) == "$0.05|$10.28" and figures(second) == "$0.10|$10.28"
+}
+
+test "saved text that can't be read gives way to the old savings" {
+  tab = open_game()
+  tab.store(:local, "hoard", `{"coins":["dollar","penny"]}`)
+  expect figures(tab) == "$0.00|$1.01"
+  tab.store(:local, "hoard", `{"coins":["doubloon"]}`)
+  tab.reload()
+  expect figures(tab) == "$0.00|$10.13"
+}
+
+test "a deposit still counts when the browser can't save it" {
+  tab = open_game()
+  tab.set_storage_full(true)
+  lead_into_crack(tab)
+  expect figures(tab) == "$0.05|$10.18"
+}

@@ -1,0 +1,17 @@
+import ./game
+import ./rules/coin { dollars }
+import ./savings
+
+live cents_tonight = game.evening.cents_banked()
+
+pub view TopBar() {
+  <header>
+    <h1>"A Coin Comes to Rest"</h1>
+    <dl class="figures">
+      <div><dt>"Tonight"</dt><dd class="tonight">{dollars(@cents_tonight)}</dd></div>
+      <div>
+        <dt>"Sofa's balance"</dt><dd class="balance">{dollars(savings.hoard.balance())}</dd>
+      </div>
+    </dl>
+  </header>
+}
