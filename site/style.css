@@ -33,7 +33,8 @@ h1 { margin: 0 auto 0 0; font-size: 1.5rem; font-style: italic; white-space: now
 .figures .balance { color: var(--gold) }
 
 .stage { position: relative; flex: 1; min-height: 0 }
-.stage canvas { position: absolute; width: 100%; height: 100%; touch-action: none; cursor: crosshair }
+canvas { position: absolute; width: 100%; height: 100% }
+.stage canvas { touch-action: none; cursor: crosshair }
 
 h2 { margin: 0; font: 600 0.8rem var(--font-sans); letter-spacing: 0.04em; color: var(--gold) }
 
@@ -62,6 +63,11 @@ h2 { margin: 0; font: 600 0.8rem var(--font-sans); letter-spacing: 0.04em; color
   color: var(--night);
   font: 700 0.72rem/1 var(--font-sans);
 }
+
+.ending { display: grid; flex: 1; min-height: 0; animation: lights-out 1.2s }
+.cutaway { position: relative }
+
+@keyframes lights-out { from { opacity: 0 } }
 
 @media (max-width: 860px) and (orientation: portrait) {
   .dock { flex-direction: column; align-items: stretch; height: 12rem; padding: 0.75rem }

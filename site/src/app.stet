@@ -1,4 +1,6 @@
 import ./dock { Dock }
+import ./ending { Ending }
+import ./game
 import ./keyboard
 import ./stage { Stage }
 import ./top_bar { TopBar }
@@ -6,7 +8,11 @@ import ./top_bar { TopBar }
 view Page() {
   <main class="dark" on.keydown={keyboard.press(event)} on.keyup={keyboard.release(event)}>
     <TopBar/>
-    <Stage/>
-    <Dock/>
+    if game.is_over {
+      <Ending/>
+    } else {
+      <Stage/>
+      <Dock/>
+    }
   </main>
 }

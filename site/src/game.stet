@@ -9,8 +9,11 @@ import ./savings
 const longest_frame = 0.25
 
 pub var evening = Evening()
+pub live is_over = @evening.phase is :over
 
 task keep_time {
+  run while not @is_over
+
   var last_frame = await Window.next_frame(), seconds_owed = 0.0
   loop {
     now = await Window.next_frame()

@@ -39,6 +39,12 @@ pub data Frame { corner: Point, size: Point, zoom: F64 }
 // Fits the scene to a canvas. If that's narrow, it shows the part around `focus_x`.
 pub fn Frame.new(canvas: Point, focus_x: F64) -> Frame {
   wanted_width = (scene_width * canvas.x / 760.0).clamp(narrowest_view, scene_width)
+  fit(canvas, wanted_width, focus_x)
+}
+
+pub fn Frame.whole(canvas: Point) -> Frame { fit(canvas, scene_width, scene_middle) }
+
+fn fit(canvas: Point, wanted_width: F64, focus_x: F64) -> Frame {
   zoom = min(canvas.x / wanted_width, canvas.y / scene_height)
   size = canvas / zoom
   spare = scene_width - size.x
