@@ -21,6 +21,13 @@ main {
   min-height: 20rem;
   background: var(--night);
   color: var(--cream);
+
+  /* The table and the dialog take their colors from these. */
+  --background: var(--panel);
+  --card: var(--panel);
+  --popover: var(--panel);
+  --border: var(--edge);
+  --muted-foreground: var(--faint);
 }
 
 main > header { display: flex; align-items: center; gap: 0.25rem 1.5rem; padding: 0.5rem 1.25rem }
@@ -64,12 +71,54 @@ h2 { margin: 0; font: 600 0.8rem var(--font-sans); letter-spacing: 0.04em; color
   font: 700 0.72rem/1 var(--font-sans);
 }
 
-.ending { display: grid; flex: 1; min-height: 0; animation: lights-out 1.2s }
-.cutaway { position: relative }
+.ending {
+  display: grid;
+  flex: 1;
+  grid-template: "cutaway statement" minmax(10rem, 1fr) "receipt statement" auto / 1fr 22rem;
+  min-height: 0;
+  overflow-y: auto;
+  animation: lights-out 1.2s;
+}
+
+.cutaway { position: relative; grid-area: cutaway }
+
+.receipt {
+  position: relative;
+  display: flex;
+  flex-wrap: wrap;
+  grid-area: receipt;
+  justify-content: center;
+  gap: 0.5rem 0;
+  margin: 0;
+  padding: 0.75rem 0.25rem;
+}
+
+.receipt li {
+  display: grid;
+  flex: 1 0 4.4rem;
+  grid-template-rows: 2.9rem auto;
+  place-items: center;
+  max-width: 6.5rem;
+  margin: 0;
+  color: var(--faint);
+  font-size: 0.78rem;
+  text-align: center;
+}
+
+.receipt .banked { color: var(--gold); font-weight: 700 }
+.receipt li:not(.banked) .token { opacity: 0.55 }
+
+.statement { display: grid; grid-area: statement; grid-auto-rows: max-content; align-content: safe center; gap: 0.8rem; padding: 1.25rem; overflow-y: auto; background: var(--panel) }
+.statement h2 { font: 700 1.45rem var(--font-heading); letter-spacing: 0 }
+.statement .primary { height: 3rem; font-size: 1.05rem; font-weight: 700 }
+.total { display: flex; justify-content: space-between; margin: 0; font-size: 1.2rem }
+.total strong { color: var(--gold) }
 
 @keyframes lights-out { from { opacity: 0 } }
 
 @media (max-width: 860px) and (orientation: portrait) {
+  .ending { display: block }
+  .cutaway { aspect-ratio: 1280 / 740 }
   .dock { flex-direction: column; align-items: stretch; height: 12rem; padding: 0.75rem }
   .remark { font-size: 1.02rem }
   .buttons { width: auto; height: 5.25rem }

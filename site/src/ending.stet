@@ -7,6 +7,7 @@ import ./picture/easel
 import ./picture/heap { Heap }
 import ./rules/plane { Point }
 import ./savings
+import ./statement { Receipt, Statement }
 
 // By this time the last of tonight's coins has landed.
 const settled_seconds = 6.0
@@ -14,6 +15,8 @@ const settled_seconds = 6.0
 pub view Ending() {
   <div class="ending">
     <Cutaway/>
+    <Receipt/>
+    <Statement/>
   </div>
 }
 

@@ -1,5 +1,5 @@
 import test_tabs { BrowserTab, css, wait }
-import ./helpers { lead_into_crack, open_game, waste_coins }
+import ./helpers { lead_into_crack, open_game, pixel, text_of, waste_coins }
 
 with test_tabs
 
@@ -12,8 +12,40 @@ fn play_an_evening() -> BrowserTab {
   tab
 }
 
+fn has_coins_on_the_floor(tab: BrowserTab) -> Bool {
+  canvas = tab.bounding_box(css("canvas"))
+  y = canvas.height / 2.0 + 290.0 * canvas.width / 1280.0
+  [-10.0, -5.0, 0.0, 5.0, 10.0].any(x => pixel(tab, canvas.width / 2.0 + x, y).r > 200)
+}
+
 test "the evening ends with a cutaway of the hoard" {
   set_time_limit(5m)
   tab = play_an_evening()
   expect tab.name_of(css("canvas")) == "The sofa cut open, with 167 coins inside"
+  expect text_of(tab, ".statement h2") == "You banked $0.05 of $2.31"
+  expect text_of(tab, "tbody td")
+    == [
+      "Pennies|88|$0.88", "Nickels|28|$1.40", "Dimes|34|$3.40",
+      "Quarters|16|$4.00", "Half dollars|1|$0.50", "Dollars|0|$0.00",
+    ].join("|")
+  expect text_of(tab, ".total strong") == "$10.18"
+  expect text_of(tab, ".receipt .token") == "5|10|25|1|50|10|25|$1|5"
+  expect text_of(tab, ".receipt .place") == "Banked" + "|On the rug".repeat(8)
+
+  // The picture is of the saved hoard, so it empties when that does.
+  expect has_coins_on_the_floor(tab)
+  tab.store(:local, "hoard", `{"coins":[]}`)
+  wait(500ms)
+  expect not has_coins_on_the_floor(tab)
+}
+
+test "another evening starts with a full purse, and keeps the balance" {
+  set_time_limit(5m)
+  tab = play_an_evening()
+  tab.press_in("Another evening", "space")
+  expect text_of(tab, ".dock h2") == "Coin 1 of 9 · 7:00 pm · The news"
+  expect text_of(tab, ".figures dd") == "$0.00|$10.18"
+  wait(1s)
+  lead_into_crack(tab)
+  expect text_of(tab, ".figures dd") == "$0.05|$10.23"
 }

@@ -37,6 +37,8 @@ pub fn steer() -> Lean {
   if @evening.upright_coin() is some(roller) { controls.steer(roller) } else { 0.0 }
 }
 
+pub fn start_again() { @evening = Evening() }
+
 pub fn choose(index: Size) { @evening.choose(index) }
 
 pub fn launch() {

@@ -15,6 +15,8 @@ var listener = shortcuts.Listener()
 
 // The keys that lean are held down, so they can't be shortcuts.
 pub fn press(key: KeyEvent) {
+  if game.is_over { return }
+
   if controls.lean_for_key(key.code) is some(lean) and not (key.ctrl or key.alt or key.meta) {
     key.prevent_default()
     controls.hold(:keyboard(key.code), lean)
