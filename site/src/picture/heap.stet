@@ -56,7 +56,16 @@ fn mark_arrivals(edit coins: List<HeapedCoin>, deposits: [Outcome]) {
   for turn, deposit in reverse deposits {
     found = coins.find_last_where(heaped => heaped.coin == deposit.coin and heaped.arrival is none)
     if found is some(index) and deposit.fate is :banked(seam) {
+      land_under(edit coins, index, seam)
       coins[index].arrival = (seam, turn)
     }
   }
+}
+
+// Trades places with the top coin of the mound that's under a crack.
+fn land_under(edit coins: List<HeapedCoin>, index: Int, seam: Seam) {
+  top = coins.find_last_where(
+    heaped => heaped.arrival is none and (heaped.at.x - chute_x(seam)).abs() < 70.0
+  ) else return
+  (coins[index].at, coins[top].at) = (coins[top].at, coins[index].at)
 }

@@ -18,3 +18,8 @@ test "just the coins that were banked tonight drop in, each from its own crack" 
   arrivals = Heap([:dime, :dime, :half, :dime], tonight).coins.map(heaped => heaped.arrival)
   expect arrivals == [none, some((Seam.left, 0)), none, some((Seam.right, 1))]
 }
+
+test "a coin lands under the crack that it fell through" (seam: Seam) {
+  heap = Heap(List.filled(166, Coin.penny) + [Coin.half], [outcome(:half, :banked(seam))])
+  expect heap.coins[166].at.x.is_near([380.0, 640.0, 900.0][Int(seam)], 70.0)
+}

@@ -1,20 +1,23 @@
 // The sofa's savings. Only the coins are kept, so there's no stored balance that could drift.
 import json { Json }
+import random
 import ./coin { Coin, total_cents }
 import ./fate { Outcome }
 
 // What fell into the cracks in the years before anyone was aiming.
-const old_savings: List<Coin> = List.filled(88, Coin.penny)
-  + List.filled(27, Coin.nickel)
-  + List.filled(34, Coin.dime)
-  + List.filled(16, Coin.quarter)
-  + [Coin.half]
+fn old_savings() -> List<Coin> {
+  var coins = List<Coin>(), rng = random.new(1987)
+  counts: List<(Coin, Int)> = [(:penny, 88), (:nickel, 27), (:dime, 34), (:quarter, 16), (:half, 1)]
+  for (coin, count) in counts { coins.grow_by(count, coin) }
+  rng.shuffle(edit coins)
+  coins
+}
 
 // The coins are in the order that they fell.
 pub type Hoard { pub readonly coins: List<Coin> }
 pub Hoard is Json
 
-pub fn Hoard.new() -> Hoard { Hoard { coins: old_savings } }
+pub fn Hoard.new() -> Hoard { Hoard { coins: old_savings() } }
 
 pub fn Hoard.balance(self) -> Int {
   claim result == face_value(@coins)
