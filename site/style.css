@@ -33,6 +33,7 @@ main {
 main > header { display: flex; align-items: center; gap: 0.25rem 1.5rem; padding: 0.5rem 1.25rem }
 h1 { margin: 0 auto 0 0; font-size: 1.5rem; font-style: italic; white-space: nowrap }
 
+.tools { display: flex }
 .figures { display: flex; gap: 1.25rem; margin: 0 }
 .figures div { display: flex; align-items: baseline; gap: 0.45rem }
 .figures dt { margin: 0; color: var(--faint); font-size: 0.85rem; font-weight: 400; white-space: nowrap }
@@ -42,6 +43,23 @@ h1 { margin: 0 auto 0 0; font-size: 1.5rem; font-style: italic; white-space: now
 .stage { position: relative; flex: 1; min-height: 0 }
 canvas { position: absolute; width: 100%; height: 100% }
 .stage canvas { touch-action: none; cursor: crosshair }
+
+.hint {
+  position: absolute;
+  inset: auto 0.75rem 4%;
+  width: fit-content;
+  margin: 0 auto;
+  padding: 0.6rem 1.2rem;
+  border-radius: 1.4rem;
+  background: rgb(30 21 38 / 0.92);
+  text-align: center;
+  pointer-events: none;
+}
+
+.hint strong, .help strong { color: var(--gold) }
+kbd { border-color: var(--faint); background: var(--panel); color: var(--cream) }
+.help ul { display: grid; gap: 0.5rem; margin: 1rem 0; padding: 0; list-style: none }
+.help .primary { width: 100%; margin-top: 1rem }
 
 h2 { margin: 0; font: 600 0.8rem var(--font-sans); letter-spacing: 0.04em; color: var(--gold) }
 
@@ -109,12 +127,31 @@ h2 { margin: 0; font: 600 0.8rem var(--font-sans); letter-spacing: 0.04em; color
 .receipt li:not(.banked) .token { opacity: 0.55 }
 
 .statement { display: grid; grid-area: statement; grid-auto-rows: max-content; align-content: safe center; gap: 0.8rem; padding: 1.25rem; overflow-y: auto; background: var(--panel) }
-.statement h2 { font: 700 1.45rem var(--font-heading); letter-spacing: 0 }
+.statement h2, .help h2 { font: 700 1.45rem var(--font-heading); letter-spacing: 0 }
 .statement .primary { height: 3rem; font-size: 1.05rem; font-weight: 700 }
 .total { display: flex; justify-content: space-between; margin: 0; font-size: 1.2rem }
 .total strong { color: var(--gold) }
 
 @keyframes lights-out { from { opacity: 0 } }
+
+@media (max-width: 720px) {
+  main > header { flex-wrap: wrap; gap: 0 0.5rem; padding: 0.4rem 0.75rem }
+  h1 { font-size: 1.2rem }
+}
+
+@media (max-width: 600px) {
+  .figures { order: 1; width: 100% }
+}
+
+/* A phone on its side needs all the height that it can get for the sofa. */
+@media (max-height: 480px) {
+  main > header { padding-block: 0 }
+  .dock { gap: 0.75rem; height: 4.25rem; padding: 0.25rem 0.75rem }
+  .remark { margin: 0; font-size: 0.85rem }
+  .buttons { width: 17rem; height: 3.25rem }
+  .choice > span:last-child { display: none }
+  .hint { padding-block: 0.2rem; font-size: 0.8rem }
+}
 
 @media (max-width: 860px) and (orientation: portrait) {
   .ending { display: block }

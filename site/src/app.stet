@@ -1,6 +1,7 @@
 import ./dock { Dock }
 import ./ending { Ending }
 import ./game
+import ./help { Help }
 import ./keyboard
 import ./stage { Stage }
 import ./top_bar { TopBar }
@@ -14,5 +15,6 @@ view Page() {
       <Stage/>
       <Dock/>
     }
+    if game.is_paused { <Help/> }
   </main>
 }

@@ -1,4 +1,4 @@
-import test_tabs { css, wait }
+import test_tabs { css, open_blank_tab, wait }
 import ./helpers { comes_to_say, lead_into_crack, open_game, pixel, text_of }
 
 with test_tabs
@@ -63,4 +63,19 @@ test "rolling twice spends one coin" {
   expect comes_to_say(tab, "The nickel went over the edge.")
   wait(3s)
   expect tab.is_visible("Dime") and tab.is_visible("Quarter") and tab.is_visible("Penny")
+}
+
+test "the page fits a phone, and a touch that's canceled stops leaning" {
+  tab = open_blank_tab()
+  tab.add_touch_screen()
+  tab.resize(360, 700)
+  tab.visit("/")
+  tab.set_frame_rate(4)
+  expect not tab.overflows_horizontally(css("html"))
+  tab.tap("Roll")
+  wait(1s)
+  tab.finger_down("Lean left", 20.0, 20.0)
+  expect text_of(tab, ".held") == "Lean left"
+  tab.cancel_touch()
+  expect tab.count(css(".held")) == 0
 }

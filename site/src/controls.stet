@@ -3,8 +3,9 @@ import ./rules/plane { Point }
 import ./rules/roller { Roller }
 import ./rules/turning { Lean }
 
-// Each key or button that's down, and the way that it leans the coin.
 pub type Control = keyboard(code: Text) | button(pointer: Int)
+
+// Each key or button that's down, and the way that it leans the coin.
 var held = Map<Control, F64>()
 
 // The place on the seat that the pointer is held on.
@@ -13,6 +14,8 @@ var target: Point? = none
 pub fn hold(control: Control, lean: Lean) { @held[control] = lean }
 
 pub fn release(control: Control) { _ = @held.swap_remove(control) }
+
+pub fn release_all() { @held.clear() }
 
 pub fn release_buttons() { @held.retain((control, _) => control is :keyboard(_)) }
 
@@ -29,12 +32,4 @@ pub table lean_for_key(code: Str) -> Lean? {
   "ArrowLeft" or "KeyA"  => -1.0
   "ArrowRight" or "KeyD" => 1.0
   else                   => none
-}
-
-// A key that's let go in another window is never reported.
-task release_on_leaving {
-  loop {
-    await Window.wait_for(["blur"])
-    @held.clear()
-  }
 }

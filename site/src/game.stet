@@ -9,10 +9,11 @@ import ./savings
 const longest_frame = 0.25
 
 pub var evening = Evening()
+pub var is_paused = false
 pub live is_over = @evening.phase is :over
 
 task keep_time {
-  run while not @is_over
+  run while not @is_over and not @is_paused
 
   var last_frame = await Window.next_frame(), seconds_owed = 0.0
   loop {
@@ -25,6 +26,22 @@ task keep_time {
     }
   }
 }
+
+// A key that's let go in another window is never reported, and a coin shouldn't roll on unwatched.
+task pause_on_leaving {
+  loop {
+    await Window.wait_for(["blur", "visibilitychange"])
+    controls.release_all()
+    if @evening.phase is :rolling(_) { pause() }
+  }
+}
+
+pub fn pause() {
+  @is_paused = true
+  controls.release_all()
+}
+
+pub fn resume() { @is_paused = false }
 
 fn step() {
   recorded = @evening.outcomes.size

@@ -2,20 +2,22 @@ import widgets/shortcuts { Command }
 import ./controls
 import ./game
 
-pub type Order = roll | choose(Size)
+pub type Order = roll | choose(Size) | pause
 
 pub const commands: List<Command<Order>> = [
   Command { id: Order.roll, label: "Roll the coin", keys: "space" },
   Command { id: Order.choose(0), label: "Choose the first coin", keys: "1" },
   Command { id: Order.choose(1), label: "Choose the second coin", keys: "2" },
   Command { id: Order.choose(2), label: "Choose the third coin", keys: "3" },
+  Command { id: Order.pause, label: "Pause", keys: "p" },
 ]
 
 var listener = shortcuts.Listener()
 
 // The keys that lean are held down, so they can't be shortcuts.
 pub fn press(key: KeyEvent) {
-  if game.is_over { return }
+  // The statement needs these keys for its button and for scrolling.
+  if game.is_over and key.code is "Space" | "ArrowLeft" | "ArrowRight" { return }
 
   if controls.lean_for_key(key.code) is some(lean) and not (key.ctrl or key.alt or key.meta) {
     key.prevent_default()
@@ -31,5 +33,6 @@ fn obey(order: Order) {
   match order {
     :roll => game.launch()
     :choose(index) => game.choose(index)
+    :pause => game.pause()
   }
 }

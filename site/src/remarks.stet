@@ -25,11 +25,11 @@ fn verdict(coin: Coin, fate: Fate?) -> Text {
 }
 
 table farewell(percent_banked: Int, has_deposit: Bool) -> Str {
-  _ | false => "Nothing tonight. Never mind. I am a sofa, and I can wait."
-  100 | _ => "Every last coin. I may have myself reupholstered."
-  60..=99 | _ => "A splendid evening. I shall jingle when they sit down."
-  25..=59 | _ => "A sound return. The armchair has nothing like it."
-  _ | _ => "It all adds up. That is how I got where I am."
+  _       | false => "Nothing tonight. Never mind. I am a sofa, and I can wait."
+  100     | _     => "Every last coin. I may have myself reupholstered."
+  60..=99 | _     => "A splendid evening. I shall jingle when they sit down."
+  25..=59 | _     => "A sound return. The armchair has nothing like it."
+  _       | _     => "It all adds up. That is how I got where I am."
 }
 
 pub fn whereabouts(fate: Fate) -> Text {
@@ -41,7 +41,9 @@ pub fn whereabouts(fate: Fate) -> Text {
   }
 }
 
-expect [Fate.pocketed(:gran), Fate.grabbed(:pip)].map(whereabouts) == ["Gran's pocket", "Pip has it"]
+expect [Fate.pocketed(:gran), Fate.grabbed(:pip)].map(whereabouts)
+  == ["Gran's pocket", "Pip has it"]
+
 expect verdict(:half, :banked(:left)) == "One half dollar, received with thanks."
 expect verdict(:dime, :grabbed(:cat)).starts_with("The cat grabbed the dime.")
 expect verdict(:dime, :pocketed(:walt)).starts_with("The dime rolled into Walt's pocket.")

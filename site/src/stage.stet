@@ -7,6 +7,8 @@ import ./picture/easel
 import ./picture/scene { draw_scene, focus_of }
 import ./rules/plane { Point, point }
 
+live is_before_first_roll = game.evening.show_number == 0 and game.evening.phase is :choosing(_)
+
 pub view Stage() {
   // The pixel that the pointer is held on. What's under it changes as the camera moves.
   var pressed: Point? = none
@@ -45,5 +47,14 @@ pub view Stage() {
       on.pointercancel={@pressed = none}
       on.contextmenu.prevent={}
     ></canvas>
+    if @is_before_first_roll {
+      <p class="hint">
+        <strong>"Press and hold on the seat"</strong>
+        " to lead the coin into the gold crack."
+        <span class="wide-only">
+          " Or roll with " <kbd>"Space"</kbd> " and lean with " <kbd>"←"</kbd> " " <kbd>"→"</kbd>
+        </span>
+      </p>
+    }
   </div>
 }

@@ -1,6 +1,6 @@
 // The sofa's accounts at the end of the evening.
-import extra/data_table
 import fields
+import extra/data_table
 import ./dock { Token }
 import ./game
 import ./remarks { remark, whereabouts }
@@ -39,7 +39,11 @@ pub view Statement() {
 pub view Receipt() {
   <ul class="receipt" aria-label="Tonight's coins">
     for index, outcome in game.evening.outcomes key index {
-      <ReceiptLine coin={outcome.coin} place={whereabouts(outcome.fate)} class.banked={outcome.fate is :banked(_)}/>
+      <ReceiptLine
+        coin={outcome.coin}
+        place={whereabouts(outcome.fate)}
+        class.banked={outcome.fate is :banked(_)}
+      />
     }
     for index, flat in game.evening.flat_coins key index {
       <ReceiptLine coin={flat.coin} place="On the seat"/>

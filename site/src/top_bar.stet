@@ -1,3 +1,4 @@
+import icons { Icon }
 import ./game
 import ./rules/coin { dollars }
 import ./savings
@@ -13,5 +14,10 @@ pub view TopBar() {
         <dt>"Sofa's balance"</dt><dd class="balance">{dollars(savings.hoard.balance())}</dd>
       </div>
     </dl>
+    <div class="tools">
+      <button class="ghost icon" aria-label="Pause and help" on.click={game.pause()}>
+        <Icon name={icons.circle_question_mark}/>
+      </button>
+    </div>
   </header>
 }
