@@ -4,6 +4,7 @@ import ./rules/evening { Evening }
 import ./rules/plane { tick }
 import ./rules/turning { Lean }
 import ./savings
+import ./sound
 
 // A hidden tab gets no frames, and the game shouldn't race to make up for them.
 const longest_frame = 0.25
@@ -36,6 +37,12 @@ task pause_on_leaving {
   }
 }
 
+task sound_the_alarm {
+  run while @evening.sofa.sitters.any(sitter => sitter.hand.is_after_coin())
+
+  sound.play_alarm()
+}
+
 pub fn pause() {
   @is_paused = true
   controls.release_all()
@@ -45,8 +52,13 @@ pub fn resume() { @is_paused = false }
 
 fn step() {
   recorded = @evening.outcomes.size
+  roller = @evening.roller()
   @evening.step(steer())
-  for outcome in @evening.outcomes[recorded..] { savings.record(outcome) }
+  if roller is some(before) and @evening.roller() is some(after) { sound.play_roll(before, after) }
+  for outcome in @evening.outcomes[recorded..] {
+    savings.record(outcome)
+    sound.play_fate(outcome.fate)
+  }
 }
 
 // The lean that the player is asking for.
@@ -62,4 +74,5 @@ pub fn launch() {
   // The lean buttons go away between shows, and can't then report that they've been let go.
   if @evening.phase is :choosing(_) { controls.release_buttons() }
   @evening.launch()
+  sound.wake()
 }

@@ -1,8 +1,9 @@
 import widgets/shortcuts { Command }
 import ./controls
 import ./game
+import ./sound
 
-pub type Order = roll | choose(Size) | pause
+pub type Order = roll | choose(Size) | pause | mute
 
 pub const commands: List<Command<Order>> = [
   Command { id: Order.roll, label: "Roll the coin", keys: "space" },
@@ -10,6 +11,7 @@ pub const commands: List<Command<Order>> = [
   Command { id: Order.choose(1), label: "Choose the second coin", keys: "2" },
   Command { id: Order.choose(2), label: "Choose the third coin", keys: "3" },
   Command { id: Order.pause, label: "Pause", keys: "p" },
+  Command { id: Order.mute, label: "Turn the sound off or on", keys: "m" },
 ]
 
 var listener = shortcuts.Listener()
@@ -34,5 +36,6 @@ fn obey(order: Order) {
     :roll => game.launch()
     :choose(index) => game.choose(index)
     :pause => game.pause()
+    :mute => sound.toggle()
   }
 }

@@ -2,6 +2,7 @@ import icons { Icon }
 import ./game
 import ./rules/coin { dollars }
 import ./savings
+import ./sound
 
 live cents_tonight = game.evening.cents_banked()
 
@@ -15,6 +16,14 @@ pub view TopBar() {
       </div>
     </dl>
     <div class="tools">
+      <button
+        class="ghost icon"
+        aria-label="Mute"
+        aria-pressed={sound.is_muted}
+        on.click={sound.toggle()}
+      >
+        <Icon name={if sound.is_muted { icons.volume_x } else { icons.volume_2 }}/>
+      </button>
       <button class="ghost icon" aria-label="Pause and help" on.click={game.pause()}>
         <Icon name={icons.circle_question_mark}/>
       </button>
