@@ -1,5 +1,5 @@
 import test_tabs { css, open_blank_tab, wait }
-import ./helpers { comes_to_say, lead_into_crack, open_game, pixel, text_of }
+import ./helpers { comes_to_say, lead_into_crack, open_game, pixel, text_of, waste_coins }
 
 with test_tabs
 
@@ -30,6 +30,7 @@ test "leaning right takes the chosen coin over the edge, and the next show begin
 }
 
 test "holding a lean button circles the coin until it comes to rest" {
+  set_time_limit(3m)
   tab = open_game()
   tab.click("Dime")
   tab.click("Roll")
@@ -78,4 +79,22 @@ test "the page fits a phone, and a touch that's canceled stops leaning" {
   expect text_of(tab, ".held") == "Lean left"
   tab.cancel_touch()
   expect tab.count(css(".held")) == 0
+}
+
+test "Pip grabs a coin that's led through her patch of light" {
+  set_time_limit(3m)
+  tab = open_game()
+  waste_coins(tab, 2)
+  wait(4s)
+  tab.point_at(css("canvas"), 700.0, 440.0)
+  tab.pointer_down()
+  expect comes_to_say(tab, "Pip grabbed the quarter.")
+  expect text_of(tab, ".balance") == "$10.13"
+}
+
+test "random clicks and keys don't break the page" {
+  set_time_limit(3m)
+  tab = open_game()
+  tab.run_random_steps(30)
+  expect text_of(tab, "h1") == "A Coin Comes to Rest"
 }

@@ -13,6 +13,13 @@ live sofa_says = remark(game.evening)
 live choices: List<Coin> = game.evening.choices()
 live choice: Int? = if game.evening.phase is :choosing(index) { index } else { none }
 
+// The lean buttons go away between shows, and can't then report that they've been let go.
+task release_lean_buttons {
+  run while @choice is not none
+
+  controls.release_buttons()
+}
+
 pub view Dock() {
   live listing = "{start_time(@show_number)} · {shows[@show_number].title}"
 

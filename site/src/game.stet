@@ -71,8 +71,6 @@ pub fn start_again() { @evening = Evening() }
 pub fn choose(index: Size) { @evening.choose(index) }
 
 pub fn launch() {
-  // The lean buttons go away between shows, and can't then report that they've been let go.
-  if @evening.phase is :choosing(_) { controls.release_buttons() }
   @evening.launch()
   sound.wake()
 }

@@ -27,7 +27,7 @@ pub view Help() {
         "That's where a sitter can both see and reach you."
       </li>
     </ul>
-    <shortcuts.Sheet commands={keyboard.commands}/>
+    <shortcuts.Sheet commands={keyboard.commands} class="wide-only"/>
     <button class="primary" on.click={game.resume()}>"Carry on"</button>
   </dialog.Dialog>
 }

@@ -24,6 +24,17 @@ test "a pause stops the coin, and forgets a key that's let go meanwhile" {
   expect comes_to_say(tab, "The nickel went over the edge.")
 }
 
+test "a pause forgets the pointer too" {
+  tab = open_game()
+  tab.point_at(css("canvas"), 200.0, 735.0)
+  tab.pointer_down()
+  tab.press("p")
+  wait(500ms)
+  tab.press("escape")
+  wait(2s)
+  expect text_of(tab, ".remark").starts_with("One more deposit")
+}
+
 test "leaving the page pauses a roll, but not a choice" {
   tab = open_game()
   tab.hide()

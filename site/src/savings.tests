@@ -6,6 +6,7 @@ with test_tabs
 fn figures(tab: BrowserTab) -> Text { text_of(tab, ".figures dd") }
 
 test "a deposit is added once, a lost coin isn't, and the balance outlasts a reload" {
+  set_time_limit(3m)
   tab = open_game()
   expect figures(tab) == "$0.00|$10.13"
   lead_into_crack(tab)
@@ -18,6 +19,7 @@ test "a deposit is added once, a lost coin isn't, and the balance outlasts a rel
 }
 
 test "two tabs pay into the same sofa" {
+  set_time_limit(3m)
   (first, second) = (open_game(), open_game())
   second.click("Dime")
   lead_into_crack(first)

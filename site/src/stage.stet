@@ -13,6 +13,13 @@ pub view Stage() {
   // The pixel that the pointer is held on. What's under it changes as the camera moves.
   var pressed: Point? = none
 
+  // The canvas can't hear a pointer that's let go while the help covers it.
+  task release_on_pause {
+    run while game.is_paused
+
+    @pressed = none
+  }
+
   fn paint(canvas: HTMLCanvasElement) {
     pen = canvas.get_context("2d") else return
     var focus_x = 0.0, clock = game.evening.clock

@@ -22,12 +22,12 @@ pub fn draw_cushions(pen: Pen, seat: Seat, clock: F64) {
   }
 
   line(pen, draped(seat, point(0.0, 0.0), point(seat_width, 0.0)), 7, "rgb(6 30 36 / 0.55)")
-  for valley in seat.valleys { shade_valley(pen, seat, valley) }
+  for valley in seat.valleys { shade_valley(pen, valley) }
   for crack in seat.cracks { draw_crack(pen, seat, crack, clock) }
 }
 
 // A straight line on the seat, as it's drawn once it has been laid over the cloth.
-pub fn draped(seat: Seat, from: Point, to: Point) -> List<Point> {
+fn draped(seat: Seat, from: Point, to: Point) -> List<Point> {
   List.filled_by(17, step => on_seat(seat, from.mix(to, F64(step) / 16.0)))
 }
 
@@ -85,7 +85,7 @@ fn draw_front(pen: Pen, seat: Seat, left: F64, right: F64) {
   line(pen, edge, 4, piping)
 }
 
-fn shade_valley(pen: Pen, seat: Seat, valley: Valley) {
+fn shade_valley(pen: Pen, valley: Valley) {
   if valley.depth <= 0.0 { return }
 
   size = valley.spread * 1.5

@@ -47,7 +47,8 @@ pub fn draw_sight(pen: Pen, seat: Seat, sitter: Sitter) {
 }
 
 // Dots the next second of a coin's path, if the lean is held and nobody moves.
-pub fn draw_forecast(pen: Pen, sofa: Sofa, take roller: Roller, steer: Lean) {
+pub fn draw_forecast(pen: Pen, sofa: Sofa, start: Roller, steer: Lean) {
+  var roller = start
   for dot in 0..12 {
     for _ in 0..10 { sofa.carry(edit roller, steer) }
     if roller.is_rattling() { return }

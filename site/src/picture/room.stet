@@ -18,7 +18,7 @@ pub fn draw_room(pen: Pen, frame: Frame, minutes: Int) {
   placed(pen, point(1185.0, 120.0), () => draw_lamp(pen))
 }
 
-pub fn draw_walls(pen: Pen, frame: Frame) {
+fn draw_walls(pen: Pen, frame: Frame) {
   (left, top) = (frame.corner.x, frame.corner.y)
   box(pen, left, top, frame.size.x, frame.size.y, "#3d2a4b")
   var x = (left / stripe_gap).floor() * stripe_gap
