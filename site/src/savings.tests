@@ -1,5 +1,5 @@
-import test_tabs { BrowserTab, wait }
-import ./helpers { lead_into_crack, open_game, text_of, waste_coins }
+import test_tabs { BrowserTab, css, wait }
+import ./helpers { comes_to_say, lead_into_crack, open_game, text_of, waste_coins }
 
 with test_tabs
 
@@ -16,6 +16,26 @@ test "a deposit is added once, a lost coin isn't, and the balance outlasts a rel
   expect figures(tab) == "$0.05|$10.18"
   tab.reload()
   expect figures(tab) == "$0.00|$10.18"
+}
+
+test "a coin at rest is added to the balance when the next one knocks it in" {
+  set_time_limit(3m)
+  tab = open_game()
+  tab.click("Dime")
+  tab.click("Roll")
+  wait(2.5s)
+  tab.key_down("left")
+  expect comes_to_say(tab, "Oh dear.")
+  wait(1s)
+  tab.key_up("left")
+  wait(5s)
+  expect figures(tab) == "$0.00|$10.13"
+
+  tab.click("Quarter")
+  tab.point_at(css("canvas"), 395.0, 515.0)
+  tab.pointer_down()
+  expect comes_to_say(tab, "One quarter, received")
+  expect figures(tab) == "$0.35|$10.48"
 }
 
 test "two tabs pay into the same sofa" {

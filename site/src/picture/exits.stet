@@ -30,7 +30,7 @@ pub fn draw_exit(pen: Pen, seat: Seat, outcome: Outcome, clock: F64) {
   }
 
   if outcome.fate is :banked(_) { draw_fountain(pen, at, age) }
-  draw_caption(pen, outcome, at - point(0.0, 45.0 + 45.0 * ramp(age, 0.0, 0.6)))
+  draw_caption(pen, outcome, at - point(0.0, 50.0 + 60.0 * age))
   pen.global_alpha = 1
 }
 
