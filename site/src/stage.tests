@@ -1,6 +1,6 @@
 // These read the picture back, at places that were worked out by hand from the seat's measurements.
 import test_tabs { BrowserTab, wait }
-import ./helpers { open_game, pixel, waste_coins }
+import ./helpers { comes_to_say, open_game, pixel, waste_coins }
 
 with test_tabs
 
@@ -34,4 +34,40 @@ test "the light ends at Walt's reach, and goes out when he shuts his eyes" {
   expect pixel(tab, 1012.0, 535.0).r > 85 and pixel(tab, 1012.0, 567.0).r < 70
   wait(7s)
   expect pixel(tab, 1012.0, 535.0).r < 70
+}
+
+fn has_bright_mark(tab: BrowserTab, left: F64, top: F64) -> Bool {
+  for column in 0..5 {
+    for row in 0..7 {
+      if pixel(tab, left + 3.0 * F64(column), top + 4.0 * F64(row)).r > 190 { return true }
+    }
+  }
+
+  false
+}
+
+test "the dots ahead of the coin bend the way that it's leaned" {
+  tab = open_game()
+  expect not has_bright_mark(tab, 225.0, 578.0)
+  tab.key_down("right")
+  wait(250ms)
+  expect has_bright_mark(tab, 225.0, 578.0)
+}
+
+test "Gran's pocket is drawn on the side of her snacks" {
+  tab = open_game()
+  expect is_hole(tab, 352.0, 463.0) and not is_hole(tab, 224.0, 463.0)
+}
+
+test "a coin at rest is still on the seat in the next show" {
+  set_time_limit(3m)
+  tab = open_game()
+  expect not has_bright_mark(tab, 352.0, 555.0)
+  tab.click("Dime")
+  tab.click("Roll")
+  wait(2.5s)
+  tab.key_down("left")
+  expect comes_to_say(tab, "The dime has come to rest.")
+  wait(3s)
+  expect tab.is_visible("Roll") and has_bright_mark(tab, 352.0, 555.0)
 }
