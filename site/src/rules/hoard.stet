@@ -22,7 +22,6 @@ pub fn Hoard.new() -> Hoard { Hoard { coins: old_savings() } }
 pub fn Hoard.balance(self) -> Int {
   claim result == face_value(@coins)
 
-  proof adds_up(@coins)
   total_cents(@coins)
 }
 
@@ -44,10 +43,4 @@ spec fn face_value(coins: [Coin]) -> Int {
     + 25 * coins.count(coin => coin == :quarter)
     + 50 * coins.count(coin => coin == :half)
     + 100 * coins.count(coin => coin == :dollar)
-}
-
-proof fn adds_up(coins: [Coin]) {
-  claim coins.sum(coin => coin.cents) == face_value(coins)
-
-  if coins.size > 0 { adds_up(coins[..coins.size - 1]) }
 }

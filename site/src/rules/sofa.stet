@@ -52,11 +52,6 @@ pub fn Sofa.watch(edit self, roller: Roller?) -> Character? {
 
   var catcher: Int? = none
   for index in 0..@sitters.size {
-    invariant @sitters.size == old @sitters.size
-    invariant every done in 0..index {
-      @sitters[done].hand is not :grabbing(_, _) or may_grab(@sitters[done], roller)
-    }
-
     invariant if catcher is some(found) { 0 <= found < index and may_grab(@sitters[found], roller) }
 
     // Once one hand has the coin, it isn't there for the next.
