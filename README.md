@@ -20,7 +20,7 @@ Choose a coin, and pick your moment. Press and hold on the seat, and the coin ro
 ## The rules that it keeps
 
 **A coin's turn always follows from its lean, size and speed.**
-- Proved: in every tick of a roll, the heading changes by just what one law gives, which is lean divided by radius and speed. A slope or a bump can only change the lean and the speed, or nudge the coin aside. A coin never turns against its lean, and a slower or smaller one turns at least as fast.
+- Proved: in every tick of a roll, the heading changes by just what one law gives, which is lean divided by radius and speed. Not even a slope or a bump turns it in any other way. A coin never turns against its lean, and a slower or smaller one turns at least as fast.
 - Only tested: how the controls, slopes and bumps change the lean and speed, that a coin travels along its heading, and the last spiral.
 
 **A sitter grabs only for a coin in view and within reach.**
