@@ -1,5 +1,5 @@
 // These read the picture back, at places that were worked out by hand from the seat's measurements.
-import test_tabs { BrowserTab, wait }
+import test_tabs { BrowserTab, css, wait }
 import ./helpers { comes_to_say, open_game, pixel, waste_coins }
 
 with test_tabs
@@ -70,4 +70,25 @@ test "a coin at rest is still on the seat in the next show" {
   expect comes_to_say(tab, "The dime has come to rest.")
   wait(3s)
   expect tab.is_visible("Roll") and has_bright_mark(tab, 352.0, 555.0)
+}
+
+// Walt's sweater is orange, which a coin, its shadow and its dots are not.
+fn is_sweater(tab: BrowserTab, x: F64, y: F64) -> Bool {
+  color = pixel(tab, x, y)
+  color.r > 180 and color.b < 70
+}
+
+test "a coin that's led to Walt's collar stops at his side, and so do its dots" {
+  set_time_limit(3m)
+  tab = open_game()
+  tab.point_at(css("canvas"), 970.0, 300.0)
+  tab.pointer_down()
+  wait(6.5s)
+  expect has_bright_mark(tab, 895.0, 350.0)
+  for _ in 0..6 {
+    expect [938.0, 946.0, 954.0, 962.0].all(x => is_sweater(tab, x, 362.0))
+    wait(250ms)
+  }
+
+  expect is_silver(tab, 912.0, 358.0)
 }

@@ -1,6 +1,10 @@
 import ./plane { Point }
 import ./seat { seat_depth }
 
+fn one_coin_evening(show_number: Size, coin: Coin) -> Evening {
+  Evening { show_number, purse: [coin], stake: coin.cents }
+}
+
 fn waited(take evening: Evening, seconds: Int) -> Evening {
   for _ in 0..seconds * 120 { evening.step(0.0) }
   evening
@@ -31,7 +35,7 @@ fn route_to_crack(show: Show, lane: F64, swing: F64) -> List<Point> {
 
 fn can_be_banked(show_number: Size, coin: Coin) -> Bool {
   for seconds in 1..9 {
-    start = waited(Evening { show_number, purse: [coin], stake: coin.cents }, seconds)
+    start = waited(one_coin_evening(show_number, coin), seconds)
     for lane in [100.0, 75.0, 58.0] {
       for swing in [28.0, -28.0] {
         fate = steered(start, route_to_crack(start.show(), lane, swing))
@@ -110,4 +114,84 @@ test "however it's steered, an evening ends with every coin somewhere" (leans: [
 
   coins = evening.outcomes.map(outcome => outcome.coin) + evening.flat_coins.map(flat => flat.coin)
   expect coins.sorted_by(coin => coin.cents) == full_purse.sorted_by(coin => coin.cents)
+}
+
+// Every coin that has been rolled, and where it is or where it left the seat.
+fn places(evening: Evening) -> List<(Coin, Point)> {
+  var found = evening.flat_coins.map(flat => (flat.coin, flat.at))
+  if evening.roller() is some(roller) { found.push((roller.coin, roller.at)) }
+  found + evening.outcomes.map(outcome => (outcome.coin, outcome.at))
+}
+
+// This has the measurements written out, so that it doesn't share a mistake with the sofa's.
+fn is_clear(sofa: Sofa, coin: Coin, at: Point) -> Bool {
+  coin.radius <= at.x <= 320.0 - coin.radius
+    and coin.radius <= at.y
+    and sofa.sitters.all(sitter => {
+      half_width = sitter.seated * if sitter.who == :cat { 16.0 } else { 22.0 }
+      offset = point(at.x - 40.0 - 80.0 * F64(sitter.cushion), max(at.y - 20.0, 0.0))
+      offset.length() >= half_width - 1e-6
+    })
+}
+
+// Plays one tick, in which no coin may jump, or end up inside anything.
+fn step_smoothly(edit evening: Evening, steer: Lean) {
+  before = places(evening)
+  evening.step(steer)
+  for (coin, at) in places(evening) {
+    expect before.any(((other, from)) => other == coin and (at - from).length() <= 2.0)
+  }
+
+  if evening.roller() is some(roller) { expect is_clear(evening.sofa, roller.coin, roller.at) }
+  for flat in evening.flat_coins { expect is_clear(evening.sofa, flat.coin, flat.at) }
+}
+
+// Plays a roll to its end, with the pointer held on a place or with no lean, and returns its path.
+fn roll_smoothly(edit evening: Evening, pointer: Point?) -> List<Point> {
+  evening.launch()
+  var path = List<Point>()
+  while evening.roller() is some(roller) {
+    expect roller.seconds < 45.0
+    path.push(roller.at)
+    step_smoothly(edit evening, pointer.map(place => roller.lean_toward(place)) else 0.0)
+  }
+
+  path
+}
+
+const walts_collar = point(284.57, -24.19)
+
+test "a coin that's led along the back into Walt is held at the side that it came from" {
+  var evening = waited(Evening(), each(1, 4))
+  path = roll_smoothly(edit evening, walts_collar)
+  expect path.map(at => at.x).max() == 258.0
+}
+
+test "a coin that runs along the back into the cat is held at its side" {
+  var evening = waited(one_coin_evening(1, :quarter), 6)
+  path = roll_smoothly(edit evening, none)
+  expect path.has(point(56.0, 4.9)) and path.all(at => at.x >= 56.0)
+}
+
+test "with no lean, every coin rolls smoothly to its end in every show" {
+  set_time_limit(120s)
+  var start = one_coin_evening(each(0..shows.size), Coin.all[each(0..6)])
+  for _ in 1..=12 {
+    start = waited(start, 1)
+    var evening = copy start
+    _ = roll_smoothly(edit evening, none)
+  }
+}
+
+fn resting_place(show_number: Size, pointer: Point) -> Text {
+  var evening = waited(one_coin_evening(show_number, :quarter), 1)
+  _ = roll_smoothly(edit evening, pointer)
+  "{evening.flat_coins[0].at.x.to_fixed(6)}, {evening.flat_coins[0].at.y.to_fixed(6)}"
+}
+
+// These rolls meet no sitter. They scrape the back, an arm, and the corner between the two.
+test resting_place {
+  0, point(160.0, -30.0) => "184.996410, 4.954076"
+  0, point(340.0, 100.0) => "314.450451, 105.555311"
+  2, point(-20.0, -20.0) => "5.359386, 4.904218"
 }

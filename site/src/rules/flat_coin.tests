@@ -27,3 +27,11 @@ test "it slides into a deep valley" {
   at = after_sliding(FlatCoin { coin: :dime, at: point(220.0, 68.0) }, Sofa(), has_audience: true)
   expect at.y < 60.0
 }
+
+test "it stops at a sitter's side, even as it meets the back" {
+  var sofa = Sofa()
+  for _ in 0..120 { sofa.shift(shows[0]) }
+  var flat = FlatCoin { coin: :dime, at: point(257.9, 3.5), velocity: point(90.0, -30.0) }
+  flat.slide(sofa)
+  expect flat.at == point(258.0, 3.4) and flat.velocity == point(0.0, 0.0)
+}

@@ -39,3 +39,13 @@ test "the one who can see and reach a coin is the one who catches it" {
 test "a sitter never pushes a coin into the sofa's back" {
   expect cooking_show(2).contact(point(190.0, 4.0), 4.0)?.edge == point(178.0, 4.0)
 }
+
+test "a sitter slows a coin and tips it away, whether or not it's against the back" {
+  sofa = cooking_show(2)
+  var roller = Roller(:dime, point(177.9, each(3.4, 12.0)), -0.3)
+  var scraped = copy roller
+  sofa.carry(edit roller, 0.0)
+  scraped.roll(0.0, sofa.seat.slope(scraped.at))
+  scraped.scrape(point(178.0, max(scraped.at.y, 3.4)), point(-1.0, 0.0))
+  expect roller == scraped and roller.lean < -0.2 and roller.speed < 43.6
+}
