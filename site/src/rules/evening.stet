@@ -93,6 +93,9 @@ pub fn Evening.step(edit self, steer: Lean) {
 
   claim grew_fairly(old @outcomes, @outcomes, @sofa)
 
+  claim if @phase is :rolling(roller) { @sofa.has_room(roller.at, roller.coin.radius) }
+  claim every flat in @flat_coins { @sofa.has_room(flat.at, flat.coin.radius) }
+
   @clock += tick
   @sofa.shift(shows[@show_number])
   if @phase is :rolling(_) {

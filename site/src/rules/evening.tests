@@ -1,3 +1,4 @@
+import random
 import ./plane { Point }
 import ./seat { seat_depth }
 
@@ -180,6 +181,19 @@ test "with no lean, every coin rolls smoothly to its end in every show" {
     start = waited(start, 1)
     var evening = copy start
     _ = roll_smoothly(edit evening, none)
+  }
+}
+
+// The pointer is often behind the seat, which drives coins along the back and into its corners.
+test "wherever the pointer is held, no coin jumps or gets inside anything" (seed: u64) {
+  set_time_limit(120s)
+  var rng = random.new(seed), evening = Evening()
+  while evening.phase is not :over {
+    for _ in 0..rng.below(600) { step_smoothly(edit evening, 0.0) }
+    evening.choose(rng.below(3))
+    pointer = point(rng.float() * 360.0 - 20.0, rng.float() * 140.0 - 60.0)
+    _ = roll_smoothly(edit evening, pointer)
+    while evening.phase is :interval(_, _, _) { step_smoothly(edit evening, 0.0) }
   }
 }
 

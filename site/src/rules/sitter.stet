@@ -11,6 +11,7 @@ pub const pocket_radius = 8.0
 
 pub type Cushion = Int where 0 <= it < cushion_count
 pub type Routine = List<Activity> where it.size > 0
+pub type Share = F64 where 0.0 <= it <= 1.0
 
 // Where someone sits during a show, and what they do there, over and over.
 pub data Part { who: Character, cushion: Cushion, routine: Routine }
@@ -19,7 +20,7 @@ pub type Sitter {
   pub readonly who: Character,
   pub readonly cushion: Cushion = 0,
   // This is 0 for someone who's out of the room, and 1 once they've sat right down.
-  pub readonly seated: F64 = 0.0,
+  pub readonly seated: Share = 0.0,
   pub readonly activity: Activity = :watch,
   pub readonly pose: Pose = Pose {},
   pub readonly hand: Hand = :resting,

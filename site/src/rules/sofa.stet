@@ -1,5 +1,6 @@
 // The sofa with everyone on it, which is all that a coin can meet.
 import ./character { Character }
+import ./coin { Radius }
 import ./plane { Point, ease, point, tick }
 import ./roller { Roller, turned_lawfully }
 import ./seat { Seat, seat_width }
@@ -67,8 +68,21 @@ pub spec fn may_grab(sitter: Sitter, roller: Roller?) -> Bool {
     and sitter.sight().has_in_reach(coin.at)
 }
 
+// Whether a coin of this radius is outside the back, the arms and every sitter.
+pub spec fn Sofa.has_room(self, at: Point, radius: Radius) -> Bool {
+  not (at.x < radius or at.x > seat_width - radius or at.y < radius)
+    and every sitter in @sitters { not is_inside(sitter, at) }
+}
+
+// A coin that's held at someone's side may be a hair inside them, because of rounding.
+spec fn is_inside(sitter: Sitter, at: Point) -> Bool {
+  (at - sitter.spine_near(at)).length() < sitter.girth() - 0.001
+}
+
 // What a coin of this radius is pressed against: the back, an arm or a sitter.
-pub fn Sofa.contact(self, at: Point, radius: F64) -> Contact? {
+pub fn Sofa.contact(self, at: Point, radius: Radius) -> Contact? {
+  claim @has_room(result?.edge else at, radius)
+
   inside = point(at.x.clamp(radius, seat_width - radius), max(at.y, radius))
   if inside != at {
     return Contact { edge: inside, outward: (inside - at).normalize_or_zero() }
