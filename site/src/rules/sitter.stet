@@ -85,6 +85,8 @@ pub fn Sitter.girth(self) -> F64 {
   @seated * if @who == :cat { 16.0 } else { 22.0 }
 }
 
+pub fn Sitter.covers(self, at: Point) -> Bool { (at - @spine_near(at)).length() < @girth() }
+
 // There's a bowl behind each pair of cushions, so it's to the right (1) or the left (-1).
 pub fn Sitter.snack_side(self) -> F64 {
   if @cushion % 2 == 0 { 1.0 } else { -1.0 }

@@ -79,18 +79,21 @@ spec fn is_inside(sitter: Sitter, at: Point) -> Bool {
   (at - sitter.spine_near(at)).length() < sitter.girth() - 0.001
 }
 
-// What a coin of this radius is pressed against: the back, an arm or a sitter.
+// What a coin of this radius is pressed against: the back, an arm or a sitter. Where a sitter meets
+// the back, the edge is clear of both, and it's the sitter who tips the coin away.
 pub fn Sofa.contact(self, at: Point, radius: Radius) -> Contact? {
   claim @has_room(result?.edge else at, radius)
 
   inside = point(at.x.clamp(radius, seat_width - radius), max(at.y, radius))
-  if inside != at {
-    return Contact { edge: inside, outward: (inside - at).normalize_or_zero() }
+
+  // A cushion has two sitters for a moment, while one gets up and the other sits down.
+  in_the_way = @sitters.filter(sitter => sitter.covers(inside))
+  if in_the_way.max_by(sitter => sitter.girth()) is some(widest) {
+    spine = widest.spine_near(inside)
+    outward = (inside - spine).normalize() else point(0.0, 1.0)
+    return Contact { edge: spine + outward * widest.girth(), outward }
   }
 
-  sitter =
-    try @sitters.first_where(sitter => (at - sitter.spine_near(at)).length() < sitter.girth())
-  spine = sitter.spine_near(at)
-  outward = (at - spine).normalize() else point(0.0, 1.0)
-  Contact { edge: spine + outward * sitter.girth(), outward }
+  if inside == at { return none }
+  Contact { edge: inside, outward: (inside - at).normalize_or_zero() }
 }

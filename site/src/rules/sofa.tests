@@ -49,3 +49,13 @@ test "a sitter slows a coin and tips it away, whether or not it's against the ba
   scraped.scrape(point(178.0, max(scraped.at.y, 3.4)), point(-1.0, 0.0))
   expect roller == scraped and roller.lean < -0.2 and roller.speed < 43.6
 }
+
+test "while the cat takes Gran's cushion, a coin is kept outside both of them" {
+  var sofa = Sofa()
+  for _ in 0..120 { sofa.shift(shows[0]) }
+  for _ in 0..30 { sofa.shift(shows[1]) }
+
+  // Gran is down to a girth of 5.5, and the cat is up to 8.
+  expect sofa.contact(point(45.0, 10.0), 4.0) is some(contact)
+    and contact.edge.x.is_near(48.0, 1e-9)
+}
