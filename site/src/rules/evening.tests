@@ -174,6 +174,13 @@ test "a coin that runs along the back into the cat is held at its side" {
   expect path.has(point(56.0, 4.9)) and path.all(at => at.x >= 56.0)
 }
 
+test "Walt eases aside a coin that's right under his spine" {
+  flat_coins: List<FlatCoin> = [FlatCoin { coin: :half, at: point(280.0, 5.7) }]
+  var evening = Evening { purse: [:dime], flat_coins, stake: 60 }
+  for _ in 0..120 { step_smoothly(edit evening, 0.0) }
+  expect evening.flat_coins[0].at == point(258.0, 5.7)
+}
+
 test "with no lean, every coin rolls smoothly to its end in every show" {
   set_time_limit(120s)
   var start = one_coin_evening(each(0..shows.size), Coin.all[each(0..6)])
