@@ -204,6 +204,31 @@ test "wherever the pointer is held, no coin jumps or gets inside anything" (seed
   }
 }
 
+// Places from the middle of a cushion's back: on a spine, at its end, a hair off it, and well off.
+const acrosses = [0.0, 1e-9, -0.1, 5.0, -15.0]
+const forwards = [5.7, 12.0, 20.0, 20.1, 35.0]
+
+test "whoever sits down eases a coin aside, wherever it lies" {
+  set_time_limit(120s)
+  show_number = each(0..shows.size)
+  var sofa = Sofa()
+  if show_number > 0 {
+    for _ in 0..120 { sofa.shift(shows[show_number - 1]) }
+  }
+
+  middle = each(40.0, 120.0, 200.0, 280.0)
+  for across in acrosses {
+    for forward in forwards {
+      at = point(middle + across, forward)
+      if not is_clear(sofa, :half, at) { continue }
+
+      flat_coins: List<FlatCoin> = [FlatCoin { coin: :half, at }]
+      var evening = Evening { sofa, show_number, purse: [:dime], flat_coins, stake: 60 }
+      for _ in 0..120 { step_smoothly(edit evening, 0.0) }
+    }
+  }
+}
+
 fn resting_place(show_number: Size, pointer: Point) -> Text {
   var evening = waited(one_coin_evening(show_number, :quarter), 1)
   _ = roll_smoothly(edit evening, pointer)
