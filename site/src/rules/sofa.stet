@@ -1,4 +1,5 @@
 // The sofa with everyone on it, which is all that a coin can meet.
+import ./body { Contact, is_inside, side_near }
 import ./character { Character }
 import ./coin { Radius }
 import ./plane { Point, ease, point, tick }
@@ -9,9 +10,6 @@ import ./sitter { Sitter }
 import ./turning { Lean }
 
 pub type Sofa { pub readonly sitters: List<Sitter>, pub readonly seat: Seat, seconds: F64 = 0.0 }
-
-// The nearest place outside an obstacle, and the way that its side faces there.
-pub data Contact { edge: Point, outward: Point }
 
 pub fn Sofa.new() -> Sofa {
   Sofa { sitters: Character.all.map(who => Sitter(who)), seat: Seat.empty() }
@@ -74,11 +72,6 @@ pub spec fn Sofa.has_room(self, at: Point, radius: Radius) -> Bool {
     and every sitter in @sitters { not is_inside(sitter, at) }
 }
 
-// A coin that's held at someone's side may be a hair inside them, because of rounding.
-spec fn is_inside(sitter: Sitter, at: Point) -> Bool {
-  (at - sitter.spine_near(at)).length() < sitter.girth() - 0.001
-}
-
 // What a coin of this radius is pressed against: the back, an arm or a sitter. Where a sitter meets
 // the back, the edge is clear of both, and it's the sitter who tips the coin away.
 pub fn Sofa.contact(self, at: Point, radius: Radius) -> Contact? {
@@ -89,9 +82,7 @@ pub fn Sofa.contact(self, at: Point, radius: Radius) -> Contact? {
   // A cushion has two sitters for a moment, while one gets up and the other sits down.
   in_the_way = @sitters.filter(sitter => sitter.covers(inside))
   if in_the_way.max_by(sitter => sitter.girth()) is some(widest) {
-    spine = widest.spine_near(inside)
-    outward = (inside - spine).normalize() else point(0.0, 1.0)
-    return Contact { edge: spine + outward * widest.girth(), outward }
+    return side_near(widest, inside)
   }
 
   if inside == at { return none }
