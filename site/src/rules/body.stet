@@ -12,14 +12,59 @@ pub spec fn is_inside(sitter: Sitter, at: Point) -> Bool {
 
 // The part of a sitter's side that's nearest to a place that they cover.
 pub fn side_near(sitter: Sitter, at: Point) -> Contact {
+  proved require sitter.covers(at)
+  claim not is_inside(sitter, result.edge)
+
+  // The widest body spreads 22 from its spine, so its side is far from the arms and other cushions.
+  claim (result.edge.x - sitter.at().x).abs() <= 23.0
+  claim min(at.y, sitter.at().y) <= result.edge.y <= sitter.at().y + 23.0
+
   spine = sitter.spine_near(at)
   outward = way_out(sitter, at - spine)
-  Contact { edge: spine + outward * sitter.girth(), outward }
+  edge = spine + outward * sitter.girth()
+  proof scaling_sets_length(outward, sitter.girth(), edge - sitter.spine_near(edge))
+  Contact { edge, outward }
 }
 
 // The spine runs from back to front, so a coin that's right on it has to go sideways. It goes
 // toward the snacks, which are never on the side of an arm.
 fn way_out(sitter: Sitter, offset: Point) -> Point {
+  proved require offset.x.abs() <= 23.0, 0.0 <= offset.y <= 23.0
+  claim result.x.abs() <= 1.01 and 0.0 <= result.y <= 1.01
+  claim (result.length_squared() - 1.0).abs() <= 1e-12
+  claim if offset.y == 0.0 { result.y == 0.0 }
+
   length = offset.length()
   if length < 1e-6 { point(sitter.snack_side(), 0.0) } else { offset / length }
+}
+
+proof fn scaling_sets_length(unit: Point, length: F64, scaled: Point) {
+  require 0.0 <= length <= 22.0, unit.x.abs() <= 1.01, unit.y.abs() <= 1.01
+  require (unit.length_squared() - 1.0).abs() <= 1e-12
+  require (scaled.x - unit.x * length).abs() <= 1e-12, (scaled.y - unit.y * length).abs() <= 1e-12
+  claim scaled.length() >= length - 0.001
+
+  if length > 0.001 {
+    prove scaled.x.abs() <= 23.0 and scaled.y.abs() <= 23.0
+    spec x = unit.x * length
+    spec y = unit.y * length
+    prove (x * x + y * y - length * length * unit.length_squared()).abs() <= 1e-10
+    prove (x * x + y * y - length * length).abs() <= 1e-9
+    prove (scaled.length_squared() - (x * x + y * y)).abs() <= 1e-9
+    prove scaled.length_squared() >= length * length - 1e-8
+  }
+}
+
+// A place at one sitter's side is outside anyone who's narrower, or on another cushion.
+pub proof fn side_clears_others(sitter: Sitter, other: Sitter, at: Point) {
+  require not is_inside(sitter, at), (at.x - sitter.at().x).abs() <= 23.0, 0.0 <= at.y <= 43.0
+  require other.cushion != sitter.cushion or other.girth() <= sitter.girth()
+  claim not is_inside(other, at)
+
+  if other.cushion == sitter.cushion {
+    prove identical(other.spine_near(at), sitter.spine_near(at))
+    prove other.girth() - 0.001 <= sitter.girth() - 0.001
+  } else {
+    prove 50.0 <= (at.x - other.at().x).abs() <= 300.0
+  }
 }

@@ -1,5 +1,5 @@
 // The sofa with everyone on it, which is all that a coin can meet.
-import ./body { Contact, is_inside, side_near }
+import ./body { Contact, is_inside, side_clears_others, side_near }
 import ./character { Character }
 import ./coin { Radius }
 import ./plane { Point, ease, point, tick }
@@ -82,9 +82,15 @@ pub fn Sofa.contact(self, at: Point, radius: Radius) -> Contact? {
   // A cushion has two sitters for a moment, while one gets up and the other sits down.
   in_the_way = @sitters.filter(sitter => sitter.covers(inside))
   if in_the_way.max_by(sitter => sitter.girth()) is some(widest) {
-    return side_near(widest, inside)
+    side = side_near(widest, inside)
+    prove every other in @sitters { not is_inside(other, side.edge) } by {
+      side_clears_others(widest, other, side.edge)
+    }
+
+    return side
   }
 
+  prove every other in @sitters { not is_inside(other, inside) }
   if inside == at { return none }
   Contact { edge: inside, outward: (inside - at).normalize_or_zero() }
 }
