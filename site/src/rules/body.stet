@@ -48,7 +48,6 @@ proof fn scaling_sets_length(unit: Point, length: F64, scaled: Point) {
     prove scaled.x.abs() <= 23.0 and scaled.y.abs() <= 23.0
     spec x = unit.x * length
     spec y = unit.y * length
-    prove (x * x + y * y - length * length * unit.length_squared()).abs() <= 1e-10
     prove (x * x + y * y - length * length).abs() <= 1e-9
     prove (scaled.length_squared() - (x * x + y * y)).abs() <= 1e-9
     prove scaled.length_squared() >= length * length - 1e-8

@@ -135,6 +135,7 @@ spec fn is_fair(outcome: Outcome, sofa: Sofa) -> Bool {
 
 fn Evening.roll(edit self, steer: Lean) {
   claim grew_fairly(old @outcomes, @outcomes, @sofa)
+  claim if @phase is :rolling(roller) { @sofa.has_room(roller.at, roller.coin.radius) }
 
   var roller = @roller() else return
   @sofa.carry(edit roller, steer)

@@ -32,6 +32,7 @@ pub fn Sofa.shift(edit self, show: Show) {
 // Rolls a coin over the seat for one tick.
 pub fn Sofa.carry(self, edit roller: Roller, steer: Lean) {
   claim turned_lawfully(old roller, roller) and roller.coin == old roller.coin
+  claim @has_room(roller.at, roller.coin.radius)
 
   roller.roll(steer, @seat.slope(roller.at))
   if @contact(roller.at, roller.coin.radius) is some(contact) {
