@@ -72,6 +72,11 @@ test "a coin at rest is still on the seat in the next show" {
   expect tab.is_visible("Roll") and has_bright_mark(tab, 352.0, 555.0)
 }
 
+fn press_on_collar(tab: BrowserTab) {
+  tab.point_at(css("canvas"), 970.0, 300.0)
+  tab.pointer_down()
+}
+
 // Walt's sweater is orange, which a coin, its shadow and its dots are not.
 fn is_sweater(tab: BrowserTab, x: F64, y: F64) -> Bool {
   color = pixel(tab, x, y)
@@ -81,8 +86,7 @@ fn is_sweater(tab: BrowserTab, x: F64, y: F64) -> Bool {
 test "a coin that's led to Walt's collar stops at his side, and so do its dots" {
   set_time_limit(3m)
   tab = open_game()
-  tab.point_at(css("canvas"), 970.0, 300.0)
-  tab.pointer_down()
+  press_on_collar(tab)
   wait(6.5s)
   expect has_bright_mark(tab, 895.0, 350.0)
   for _ in 0..6 {
@@ -91,4 +95,13 @@ test "a coin that's led to Walt's collar stops at his side, and so do its dots" 
   }
 
   expect is_silver(tab, 912.0, 358.0)
+}
+
+test "a coin at Walt's side is partly hidden when he leans over it" {
+  set_time_limit(3m)
+  tab = open_game()
+  wait(3s)
+  press_on_collar(tab)
+  wait(9.5s)
+  expect is_silver(tab, 897.0, 360.0) and is_sweater(tab, 914.0, 368.0)
 }
