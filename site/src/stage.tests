@@ -105,3 +105,31 @@ test "a coin at Walt's side is partly hidden when he leans over it" {
   wait(9.5s)
   expect is_silver(tab, 897.0, 360.0) and is_sweater(tab, 914.0, 368.0)
 }
+
+// Which points of a grid over Walt's side show his sweater, in each of the next seconds.
+fn sweater_by_second(tab: BrowserTab) -> List<Bool> {
+  var seen = List<Bool>()
+  for _ in 0..6 {
+    wait(1s)
+    for x in [904.0, 912.0, 920.0, 928.0] {
+      for y in [350.0, 360.0, 370.0] { seen.push(is_sweater(tab, x, y)) }
+    }
+  }
+
+  seen
+}
+
+test "a coin at the back covers none of Walt, whether it rolls, rattles or lies flat" {
+  set_time_limit(3m)
+  without = open_game()
+  wait(6s)
+  alone = sweater_by_second(without)
+  without.close()
+
+  tab = open_game()
+  press_on_collar(tab)
+  wait(6s)
+  beside_coin = sweater_by_second(tab)
+  expect alone.count(is_his => is_his) > 20
+  for index, is_his in alone { expect not is_his or beside_coin[index] }
+}
