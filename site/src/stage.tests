@@ -103,7 +103,7 @@ test "a coin at Walt's side is partly hidden when he leans over it" {
   wait(3s)
   press_on_collar(tab)
   wait(9.5s)
-  expect is_silver(tab, 897.0, 360.0) and is_sweater(tab, 914.0, 368.0)
+  expect is_silver(tab, 897.0, 360.0) and is_sweater(tab, 912.0, 358.0)
 }
 
 // Which points of a grid over Walt's side show his sweater, in each of the next seconds.

@@ -3,7 +3,7 @@ import browser
 import ../rules/evening { Evening }
 import ../rules/plane { Point, point }
 import ../rules/shows { start_minutes }
-import ../rules/sitter { Sitter }
+import ../rules/sitter { Sitter, hips_row }
 import ../rules/turning { Lean }
 import ./camera { Frame, project }
 import ./coins { draw_flat_coin, draw_roller }
@@ -22,8 +22,9 @@ pub fn draw_scene(pen: Pen, frame: Frame, evening: Evening, steer: Lean) {
   draw_cushions(pen, seat, evening.clock)
   for sitter in evening.sofa.sitters { draw_sight(pen, seat, sitter) }
   draw_arms_and_base(pen)
+  draw_coins(pen, evening, steer, at => at.y < hips_row)
   for_each_sitter(pen, evening, sitter => draw_sitter(pen, seat, sitter, evening.clock))
-  draw_coins(pen, evening, steer)
+  draw_coins(pen, evening, steer, at => at.y >= hips_row)
   for_each_sitter(pen, evening, sitter => draw_arms(pen, seat, sitter))
   for_each_sitter(pen, evening, sitter => draw_thought(pen, seat, sitter, evening.clock))
   for outcome in evening.outcomes { draw_exit(pen, seat, outcome, evening.clock) }
@@ -56,10 +57,13 @@ fn for_each_sitter(pen: Pen, evening: Evening, draw: fn(Sitter)) {
   pen.global_alpha = 1
 }
 
-fn draw_coins(pen: Pen, evening: Evening, steer: Lean) {
+fn draw_coins(pen: Pen, evening: Evening, steer: Lean, is_in_layer: fn(Point) -> Bool) {
   seat = evening.sofa.seat
-  for flat in evening.flat_coins { draw_flat_coin(pen, seat, flat.coin, flat.at) }
-  if evening.upright_coin() is some(roller) {
+  for flat in evening.flat_coins {
+    if is_in_layer(flat.at) { draw_flat_coin(pen, seat, flat.coin, flat.at) }
+  }
+
+  if evening.upright_coin() is some(roller) and is_in_layer(roller.at) {
     draw_forecast(pen, evening.sofa, roller, steer)
     draw_roller(pen, seat, roller)
   }

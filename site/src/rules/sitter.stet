@@ -9,6 +9,9 @@ import ./sight { Sight }
 
 pub const pocket_radius = 8.0
 
+// How far from the sofa's back everyone sits.
+pub const hips_row = 20.0
+
 pub type Cushion = Int where 0 <= it < cushion_count
 pub type Routine = List<Activity> where it.size > 0
 pub type Share = F64 where 0.0 <= it <= 1.0
@@ -75,7 +78,7 @@ pub fn Sitter.sight(self) -> Sight {
 
 pub fn Sitter.is_seated(self) -> Bool { @seated >= 1.0 }
 
-pub fn Sitter.at(self) -> Point { point((F64(@cushion) + 0.5) * cushion_width, 20.0) }
+pub fn Sitter.at(self) -> Point { point((F64(@cushion) + 0.5) * cushion_width, hips_row) }
 
 // A sitter leans right against the sofa's back, which leaves no gap for a coin to wedge in.
 pub fn Sitter.spine_near(self, at: Point) -> Point { point(@at().x, min(at.y, @at().y)) }
