@@ -26,8 +26,8 @@ pub fn side_near(sitter: Sitter, at: Point) -> Contact {
   Contact { edge, outward }
 }
 
-// The spine runs from back to front, so a coin that's right on it has to go sideways. It goes
-// toward the snacks, which are never on the side of an arm.
+// The spine runs from back to front, so a coin that's right on it has to go sideways. It goes away
+// from the snacks, since the pocket is on that side.
 fn way_out(sitter: Sitter, offset: Point) -> Point {
   proved require offset.x.abs() <= 23.0, 0.0 <= offset.y <= 23.0
   claim result.x.abs() <= 1.01 and 0.0 <= result.y <= 1.01
@@ -35,7 +35,7 @@ fn way_out(sitter: Sitter, offset: Point) -> Point {
   claim if offset.y == 0.0 { result.y == 0.0 }
 
   length = offset.length()
-  if length < 1e-6 { point(sitter.snack_side(), 0.0) } else { offset / length }
+  if length < 1e-6 { point(-sitter.snack_side(), 0.0) } else { offset / length }
 }
 
 proof fn scaling_sets_length(unit: Point, length: F64, scaled: Point) {

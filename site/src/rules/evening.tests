@@ -177,8 +177,8 @@ test "a coin that runs along the back into the cat is held at its side" {
 test "Walt eases aside a coin that's right under his spine" {
   flat_coins: List<FlatCoin> = [FlatCoin { coin: :half, at: point(280.0, 5.7) }]
   var evening = Evening { purse: [:dime], flat_coins, stake: 60 }
-  for _ in 0..120 { step_smoothly(edit evening, 0.0) }
-  expect evening.flat_coins[0].at == point(258.0, 5.7)
+  for _ in 0..10 * 120 { step_smoothly(edit evening, 0.0) }
+  expect evening.flat_coins.map(flat => flat.at) == [point(302.0, 5.7)]
 }
 
 test "with no lean, every coin rolls smoothly to its end in every show" {
