@@ -22,6 +22,10 @@ pub fn side_near(sitter: Sitter, at: Point) -> Contact {
   spine = sitter.spine_near(at)
   outward = way_out(sitter, at - spine)
   edge = spine + outward * sitter.girth()
+
+  // The prover finds its way without these two, but slowly.
+  prove 0.0 <= sitter.girth() <= 22.0 and 40.0 <= spine.x <= 280.0
+  prove (edge.x - spine.x - outward.x * sitter.girth()).abs() <= 1e-12
   proof scaling_sets_length(outward, sitter.girth(), edge - sitter.spine_near(edge))
   Contact { edge, outward }
 }
