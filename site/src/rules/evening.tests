@@ -174,6 +174,23 @@ test "a coin that runs along the back into the cat is held at its side" {
   expect path.has(point(56.0, 4.9)) and path.all(at => at.x >= 56.0)
 }
 
+// The dots carry a copy of the coin for a second, over a sofa that keeps still.
+test "the path that the dots foresee into a sitter's side is the one that the coin takes" {
+  var evening = waited(one_coin_evening(1, :quarter), 6)
+  evening.launch()
+  while evening.roller() is some(roller) and roller.at.x > 70.0 { evening.step(0.0) }
+
+  still = copy evening.sofa
+  var foreseen = evening.roller() else panic("the roll ended before it neared the cat")
+  for _ in 0..120 {
+    still.carry(edit foreseen, 0.0)
+    evening.step(0.0)
+    expect evening.roller() is some(roller) and (roller.at - foreseen.at).length() < 0.5
+  }
+
+  expect foreseen.at == point(56.0, 4.9)
+}
+
 test "Walt eases aside a coin that's right under his spine" {
   flat_coins: List<FlatCoin> = [FlatCoin { coin: :half, at: point(280.0, 5.7) }]
   var evening = Evening { purse: [:dime], flat_coins, stake: 60 }
