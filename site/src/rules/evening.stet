@@ -156,9 +156,11 @@ fn Evening.roll(edit self, steer: Lean) {
 
 fn Evening.slide_flat_coins(edit self) {
   claim grew_fairly(old @outcomes, @outcomes, @sofa)
+  claim every flat in @flat_coins { @sofa.has_room(flat.at, flat.coin.radius) }
 
   for index in reverse 0..@flat_coins.size {
     invariant grew_fairly(old @outcomes, @outcomes, @sofa)
+    invariant every flat in @flat_coins[index..] { @sofa.has_room(flat.at, flat.coin.radius) }
 
     var flat = @flat_coins[index]
     if @phase is :rolling(roller) { flat.meet(roller) }

@@ -10,6 +10,8 @@ const friction = 34.0
 pub data FlatCoin { coin: Coin, at: Point, velocity: Point = point(0.0, 0.0) }
 
 pub fn FlatCoin.slide(edit self, sofa: Sofa) {
+  claim sofa.has_room(@at, @coin.radius)
+
   pulled = @velocity - sofa.seat.slope(@at) * (gravity * tick)
   @velocity = pulled.normalize_or_zero() * max(pulled.length() - friction * tick, 0.0)
   @at += @velocity * tick
