@@ -9,7 +9,8 @@ pub fn remark(evening: Evening) -> Text {
     :rolling(roller) if roller.wobble > 0.0 => "It's wobbling! Find a downhill, quickly."
     :choosing(_) | :rolling(_) => evening.show().advice
     :interval(coin, fate, _) => verdict(coin, fate)
-    :over => farewell(100 * evening.cents_banked() / evening.stake, evening.cents_banked() > 0)
+    :over =>
+      farewell(100 * evening.cents_banked() / evening.cents_staked(), evening.cents_banked() > 0)
   }
 }
 

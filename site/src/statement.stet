@@ -24,10 +24,11 @@ pub view Statement() {
     data_table.column("count", "Count", sortable: false, numeric: true),
     data_table.column("value", "Value", sortable: false, numeric: true),
   ]
+  live banked = dollars(game.evening.cents_banked())
   live table = data_table.table(holdings(savings.hoard), holding => holding.coins, @columns)
 
   <section class="statement">
-    <h2>"You banked {dollars(game.evening.cents_banked())} of {dollars(game.evening.stake)}"</h2>
+    <h2>"You banked {@banked} of {dollars(game.evening.cents_staked())}"</h2>
     <p class="remark" role="status">{remark(game.evening)}</p>
     <data_table.Table table={@table} label="The hoard" cards={false}/>
     <p class="total">"Balance " <strong>{dollars(savings.hoard.balance())}</strong></p>

@@ -33,24 +33,41 @@ pub type Evening {
   pub readonly flat_coins: List<FlatCoin> = [],
   pub readonly outcomes: List<Outcome> = [],
   pub readonly clock: F64 = 0.0,
-  pub readonly stake: Int = total_cents(full_purse),
+  // The coins that the evening began with.
+  stake: List<Coin> = full_purse,
 }
-  // No money appears or vanishes, so no coin can be banked twice.
-  claim @stake
+  // No coin appears, vanishes or turns into another, so none can be banked twice.
+  claim every kind: Coin {
+    @stake.count(coin => coin == kind)
+      == @purse.count(coin => coin == kind)
+        + Int(@phase is :rolling(roller) and roller.coin == kind)
+        + @flat_coins.count(flat => flat.coin == kind)
+        + @outcomes.count(outcome => outcome.coin == kind)
+  }
+
+  claim total_cents(@stake)
     == total_cents(@purse)
       + cents_rolling(@phase)
       + @flat_coins.sum(flat => flat.coin.cents)
       + @outcomes.sum(outcome => outcome.coin.cents)
 
+  claim every method { @stake == old @stake }
+
 fn cents_rolling(phase: Phase) -> Int {
   if phase is :rolling(roller) { roller.coin.cents } else { 0 }
 }
 
-pub fn Evening.new() -> Evening { Evening {} }
+pub fn Evening.new() -> Evening {
+  claim result.stake == full_purse and result.purse == full_purse and result.outcomes.is_empty()
+
+  Evening {}
+}
 
 pub fn Evening.show(self) -> read Show { shows[@show_number] }
 
 pub fn Evening.choices(self) -> [Coin] { @purse[..min(handful, @purse.size)] }
+
+pub fn Evening.cents_staked(self) -> Int { total_cents(@stake) }
 
 pub fn Evening.cents_banked(self) -> Int { @outcomes.sum(outcome => outcome.cents_banked()) }
 

@@ -3,7 +3,7 @@ import ./plane { Point }
 import ./seat { seat_depth }
 
 fn one_coin_evening(show_number: Size, coin: Coin) -> Evening {
-  Evening { show_number, purse: [coin], stake: coin.cents }
+  Evening { show_number, purse: [coin], stake: [coin] }
 }
 
 fn waited(take evening: Evening, seconds: Int) -> Evening {
@@ -80,7 +80,8 @@ test "choosing or launching during a roll does nothing" {
 
 test "a coin at rest counts once a later coin knocks it into a crack" {
   flat_coins: List<FlatCoin> = [FlatCoin { coin: :half, at: point(226.0, 90.0) }]
-  var evening = waited(Evening { show_number: 8, purse: [:dime], flat_coins, stake: 60 }, 1)
+  var evening =
+    waited(Evening { show_number: 8, purse: [:dime], flat_coins, stake: [:half, :dime] }, 1)
   expect evening.cents_banked() == 0
   evening = Evening {
     ..evening,
@@ -93,7 +94,7 @@ test "a coin at rest counts once a later coin knocks it into a crack" {
 }
 
 test "no show is won without leaning" {
-  start = Evening { show_number: each(0..shows.size), purse: [:quarter], stake: 25 }
+  start = Evening { show_number: each(0..shows.size), purse: [:quarter], stake: [:quarter] }
   expect rolled_with_no_lean(waited(start, 1)).cents_banked() == 0
 }
 
@@ -193,7 +194,7 @@ test "the path that the dots foresee into a sitter's side is the one that the co
 
 test "Walt eases aside a coin that's right under his spine" {
   flat_coins: List<FlatCoin> = [FlatCoin { coin: :half, at: point(280.0, 5.7) }]
-  var evening = Evening { purse: [:dime], flat_coins, stake: 60 }
+  var evening = Evening { purse: [:dime], flat_coins, stake: [:half, :dime] }
   for _ in 0..10 * 120 { step_smoothly(edit evening, 0.0) }
   expect evening.flat_coins.map(flat => flat.at) == [point(302.0, 5.7)]
 }
@@ -240,7 +241,7 @@ test "whoever sits down eases a coin aside, wherever it lies" {
       if not is_clear(sofa, :half, at) { continue }
 
       flat_coins: List<FlatCoin> = [FlatCoin { coin: :half, at }]
-      var evening = Evening { sofa, show_number, purse: [:dime], flat_coins, stake: 60 }
+      var evening = Evening { sofa, show_number, purse: [:dime], flat_coins, stake: [:half, :dime] }
       for _ in 0..120 { step_smoothly(edit evening, 0.0) }
     }
   }
