@@ -9,6 +9,7 @@ import ./seat { seat_width }
 import ./shows { Show, shows }
 import ./sofa { Sofa, may_grab }
 import ./turning { Lean }
+import ./yardstick { sees_and_reaches }
 
 pub const full_purse: List<Coin> = [
   :nickel, :dime, :quarter, :penny, :half, :dime, :quarter, :dollar, :nickel,
@@ -105,7 +106,9 @@ pub fn Evening.step(edit self, steer: Lean) {
   }
 
   claim every sitter in @sofa.sitters {
-    if sitter.hand is :grabbing(_, _) and @phase is :rolling(roller) { may_grab(sitter, roller) }
+    if sitter.hand is :noticing(_) | :grabbing(_, _) and @phase is :rolling(roller) {
+      may_grab(sitter, roller)
+    }
   }
 
   claim grew_fairly(old @outcomes, @outcomes, @sofa)
@@ -144,7 +147,7 @@ spec fn is_fair(outcome: Outcome, sofa: Sofa) -> Bool {
       crack.seam == seam and crack.is_open() and crack.is_under(at)
     }
     :grabbed(who) => any sitter in sofa.sitters {
-      sitter.who == who and sitter.sight().has_in_view(at) and sitter.sight().has_in_reach(at)
+      sitter.who == who and sees_and_reaches(sitter, at)
     }
     :pocketed(_) | :dropped => true
   }

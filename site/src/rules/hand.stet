@@ -2,6 +2,7 @@ import ./coin { Coin }
 import ./plane { Point, tick }
 import ./roller { Roller }
 import ./sight { Sight }
+import ./yardstick { distance }
 
 pub const grab_seconds = 0.6
 pub const withdraw_seconds = 1.4
@@ -25,6 +26,14 @@ pub fn Hand.follow(edit self, sight: Sight, reflex: F64, roller: Roller?) -> Boo
   // first.
   claim if result { sight.are_eyes_open and old self is :grabbing(_, _) }
   claim if result and roller is some(coin) { (coin.at - sight.from).dot(sight.facing) >= 0.0 }
+
+  // The coin has to be under the hand, and it's that coin which the hand takes away.
+  claim if result and roller is some(coin) {
+    old self is :grabbing(target, _)
+      and distance(target, coin.at) <= 7.0
+      and self is :withdrawing(_, _, some(prize))
+      and prize == coin.coin
+  }
 
   if roller is some(coin) and sight.covers(coin.at) { return @chase(sight, reflex, coin) }
   @relax()

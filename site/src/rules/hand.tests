@@ -44,3 +44,9 @@ test "a grab stops when the coin leaves the sitter's view" {
   expect not hand.follow(awake, 0.3, Roller(:penny, point(35.0, 40.0), 0.0))
   expect hand is :withdrawing(_, _, none)
 }
+
+test "a hand stops at the end of its reach, though the coin is heading further" {
+  var hand = Hand.noticing(0.3)
+  _ = hand.follow(awake, 0.3, Roller(:penny, point(30.0, 40.0), 0.9273))
+  expect hand is :grabbing(target, _) and (target - point(36.0, 48.0)).length() < 0.001
+}

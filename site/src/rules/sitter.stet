@@ -6,6 +6,7 @@ import ./pose { Activity, Pose, pose_for }
 import ./roller { Roller }
 import ./seat { Seam, Valley, cushion_count, cushion_width }
 import ./sight { Sight }
+import ./yardstick { sees_and_reaches }
 
 pub const pocket_radius = 8.0
 
@@ -59,9 +60,14 @@ fn activity_at(routine: Routine, seconds: F64) -> (Activity, F64) {
 
 // Keeps an eye out for the coin for one tick, and returns whether they've caught it.
 pub fn Sitter.watch(edit self, roller: Roller?) -> Bool {
-  claim if result or @hand is :grabbing(_, _) {
-    roller is some(coin) and @sight().has_in_view(coin.at) and @sight().has_in_reach(coin.at)
-  }
+  claim identical(self, Sitter { ..old self, hand: @hand })
+
+  spec has_chance = roller is some(coin) and sees_and_reaches(old self, coin.at)
+  claim if result or @hand.is_after_coin() { has_chance }
+  claim if result { old @hand is :grabbing(_, _) }
+
+  // Nobody who could go for a coin overlooks it.
+  claim if has_chance and old @hand is :resting | :noticing(_) { @hand.is_after_coin() }
 
   sight = @sight()
   @hand.follow(sight, @who.reflex, roller)

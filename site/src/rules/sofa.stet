@@ -8,6 +8,7 @@ import ./seat { Seat, seat_width }
 import ./shows { Show }
 import ./sitter { Sitter }
 import ./turning { Lean }
+import ./yardstick { sees_and_reaches }
 
 pub type Sofa { pub readonly sitters: List<Sitter>, pub readonly seat: Seat, seconds: F64 = 0.0 }
 
@@ -43,16 +44,19 @@ pub fn Sofa.carry(self, edit roller: Roller, steer: Lean) {
 // Gives every sitter a tick to go for the coin, and returns one who caught it.
 pub fn Sofa.watch(edit self, roller: Roller?) -> Character? {
   claim every sitter in @sitters {
-    sitter.hand is not :grabbing(_, _) or may_grab(sitter, roller)
+    sitter.hand is :resting | :withdrawing(_, _, _) or may_grab(sitter, roller)
   }
 
   claim if result is some(who) {
     any sitter in @sitters { sitter.who == who and may_grab(sitter, roller) }
   }
 
+  claim if result is some(who) { was_reaching(old @sitters, who) }
+
   var catcher: Int? = none
   for index in 0..@sitters.size {
     invariant if catcher is some(found) { 0 <= found < index and may_grab(@sitters[found], roller) }
+    invariant if catcher is some(found) { (old @sitters)[found].hand is :grabbing(_, _) }
 
     // Once one hand has the coin, it isn't there for the next.
     if @sitters[index].watch(if catcher is none { roller } else { none }) { catcher = index }
@@ -61,10 +65,12 @@ pub fn Sofa.watch(edit self, roller: Roller?) -> Character? {
   @sitters[try catcher].who
 }
 
+pub spec fn was_reaching(sitters: [Sitter], who: Character) -> Bool {
+  any sitter in sitters { sitter.who == who and sitter.hand is :grabbing(_, _) }
+}
+
 pub spec fn may_grab(sitter: Sitter, roller: Roller?) -> Bool {
-  roller is some(coin)
-    and sitter.sight().has_in_view(coin.at)
-    and sitter.sight().has_in_reach(coin.at)
+  roller is some(coin) and sees_and_reaches(sitter, coin.at)
 }
 
 // Whether a coin of this radius is outside the back, the arms and every sitter.
