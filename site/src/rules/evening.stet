@@ -1,7 +1,7 @@
 // One game: a purse of coins, which are rolled one to a show.
 import math { pi }
 import ./coin { Coin, total_cents }
-import ./fate { Fate, Outcome, fall }
+import ./fate { Fate, Outcome, fall, is_fair, may_stay }
 import ./flat_coin { FlatCoin }
 import ./plane { point, tick }
 import ./roller { Roller, turned_lawfully }
@@ -9,7 +9,6 @@ import ./seat { seat_width }
 import ./shows { Show, shows }
 import ./sofa { Sofa, may_grab }
 import ./turning { Lean }
-import ./yardstick { sees_and_reaches }
 
 pub const full_purse: List<Coin> = [
   :nickel, :dime, :quarter, :penny, :half, :dime, :quarter, :dollar, :nickel,
@@ -113,6 +112,10 @@ pub fn Evening.step(edit self, steer: Lean) {
 
   claim grew_fairly(old @outcomes, @outcomes, @sofa)
 
+  // A coin that should fall does.
+  claim if @phase is :rolling(roller) { may_roll_on(roller, @sofa) }
+  claim every flat in @flat_coins { may_lie(flat, @sofa) }
+
   claim if @phase is :rolling(roller) { @sofa.has_room(roller.at, roller.coin.radius) }
   claim every flat in @flat_coins { @sofa.has_room(flat.at, flat.coin.radius) }
 
@@ -134,28 +137,24 @@ spec fn grew_fairly(before: [Outcome], after: [Outcome], sofa: Sofa) -> Bool {
     if index < before.size {
       identical(after[index], before[index])
     } else {
-      is_fair(after[index], sofa)
+      is_fair(after[index].fate, after[index].at, sofa.seat, sofa.sitters)
     }
   }
 }
 
-// A banked coin was over an open crack, and a grabbed one was in its catcher's view and reach.
-spec fn is_fair(outcome: Outcome, sofa: Sofa) -> Bool {
-  at = outcome.at
-  match outcome.fate {
-    :banked(seam) => any crack in sofa.seat.cracks {
-      crack.seam == seam and crack.is_open() and crack.is_under(at)
-    }
-    :grabbed(who) => any sitter in sofa.sitters {
-      sitter.who == who and sees_and_reaches(sitter, at)
-    }
-    :pocketed(_) | :dropped => true
-  }
+spec fn may_roll_on(roller: Roller, sofa: Sofa) -> Bool {
+  across = roller.heading.cos() * roller.speed
+  may_stay(roller.coin, roller.at, across, sofa.seat, sofa.sitters)
+}
+
+spec fn may_lie(flat: FlatCoin, sofa: Sofa) -> Bool {
+  may_stay(flat.coin, flat.at, 0.0, sofa.seat, sofa.sitters)
 }
 
 fn Evening.roll(edit self, steer: Lean) {
   claim grew_fairly(old @outcomes, @outcomes, @sofa)
   claim if @phase is :rolling(roller) { @sofa.has_room(roller.at, roller.coin.radius) }
+  claim if @phase is :rolling(roller) { may_roll_on(roller, @sofa) }
 
   var roller = @roller() else return
   @sofa.carry(edit roller, steer)
@@ -177,10 +176,12 @@ fn Evening.roll(edit self, steer: Lean) {
 fn Evening.slide_flat_coins(edit self) {
   claim grew_fairly(old @outcomes, @outcomes, @sofa)
   claim every flat in @flat_coins { @sofa.has_room(flat.at, flat.coin.radius) }
+  claim every flat in @flat_coins { may_lie(flat, @sofa) }
 
   for index in reverse 0..@flat_coins.size {
     invariant grew_fairly(old @outcomes, @outcomes, @sofa)
     invariant every flat in @flat_coins[index..] { @sofa.has_room(flat.at, flat.coin.radius) }
+    invariant every flat in @flat_coins[index..] { may_lie(flat, @sofa) }
 
     var flat = @flat_coins[index]
     if @phase is :rolling(roller) { flat.meet(roller) }

@@ -4,6 +4,9 @@ import ./coin { Coin }
 import ./plane { Point }
 import ./seat { Seam, Seat, seat_depth }
 import ./sitter { Sitter, pocket_radius }
+import ./yardstick {
+  is_in_pocket_of, is_open_under, is_over, is_past_the_front, must_bank, sees_and_reaches,
+}
 
 pub type Fate = banked(Seam) | pocketed(Character) | grabbed(Character) | dropped
 
@@ -14,14 +17,37 @@ pub fn Outcome.cents_banked(self) -> Int {
   if @fate is :banked(_) { @coin.cents } else { 0 }
 }
 
+// Whether a coin that's at this place could meet this fate.
+pub spec fn is_fair(fate: Fate, at: Point, seat: Seat, sitters: [Sitter]) -> Bool {
+  match fate {
+    :banked(seam) => any crack in seat.cracks { crack.seam == seam and is_open_under(crack, at) }
+    :grabbed(who) => any sitter in sitters { sitter.who == who and sees_and_reaches(sitter, at) }
+    :pocketed(who) => any sitter in sitters { sitter.who == who and is_in_pocket_of(sitter, at) }
+    :dropped => is_past_the_front(at)
+  }
+}
+
+// Whether there's nothing here for a coin to fall into or off. `across` is its speed sideways.
+pub spec fn may_stay(coin: Coin, at: Point, across: F64, seat: Seat, sitters: [Sitter]) -> Bool {
+  not must_bank(seat.cracks, coin, at, across)
+    and not is_past_the_front(at)
+    and every sitter in sitters { not is_in_pocket_of(sitter, at) }
+}
+
+// No pocket, and not the rug, can ever take a coin that's over a crack, whatever its speed.
+pub proof fn no_deposit_is_lost(fate: Fate, at: Point, seat: Seat, sitters: [Sitter], seam: Seam) {
+  require is_fair(fate, at, seat, sitters), is_over(seam, at)
+  claim fate is :banked(_) | :grabbed(_)
+  claim if fate is :banked(other) { other == seam }
+}
+
 // What a coin falls into or off at this point, if anything.
 pub fn fall(coin: Coin, at: Point, velocity: Point, seat: Seat, sitters: [Sitter]) -> Fate? {
-  claim (result is some(:banked(_)))
-    == any crack in seat.cracks { crack.swallows(coin, at, velocity) }
-  claim if result is some(:banked(seam)) {
-    any crack in seat.cracks {
-      crack.seam == seam and crack.is_open() and crack.is_under(at)
-    }
+  claim (result is some(:banked(_))) == must_bank(seat.cracks, coin, at, velocity.x)
+  claim if result is some(fate) {
+    is_fair(fate, at, seat, sitters)
+  } else {
+    may_stay(coin, at, velocity.x, seat, sitters)
   }
 
   claim result is not some(:grabbed(_))
@@ -38,5 +64,7 @@ pub fn fall(coin: Coin, at: Point, velocity: Point, seat: Seat, sitters: [Sitter
 }
 
 fn is_in_pocket(at: Point, sitter: Sitter) -> Bool {
+  claim result == is_in_pocket_of(sitter, at)
+
   sitter.pocket() is some(pocket) and (at - pocket).length() <= pocket_radius
 }

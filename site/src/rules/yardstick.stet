@@ -2,7 +2,9 @@
 // game's code or uses its constants, so a slip there can't change the claims with it.
 import math { pi }
 import ./character { Character }
+import ./coin { Coin }
 import ./plane { Point }
+import ./seat { Crack, Seam }
 import ./sitter { Sitter }
 
 spec fn length_of(x: F64, y: F64) -> F64 { (x * x + y * y).sqrt() }
@@ -39,3 +41,37 @@ pub spec fn sees_and_reaches(sitter: Sitter, at: Point) -> Bool {
     and depth_in_view(sitter, at) >= away * 0.77
     and away <= reach_of(sitter.who)
 }
+
+// A crack runs from back to front, and is 7.2 wide and 48 long.
+pub spec fn is_over(seam: Seam, at: Point) -> Bool {
+  (x, y) = match seam {
+    :left => (80.0, 76.0)
+    :middle => (160.0, 68.0)
+    :right => (240.0, 76.0)
+  }
+
+  (at.x - x).abs() <= 3.6 and (at.y - y).abs() <= 24.0
+}
+
+pub spec fn is_open_under(crack: Crack, at: Point) -> Bool {
+  crack.gape >= 0.5 and is_over(crack.seam, at)
+}
+
+// `across` is the coin's speed from side to side. Too much of it carries the coin over.
+pub spec fn must_bank(cracks: [Crack], coin: Coin, at: Point, across: F64) -> Bool {
+  across.abs() * coin.radius <= 66.0 and any crack in cracks { is_open_under(crack, at) }
+}
+
+// Everyone but the cat has a pocket, which lies ahead of them on the side of their snacks.
+pub spec fn is_in_pocket_of(sitter: Sitter, at: Point) -> Bool {
+  x = match sitter.cushion {
+    0 => 62.0
+    1 => 98.0
+    2 => 222.0
+    else => 258.0
+  }
+
+  sitter.who != :cat and sitter.seated == 1.0 and distance(Point { x, y: 44.0 }, at) <= 8.0
+}
+
+pub spec fn is_past_the_front(at: Point) -> Bool { at.y > 120.0 }
