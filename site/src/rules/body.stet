@@ -1,19 +1,16 @@
 // The room that a sitter takes up, and where that leaves a coin.
+import ./lengths { scaling_sets_length }
 import ./plane { Point, point }
 import ./sitter { Sitter }
+import ./yardstick { is_at_side_of, is_inside }
 
 // The nearest place outside an obstacle, and the way that its side faces there.
 pub data Contact { edge: Point, outward: Point }
 
-// A coin that's held at someone's side may be a hair inside them, because of rounding.
-pub spec fn is_inside(sitter: Sitter, at: Point) -> Bool {
-  (at - sitter.spine_near(at)).length() < sitter.girth() - 0.001
-}
-
 // The part of a sitter's side that's nearest to a place that they cover.
 pub fn side_near(sitter: Sitter, at: Point) -> Contact {
   proved require sitter.covers(at)
-  claim not is_inside(sitter, result.edge)
+  claim is_at_side_of(sitter, result.edge) and not is_inside(sitter, result.edge)
 
   // The widest body spreads 22 from its spine, so its side is far from the arms and other cushions.
   claim (result.edge.x - sitter.at().x).abs() <= 23.0
@@ -26,7 +23,8 @@ pub fn side_near(sitter: Sitter, at: Point) -> Contact {
   // The prover finds its way without these two, but slowly.
   prove 0.0 <= sitter.girth() <= 22.0 and 40.0 <= spine.x <= 280.0
   prove (edge.x - spine.x - outward.x * sitter.girth()).abs() <= 1e-12
-  proof scaling_sets_length(outward, sitter.girth(), edge - sitter.spine_near(edge))
+  spec offset = edge - sitter.spine_near(edge)
+  proof scaling_sets_length(outward, sitter.girth(), offset.x, offset.y)
   Contact { edge, outward }
 }
 
@@ -40,22 +38,6 @@ fn way_out(sitter: Sitter, offset: Point) -> Point {
 
   length = offset.length()
   if length < 1e-6 { point(-sitter.snack_side(), 0.0) } else { offset / length }
-}
-
-proof fn scaling_sets_length(unit: Point, length: F64, scaled: Point) {
-  require 0.0 <= length <= 22.0, unit.x.abs() <= 1.01, unit.y.abs() <= 1.01
-  require (unit.length_squared() - 1.0).abs() <= 1e-12
-  require (scaled.x - unit.x * length).abs() <= 1e-12, (scaled.y - unit.y * length).abs() <= 1e-12
-  claim scaled.length() >= length - 0.001
-
-  if length > 0.001 {
-    prove scaled.x.abs() <= 23.0 and scaled.y.abs() <= 23.0
-    spec x = unit.x * length
-    spec y = unit.y * length
-    prove (x * x + y * y - length * length).abs() <= 1e-9
-    prove (scaled.length_squared() - (x * x + y * y)).abs() <= 1e-9
-    prove scaled.length_squared() >= length * length - 1e-8
-  }
 }
 
 // A place at one sitter's side is outside anyone who's narrower, or on another cushion.

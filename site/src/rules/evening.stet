@@ -9,6 +9,7 @@ import ./seat { seat_width }
 import ./shows { Show, shows }
 import ./sofa { Sofa, may_grab }
 import ./turning { Lean }
+import ./yardstick { has_room }
 
 pub const full_purse: List<Coin> = [
   :nickel, :dime, :quarter, :penny, :half, :dime, :quarter, :dollar, :nickel,
@@ -116,8 +117,8 @@ pub fn Evening.step(edit self, steer: Lean) {
   claim if @phase is :rolling(roller) { may_roll_on(roller, @sofa) }
   claim every flat in @flat_coins { may_lie(flat, @sofa) }
 
-  claim if @phase is :rolling(roller) { @sofa.has_room(roller.at, roller.coin.radius) }
-  claim every flat in @flat_coins { @sofa.has_room(flat.at, flat.coin.radius) }
+  claim if @phase is :rolling(roller) { has_room(@sofa.sitters, roller.at, roller.coin.radius) }
+  claim every flat in @flat_coins { has_room(@sofa.sitters, flat.at, flat.coin.radius) }
 
   @clock += tick
   @sofa.shift(shows[@show_number])
@@ -153,7 +154,7 @@ spec fn may_lie(flat: FlatCoin, sofa: Sofa) -> Bool {
 
 fn Evening.roll(edit self, steer: Lean) {
   claim grew_fairly(old @outcomes, @outcomes, @sofa)
-  claim if @phase is :rolling(roller) { @sofa.has_room(roller.at, roller.coin.radius) }
+  claim if @phase is :rolling(roller) { has_room(@sofa.sitters, roller.at, roller.coin.radius) }
   claim if @phase is :rolling(roller) { may_roll_on(roller, @sofa) }
 
   var roller = @roller() else return
@@ -175,12 +176,15 @@ fn Evening.roll(edit self, steer: Lean) {
 
 fn Evening.slide_flat_coins(edit self) {
   claim grew_fairly(old @outcomes, @outcomes, @sofa)
-  claim every flat in @flat_coins { @sofa.has_room(flat.at, flat.coin.radius) }
+  claim every flat in @flat_coins { has_room(@sofa.sitters, flat.at, flat.coin.radius) }
   claim every flat in @flat_coins { may_lie(flat, @sofa) }
 
   for index in reverse 0..@flat_coins.size {
     invariant grew_fairly(old @outcomes, @outcomes, @sofa)
-    invariant every flat in @flat_coins[index..] { @sofa.has_room(flat.at, flat.coin.radius) }
+    invariant every flat in @flat_coins[index..] {
+      has_room(@sofa.sitters, flat.at, flat.coin.radius)
+    }
+
     invariant every flat in @flat_coins[index..] { may_lie(flat, @sofa) }
 
     var flat = @flat_coins[index]

@@ -3,6 +3,7 @@ import ./coin { Coin }
 import ./plane { Point, point, tick }
 import ./roller { Roller }
 import ./sofa { Sofa }
+import ./yardstick { has_room }
 
 const gravity = 120.0
 const friction = 34.0
@@ -10,7 +11,7 @@ const friction = 34.0
 pub data FlatCoin { coin: Coin, at: Point, velocity: Point = point(0.0, 0.0) }
 
 pub fn FlatCoin.slide(edit self, sofa: Sofa) {
-  claim sofa.has_room(@at, @coin.radius)
+  claim has_room(sofa.sitters, @at, @coin.radius)
 
   pulled = @velocity - sofa.seat.slope(@at) * (gravity * tick)
   @velocity = pulled.normalize_or_zero() * max(pulled.length() - friction * tick, 0.0)

@@ -1,5 +1,5 @@
 // The sofa with everyone on it, which is all that a coin can meet.
-import ./body { Contact, is_inside, side_clears_others, side_near }
+import ./body { Contact, side_clears_others, side_near }
 import ./character { Character }
 import ./coin { Radius }
 import ./plane { Point, ease, point, tick }
@@ -8,7 +8,7 @@ import ./seat { Seat, seat_width }
 import ./shows { Show }
 import ./sitter { Sitter }
 import ./turning { Lean }
-import ./yardstick { sees_and_reaches }
+import ./yardstick { has_room, is_inside, is_touching, sees_and_reaches }
 
 pub type Sofa { pub readonly sitters: List<Sitter>, pub readonly seat: Seat, seconds: F64 = 0.0 }
 
@@ -33,7 +33,7 @@ pub fn Sofa.shift(edit self, show: Show) {
 // Rolls a coin over the seat for one tick.
 pub fn Sofa.carry(self, edit roller: Roller, steer: Lean) {
   claim turned_lawfully(old roller, roller) and roller.coin == old roller.coin
-  claim @has_room(roller.at, roller.coin.radius)
+  claim has_room(@sitters, roller.at, roller.coin.radius)
 
   roller.roll(steer, @seat.slope(roller.at))
   if @contact(roller.at, roller.coin.radius) is some(contact) {
@@ -73,16 +73,13 @@ pub spec fn may_grab(sitter: Sitter, roller: Roller?) -> Bool {
   roller is some(coin) and sees_and_reaches(sitter, coin.at)
 }
 
-// Whether a coin of this radius is outside the back, the arms and every sitter.
-pub spec fn Sofa.has_room(self, at: Point, radius: Radius) -> Bool {
-  not (at.x < radius or at.x > seat_width - radius or at.y < radius)
-    and every sitter in @sitters { not is_inside(sitter, at) }
-}
-
 // What a coin of this radius is pressed against: the back, an arm or a sitter. Where a sitter meets
 // the back, the edge is clear of both, and it's the sitter who tips the coin away.
 pub fn Sofa.contact(self, at: Point, radius: Radius) -> Contact? {
-  claim @has_room(result?.edge else at, radius)
+  claim has_room(@sitters, result?.edge else at, radius)
+  claim if result is some(contact) and at.is_finite() {
+    is_touching(@sitters, contact.edge, radius)
+  }
 
   inside = point(at.x.clamp(radius, seat_width - radius), max(at.y, radius))
 

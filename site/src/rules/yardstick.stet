@@ -2,17 +2,17 @@
 // game's code or uses its constants, so a slip there can't change the claims with it.
 import math { pi }
 import ./character { Character }
-import ./coin { Coin }
+import ./coin { Coin, Radius }
 import ./plane { Point }
 import ./seat { Crack, Seam }
 import ./sitter { Sitter }
 
-spec fn length_of(x: F64, y: F64) -> F64 { (x * x + y * y).sqrt() }
+pub spec fn length_of(x: F64, y: F64) -> F64 { (x * x + y * y).sqrt() }
 
 pub spec fn distance(from: Point, to: Point) -> F64 { length_of(to.x - from.x, to.y - from.y) }
 
 // The cushions are 80 wide, and a sitter is in the middle of one, 20 from the back.
-spec fn hips_of(sitter: Sitter) -> Point {
+pub spec fn hips_of(sitter: Sitter) -> Point {
   Point { x: (F64(sitter.cushion) + 0.5) * 80.0, y: 20.0 }
 }
 
@@ -75,3 +75,35 @@ pub spec fn is_in_pocket_of(sitter: Sitter, at: Point) -> Bool {
 }
 
 pub spec fn is_past_the_front(at: Point) -> Bool { at.y > 120.0 }
+
+// A body spreads from a spine that runs from the sofa's back to the hips.
+pub spec fn distance_from_spine(sitter: Sitter, at: Point) -> F64 {
+  distance(Point { x: hips_of(sitter).x, y: min(at.y, 20.0) }, at)
+}
+
+pub spec fn girth_of(sitter: Sitter) -> F64 {
+  sitter.seated * if sitter.who == :cat { 16.0 } else { 22.0 }
+}
+
+// A coin that's held at someone's side may be a hair inside them, because of rounding.
+pub spec fn is_inside(sitter: Sitter, at: Point) -> Bool {
+  distance_from_spine(sitter, at) < girth_of(sitter) - 0.001
+}
+
+// Whether a coin of this radius is outside the back, the arms and every sitter.
+pub spec fn has_room(sitters: [Sitter], at: Point, radius: Radius) -> Bool {
+  not (at.x < radius or at.x > 320.0 - radius or at.y < radius)
+    and every sitter in sitters { not is_inside(sitter, at) }
+}
+
+pub spec fn is_at_side_of(sitter: Sitter, at: Point) -> Bool {
+  girth_of(sitter) > 0.0 and (distance_from_spine(sitter, at) - girth_of(sitter)).abs() <= 0.001
+}
+
+// Whether a coin of this radius is right against the back, an arm or a sitter.
+pub spec fn is_touching(sitters: [Sitter], at: Point, radius: Radius) -> Bool {
+  at.x == radius
+    or at.x == 320.0 - radius
+    or at.y == radius
+    or any sitter in sitters { is_at_side_of(sitter, at) }
+}
