@@ -247,6 +247,18 @@ test "whoever sits down eases a coin aside, wherever it lies" {
   }
 }
 
+// A knock from a coin at top speed sends a flat one off at 119, which is a unit in a tick.
+test "a coin that's knocked at someone who's just sitting down doesn't jump out of their far side" {
+  var evening = Evening { purse: [:dime], stake: [:dime] }
+  for _ in 0..2 { evening.step(0.0) }
+
+  knocked = FlatCoin { coin: :half, at: point(279.05, 10.0), velocity: point(119.0, 0.0) }
+  evening = Evening { ..evening, flat_coins: [knocked], stake: [:half, :dime] }
+  step_smoothly(edit evening, 0.0)
+  expect evening.flat_coins[0].at.x.is_near(278.9, 1e-9)
+  expect evening.flat_coins[0].velocity == point(0.0, 0.0)
+}
+
 fn resting_place(show_number: Size, pointer: Point) -> Text {
   var evening = waited(one_coin_evening(show_number, :quarter), 1)
   _ = roll_smoothly(edit evening, pointer)
