@@ -5,6 +5,10 @@ import vectors { Vec2, vec2 }
 
 pub type Point = Vec2<F64>
 
+// The prover can't follow `sin` and `cos`, so this is checked at run time of what they give.
+pub type Direction = Point
+  where it.x.abs() <= 1.01, it.y.abs() <= 1.01, (it.length_squared() - 1.0).abs() <= 1e-12
+
 // The rules move in steps of this many seconds, whatever the screen's frame rate.
 pub const tick = 1.0 / 120.0
 

@@ -1,8 +1,10 @@
 // A coin on its edge. Only this file can change its heading. The player, a slope and a bump all
 // have to work through its lean and its speed.
 import ./coin { Coin }
-import ./plane { Point, bearing, direction, ease, ramp, tick }
+import ./lengths { scaling_sets_length }
+import ./plane { Direction, Point, bearing, direction, ease, ramp, tick }
 import ./turning { Lean, Speed, max_speed, min_speed, turn_rate }
+import ./yardstick { distance, is_near_seat }
 
 pub const launch_speed = 44.0
 
@@ -56,26 +58,49 @@ pub spec fn turned_lawfully(before: Roller, after: Roller) -> Bool {
   identical(after.heading, before.heading + rate * tick)
 }
 
+// Whether a tick took the coin along its heading, as far as its speed called for.
+pub spec fn traveled_lawfully(before: Roller, after: Roller) -> Bool {
+  stride = after.speed * tick
+  identical(after.at.x, before.at.x + after.heading.cos() * stride)
+    and identical(after.at.y, before.at.y + after.heading.sin() * stride)
+}
+
 // Rolls for one tick. `steer` is the lean that the player asks for, and `slope` points uphill.
 pub fn Roller.roll(edit self, steer: Lean, slope: Point) {
-  claim turned_lawfully(old self, self)
+  claim turned_lawfully(old self, self) and traveled_lawfully(old self, self)
   claim @coin == old @coin
 
+  // A rolling coin never stands still or leaps.
+  claim if is_near_seat(old @at) { 0.04 <= distance(old @at, @at) <= 0.59 and @at.is_finite() }
+
   @heading += turn_rate(@lean, @coin.radius, @speed) * tick
-  ahead = direction(@heading)
+  ahead: Direction = direction(@heading)
   goal = @wanted_lean(steer) - camber * ahead.cross(slope)
   @lean = ease(@lean, goal, 26.0 / @coin.radius).clamp(-1.0, 1.0)
   @speed = (@speed + @acceleration(ahead.dot(slope)) * tick).clamp(min_speed, max_speed)
   @wobble = (@wobble + @wobble_rate() * tick).clamp(0.0, 1.0)
-  @at += ahead * (@speed * tick)
+  @at = advance(@at, ahead, @speed)
   @distance += @speed * tick
   @seconds += tick
+}
+
+fn advance(from: Point, ahead: Direction, speed: Speed) -> Point {
+  claim if is_near_seat(from) {
+    0.04 <= distance(from, result) <= 0.59 and result.is_finite()
+  }
+
+  to = from + ahead * (speed * tick)
+  proof if is_near_seat(from) {
+    scaling_sets_length(ahead, speed * tick, to.x - from.x, to.y - from.y)
+  }
+
+  to
 }
 
 // Holds the coin at the edge of something soft, whose side faces `outward`. Upholstery has no
 // bounce, so it slows the coin and tips it away, and the coin then turns by its own lean.
 pub fn Roller.scrape(edit self, edge: Point, outward: Point) {
-  claim identical(@heading, old @heading) and @coin == old @coin
+  claim identical(@heading, old @heading) and @coin == old @coin and identical(@at, edge)
 
   ahead = direction(@heading)
   head_on = max(-ahead.dot(outward), 0.0)

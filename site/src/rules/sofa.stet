@@ -3,12 +3,12 @@ import ./body { Contact, side_clears_others, side_near }
 import ./character { Character }
 import ./coin { Radius }
 import ./plane { Point, ease, point, tick }
-import ./roller { Roller, turned_lawfully }
+import ./roller { Roller, traveled_lawfully, turned_lawfully }
 import ./seat { Seat, seat_width }
 import ./shows { Show }
 import ./sitter { Sitter }
 import ./turning { Lean }
-import ./yardstick { has_room, is_inside, is_touching, sees_and_reaches }
+import ./yardstick { has_room, is_inside, is_near_seat, is_touching, sees_and_reaches }
 
 pub type Sofa { pub readonly sitters: List<Sitter>, pub readonly seat: Seat, seconds: F64 = 0.0 }
 
@@ -30,10 +30,16 @@ pub fn Sofa.shift(edit self, show: Show) {
   }
 }
 
+// Only something that's in its way can take a coin off its heading.
+pub spec fn traveled_or_was_held(before: Roller, after: Roller, sitters: [Sitter]) -> Bool {
+  traveled_lawfully(before, after) or is_touching(sitters, after.at, after.coin.radius)
+}
+
 // Rolls a coin over the seat for one tick.
 pub fn Sofa.carry(self, edit roller: Roller, steer: Lean) {
   claim turned_lawfully(old roller, roller) and roller.coin == old roller.coin
   claim has_room(@sitters, roller.at, roller.coin.radius)
+  claim if is_near_seat(old roller.at) { traveled_or_was_held(old roller, roller, @sitters) }
 
   roller.roll(steer, @seat.slope(roller.at))
   if @contact(roller.at, roller.coin.radius) is some(contact) {

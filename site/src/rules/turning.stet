@@ -12,7 +12,7 @@ const grip = 290.0
 
 // How fast a coin turns to its right, in radians a second.
 pub fn turn_rate(lean: Lean, radius: Radius, speed: Speed) -> F64 {
-  claim (result * radius * speed - grip * lean).abs() <= 1e-9
+  claim (result * radius * speed - 290.0 * lean).abs() <= 1e-9
 
   // A coin never turns against its lean, and so an upright one goes straight.
   claim if lean >= 0.0 { result >= 0.0 }

@@ -11,6 +11,9 @@ pub spec fn length_of(x: F64, y: F64) -> F64 { (x * x + y * y).sqrt() }
 
 pub spec fn distance(from: Point, to: Point) -> F64 { length_of(to.x - from.x, to.y - from.y) }
 
+// The seat is 320 by 120. This holds of no place that's far from it, or that isn't a number.
+pub spec fn is_near_seat(at: Point) -> Bool { -5.0 <= at.x <= 325.0 and -5.0 <= at.y <= 125.0 }
+
 // The cushions are 80 wide, and a sitter is in the middle of one, 20 from the back.
 pub spec fn hips_of(sitter: Sitter) -> Point {
   Point { x: (F64(sitter.cushion) + 0.5) * 80.0, y: 20.0 }
