@@ -2,14 +2,14 @@
 import math { pi }
 import ./coin { Coin, total_cents }
 import ./fate { Fate, Outcome, fall, is_fair, may_stay }
-import ./flat_coin { FlatCoin }
+import ./flat_coin { FlatCoin, slide_all }
 import ./plane { point, tick }
 import ./roller { Roller, turned_lawfully }
 import ./seat { seat_width }
 import ./shows { Show, shows }
-import ./sofa { Sofa, may_grab }
+import ./sofa { Sofa, may_grab, traveled_or_was_held, was_reaching }
 import ./turning { Lean }
-import ./yardstick { has_room }
+import ./yardstick { has_room, is_near_seat, is_on_seat, must_bank }
 
 pub const full_purse: List<Coin> = [
   :nickel, :dime, :quarter, :penny, :half, :dime, :quarter, :dollar, :nickel,
@@ -25,6 +25,10 @@ pub type Phase =
   | rolling(Roller)
   | interval(coin: Coin, fate: Fate?, until: F64)
   | over
+
+fn Phase.roller(self) -> Roller? {
+  if self is :rolling(roller) { roller } else { none }
+}
 
 pub type Evening {
   pub readonly sofa: Sofa = Sofa(),
@@ -54,6 +58,10 @@ pub type Evening {
 
   claim every method { @stake == old @stake }
 
+  // Every coin that's in play is on the seat, and isn't inside anything.
+  claim if @phase is :rolling(roller) { is_on_seat(@sofa.sitters, roller.at, roller.coin.radius) }
+  claim every flat in @flat_coins { is_on_seat(@sofa.sitters, flat.at, flat.coin.radius) }
+
 fn cents_rolling(phase: Phase) -> Int {
   if phase is :rolling(roller) { roller.coin.cents } else { 0 }
 }
@@ -72,9 +80,7 @@ pub fn Evening.cents_staked(self) -> Int { total_cents(@stake) }
 
 pub fn Evening.cents_banked(self) -> Int { @outcomes.sum(outcome => outcome.cents_banked()) }
 
-pub fn Evening.roller(self) -> Roller? {
-  if @phase is :rolling(roller) { roller } else { none }
-}
+pub fn Evening.roller(self) -> Roller? { @phase.roller() }
 
 // The coin that's rolling, or else the chosen one as it stands on its mark.
 pub fn Evening.upright_coin(self) -> Roller? {
@@ -102,7 +108,10 @@ pub fn Evening.launch(edit self) {
 // Plays one tick, with the lean that the player asks for.
 pub fn Evening.step(edit self, steer: Lean) {
   claim if @phase is :rolling(after) {
-    old @phase is :rolling(before) and turned_lawfully(before, after)
+    old @phase is :rolling(before)
+      and after.coin == before.coin
+      and turned_lawfully(before, after)
+      and traveled_or_was_held(before, after, @sofa.sitters)
   }
 
   claim every sitter in @sofa.sitters {
@@ -112,24 +121,40 @@ pub fn Evening.step(edit self, steer: Lean) {
   }
 
   claim grew_fairly(old @outcomes, @outcomes, @sofa)
+  claim every outcome in @outcomes[old @outcomes.size..] {
+    if outcome.fate is :grabbed(who) { was_reaching(old @sofa.sitters, who) }
+  }
 
   // A coin that should fall does.
   claim if @phase is :rolling(roller) { may_roll_on(roller, @sofa) }
-  claim every flat in @flat_coins { may_lie(flat, @sofa) }
-
-  claim if @phase is :rolling(roller) { has_room(@sofa.sitters, roller.at, roller.coin.radius) }
-  claim every flat in @flat_coins { has_room(@sofa.sitters, flat.at, flat.coin.radius) }
+  claim every flat in @flat_coins { flat.may_lie_on(@sofa) }
 
   @clock += tick
   @sofa.shift(shows[@show_number])
-  if @phase is :rolling(_) {
-    @roll(steer)
+
+  var come_to_rest: FlatCoin? = none
+  if @phase is :rolling(before) {
+    var roller = before
+    fate = roll(edit @sofa, edit roller, steer)
+    if fate is some(end) {
+      @outcomes.push(Outcome { coin: roller.coin, fate: end, at: roller.at, clock: @clock })
+    } else if roller.is_flat() {
+      come_to_rest = FlatCoin { coin: roller.coin, at: roller.at }
+    }
+
+    @phase = if fate is none and not roller.is_flat() {
+      :rolling(roller)
+    } else {
+      :interval(roller.coin, fate, @clock + interval_seconds)
+    }
   } else {
     _ = @sofa.watch(none)
-    if @phase is :interval(_, _, until) and @clock >= until { @next_show() }
   }
 
-  @slide_flat_coins()
+  // A coin that has just come to rest has had its move for this tick.
+  @outcomes.append(slide_all(edit @flat_coins, @sofa, @phase.roller(), @clock))
+  if come_to_rest is some(flat) { @flat_coins.push(flat) }
+  if @phase is :interval(_, _, until) and @clock >= until { @next_show() }
 }
 
 // What has happened stays as it was, and whatever is new is fair.
@@ -143,62 +168,41 @@ spec fn grew_fairly(before: [Outcome], after: [Outcome], sofa: Sofa) -> Bool {
   }
 }
 
+spec fn speed_across(roller: Roller) -> F64 {
+  if roller.wobble >= 1.0 { 0.0 } else { roller.heading.cos() * roller.speed }
+}
+
 spec fn may_roll_on(roller: Roller, sofa: Sofa) -> Bool {
-  across = roller.heading.cos() * roller.speed
-  may_stay(roller.coin, roller.at, across, sofa.seat, sofa.sitters)
+  may_stay(roller.coin, roller.at, speed_across(roller), sofa.seat, sofa.sitters)
 }
 
-spec fn may_lie(flat: FlatCoin, sofa: Sofa) -> Bool {
-  may_stay(flat.coin, flat.at, 0.0, sofa.seat, sofa.sitters)
-}
+// Rolls the coin for one tick, and returns its fate if it leaves the seat.
+fn roll(edit sofa: Sofa, edit roller: Roller, steer: Lean) -> Fate? {
+  proved require is_near_seat(roller.at)
 
-fn Evening.roll(edit self, steer: Lean) {
-  claim grew_fairly(old @outcomes, @outcomes, @sofa)
-  claim if @phase is :rolling(roller) { has_room(@sofa.sitters, roller.at, roller.coin.radius) }
-  claim if @phase is :rolling(roller) { may_roll_on(roller, @sofa) }
-
-  var roller = @roller() else return
-  @sofa.carry(edit roller, steer)
-  var fate = fall(roller.coin, roller.at, roller.velocity(), @sofa.seat, @sofa.sitters)
-  if @sofa.watch(if fate is none { roller } else { none }) is some(who) { fate = :grabbed(who) }
-
-  if fate is some(end) {
-    @outcomes.push(Outcome { coin: roller.coin, fate: end, at: roller.at, clock: @clock })
-  } else if roller.is_flat() {
-    @flat_coins.push(FlatCoin { coin: roller.coin, at: roller.at })
+  claim roller.coin == old roller.coin and turned_lawfully(old roller, roller)
+  claim traveled_or_was_held(old roller, roller, sofa.sitters)
+  claim has_room(sofa.sitters, roller.at, roller.coin.radius)
+  claim if result is some(fate) {
+    is_fair(fate, roller.at, sofa.seat, sofa.sitters)
   } else {
-    @phase = :rolling(roller)
-    return
+    may_roll_on(roller, sofa)
   }
 
-  @phase = :interval(roller.coin, fate, @clock + interval_seconds)
-}
-
-fn Evening.slide_flat_coins(edit self) {
-  claim grew_fairly(old @outcomes, @outcomes, @sofa)
-  claim every flat in @flat_coins { has_room(@sofa.sitters, flat.at, flat.coin.radius) }
-  claim every flat in @flat_coins { may_lie(flat, @sofa) }
-
-  for index in reverse 0..@flat_coins.size {
-    invariant grew_fairly(old @outcomes, @outcomes, @sofa)
-    invariant every flat in @flat_coins[index..] {
-      has_room(@sofa.sitters, flat.at, flat.coin.radius)
-    }
-
-    invariant every flat in @flat_coins[index..] { may_lie(flat, @sofa) }
-
-    var flat = @flat_coins[index]
-    if @phase is :rolling(roller) { flat.meet(roller) }
-    flat.slide(@sofa)
-
-    // A flat coin can't carry over a crack as a rolling one does, so its speed doesn't count.
-    if fall(flat.coin, flat.at, point(0.0, 0.0), @sofa.seat, @sofa.sitters) is some(fate) {
-      @outcomes.push(Outcome { coin: flat.coin, fate, at: flat.at, clock: @clock })
-      _ = @flat_coins.remove(index)
-    } else {
-      @flat_coins[index] = flat
-    }
+  claim if result is some(:grabbed(who)) { was_reaching(old sofa.sitters, who) }
+  claim every sitter in sofa.sitters {
+    sitter.hand is :resting | :withdrawing(_, _, _) or may_grab(sitter, roller)
   }
+
+  // No hand takes a coin that a crack would have had.
+  claim (result is some(:banked(_)))
+    == must_bank(sofa.seat.cracks, roller.coin, roller.at, speed_across(roller))
+
+  sofa.carry(edit roller, steer)
+  velocity = if roller.is_flat() { point(0.0, 0.0) } else { roller.velocity() }
+  fate = fall(roller.coin, roller.at, velocity, sofa.seat, sofa.sitters)
+  if sofa.watch(if fate is none { roller } else { none }) is some(who) { return :grabbed(who) }
+  fate
 }
 
 fn Evening.next_show(edit self) {

@@ -1,9 +1,11 @@
 // A coin that has come to rest. It stays on the seat, where it can still be knocked or tipped in.
 import ./coin { Coin }
+import ./fate { Outcome, fall, is_fair, may_stay }
+import ./lengths { short_move_ends_somewhere }
 import ./plane { Point, point, tick }
 import ./roller { Roller }
 import ./sofa { Sofa }
-import ./yardstick { has_room }
+import ./yardstick { has_room, is_near_seat }
 
 const gravity = 120.0
 const friction = 34.0
@@ -11,15 +13,65 @@ const longest_move = 2.0
 
 pub data FlatCoin { coin: Coin, at: Point, velocity: Point = point(0.0, 0.0) }
 
+// It has room where it lies, and there's nothing there for it to fall into or off.
+pub spec fn FlatCoin.may_lie_on(self, sofa: Sofa) -> Bool {
+  has_room(sofa.sitters, @at, @coin.radius) and may_stay(@coin, @at, 0.0, sofa.seat, sofa.sitters)
+}
+
+// Plays one tick for the coins that lie flat. Those that fall are taken out, and returned.
+pub fn slide_all(
+  edit coins: List<FlatCoin>,
+  sofa: Sofa,
+  roller: Roller?,
+  clock: F64,
+) -> List<Outcome> {
+  proved require every flat in coins { is_near_seat(flat.at) }
+
+  claim every flat in coins { flat.may_lie_on(sofa) }
+  claim every outcome in result { is_fair(outcome.fate, outcome.at, sofa.seat, sofa.sitters) }
+  claim every outcome in result { outcome.fate is not :grabbed(_) }
+  claim every kind: Coin {
+    (old coins).count(flat => flat.coin == kind)
+      == coins.count(flat => flat.coin == kind) + result.count(outcome => outcome.coin == kind)
+  }
+
+  claim (old coins).sum(flat => flat.coin.cents)
+    == coins.sum(flat => flat.coin.cents) + result.sum(outcome => outcome.coin.cents)
+
+  var fallen = List<Outcome>()
+  for index in reverse 0..coins.size {
+    invariant every flat in coins[index..] { flat.may_lie_on(sofa) }
+    invariant every earlier in 0..index { identical(coins[earlier], (old coins)[earlier]) }
+
+    var flat = coins[index]
+    if roller is some(rolling) { flat.meet(rolling) }
+    flat.slide(sofa)
+
+    // A flat coin can't carry over a crack as a rolling one does, so its speed doesn't count.
+    if fall(flat.coin, flat.at, point(0.0, 0.0), sofa.seat, sofa.sitters) is some(fate) {
+      fallen.push(Outcome { coin: flat.coin, fate, at: flat.at, clock })
+      _ = coins.remove(index)
+    } else {
+      coins[index] = flat
+    }
+  }
+
+  fallen
+}
+
 pub fn FlatCoin.slide(edit self, sofa: Sofa) {
-  claim has_room(sofa.sitters, @at, @coin.radius)
+  claim if is_near_seat(old @at) { has_room(sofa.sitters, @at, @coin.radius) }
+  claim @coin == old @coin
 
   start = copy @at
   pulled = @velocity - sofa.seat.slope(@at) * (gravity * tick)
   @velocity = pulled.normalize_or_zero() * max(pulled.length() - friction * tick, 0.0)
   @at += @velocity * tick
   @keep_clear(sofa)
-  if (@at - start).length() <= longest_move { return }
+  if (@at - start).length() <= longest_move {
+    proof if is_near_seat(start) { short_move_ends_somewhere(start, @at) }
+    return
+  }
 
   // A fast coin can get past the spine of someone who's just sitting down, and would be put out at
   // their far side. It stops short instead.
@@ -29,6 +81,9 @@ pub fn FlatCoin.slide(edit self, sofa: Sofa) {
 }
 
 fn FlatCoin.keep_clear(edit self, sofa: Sofa) {
+  claim if (old @at).is_finite() or @at.is_finite() { has_room(sofa.sitters, @at, @coin.radius) }
+  claim @coin == old @coin
+
   if sofa.contact(@at, @coin.radius) is some(contact) {
     @at = contact.edge
     @velocity = point(0.0, 0.0)

@@ -1,6 +1,6 @@
 // Lemmas about lengths, which allow for rounding. None of this is built.
 import ./plane { Point }
-import ./yardstick { length_of }
+import ./yardstick { distance, is_near_seat, length_of }
 
 // A vector of length 1 that's scaled, give or take rounding, has the length that it was scaled by.
 pub proof fn scaling_sets_length(unit: Point, length: F64, x: F64, y: F64) {
@@ -17,6 +17,11 @@ pub proof fn scaling_sets_length(unit: Point, length: F64, x: F64, y: F64) {
   length_squares(x, y)
   roots_keep_order(length, length_of(x, y))
   roots_keep_order(length_of(x, y), length)
+}
+
+pub proof fn short_move_ends_somewhere(from: Point, to: Point) {
+  require is_near_seat(from), distance(from, to) <= 2.0
+  claim to.is_finite()
 }
 
 proof fn length_squares(x: F64, y: F64) {

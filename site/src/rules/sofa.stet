@@ -38,7 +38,7 @@ pub spec fn traveled_or_was_held(before: Roller, after: Roller, sitters: [Sitter
 // Rolls a coin over the seat for one tick.
 pub fn Sofa.carry(self, edit roller: Roller, steer: Lean) {
   claim turned_lawfully(old roller, roller) and roller.coin == old roller.coin
-  claim has_room(@sitters, roller.at, roller.coin.radius)
+  claim if is_near_seat(old roller.at) { has_room(@sitters, roller.at, roller.coin.radius) }
   claim if is_near_seat(old roller.at) { traveled_or_was_held(old roller, roller, @sitters) }
 
   roller.roll(steer, @seat.slope(roller.at))
@@ -82,7 +82,8 @@ pub spec fn may_grab(sitter: Sitter, roller: Roller?) -> Bool {
 // What a coin of this radius is pressed against: the back, an arm or a sitter. Where a sitter meets
 // the back, the edge is clear of both, and it's the sitter who tips the coin away.
 pub fn Sofa.contact(self, at: Point, radius: Radius) -> Contact? {
-  claim has_room(@sitters, result?.edge else at, radius)
+  spec place = result?.edge else at
+  claim if at.is_finite() or place.is_finite() { has_room(@sitters, place, radius) }
   claim if result is some(contact) and at.is_finite() {
     is_touching(@sitters, contact.edge, radius)
   }

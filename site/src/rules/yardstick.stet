@@ -93,10 +93,16 @@ pub spec fn is_inside(sitter: Sitter, at: Point) -> Bool {
   distance_from_spine(sitter, at) < girth_of(sitter) - 0.001
 }
 
-// Whether a coin of this radius is outside the back, the arms and every sitter.
+// Whether a coin of this radius is at a real place, outside the back, the arms and every sitter.
 pub spec fn has_room(sitters: [Sitter], at: Point, radius: Radius) -> Bool {
-  not (at.x < radius or at.x > 320.0 - radius or at.y < radius)
+  radius <= at.x <= 320.0 - radius
+    and radius <= at.y
+    and at.y.is_finite()
     and every sitter in sitters { not is_inside(sitter, at) }
+}
+
+pub spec fn is_on_seat(sitters: [Sitter], at: Point, radius: Radius) -> Bool {
+  has_room(sitters, at, radius) and not is_past_the_front(at)
 }
 
 pub spec fn is_at_side_of(sitter: Sitter, at: Point) -> Bool {
