@@ -2,14 +2,14 @@
 import math { pi }
 import ./coin { Coin, total_cents }
 import ./fate { Fate, Outcome, fall, is_fair, may_stay }
-import ./flat_coin { FlatCoin, slide_all }
-import ./plane { point, tick }
+import ./flat_coin { FlatCoin, lay_near, slide_all }
+import ./plane { Point, point, tick }
 import ./roller { Roller, turned_lawfully }
 import ./seat { seat_width }
 import ./shows { Show, shows }
 import ./sofa { Sofa, may_grab, traveled_or_was_held, was_reaching }
 import ./turning { Lean }
-import ./yardstick { has_room, is_near_seat, is_on_seat, must_bank }
+import ./yardstick { distance, has_room, is_nearly_on_seat, is_on_seat, must_bank }
 
 pub const full_purse: List<Coin> = [
   :nickel, :dime, :quarter, :penny, :half, :dime, :quarter, :dollar, :nickel,
@@ -112,6 +112,7 @@ pub fn Evening.step(edit self, steer: Lean) {
       and after.coin == before.coin
       and turned_lawfully(before, after)
       and traveled_or_was_held(before, after, @sofa.sitters)
+      and distance(before.at, after.at) <= 2.0
   }
 
   claim every sitter in @sofa.sitters {
@@ -123,6 +124,12 @@ pub fn Evening.step(edit self, steer: Lean) {
   claim grew_fairly(old @outcomes, @outcomes, @sofa)
   claim every outcome in @outcomes[old @outcomes.size..] {
     if outcome.fate is :grabbed(who) { was_reaching(old @sofa.sitters, who) }
+  }
+
+  // No coin jumps, even as it comes to rest or leaves the seat.
+  claim every flat in @flat_coins { was_near(old self, flat.coin, flat.at) }
+  claim every outcome in @outcomes[old @outcomes.size..] {
+    was_near(old self, outcome.coin, outcome.at)
   }
 
   // A coin that should fall does.
@@ -168,6 +175,13 @@ spec fn grew_fairly(before: [Outcome], after: [Outcome], sofa: Sofa) -> Bool {
   }
 }
 
+spec fn was_near(evening: Evening, coin: Coin, at: Point) -> Bool {
+  lay_near(evening.flat_coins, coin, at)
+    or (evening.phase is :rolling(roller)
+      and roller.coin == coin
+      and distance(roller.at, at) <= 2.0)
+}
+
 spec fn speed_across(roller: Roller) -> F64 {
   if roller.wobble >= 1.0 { 0.0 } else { roller.heading.cos() * roller.speed }
 }
@@ -178,11 +192,12 @@ spec fn may_roll_on(roller: Roller, sofa: Sofa) -> Bool {
 
 // Rolls the coin for one tick, and returns its fate if it leaves the seat.
 fn roll(edit sofa: Sofa, edit roller: Roller, steer: Lean) -> Fate? {
-  proved require is_near_seat(roller.at)
+  proved require is_nearly_on_seat(sofa.sitters, roller.at, roller.coin.radius)
 
   claim roller.coin == old roller.coin and turned_lawfully(old roller, roller)
   claim traveled_or_was_held(old roller, roller, sofa.sitters)
   claim has_room(sofa.sitters, roller.at, roller.coin.radius)
+  claim distance(old roller.at, roller.at) <= 2.0
   claim if result is some(fate) {
     is_fair(fate, roller.at, sofa.seat, sofa.sitters)
   } else {

@@ -4,8 +4,8 @@ import ./fate { Outcome, fall, is_fair, may_stay }
 import ./lengths { short_move_ends_somewhere }
 import ./plane { Point, point, tick }
 import ./roller { Roller }
-import ./sofa { Sofa }
-import ./yardstick { has_room, is_near_seat }
+import ./sofa { Sofa, is_a_stride_from }
+import ./yardstick { distance, has_room, is_near_seat, is_nearly_on_seat }
 
 const gravity = 120.0
 const friction = 34.0
@@ -18,6 +18,11 @@ pub spec fn FlatCoin.may_lie_on(self, sofa: Sofa) -> Bool {
   has_room(sofa.sitters, @at, @coin.radius) and may_stay(@coin, @at, 0.0, sofa.seat, sofa.sitters)
 }
 
+// Whether one of these coins is of this kind, and no more than a tick's move from this place.
+pub spec fn lay_near(coins: [FlatCoin], coin: Coin, at: Point) -> Bool {
+  any flat in coins { flat.coin == coin and distance(flat.at, at) <= 2.0 }
+}
+
 // Plays one tick for the coins that lie flat. Those that fall are taken out, and returned.
 pub fn slide_all(
   edit coins: List<FlatCoin>,
@@ -25,11 +30,13 @@ pub fn slide_all(
   roller: Roller?,
   clock: F64,
 ) -> List<Outcome> {
-  proved require every flat in coins { is_near_seat(flat.at) }
+  proved require every flat in coins { is_nearly_on_seat(sofa.sitters, flat.at, flat.coin.radius) }
 
   claim every flat in coins { flat.may_lie_on(sofa) }
   claim every outcome in result { is_fair(outcome.fate, outcome.at, sofa.seat, sofa.sitters) }
   claim every outcome in result { outcome.fate is not :grabbed(_) }
+  claim every flat in coins { lay_near(old coins, flat.coin, flat.at) }
+  claim every outcome in result { lay_near(old coins, outcome.coin, outcome.at) }
   claim every kind: Coin {
     (old coins).count(flat => flat.coin == kind)
       == coins.count(flat => flat.coin == kind) + result.count(outcome => outcome.coin == kind)
@@ -41,6 +48,7 @@ pub fn slide_all(
   var fallen = List<Outcome>()
   for index in reverse 0..coins.size {
     invariant every flat in coins[index..] { flat.may_lie_on(sofa) }
+    invariant every flat in coins[index..] { lay_near(old coins, flat.coin, flat.at) }
     invariant every earlier in 0..index { identical(coins[earlier], (old coins)[earlier]) }
 
     var flat = coins[index]
@@ -61,6 +69,7 @@ pub fn slide_all(
 
 pub fn FlatCoin.slide(edit self, sofa: Sofa) {
   claim if is_near_seat(old @at) { has_room(sofa.sitters, @at, @coin.radius) }
+  claim if is_nearly_on_seat(sofa.sitters, old @at, @coin.radius) { distance(old @at, @at) <= 2.0 }
   claim @coin == old @coin
 
   start = copy @at
@@ -82,7 +91,12 @@ pub fn FlatCoin.slide(edit self, sofa: Sofa) {
 
 fn FlatCoin.keep_clear(edit self, sofa: Sofa) {
   claim if (old @at).is_finite() or @at.is_finite() { has_room(sofa.sitters, @at, @coin.radius) }
+  claim if is_nearly_on_seat(sofa.sitters, old @at, @coin.radius) { distance(old @at, @at) <= 1.6 }
   claim @coin == old @coin
+
+  prove if is_nearly_on_seat(sofa.sitters, @at, @coin.radius) {
+    is_a_stride_from(@at, @at, @coin.radius, sofa.sitters)
+  }
 
   if sofa.contact(@at, @coin.radius) is some(contact) {
     @at = contact.edge

@@ -71,7 +71,7 @@ pub fn Roller.roll(edit self, steer: Lean, slope: Point) {
   claim @coin == old @coin
 
   // A rolling coin never stands still or leaps.
-  claim if is_near_seat(old @at) { 0.04 <= distance(old @at, @at) <= 0.59 and @at.is_finite() }
+  claim if is_near_seat(old @at) { 0.04 <= distance(old @at, @at) <= 0.59 }
 
   @heading += turn_rate(@lean, @coin.radius, @speed) * tick
   ahead: Direction = direction(@heading)
@@ -85,8 +85,9 @@ pub fn Roller.roll(edit self, steer: Lean, slope: Point) {
 }
 
 fn advance(from: Point, ahead: Direction, speed: Speed) -> Point {
+  claim if is_near_seat(from) { 0.04 <= distance(from, result) <= 0.59 }
   claim if is_near_seat(from) {
-    0.04 <= distance(from, result) <= 0.59 and result.is_finite()
+    (result.x - from.x).abs() <= 0.6 and (result.y - from.y).abs() <= 0.6
   }
 
   to = from + ahead * (speed * tick)

@@ -6,7 +6,7 @@ import ./pose { Activity, Pose, pose_for }
 import ./roller { Roller }
 import ./seat { Seam, Valley, cushion_count, cushion_width }
 import ./sight { Sight }
-import ./yardstick { sees_and_reaches }
+import ./yardstick { sees_and_reaches, spread_slowly }
 
 pub const pocket_radius = 8.0
 
@@ -34,6 +34,9 @@ pub fn Sitter.new(who: Character) -> Sitter { Sitter { who } }
 
 // Plays one tick of a part, some seconds into the show. Someone who has no part gets up and goes.
 pub fn Sitter.act(edit self, part: read Part?, seconds: F64) {
+  claim spread_slowly(old self, self)
+  claim @who == old @who and identical(@hand, old @hand)
+
   if part is some(next) and @seated == 0.0 { @cushion = next.cushion }
 
   if part is some(own) and own.cushion == @cushion {

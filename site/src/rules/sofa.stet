@@ -1,14 +1,18 @@
 // The sofa with everyone on it, which is all that a coin can meet.
-import ./body { Contact, side_clears_others, side_near }
+import ./body { Contact, all_spread_slowly, put_out_nearby, side_clears_others, side_near }
 import ./character { Character }
 import ./coin { Radius }
+import ./lengths { walls_bring_closer }
 import ./plane { Point, ease, point, tick }
 import ./roller { Roller, traveled_lawfully, turned_lawfully }
 import ./seat { Seat, seat_width }
 import ./shows { Show }
 import ./sitter { Sitter }
 import ./turning { Lean }
-import ./yardstick { has_room, is_inside, is_near_seat, is_touching, sees_and_reaches }
+import ./yardstick {
+  distance, has_room, is_inside, is_near_seat, is_nearly_on_seat, is_on_seat, is_touching,
+  sees_and_reaches, spread_slowly,
+}
 
 pub type Sofa { pub readonly sitters: List<Sitter>, pub readonly seat: Seat, seconds: F64 = 0.0 }
 
@@ -18,9 +22,21 @@ pub fn Sofa.new() -> Sofa {
 
 // Lets everyone shift for one tick, and reshapes the seat under them.
 pub fn Sofa.shift(edit self, show: Show) {
+  claim every at: Point, radius: Radius {
+    if is_on_seat(old @sitters, at, radius) { is_nearly_on_seat(@sitters, at, radius) }
+  }
+
   @seconds += tick
   for edit sitter in @sitters {
     sitter.act(show.parts.first_where(part => part.who == sitter.who), @seconds)
+  }
+
+  prove @sitters.size == old @sitters.size
+  prove every index, sitter in @sitters { spread_slowly((old @sitters)[index], sitter) }
+  prove every at: Point, radius: Radius {
+    if is_on_seat(old @sitters, at, radius) { is_nearly_on_seat(@sitters, at, radius) }
+  } by {
+    all_spread_slowly(old @sitters, @sitters, at, radius)
   }
 
   @seat.valleys = @sitters.map(sitter => sitter.valley())
@@ -40,6 +56,9 @@ pub fn Sofa.carry(self, edit roller: Roller, steer: Lean) {
   claim turned_lawfully(old roller, roller) and roller.coin == old roller.coin
   claim if is_near_seat(old roller.at) { has_room(@sitters, roller.at, roller.coin.radius) }
   claim if is_near_seat(old roller.at) { traveled_or_was_held(old roller, roller, @sitters) }
+  claim if is_nearly_on_seat(@sitters, old roller.at, roller.coin.radius) {
+    distance(old roller.at, roller.at) <= 1.6
+  }
 
   roller.roll(steer, @seat.slope(roller.at))
   if @contact(roller.at, roller.coin.radius) is some(contact) {
@@ -79,6 +98,11 @@ pub spec fn may_grab(sitter: Sitter, roller: Roller?) -> Bool {
   roller is some(coin) and sees_and_reaches(sitter, coin.at)
 }
 
+// Whether a coin that was on the seat at `from` could have rolled to `at` in a tick.
+pub spec fn is_a_stride_from(from: Point, at: Point, radius: Radius, sitters: [Sitter]) -> Bool {
+  is_nearly_on_seat(sitters, from, radius) and is_near_seat(at) and distance(from, at) <= 0.59
+}
+
 // What a coin of this radius is pressed against: the back, an arm or a sitter. Where a sitter meets
 // the back, the edge is clear of both, and it's the sitter who tips the coin away.
 pub fn Sofa.contact(self, at: Point, radius: Radius) -> Contact? {
@@ -88,7 +112,18 @@ pub fn Sofa.contact(self, at: Point, radius: Radius) -> Contact? {
     is_touching(@sitters, contact.edge, radius)
   }
 
+  claim every from: Point {
+    if is_a_stride_from(from, at, radius, @sitters) { distance(from, place) <= 1.6 }
+  }
+
   inside = point(at.x.clamp(radius, seat_width - radius), max(at.y, radius))
+  prove every from: Point {
+    if is_a_stride_from(from, at, radius, @sitters) {
+      is_near_seat(inside) and distance(from, inside) <= 0.6
+    }
+  } by {
+    walls_bring_closer(from, at, inside)
+  }
 
   // A cushion has two sitters for a moment, while one gets up and the other sits down.
   in_the_way = @sitters.filter(sitter => sitter.covers(inside))
@@ -96,6 +131,12 @@ pub fn Sofa.contact(self, at: Point, radius: Radius) -> Contact? {
     side = side_near(widest, inside)
     prove every other in @sitters { not is_inside(other, side.edge) } by {
       side_clears_others(widest, other, side.edge)
+    }
+
+    prove every from: Point {
+      if is_a_stride_from(from, at, radius, @sitters) { distance(from, side.edge) <= 1.6 }
+    } by {
+      put_out_nearby(widest, from, inside, side.edge)
     }
 
     return side

@@ -93,6 +93,16 @@ pub spec fn is_inside(sitter: Sitter, at: Point) -> Bool {
   distance_from_spine(sitter, at) < girth_of(sitter) - 0.001
 }
 
+// In a tick, nobody drops onto the seat, or changes cushions while they're on one.
+pub spec fn spread_slowly(before: Sitter, after: Sitter) -> Bool {
+  girth_of(after) <= 0.367 + if after.cushion == before.cushion { girth_of(before) } else { 0.0 }
+}
+
+// This is further in than a tick of sitting down can put a coin.
+pub spec fn is_deep_inside(sitter: Sitter, at: Point) -> Bool {
+  distance_from_spine(sitter, at) < girth_of(sitter) - 0.37
+}
+
 // Whether a coin of this radius is at a real place, outside the back, the arms and every sitter.
 pub spec fn has_room(sitters: [Sitter], at: Point, radius: Radius) -> Bool {
   radius <= at.x <= 320.0 - radius
@@ -103,6 +113,13 @@ pub spec fn has_room(sitters: [Sitter], at: Point, radius: Radius) -> Bool {
 
 pub spec fn is_on_seat(sitters: [Sitter], at: Point, radius: Radius) -> Bool {
   has_room(sitters, at, radius) and not is_past_the_front(at)
+}
+
+// Where a coin on the seat can find itself, once the sitters have shifted and before it has moved.
+pub spec fn is_nearly_on_seat(sitters: [Sitter], at: Point, radius: Radius) -> Bool {
+  radius <= at.x <= 320.0 - radius
+    and radius <= at.y <= 120.0
+    and every sitter in sitters { not is_deep_inside(sitter, at) }
 }
 
 pub spec fn is_at_side_of(sitter: Sitter, at: Point) -> Bool {
