@@ -3,8 +3,20 @@ import ./ending { Ending }
 import ./game
 import ./help { Help }
 import ./keyboard
+import ./rules/evening { Evening }
+import ./rules/teller { Savings, play_tick }
+import ./savings { BrowserSavings }
+import ./sound
 import ./stage { Stage }
 import ./top_bar { TopBar }
+
+with Savings = BrowserSavings {}
+
+// No handler or task can play a tick without telling the savings, tell them of anything else, or
+// save a hoard in another way. The only other thing that's saved is whether the sound is on.
+claim never uses Evening.step except [play_tick]
+claim never uses Savings.record except [play_tick]
+claim never uses Storage.set except [Savings.record, sound.toggle]
 
 view Page() {
   <main class="dark" on.keydown={keyboard.press(event)} on.keyup={keyboard.release(event)}>

@@ -2,8 +2,8 @@
 import ./controls
 import ./rules/evening { Evening }
 import ./rules/plane { tick }
+import ./rules/teller { play_tick }
 import ./rules/turning { Lean }
-import ./savings
 import ./sound
 
 // A hidden tab gets no frames, and the game shouldn't race to make up for them.
@@ -51,14 +51,15 @@ pub fn pause() {
 pub fn resume() { @is_paused = false }
 
 fn step() {
-  recorded = @evening.outcomes.size
   roller = @evening.roller()
-  @evening.step(steer())
+
+  // The savings can't be told anything in the middle of an edit to a var.
+  var played = @evening
+  outcomes = play_tick(edit played, steer())
+  @evening = played
+
   if roller is some(before) and @evening.roller() is some(after) { sound.play_roll(before, after) }
-  for outcome in @evening.outcomes[recorded..] {
-    savings.record(outcome)
-    sound.play_fate(outcome.fate)
-  }
+  for outcome in outcomes { sound.play_fate(outcome.fate) }
 }
 
 // The lean that the player is asking for.

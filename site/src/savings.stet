@@ -2,9 +2,14 @@
 import storage
 import ./rules/fate { Outcome }
 import ./rules/hoard { Hoard }
+import ./rules/teller { Savings }
 
 live saved = storage.slot("hoard", Hoard())
 
 pub live hoard = @saved.value
 
-pub fn record(outcome: Outcome) { @saved.change(it => it.receive(outcome)) }
+pub data BrowserSavings {}
+
+pub BrowserSavings is Savings {
+  fn record(self, outcome: Outcome) { savings.saved.change(it => it.receive(outcome)) }
+}

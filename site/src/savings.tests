@@ -47,6 +47,32 @@ test "two tabs pay into the same sofa" {
   expect figures(first) == "$0.05|$10.28" and figures(second) == "$0.10|$10.28"
 }
 
+test "two tabs that pay in at the same moment both count" {
+  set_time_limit(3m)
+  tabs = [open_game(), open_game()]
+  tabs[1].click("Dime")
+  for tab in tabs {
+    tab.point_at(css("canvas"), 900.0, 570.0)
+    tab.pointer_down()
+  }
+
+  wait(3.5s)
+  for tab in tabs { tab.point_at(css("canvas"), 640.0, 450.0) }
+  wait(2s)
+  expect figures(tabs[0]) == "$0.05|$10.28" and figures(tabs[1]) == "$0.10|$10.28"
+}
+
+test "a pause doesn't add the last deposit again" {
+  set_time_limit(3m)
+  tab = open_game()
+  lead_into_crack(tab)
+  tab.press("p")
+  wait(1s)
+  tab.press("escape")
+  wait(4s)
+  expect text_of(tab, ".dock h2").starts_with("Coin 2 of 9") and figures(tab) == "$0.05|$10.18"
+}
+
 test "saved text that can't be read gives way to the old savings" {
   tab = open_game()
   tab.store(:local, "hoard", `{"coins":["dollar","penny"]}`)

@@ -58,6 +58,9 @@ pub type Evening {
 
   claim every method { @stake == old @stake }
 
+  // Only a tick adds an outcome, and it hands back each one that it adds.
+  claim every method except [step] { identical(@outcomes, old @outcomes) }
+
   // Every coin that's in play is on the seat, and isn't inside anything.
   claim if @phase is :rolling(roller) { is_on_seat(@sofa.sitters, roller.at, roller.coin.radius) }
   claim every flat in @flat_coins { is_on_seat(@sofa.sitters, flat.at, flat.coin.radius) }
@@ -78,7 +81,12 @@ pub fn Evening.choices(self) -> [Coin] { @purse[..min(handful, @purse.size)] }
 
 pub fn Evening.cents_staked(self) -> Int { total_cents(@stake) }
 
-pub fn Evening.cents_banked(self) -> Int { @outcomes.sum(outcome => outcome.cents_banked()) }
+pub fn Evening.cents_banked(self) -> Int {
+  claim result
+    == @outcomes.filter(outcome => outcome.fate is :banked(_)).sum(outcome => outcome.coin.cents)
+
+  @outcomes.sum(outcome => outcome.cents_banked())
+}
 
 pub fn Evening.roller(self) -> Roller? { @phase.roller() }
 
@@ -105,8 +113,9 @@ pub fn Evening.launch(edit self) {
   _ = @purse.remove(choice)
 }
 
-// Plays one tick, with the lean that the player asks for.
-pub fn Evening.step(edit self, steer: Lean) {
+// Plays one tick, with the lean that the player asks for, and returns the outcomes that it added.
+pub fn Evening.step(edit self, steer: Lean) -> ignorable List<Outcome> {
+  claim identical(@outcomes, old @outcomes + result)
   claim if @phase is :rolling(after) {
     old @phase is :rolling(before)
       and after.coin == before.coin
@@ -121,16 +130,14 @@ pub fn Evening.step(edit self, steer: Lean) {
     }
   }
 
-  claim grew_fairly(old @outcomes, @outcomes, @sofa)
-  claim every outcome in @outcomes[old @outcomes.size..] {
+  claim every outcome in result { is_fair(outcome.fate, outcome.at, @sofa.seat, @sofa.sitters) }
+  claim every outcome in result {
     if outcome.fate is :grabbed(who) { was_reaching(old @sofa.sitters, who) }
   }
 
   // No coin jumps, even as it comes to rest or leaves the seat.
   claim every flat in @flat_coins { was_near(old self, flat.coin, flat.at) }
-  claim every outcome in @outcomes[old @outcomes.size..] {
-    was_near(old self, outcome.coin, outcome.at)
-  }
+  claim every outcome in result { was_near(old self, outcome.coin, outcome.at) }
 
   // A coin that should fall does.
   claim if @phase is :rolling(roller) { may_roll_on(roller, @sofa) }
@@ -139,12 +146,12 @@ pub fn Evening.step(edit self, steer: Lean) {
   @clock += tick
   @sofa.shift(shows[@show_number])
 
-  var come_to_rest: FlatCoin? = none
+  var ended = List<Outcome>(), come_to_rest: FlatCoin? = none
   if @phase is :rolling(before) {
     var roller = before
     fate = roll(edit @sofa, edit roller, steer)
     if fate is some(end) {
-      @outcomes.push(Outcome { coin: roller.coin, fate: end, at: roller.at, clock: @clock })
+      ended.push(Outcome { coin: roller.coin, fate: end, at: roller.at, clock: @clock })
     } else if roller.is_flat() {
       come_to_rest = FlatCoin { coin: roller.coin, at: roller.at }
     }
@@ -159,20 +166,11 @@ pub fn Evening.step(edit self, steer: Lean) {
   }
 
   // A coin that has just come to rest has had its move for this tick.
-  @outcomes.append(slide_all(edit @flat_coins, @sofa, @phase.roller(), @clock))
+  ended.append(slide_all(edit @flat_coins, @sofa, @phase.roller(), @clock))
   if come_to_rest is some(flat) { @flat_coins.push(flat) }
+  @outcomes.extend(ended)
   if @phase is :interval(_, _, until) and @clock >= until { @next_show() }
-}
-
-// What has happened stays as it was, and whatever is new is fair.
-spec fn grew_fairly(before: [Outcome], after: [Outcome], sofa: Sofa) -> Bool {
-  before.size <= after.size and every index in 0..after.size {
-    if index < before.size {
-      identical(after[index], before[index])
-    } else {
-      is_fair(after[index].fate, after[index].at, sofa.seat, sofa.sitters)
-    }
-  }
+  ended
 }
 
 spec fn was_near(evening: Evening, coin: Coin, at: Point) -> Bool {
