@@ -125,14 +125,16 @@ pub fn Evening.step(edit self, steer: Lean) -> ignorable List<Outcome> {
   }
 
   claim every sitter in @sofa.sitters {
-    if sitter.hand is :noticing(_) | :grabbing(_, _) and @phase is :rolling(roller) {
-      may_grab(sitter, roller)
+    if sitter.hand is :noticing(_) | :grabbing(_, _) {
+      old @phase is :rolling(_) and if @phase is :rolling(roller) { may_grab(sitter, roller) }
     }
   }
 
   claim every outcome in result { is_fair(outcome.fate, outcome.at, @sofa.seat, @sofa.sitters) }
   claim every outcome in result {
-    if outcome.fate is :grabbed(who) { was_reaching(old @sofa.sitters, who) }
+    if outcome.fate is :grabbed(who) {
+      old @phase is :rolling(_) and was_reaching(old @sofa.sitters, who)
+    }
   }
 
   // No coin jumps, even as it comes to rest or leaves the seat.
