@@ -35,3 +35,18 @@ test "it stops at a sitter's side, even as it meets the back" {
   flat.slide(sofa)
   expect flat.at == point(258.0, 3.4) and flat.velocity == point(0.0, 0.0)
 }
+
+test "a coin that's rolling away doesn't drag it along" {
+  var flat = FlatCoin { coin: :dime, at: point(100.0, 60.0) }
+  flat.meet(Roller(:penny, point(105.0, 60.0), 0.0))
+  expect flat.velocity == point(0.0, 0.0)
+}
+
+test "the hardest knock isn't mistaken for a jump" {
+  var flat = FlatCoin { coin: :dime, at: point(20.0, 60.0) }
+  flat.meet(Roller(:penny, point(13.0, 60.0), 0.0, speed: 70.0))
+
+  // Friction of 34 stops a speed of 119 in 208 units, and takes 3.5 seconds.
+  for _ in 0..480 { flat.slide(Sofa()) }
+  expect 222.0 < flat.at.x < 234.0 and flat.velocity == point(0.0, 0.0)
+}

@@ -50,3 +50,14 @@ test "a hand stops at the end of its reach, though the coin is heading further" 
   _ = hand.follow(awake, 0.3, Roller(:penny, point(30.0, 40.0), 0.9273))
   expect hand is :grabbing(target, _) and (target - point(36.0, 48.0)).length() < 0.001
 }
+
+test "a hand that has missed has to come all the way back before it tries again" {
+  var hand = Hand.grabbing(point(30.0, 40.0), grab_seconds)
+  roller = Roller(:penny, point(0.0, 40.0), 0.0)
+  for _ in 0..165 {
+    expect not hand.follow(awake, 0.3, roller) and not hand.is_after_coin()
+  }
+
+  for _ in 0..10 { _ = hand.follow(awake, 0.3, roller) }
+  expect hand is :noticing(_)
+}

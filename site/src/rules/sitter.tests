@@ -57,3 +57,21 @@ test "sitters see where they look, and nothing while they stretch or doze" {
     expect [left, ahead, right].map(at => sight.covers(at)) == expected
   }
 }
+
+// The milliseconds from a coin's coming into view until the hand sets off, rounded down to a 50.
+fn reaction(who: Character) -> Int {
+  var sitter = acted(Sitter(who), Part { who, cushion: 1, routine: [:watch] }, 3), ticks = 0
+  while sitter.hand is not :grabbing(_, _) and ticks < 240 {
+    _ = sitter.watch(Roller(:dime, point(120.0, 60.0), 0.0))
+    ticks += 1
+  }
+
+  ticks / 6 * 50
+}
+
+test reaction {
+  :gran => 550
+  :walt => 600
+  :pip  => 300
+  :cat  => 100
+}

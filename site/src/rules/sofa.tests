@@ -1,5 +1,6 @@
 import ./seat { Seam }
 import ./shows { shows }
+import ./sitter { Part }
 
 // In the cooking show, Pip is on the first cushion, and Walt begins with a snack on the third.
 fn cooking_show(seconds: Int) -> Sofa {
@@ -58,4 +59,26 @@ test "while the cat takes Gran's cushion, a coin is kept outside both of them" {
   // Gran is down to a girth of 5.5, and the cat is up to 8.
   expect sofa.contact(point(45.0, 10.0), 4.0) is some(contact)
     and contact.edge.x.is_near(48.0, 1e-9)
+}
+
+test "when two hands close on a coin in the same tick, only one of them gets it" {
+  parts: List<Part> = [
+    Part { who: :gran, cushion: 1, routine: [:look_right] },
+    Part { who: :walt, cushion: 2, routine: [:look_left] },
+  ]
+
+  var sofa = Sofa()
+  for _ in 0..240 { sofa.shift(Show { ..shows[0], parts }) }
+
+  // Walt is slower by six ticks, so he's shown the coin that much sooner.
+  roller = Roller(:dime, point(160.0, 55.0), 0.0, speed: 5.0)
+  for _ in 0..6 { _ = sofa.sitters[1].watch(roller) }
+  while not sofa.sitters[..2].all(
+    sitter => sitter.hand is :grabbing(_, seconds) and seconds >= 0.6
+  ) {
+    expect sofa.watch(roller) is none
+  }
+
+  expect sofa.watch(roller) == :gran
+  expect sofa.sitters.count(sitter => sitter.hand is :withdrawing(_, _, some(_))) == 1
 }
