@@ -72,7 +72,7 @@ proof fn way_out_is_shortest(at: Point, spine: Point, outward: Point, girth: F64
   }
 }
 
-// Whoever spreads slowly only just reaches a coin that was outside them.
+// Those who spread slowly only just reach a coin that was outside them.
 pub proof fn all_spread_slowly(before: [Sitter], after: [Sitter], at: Point, radius: Radius) {
   require after.size == before.size, is_on_seat(before, at, radius)
   require every index, sitter in after { spread_slowly(before[index], sitter) }

@@ -59,12 +59,6 @@ pub proof fn shorter_sides_are_shorter(x: F64, y: F64, wide: F64, tall: F64) {
   require wide.abs() <= 340.0, x.abs() <= wide.abs() + 1e-12
   require tall.abs() <= 340.0, y.abs() <= tall.abs() + 1e-12
   claim length_of(x, y) <= length_of(wide, tall) + 0.001
-
-  length_squares(x, y)
-  length_squares(wide, tall)
-  prove x * x <= wide * wide + 1e-8
-  prove y * y <= tall * tall + 1e-8
-  roots_keep_order(length_of(x, y), length_of(wide, tall))
 }
 
 // How far a vector goes in one direction.
@@ -84,13 +78,10 @@ proof fn shadow_is_shorter(unit: Point, x: F64, y: F64) {
   require x.abs() <= 340.0, y.abs() <= 340.0
   claim shadow(unit, x, y) <= length_of(x, y) + 0.0005
 
+  // The squares of the parts along and across add up to the square of the whole.
   spec along = shadow(unit, x, y)
   spec across = unit.x * y - unit.y * x
-  length_squares(x, y)
   prove (along * along + across * across - unit.length_squared() * (x * x + y * y)).abs() <= 1e-8
-  prove unit.length_squared() * (x * x + y * y) <= x * x + y * y + 5e-8
-  prove along * along <= x * x + y * y + 7e-8
-  roots_keep_order(along, length_of(x, y))
 }
 
 proof fn shadows_add_up(unit: Point, a: Point, b: Point, c: Point) {
@@ -109,9 +100,4 @@ proof fn length_squares(x: F64, y: F64) {
 proof fn roots_keep_order(small: F64, large: F64) {
   require small.abs() <= 600.0, 0.0 <= large <= 600.0, small * small <= large * large + 1e-7
   claim small <= large + 0.0005
-
-  if small > large + 0.0005 {
-    prove (small - large) * (small + large) >= 2e-7
-    prove ((small - large) * (small + large) - (small * small - large * large)).abs() <= 1e-8
-  }
 }

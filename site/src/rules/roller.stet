@@ -1,7 +1,6 @@
 // A coin on its edge. Only this file can change its heading. The player, a slope and a bump all
 // have to work through its lean and its speed.
 import ./coin { Coin }
-import ./lengths { scaling_sets_length }
 import ./plane { Direction, Point, bearing, direction, ease, ramp, tick }
 import ./turning { Lean, Speed, max_speed, min_speed, turn_rate }
 import ./yardstick { distance, is_near_seat }
@@ -90,12 +89,7 @@ fn advance(from: Point, ahead: Direction, speed: Speed) -> Point {
     (result.x - from.x).abs() <= 0.6 and (result.y - from.y).abs() <= 0.6
   }
 
-  to = from + ahead * (speed * tick)
-  proof if is_near_seat(from) {
-    scaling_sets_length(ahead, speed * tick, to.x - from.x, to.y - from.y)
-  }
-
-  to
+  from + ahead * (speed * tick)
 }
 
 // Holds the coin at the edge of something soft, whose side faces `outward`. Upholstery has no

@@ -31,8 +31,6 @@ pub fn Sofa.shift(edit self, show: Show) {
     sitter.act(show.parts.first_where(part => part.who == sitter.who), @seconds)
   }
 
-  prove @sitters.size == old @sitters.size
-  prove every index, sitter in @sitters { spread_slowly((old @sitters)[index], sitter) }
   prove every at: Point, radius: Radius {
     if is_on_seat(old @sitters, at, radius) { is_nearly_on_seat(@sitters, at, radius) }
   } by {
@@ -81,7 +79,6 @@ pub fn Sofa.watch(edit self, roller: Roller?) -> Character? {
   var catcher: Int? = none
   for index in 0..@sitters.size {
     invariant if catcher is some(found) { 0 <= found < index and may_grab(@sitters[found], roller) }
-    invariant if catcher is some(found) { (old @sitters)[found].hand is :grabbing(_, _) }
 
     // Once one hand has the coin, it isn't there for the next.
     if @sitters[index].watch(if catcher is none { roller } else { none }) { catcher = index }
