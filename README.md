@@ -20,21 +20,26 @@ Choose a coin, and pick your moment. Press and hold on the seat, and the coin ro
 
 ## The rules that it keeps
 
+The proofs are about the game's state after each tick, which is 1/120 of a second. They say nothing about a tick that panics, or about what's drawn. Views, reaches, bodies, pockets and cracks are measured out a second time for the claims, in rules/yardstick.stet, which calls none of the game's code. A coin's radius comes from the game's own table.
+
 **A coin's turn always follows from its lean, size and speed.**
-- Proved: in every tick of a roll, the heading changes by just what one law gives, which is lean divided by radius and speed. Not even a slope or a bump turns it in any other way. A coin never turns against its lean, and a slower or smaller one turns at least as fast.
-- Only tested: how the controls, slopes and bumps change the lean and speed, that a coin travels along its heading, and the last spiral.
+- Proved: in every tick of a roll, the heading changes by just what one law gives, which is lean divided by radius and speed. Not even a slope or a bump turns it in any other way. A coin never turns against its lean, and a slower or smaller one turns at least as fast. It travels along that heading at its speed, unless it ends the tick right against the back, an arm or a sitter.
+- Checked at run time, in every tick: that `sin` and `cos` give a direction of length 1, and that the lean and speed are numbers. The prover can't follow those functions, so a bad value would stop the game.
+- Only tested: how the controls, slopes and bumps change the lean and speed, where along an obstacle a coin is held, and the last spiral.
 
 **A sitter grabs only for a coin in view and within reach.**
-- Proved: in every tick that a hand is reaching for a rolling coin, and at the moment that one catches it, the coin is in that sitter's view and reach. Nobody catches a coin with their eyes shut, from behind their head, or without reaching first.
-- Only tested: the angle of the view and the length of the reach, which way each sitter looks, and that anyone grabs at all.
+- Proved: in every tick that a sitter has noticed a rolling coin or is reaching for it, and at the moment that they catch it, they're sitting right down with their eyes open. The coin is within about 40 degrees of where they face, and within their own reach, which is from 54 to 72 units. Nobody catches a coin from behind their head, without reaching first, or unless it's under their palm. Nobody grabs a flat coin. A sitter whose hand is idle does notice a coin that they're shown in view and reach.
+- Only tested: which way each sitter looks and when their eyes shut, how quick they are, where a hand aims, that only one hand gets a coin, and that anyone catches one at all.
 
 **The sofa's balance is exactly the value of the coins that fell into its cracks.**
-- Proved: the balance is the face value of the coins in the hoard. When the hoard is told how a coin ended, it gains that coin if it was banked, and is otherwise unchanged. A coin is only banked over an open crack. The money in the purse, on the seat and gone from it always adds up to the evening's stake.
-- Only tested: that the page tells the hoard of each coin just once, and saves it, with two tabs open too.
+- Proved, of the seat: each kind of coin is always all there, between the purse, the seat and those that have left it. A coin is banked only over an open crack, and always is there, unless it's rolling across too fast. It's pocketed only in that sitter's pocket, and dropped only past the front edge, so neither can happen over a crack. No coin stays in any of those places when it should fall.
+- Proved, of the savings: a tick tells them how each coin ended, exactly once, and what has ended is never rewritten. The hoard gains a coin that it's told was banked, and is otherwise unchanged. The balance is the face value of its coins. The compiler checks that the page has no other way to play a tick or tell the savings, and that the only other code which saves anything is the mute button's.
+- Only tested: that the page keeps the evening that it has just played, the one line in savings.stet that hands an outcome to the saved hoard, and the browser's storage, with two tabs open too. A browser has no lock on that storage, so if two tabs bank a coin within a few milliseconds, one could be lost. When each crack opens is only tested too.
 
 **A coin on the seat is never inside a sitter, the sofa's back or an arm, and never jumps.**
-- Proved: after every tick, each coin on the seat, rolling or flat, is at least its radius from the back and the arms. Its middle is outside every sitter, to within a thousandth of a unit, even one who's sitting down or getting up.
-- Only tested: that a coin moves no more than 2 units in a tick, that its place is always a number, where the sitters' bodies are and how wide, which side a coin is held at, and that the dots and the picture agree.
+- Proved: each coin in play, rolling or flat, is always at a real place on the seat, at least its radius from the back and the arms. Its middle is outside every sitter, to within a thousandth of a unit, even one who's sitting down or getting up. A rolling coin moves no more than 2 units in a tick. After a tick, each coin that lies flat or has just left the seat is within 2 units of where one of its kind was.
+- Checked on every call: a flat coin keeps that limit because each slide is measured, and one that's too long is given up, as the next section says. That an ordinary slide isn't given up is only tested.
+- Only tested: which side a coin is held at, and that the dots and the picture agree.
 
 Also only tested are that every evening ends, that any coin can reach the crack in any show, the controls, the figures on the page, and chosen pixels of the picture. No test listens to the sound.
 
@@ -42,12 +47,13 @@ Also only tested are that every evening ends, that any coin can reach the crack 
 
 - The sofa starts with 166 coins, worth $10.13, which fell in over the years. The hoard is saved in the browser at each deposit. A reload keeps it, and starts a new evening.
 - Sitters ignore a coin that's lying flat, and a flat coin drops into any open crack that it slides over.
+- A flat coin that would move more than 2 units in a tick stops where it was. It takes a hard knock at someone who has only just begun to sit.
 - A sitter stops a coin at its middle, so its rim sinks into them. In the corner between a sitter and the back, it's the sitter who slows it and tips it away. A coin there is drawn behind them, and can be mostly hidden.
 - The cushions give back more speed than they take, and drag grows during a roll so that it ends.
 - A narrow screen shows part of the sofa, and follows the coin.
 
 ## The code
 
-site/src/rules has the game, with no vars or views, and evening.stet is the place to start. site/src/picture draws it. The files beside those folders hold the page's state and views.
+site/src/rules has the game, with no vars or views, and evening.stet is the place to start. There, yardstick.stet and lengths.stet are only for the proofs. site/src/picture draws it. The files beside those folders hold the page's state and views.
 
 The page uses Stet's look, icons, dialog, shortcuts and data table. It leaves out toasts, since the sofa's remarks have a line of their own that doesn't cover the seat. The keys that lean aren't shortcuts, since they have to be held.
