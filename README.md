@@ -20,7 +20,7 @@ Choose a coin, and pick your moment. Press and hold on the seat, and the coin ro
 
 ## The rules that it keeps
 
-The proofs are about the game's state after each tick, which is 1/120 of a second. They say nothing about a tick that panics, or about what's drawn. Views, reaches, bodies, pockets and cracks are measured out a second time for the claims, in rules/yardstick.stet, which calls none of the game's code. A coin's radius comes from the game's own table.
+The proofs are about the game's state after each tick, which is 1/120 of a second. They say nothing about a tick that panics, or about what's drawn. Fields of view, reaches, bodies, pockets and cracks are measured out a second time for the claims, in rules/yardstick.stet, which calls none of the game's code. A coin's radius comes from the game's own table.
 
 **A coin's turn always follows from its lean, size and speed.**
 - Proved: in every tick of a roll, the heading changes by just what one law gives, which is lean divided by radius and speed. Not even a slope or a bump turns it in any other way. A coin never turns against its lean, and a slower or smaller one turns at least as fast. It travels along that heading at its speed, unless it ends the tick right against the back, an arm or a sitter.
