@@ -62,6 +62,29 @@ test "two tabs that pay in at the same moment both count" {
   expect figures(tabs[0]) == "$0.05|$10.28" and figures(tabs[1]) == "$0.10|$10.28"
 }
 
+// A saved text takes a moment to reach the other tabs, and up to a minute to reach the disk.
+fn hold_back_saved_texts(tab: BrowserTab) {
+  for key in tab.stored_keys(:local) { tab.store(:local, key, none) }
+}
+
+test "a deposit outlasts one from a tab that hasn't yet heard of it" {
+  set_time_limit(3m)
+  (first, second) = (open_game(), open_game())
+  lead_into_crack(first)
+  hold_back_saved_texts(second)
+  second.click("Dime")
+  lead_into_crack(second)
+  expect figures(first) == "$0.05|$10.28" and figures(second) == "$0.10|$10.28"
+}
+
+test "a deposit outlasts a browser that's killed just afterward" {
+  tab = open_game()
+  lead_into_crack(tab)
+  hold_back_saved_texts(tab)
+  tab.reload()
+  expect figures(tab) == "$0.00|$10.18"
+}
+
 test "a pause doesn't add the last deposit again" {
   set_time_limit(3m)
   tab = open_game()
