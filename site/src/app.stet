@@ -18,6 +18,9 @@ claim never uses Evening.step except [play_tick]
 claim never uses Savings.record except [play_tick]
 claim never uses Storage.set except [Savings.record, sound.toggle]
 
+// A saved text can be lost to another tab or a crash, so only the mute button may save one.
+claim never uses Storage.set except [Storage.set_file, sound.toggle]
+
 view Page() {
   <main class="dark" on.keydown={keyboard.press(event)} on.keyup={keyboard.release(event)}>
     <TopBar/>
