@@ -33,8 +33,8 @@ The proofs are about the game's state after each tick, which is 1/120 of a secon
 
 **The sofa's balance is exactly the value of the coins that fell into its cracks.**
 - Proved, of the seat: each kind of coin is always all there, between the purse, the seat and those that have left it. A coin is banked only over an open crack, and always is there, unless it's rolling across too fast. It's pocketed only in that sitter's pocket, and dropped only past the front edge, so neither can happen over a crack. No coin stays in any of those places when it should fall.
-- Proved, of the savings: a tick tells them how each coin ended, exactly once, and what has ended is never rewritten. The hoard gains a coin that it's told was banked, and is otherwise unchanged. The balance is the face value of its coins. The compiler checks that the page has no other way to play a tick or tell the savings, and that the only other code which saves anything is the mute button's.
-- Only tested: that the page keeps the evening that it has just played, the one line in savings.stet that hands an outcome to the saved hoard, and the browser's storage, with two tabs open too. A browser has no lock on that storage, so if two tabs bank a coin within a few milliseconds, one could be lost. When each crack opens is only tested too.
+- Proved, of the savings: a tick tells them how each coin ended, exactly once, and what has ended is never rewritten. A banked coin makes a deposit of that coin, and no other outcome makes one. The hoard is the coins that it began with plus its deposits, and the balance is their face value. The compiler checks that the page has no other way to play a tick, tell the savings or make a deposit.
+- Only tested: that the page keeps the evening that it has just played, and savings.stet, which saves each deposit and reads them all back, with two tabs open or after a crash too. When each crack opens is only tested too.
 
 **A coin on the seat is never inside a sitter, the sofa's back or an arm, and never jumps.**
 - Proved: each coin in play, rolling or flat, is always at a real place on the seat, at least its radius from the back and the arms. Its middle is outside every sitter, to within a thousandth of a unit, even one who's sitting down or getting up. A rolling coin moves no more than 2 units in a tick. After a tick, each coin that lies flat or has just left the seat is within 2 units of where one of its kind was.
@@ -45,7 +45,7 @@ Also only tested are that every evening ends, that any coin can reach the crack 
 
 ## Where the brief was silent
 
-- The sofa starts with 166 coins, worth $10.13, which fell in over the years. The hoard is saved in the browser at each deposit. A reload keeps it, and starts a new evening.
+- The sofa starts with 166 coins, worth $10.13, which fell in over the years. Each deposit is saved in the browser as it falls. A reload keeps the hoard, and starts a new evening. Anything saved that can't be read is left alone, and isn't counted.
 - Sitters ignore a coin that's lying flat, and a flat coin drops into any open crack that it slides over.
 - A flat coin that would move more than 2 units in a tick stops where it was. It takes a hard knock at someone who has only just begun to sit.
 - A sitter stops a coin at its middle, so its rim sinks into them. In the corner between a sitter and the back, it's the sitter who slows it and tips it away. A coin there is drawn behind them, and can be mostly hidden.

@@ -4,6 +4,7 @@ import ./game
 import ./help { Help }
 import ./keyboard
 import ./rules/evening { Evening }
+import ./rules/hoard { deposit_for }
 import ./rules/teller { Savings, play_tick }
 import ./savings { BrowserSavings }
 import ./sound
@@ -13,10 +14,10 @@ import ./top_bar { TopBar }
 with Savings = BrowserSavings {}
 
 // No handler or task can play a tick without telling the savings, tell them of anything else, or
-// save a hoard in another way. The only other thing that's saved is whether the sound is on.
+// make a deposit in another way.
 claim never uses Evening.step except [play_tick]
 claim never uses Savings.record except [play_tick]
-claim never uses Storage.set except [Savings.record, sound.toggle]
+claim never uses deposit_for except [Savings.record]
 
 // A saved text can be lost to another tab or a crash, so only the mute button may save one.
 claim never uses Storage.set except [Storage.set_file, sound.toggle]

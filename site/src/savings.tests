@@ -96,6 +96,16 @@ test "a pause doesn't add the last deposit again" {
   expect text_of(tab, ".dock h2").starts_with("Coin 2 of 9") and figures(tab) == "$0.05|$10.18"
 }
 
+test "a hoard that an earlier version saved is kept, and new deposits join it" {
+  tab = open_game()
+  tab.store(:local, "hoard", `{"coins":["dollar","penny"]}`)
+  tab.reload()
+  wait(1s)
+  lead_into_crack(tab)
+  tab.reload()
+  expect figures(tab) == "$0.00|$1.06"
+}
+
 test "saved text that can't be read gives way to the old savings" {
   tab = open_game()
   tab.store(:local, "hoard", `{"coins":["dollar","penny"]}`)
@@ -106,8 +116,20 @@ test "saved text that can't be read gives way to the old savings" {
 }
 
 test "a deposit still counts when the browser can't save it" {
+  set_time_limit(5m)
   tab = open_game()
   tab.set_storage_full(true)
   lead_into_crack(tab)
   expect figures(tab) == "$0.05|$10.18"
+  expect tab.has_text(css("body"), "couldn't be saved")
+
+  // It's saved along with the next one, once there's room.
+  tab.set_storage_full(false)
+  wait(3s)
+  waste_coins(tab, 8)
+  tab.click("Another evening")
+  wait(1s)
+  lead_into_crack(tab)
+  tab.reload()
+  expect figures(tab) == "$0.00|$10.23"
 }

@@ -5,15 +5,14 @@ import ./savings
 import ./sound
 
 live cents_tonight = game.evening.cents_banked()
+live balance: Text = if savings.is_counted { dollars(savings.hoard.balance()) } else { "…" }
 
 pub view TopBar() {
   <header>
     <h1>"A Coin Comes to Rest"</h1>
     <dl class="figures">
       <div><dt>"Tonight"</dt><dd class="tonight">{dollars(@cents_tonight)}</dd></div>
-      <div>
-        <dt>"Sofa's balance"</dt><dd class="balance">{dollars(savings.hoard.balance())}</dd>
-      </div>
+      <div><dt>"Sofa's balance"</dt><dd class="balance">{@balance}</dd></div>
     </dl>
     <div class="tools">
       <button

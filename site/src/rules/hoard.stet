@@ -13,6 +13,16 @@ fn old_savings() -> List<Coin> {
   coins
 }
 
+// A coin that fell into a crack. Other files can only get one from `deposit_for`.
+pub type Deposit { pub readonly coin: Coin, time: Moment }
+pub Deposit is Json
+
+pub fn deposit_for(outcome: Outcome, time: Moment) -> Deposit? {
+  claim result?.coin == if outcome.fate is :banked(_) { outcome.coin } else { none }
+
+  if outcome.fate is :banked(_) { Deposit { coin: outcome.coin, time } } else { none }
+}
+
 // The coins are in the order that they fell.
 pub type Hoard { pub readonly coins: List<Coin> }
 pub Hoard is Json
@@ -27,12 +37,16 @@ pub fn Hoard.balance(self) -> Int {
 
 pub fn Hoard.count_of(self, kind: Coin) -> Int { @coins.count(coin => coin == kind) }
 
-// Keeps the coin if it fell into a crack. Nothing else changes a hoard.
-pub fn Hoard.receive(edit self, outcome: Outcome) {
-  claim @coins == old @coins + if outcome.fate is :banked(_) { [outcome.coin] } else { [] }
-  claim total_cents(@coins) == total_cents(old @coins) + outcome.cents_banked()
+// Adds these deposits, oldest first. Nothing else changes a hoard.
+pub fn Hoard.receive(edit self, deposits: [Deposit]) {
+  claim @coins[..old @coins.size] == old @coins
+  claim total_cents(@coins) == total_cents(old @coins) + deposits.sum(deposit => deposit.coin.cents)
+  claim every kind: Coin {
+    @coins.count(coin => coin == kind)
+      == (old @coins).count(coin => coin == kind) + deposits.count(deposit => deposit.coin == kind)
+  }
 
-  if outcome.fate is :banked(_) { @coins.push(outcome.coin) }
+  @coins.extend(deposits.sorted_by(deposit => deposit.time).map(deposit => deposit.coin))
 }
 
 // The value as a teller would count it, which doesn't rely on Coin's table.
