@@ -271,3 +271,23 @@ test resting_place {
   0, point(340.0, 100.0) => "314.450451, 105.555311"
   2, point(-20.0, -20.0) => "5.359386, 4.904218"
 }
+
+// The coin stalls in front of Walt as he stretches. His eyes open, and his hand closes about when
+// the coin falls flat, so one of these starts has the two happen in the same tick.
+test "a hand that closes just as the coin falls flat is too late" {
+  var start = waited(Evening(), 7).sofa, endings = Set<(Bool, Fate?)>()
+  for _ in 0..120 {
+    start.shift(shows[0])
+    var sofa = copy start, fate: Fate? = none
+    var roller = Roller(:dime, point(290.0, 80.0), pi / 2.0, speed: 5.0)
+    while fate is none and not roller.is_flat() {
+      sofa.shift(shows[0])
+      fate = roll(edit sofa, edit roller, 1.0)
+    }
+
+    endings.add((roller.is_flat(), fate))
+  }
+
+  expect endings.has((false, :grabbed(:walt))) and endings.has((true, none))
+  expect not endings.has((true, :grabbed(:walt)))
+}
