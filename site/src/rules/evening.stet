@@ -10,6 +10,7 @@ import ./shows { Show, shows }
 import ./sofa { Sofa, may_grab, traveled_or_was_held, was_reaching }
 import ./turning { Lean }
 import ./yardstick { distance, has_room, is_nearly_on_seat, is_on_seat, must_bank }
+import ./sitter { Sitter }
 
 pub const full_purse: List<Coin> = [
   :nickel, :dime, :quarter, :penny, :half, :dime, :quarter, :dollar, :nickel,
@@ -130,6 +131,7 @@ pub fn Evening.step(edit self, steer: Lean) -> ignorable List<Outcome> {
     }
   }
 
+  claim if @phase is :interval(_, none, _) { is_left_alone(@sofa.sitters) }
   claim every outcome in result { is_fair(outcome.fate, outcome.at, @sofa.seat, @sofa.sitters) }
   claim every outcome in result {
     if outcome.fate is :grabbed(who) {
@@ -182,6 +184,10 @@ spec fn was_near(evening: Evening, coin: Coin, at: Point) -> Bool {
       and distance(roller.at, at) <= 2.0)
 }
 
+spec fn is_left_alone(sitters: [Sitter]) -> Bool {
+  every sitter in sitters { sitter.hand is :resting | :withdrawing(_, _, _) }
+}
+
 spec fn speed_across(roller: Roller) -> F64 {
   if roller.wobble >= 1.0 { 0.0 } else { roller.heading.cos() * roller.speed }
 }
@@ -207,6 +213,11 @@ fn roll(edit sofa: Sofa, edit roller: Roller, steer: Lean) -> Fate? {
   claim if result is some(:grabbed(who)) { was_reaching(old sofa.sitters, who) }
   claim every sitter in sofa.sitters {
     sitter.hand is :resting | :withdrawing(_, _, _) or may_grab(sitter, roller)
+  }
+
+  // From the moment that a coin lies flat, nobody takes it or goes for it.
+  claim if roller.wobble >= 1.0 {
+    result is not some(:grabbed(_)) and is_left_alone(sofa.sitters)
   }
 
   // No hand takes a coin that a crack would have had.
