@@ -227,7 +227,8 @@ fn roll(edit sofa: Sofa, edit roller: Roller, steer: Lean) -> Fate? {
   sofa.carry(edit roller, steer)
   velocity = if roller.is_flat() { point(0.0, 0.0) } else { roller.velocity() }
   fate = fall(roller.coin, roller.at, velocity, sofa.seat, sofa.sitters)
-  if sofa.watch(if fate is none { roller } else { none }) is some(who) { return :grabbed(who) }
+  rolls_on = fate is none and not roller.is_flat()
+  if sofa.watch(if rolls_on { roller } else { none }) is some(who) { return :grabbed(who) }
   fate
 }
 
