@@ -1,13 +1,12 @@
 // Marks that show the rules at work: where a coin is going, and where it would be grabbed.
 import browser
+import ../rules/forecast { Forecast }
 import ../rules/hand { palm_radius }
 import ../rules/plane { direction, point }
-import ../rules/roller { Roller, stall_speed }
-import ../rules/seat { Seat, seat_depth, seat_width }
+import ../rules/roller { stall_speed }
+import ../rules/seat { Seat, seat_width }
 import ../rules/sight { view_cosine }
 import ../rules/sitter { Sitter }
-import ../rules/sofa { Sofa }
-import ../rules/turning { Lean }
 import ./camera { Frame, on_seat, row_height, zoom_at }
 import ./pen { Pen, cream, disc, gold, label, line, oval, polygon }
 import ./sitters { head_of }
@@ -46,23 +45,15 @@ pub fn draw_sight(pen: Pen, seat: Seat, sitter: Sitter) {
   }
 }
 
-// Dots the next second of a coin's path, if the lean is held and nobody moves.
-pub fn draw_forecast(pen: Pen, sofa: Sofa, start: Roller, steer: Lean) {
-  var roller = start
-  for dot in 0..12 {
-    for _ in 0..10 { sofa.carry(edit roller, steer) }
-    if roller.is_rattling() { return }
-
-    at = on_seat(sofa.seat, roller.at)
-    if roller.at.y > seat_depth { return label(pen, "×", at, 24, alarm) }
-    disc(
-      pen,
-      at.x,
-      at.y,
-      3.6 - 0.15 * F64(dot),
-      if roller.speed < stall_speed { alarm } else { cream },
-    )
+// Dots a coin's path, and marks the place where it would be lost.
+pub fn draw_forecast(pen: Pen, seat: Seat, forecast: Forecast) {
+  for index, dot in forecast.dots {
+    at = on_seat(seat, dot.at)
+    color = if dot.speed < stall_speed { alarm } else { cream }
+    disc(pen, at.x, at.y, 3.6 - 0.15 * F64(index), color)
   }
+
+  if forecast.exit is some((:dropped, at)) { label(pen, "×", on_seat(seat, at), 24, alarm) }
 }
 
 // On a narrow screen, this points the way to an open crack that's out of the frame.

@@ -1,6 +1,7 @@
 // Puts the evening's picture together, from the back of the room to the front.
 import browser
 import ../rules/evening { Evening }
+import ../rules/forecast { Forecast }
 import ../rules/plane { Point, point }
 import ../rules/shows { start_minutes }
 import ../rules/sitter { Sitter, hips_row }
@@ -64,7 +65,7 @@ fn draw_coins(pen: Pen, evening: Evening, steer: Lean, is_in_layer: fn(Point) ->
   }
 
   if evening.upright_coin() is some(roller) and is_in_layer(roller.at) {
-    draw_forecast(pen, evening.sofa, roller, steer)
+    draw_forecast(pen, seat, Forecast(evening.sofa, roller, steer))
     draw_roller(pen, seat, roller)
   }
 }
