@@ -10,7 +10,7 @@ It's written in Stet, whose pages are experimental, and has only been tried in C
 
 ## How to play
 
-Choose a coin, and pick your moment. Press and hold on the seat, and the coin rolls off and leans toward your pointer. Or roll it with Space, and hold ← or → to lean it to its own left or right. The dots show where it's going, if the lean stays as it is and nobody shifts. P pauses, and M mutes.
+Choose a coin, and pick your moment. Press and hold on the seat, and the coin rolls off and leans toward your pointer. Or roll it with Space, and hold ← or → to lean it to its own left or right. The dots show where it's going, if the lean stays as it is and nobody shifts. They stop at a crack that will take it, and end in a cross at a pocket or the edge. P pauses, and M mutes.
 
 - A gold crack is a slot. Roll along it, or cross it slowly. The sofa holds one open, and another opens behind anyone who leans.
 - A slow coin turns tighter, wobbles, and then rattles to rest. A valley gives it speed, but may end in a pocket.

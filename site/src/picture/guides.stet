@@ -53,7 +53,9 @@ pub fn draw_forecast(pen: Pen, seat: Seat, forecast: Forecast) {
     disc(pen, at.x, at.y, 3.6 - 0.15 * F64(index), color)
   }
 
-  if forecast.exit is some((:dropped, at)) { label(pen, "×", on_seat(seat, at), 24, alarm) }
+  if forecast.exit is some((fate, at)) and fate is not :banked(_) {
+    label(pen, "×", on_seat(seat, at), 24, alarm)
+  }
 }
 
 // On a narrow screen, this points the way to an open crack that's out of the frame.

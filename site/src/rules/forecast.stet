@@ -1,8 +1,7 @@
 // Where a coin goes in the next second, if the lean is held and nobody moves.
-import ./fate { Fate }
+import ./fate { Fate, fall }
 import ./plane { Point }
 import ./roller { Roller }
-import ./seat { seat_depth }
 import ./sofa { Sofa }
 import ./turning { Lean }
 
@@ -11,11 +10,14 @@ pub data Forecast { dots: List<Roller>, exit: (Fate, Point)? = none }
 
 pub fn Forecast.new(sofa: Sofa, start: Roller, steer: Lean) -> Forecast {
   var roller = start, dots = List<Roller>()
-  for _ in 0..12 {
-    for _ in 0..10 { sofa.carry(edit roller, steer) }
+  for ticks in 1..=120 {
+    sofa.carry(edit roller, steer)
     if roller.is_rattling() { break }
-    if roller.at.y > seat_depth { return Forecast { dots, exit: (:dropped, roller.at) } }
-    dots.push(roller)
+    if fall(roller.coin, roller.at, roller.velocity(), sofa.seat, sofa.sitters) is some(fate) {
+      return Forecast { dots, exit: (fate, roller.at) }
+    }
+
+    if ticks % 10 == 0 { dots.push(roller) }
   }
 
   Forecast { dots }
