@@ -49,3 +49,11 @@ test "another evening starts with a full purse, and keeps the balance" {
   lead_into_crack(tab)
   expect text_of(tab, ".figures dd") == "$0.05|$10.23"
 }
+
+test "a double click on Another evening doesn't roll its first coin" {
+  set_time_limit(5m)
+  tab = play_an_evening()
+  tab.double_click("Another evening")
+  wait(1s)
+  expect text_of(tab, ".dock h2").starts_with("Coin 1 of 9") and tab.is_visible("Roll")
+}
