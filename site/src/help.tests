@@ -53,3 +53,28 @@ test "keys that are pressed in the help don't reach the game" {
   tab.press("escape")
   expect not tab.is_visible("Carry on") and tab.attribute("Nickel", "aria-pressed") == "true"
 }
+
+// The names of the buttons that can be pressed, which are only the dialog's while it's open.
+fn buttons(is_paused: Bool) -> List<Text> {
+  if is_paused { ["Carry on"] } else { ["Mute", "Pause and help", "Nickel", "Dime", "Quarter"] }
+}
+
+test "a double click on any button but Roll leaves the coin on its mark" {
+  set_time_limit(3m)
+  is_paused = each(false, true)
+  tab = open_game()
+  for name in buttons(is_paused) {
+    if is_paused { tab.press("p") }
+    expect tab.count(css(if is_paused { "dialog button" } else { "button:not(.roll)" }))
+      == buttons(is_paused).size
+    tab.double_click(name)
+    wait(1s)
+    tab.press("escape")
+    expect tab.is_visible("Roll")
+  }
+
+  // A press that's meant for the seat still rolls it.
+  wait(1s)
+  tab.click(css("canvas"))
+  expect not tab.is_visible("Roll")
+}
