@@ -7,6 +7,8 @@ import ./picture/easel
 import ./picture/scene { draw_scene, focus_of }
 import ./rules/plane { Point, point }
 
+const double_click_time = 500ms
+
 live is_before_first_roll = game.evening.show_number == 0 and game.evening.phase is :choosing(_)
 
 pub view Stage() {
@@ -18,6 +20,14 @@ pub view Stage() {
     run while game.is_paused
 
     @pressed = none
+  }
+
+  // The help and the ending each give way to the seat at a click. If that's the first half of a
+  // double click, the second half lands here, and mustn't spend a coin.
+  task outlast_double_click {
+    run while not game.is_paused
+
+    await sleep(double_click_time)
   }
 
   fn paint(canvas: HTMLCanvasElement) {
@@ -40,7 +50,7 @@ pub view Stage() {
   fn press(event: PointerEvent) {
     if event.button != 0 { return }
     @pressed = point(event.x, event.y)
-    game.launch()
+    if not outlast_double_click.running { game.launch() }
   }
 
   <div class="stage">
