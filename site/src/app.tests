@@ -1,4 +1,4 @@
-import test_tabs { css, open_blank_tab, wait }
+import test_tabs { BrowserTab, css, open_blank_tab, wait }
 import ./helpers { comes_to_say, lead_into_crack, open_game, pixel, text_of, waste_coins }
 
 with test_tabs
@@ -79,6 +79,25 @@ test "the page fits a phone, and a touch that's canceled stops leaning" {
   expect text_of(tab, ".held") == "Lean left"
   tab.cancel_touch()
   expect tab.count(css(".held")) == 0
+}
+
+fn open_on_touch_screen() -> BrowserTab {
+  tab = open_blank_tab()
+  tab.add_touch_screen()
+  tab.resize(1280, 900)
+  tab.visit("/")
+  tab.set_frame_rate(4)
+  wait(1s)
+  tab
+}
+
+test "a finger goes on leading the coin after another has brushed the seat" {
+  tab = open_on_touch_screen()
+  tab.finger_down(css("canvas"), 400.0, 680.0, finger: 1)
+  tab.finger_down(css("canvas"), 900.0, 400.0, finger: 2)
+  tab.finger_up(finger: 2)
+  wait(2s)
+  expect text_of(tab, ".remark").starts_with("The nickel went over the edge.")
 }
 
 test "Pip grabs a coin that's led through her patch of light" {
