@@ -100,6 +100,26 @@ test "a finger goes on leading the coin after another has brushed the seat" {
   expect text_of(tab, ".remark").starts_with("The nickel went over the edge.")
 }
 
+// Only the finger that stays points over the front edge. The others point at the back.
+test "whichever of three fingers stays down is the one that leads the coin" {
+  set_time_limit(3m)
+  stays = each(1, 2, 3)
+  others = [1, 2, 3].filter(finger => finger != stays)
+  tab = open_on_touch_screen()
+  for finger in 1..=3 {
+    y = if finger == stays { 680.0 } else { 380.0 }
+    tab.finger_down(css("canvas"), 300.0 + 50.0 * F64(finger), y, finger: finger)
+  }
+
+  for finger in if each(false, true) { others.reversed() } else { others } {
+    tab.finger_move(css("canvas"), 900.0, 380.0, finger: finger)
+    tab.finger_up(finger: finger)
+  }
+
+  wait(2s)
+  expect text_of(tab, ".remark").starts_with("The nickel went over the edge.")
+}
+
 test "Pip grabs a coin that's led through her patch of light" {
   set_time_limit(3m)
   tab = open_game()
