@@ -51,6 +51,7 @@ Also only tested are that every evening ends, that any coin can reach the crack 
 - A sitter stops a coin at its middle, so its rim sinks into them. In the corner between a sitter and the back, it's the sitter who slows it and tips it away. A coin there is drawn behind them, and can be mostly hidden.
 - The cushions give back more speed than they take, and drag grows during a roll so that it ends.
 - For half a second after the seat appears or the help closes, a press on it doesn't roll the coin, since that may be the rest of a double click.
+- With several fingers on the seat, the coin follows the last one to come down.
 - A narrow screen shows part of the sofa, and follows the coin.
 
 ## The code

@@ -12,14 +12,15 @@ const double_click_time = 500ms
 live is_before_first_roll = game.evening.show_number == 0 and game.evening.phase is :choosing(_)
 
 pub view Stage() {
-  // The pixel that the pointer is held on. What's under it changes as the camera moves.
-  var pressed: Point? = none
+  // The pixel that each pointer is held on, in the order that they came down. The last one leads
+  // the coin, and what's under it changes as the camera moves.
+  var pressed = Map<Int, Point>()
 
   // The canvas can't hear a pointer that's let go while the help covers it.
   task release_on_pause {
     run while game.is_paused
 
-    @pressed = none
+    @pressed.clear()
   }
 
   // The help and the ending each give way to the seat at a click. If that's the first half of a
@@ -40,7 +41,7 @@ pub view Stage() {
 
       clock = game.evening.clock
       frame = Frame(easel.size_of(canvas), focus_x)
-      controls.point_at(@pressed.map(pixel => unproject(frame.to_scene(pixel))))
+      controls.point_at(@pressed.values().last().map(pixel => unproject(frame.to_scene(pixel))))
       easel.set_up(pen, frame)
       draw_scene(pen, frame, game.evening, game.steer())
       _ = await Window.next_frame()
@@ -49,9 +50,11 @@ pub view Stage() {
 
   fn press(event: PointerEvent) {
     if event.button != 0 { return }
-    @pressed = point(event.x, event.y)
+    @pressed[event.id] = point(event.x, event.y)
     if not outlast_double_click.running { game.launch() }
   }
+
+  fn release(event: PointerEvent) { @pressed.retain((id, _) => id != event.id) }
 
   <div class="stage">
     <canvas
@@ -59,9 +62,9 @@ pub view Stage() {
       aria-label="A coin on a sofa"
       on.mount={await paint(element)}
       on.pointerdown={press(event)}
-      on.pointermove={if @pressed is not none { @pressed = point(event.x, event.y) }}
-      on.pointerup={@pressed = none}
-      on.pointercancel={@pressed = none}
+      on.pointermove={if @pressed.has(event.id) { @pressed[event.id] = point(event.x, event.y) }}
+      on.pointerup={release(event)}
+      on.pointercancel={release(event)}
       on.contextmenu.prevent={}
     ></canvas>
     if @is_before_first_roll {
