@@ -62,6 +62,12 @@ pub type Evening {
   // Only a tick adds an outcome, and it hands back each one that it adds.
   claim every method except [step] { identical(@outcomes, old @outcomes) }
 
+  // What an interval reports is so, for as long as it's reported.
+  claim if @phase is :interval(coin, none, _) { @flat_coins.count(flat => flat.coin == coin) > 0 }
+  claim if @phase is :interval(coin, some(fate), _) {
+    any outcome in @outcomes { outcome.coin == coin and outcome.fate == fate }
+  }
+
   // Every coin that's in play is on the seat, and isn't inside anything.
   claim if @phase is :rolling(roller) { is_on_seat(@sofa.sitters, roller.at, roller.coin.radius) }
   claim every flat in @flat_coins { is_on_seat(@sofa.sitters, flat.at, flat.coin.radius) }
