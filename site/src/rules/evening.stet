@@ -20,7 +20,8 @@ pub const full_purse: List<Coin> = [
 const handful = 3
 const interval_seconds = 2.4
 
-// Between a roll and the next show there's an interval. Its fate is none if the coin came to rest.
+// Between a roll and the next show there's an interval. It reports on a coin, whose fate is none
+// if it's at rest.
 pub type Phase =
   | choosing(choice: Size)
   | rolling(Roller)
@@ -179,6 +180,12 @@ pub fn Evening.step(edit self, steer: Lean) -> ignorable List<Outcome> {
   ended.append(slide_all(edit @flat_coins, @sofa, @phase.roller(), @clock))
   if come_to_rest is some(flat) { @flat_coins.push(flat) }
   @outcomes.extend(ended)
+
+  // A coin at rest can still fall, which is then the news.
+  if @phase is :interval(_, none, until) and ended.last() is some(fallen) {
+    @phase = :interval(fallen.coin, fallen.fate, until)
+  }
+
   if @phase is :interval(_, _, until) and @clock >= until { @next_show() }
   ended
 }
