@@ -16,3 +16,20 @@ test "the sofa's remark can be read in a small window" {
   tab.resize(640, 500)
   expect shows_whole(tab, ".commentary", 640, 500)
 }
+
+// The sizes are on each side of the style sheet's breaks. No remark is longer than the first.
+test "the dock shows whole in a window of any shape" {
+  set_time_limit(3m)
+  tab = open_game()
+  var cut_off = List<(Int, Int)>()
+  for width in [320, 360, 480, 568, 600, 601, 720, 721, 800, 860, 861, 1024, 1025, 1280] {
+    for height in [320, 480, 481, 600, 900] {
+      tab.resize(width, height)
+      if not [".commentary", ".buttons"].all(part => shows_whole(tab, part, width, height)) {
+        cut_off.push((width, height))
+      }
+    }
+  }
+
+  expect cut_off == []
+}
