@@ -144,10 +144,11 @@ h2 { margin: 0; font: 600 0.8rem var(--font-sans); letter-spacing: 0.04em; color
   .figures { order: 1; width: 100% }
 }
 
-/* A phone on its side needs all the height that it can get for the sofa. */
-@media (max-height: 480px) {
+/* A phone on its side, or a small window, needs all the room that it can get for the sofa. */
+@media (max-height: 480px), (max-width: 860px) and (orientation: landscape) {
   main > header { padding-block: 0 }
-  .dock { gap: 0.75rem; height: 4.25rem; padding: 0.25rem 0.75rem }
+  .dock { flex-wrap: wrap; gap: 0.25rem 0.75rem; height: auto; min-height: 4.25rem; padding: 0.25rem 0.75rem }
+  .commentary { flex-basis: 14rem }
   .remark { margin: 0; font-size: 0.85rem }
   .buttons { width: 17rem; height: 3.25rem }
   .choice > span:last-child { display: none }
@@ -157,7 +158,8 @@ h2 { margin: 0; font: 600 0.8rem var(--font-sans); letter-spacing: 0.04em; color
 @media (max-width: 860px) and (orientation: portrait) {
   .ending { display: block }
   .cutaway { aspect-ratio: 1280 / 740 }
-  .dock { flex-direction: column; align-items: stretch; height: 12rem; padding: 0.75rem }
+  .dock { flex-flow: column; align-items: stretch; height: 12rem; padding: 0.75rem }
+  .commentary { flex-basis: 0 }
   .remark { font-size: 1.02rem }
   .buttons { width: auto; height: 5.25rem }
   .choice { flex-direction: column; gap: 0.15rem; text-align: center }

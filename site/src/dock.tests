@@ -17,7 +17,7 @@ test "the sofa's remark can be read in a small window" {
   expect shows_whole(tab, ".commentary", 640, 500)
 }
 
-// The sizes are on each side of the style sheet's breaks. No remark is longer than the first.
+// The sizes include each side of the style sheet's breaks. The first remark is the longest.
 test "the dock shows whole in a window of any shape" {
   set_time_limit(3m)
   tab = open_game()
