@@ -41,7 +41,7 @@ The proofs are about the game's state after each tick, which is 1/120 of a secon
 - Checked on every call: a flat coin keeps that limit because each slide is measured, and one that's too long is given up, as the next section says. That an ordinary slide isn't given up is only tested.
 - Only tested: which side a coin is held at, and that the dots and the picture agree.
 
-Also only tested are that every evening ends, that any coin can reach the crack in any show, the controls, the figures on the page, and chosen pixels of the picture. No test listens to the sound.
+Also only tested are that every evening ends, that any coin can reach the crack in any show, the controls, the figures on the page, and chosen pixels of the picture. test/sound.py checks that tones start only once the browser allows sound. Nothing checks which tones they are.
 
 ## Where the brief was silent
 
@@ -52,6 +52,7 @@ Also only tested are that every evening ends, that any coin can reach the crack 
 - The cushions give back more speed than they take, and drag grows during a roll so that it ends.
 - For half a second after the seat appears or the help closes, a press on it doesn't roll the coin, since that may be the rest of a double click.
 - With several fingers on the seat, the coin follows the last one to come down.
+- A browser allows no sound until a finger has been lifted, so a first roll can begin in silence on a touch screen.
 - A narrow screen shows part of the sofa, and follows the coin.
 
 ## The code

@@ -14,9 +14,16 @@ pub fn toggle() {
   wake()
 }
 
-// A browser allows sound only after a click or a key press, so call this from one.
-pub fn wake() {
+// A browser allows sound only after a click, a key press or a lifted finger, so call this from one.
+pub action wake() {
+  overlap if running
+
+  if window.supports("UserActivation") and not navigator.user_activation.has_been_active { return }
   if @audio is none and window.supports("AudioContext") { @audio = AudioContext() }
+  context = @audio else return
+
+  // If the sound can't start, the game goes on without it.
+  await context.resume() catch _ {}
 }
 
 // A coin ticks over the weave as it rolls, and rattles faster and faster as it falls.
@@ -51,7 +58,10 @@ fn play_tune(notes: [F64], seconds: F64) {
 fn ring(frequency: F64, seconds: F64, loudness: F64, delay: F64 = 0.0) {
   if @is_muted { return }
 
+  // While sound is held back its clock stands still, so tones would pile up and all sound at once.
   context = @audio else return
+  if context.state != :running { return }
+
   start = context.current_time + delay
   tone = OscillatorNode(context, frequency: frequency, type: :triangle)
   volume = GainNode(context)

@@ -6,6 +6,7 @@ import ./picture/camera { Frame, unproject }
 import ./picture/easel
 import ./picture/scene { draw_scene, focus_of }
 import ./rules/plane { Point, point }
+import ./sound
 
 const double_click_time = 500ms
 
@@ -54,7 +55,10 @@ pub view Stage() {
     if not outlast_double_click.running { game.launch() }
   }
 
-  fn release(event: PointerEvent) { @pressed.retain((id, _) => id != event.id) }
+  fn release(event: PointerEvent) {
+    @pressed.retain((id, _) => id != event.id)
+    sound.wake()
+  }
 
   <div class="stage">
     <canvas
