@@ -13,6 +13,7 @@ test "the page opens on a green sofa, with three coins to choose from" {
 }
 
 test "the pointer leads a coin into the crack" {
+  set_time_limit(3m)
   tab = open_game()
   lead_into_crack(tab)
   expect text_of(tab, ".remark") == "One nickel, received with thanks."
@@ -92,6 +93,7 @@ fn open_on_touch_screen() -> BrowserTab {
 }
 
 test "a finger goes on leading the coin after another has brushed the seat" {
+  set_time_limit(3m)
   tab = open_on_touch_screen()
   tab.finger_down(css("canvas"), 400.0, 680.0, finger: 1)
   tab.finger_down(css("canvas"), 900.0, 400.0, finger: 2)

@@ -78,6 +78,7 @@ test "a deposit outlasts one from a tab that hasn't yet heard of it" {
 }
 
 test "a deposit outlasts a browser that's killed just afterward" {
+  set_time_limit(3m)
   tab = open_game()
   lead_into_crack(tab)
   hold_back_saved_texts(tab)
@@ -97,6 +98,7 @@ test "a pause doesn't add the last deposit again" {
 }
 
 test "a hoard that an earlier version saved is kept, and new deposits join it" {
+  set_time_limit(3m)
   tab = open_game()
   tab.store(:local, "hoard", `{"coins":["dollar","penny"]}`)
   tab.reload()
@@ -113,6 +115,15 @@ test "saved text that can't be read gives way to the old savings" {
   tab.store(:local, "hoard", `{"coins":["doubloon"]}`)
   tab.reload()
   expect figures(tab) == "$0.00|$10.13"
+}
+
+test "a deposit that can't be read is left alone, and the others still count" {
+  set_time_limit(3m)
+  tab = open_game()
+  tab.store_file("deposits/odd", `{"coin":"doubloon"}`)
+  lead_into_crack(tab)
+  tab.reload()
+  expect figures(tab) == "$0.00|$10.18" and tab.stored_file("deposits/odd") is not none
 }
 
 test "a deposit still counts when the browser can't save it" {

@@ -7,10 +7,10 @@ import ./plane { Point, point, tick }
 import ./roller { Roller, turned_lawfully }
 import ./seat { seat_width }
 import ./shows { Show, shows }
+import ./sitter { Sitter }
 import ./sofa { Sofa, may_grab, traveled_or_was_held, was_reaching }
 import ./turning { Lean }
 import ./yardstick { distance, has_room, is_nearly_on_seat, is_on_seat, must_bank }
-import ./sitter { Sitter }
 
 pub const full_purse: List<Coin> = [
   :nickel, :dime, :quarter, :penny, :half, :dime, :quarter, :dollar, :nickel,
