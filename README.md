@@ -3,10 +3,17 @@
 The sofa has been saving for years, and it would like one more deposit. This is a game on a 2D canvas. Over an evening of television you roll nine coins across the cushions, past Gran, Walt, Pip and the cat. Then you see the sofa cut open, with its hoard inside.
 
     stet run --watch    # serves it at http://127.0.0.1:8080
-    stet test           # the page tests need Chromium
+    stet test --scripts # needs Chromium and Python
     stet release        # writes the site to site/dist
 
 It's written in Stet, whose pages are experimental, and has only been tried in Chromium.
+
+## Questions for the owner
+
+- **Should the evening wait for a coin that's still sliding?** It ends 2.4 seconds after the last roll, and such a coin is listed as on the seat, wherever it was heading.
+- **Should Space press the button that has the focus?** It always rolls, so that you can click a coin and then roll it. Someone who tabs to a coin has to choose it with Enter, and Space rolls the one that was already chosen.
+- **Should the page say when some savings can't be read?** It leaves them alone, and shows the balance without them.
+- **Should a coin behind a sitter show through them?** In the corner by the sofa's back, it can be mostly hidden.
 
 ## How to play
 
@@ -28,7 +35,7 @@ The proofs are about the game's state after each tick, which is 1/120 of a secon
 - Only tested: how the controls, slopes and bumps change the lean and speed, where along an obstacle a coin is held, and the last spiral.
 
 **A sitter grabs only for a coin in view and within reach.**
-- Proved: in every tick that a sitter has noticed a rolling coin or is reaching for it, and at the moment that they catch it, they're sitting right down with their eyes open. The coin is within about 40 degrees of where they face, and within their own reach, which is from 54 to 72 units. Nobody catches a coin from behind their head, without reaching first, or unless it's under their palm. Nobody grabs a flat coin. A sitter whose hand is idle does notice a coin that they're shown in view and reach.
+- Proved: in every tick that a sitter has noticed a rolling coin or is reaching for it, and at the moment that they catch it, they're sitting right down with their eyes open. The coin is within about 40 degrees of where they face, and within their own reach, which is from 54 to 72 units. Nobody catches a coin from behind their head, without reaching first, or unless it's under their palm. Nobody grabs a flat coin, even in the tick that it falls flat. A sitter whose hand is idle does notice a coin that they're shown in view and reach.
 - Only tested: which way each sitter looks and when their eyes shut, how quick they are, where a hand aims, that only one hand gets a coin, and that anyone catches one at all.
 
 **The sofa's balance is exactly the value of the coins that fell into its cracks.**
@@ -39,16 +46,16 @@ The proofs are about the game's state after each tick, which is 1/120 of a secon
 **A coin on the seat is never inside a sitter, the sofa's back or an arm, and never jumps.**
 - Proved: each coin in play, rolling or flat, is always at a real place on the seat, at least its radius from the back and the arms. Its middle is outside every sitter, to within a thousandth of a unit, even one who's sitting down or getting up. A rolling coin moves no more than 2 units in a tick. After a tick, each coin that lies flat or has just left the seat is within 2 units of where one of its kind was.
 - Checked on every call: a flat coin keeps that limit because each slide is measured, and one that's too long is given up, as the next section says. That an ordinary slide isn't given up is only tested.
-- Only tested: which side a coin is held at, and that the dots and the picture agree.
+- Only tested: which side a coin is held at, and that the dots and the picture agree with the game.
 
 Also only tested are that every evening ends, that any coin can reach the crack in any show, the controls, the figures on the page, and chosen pixels of the picture. test/sound.py checks that tones start only once the browser allows sound. Nothing checks which tones they are.
 
 ## Where the brief was silent
 
-- The sofa starts with 166 coins, worth $10.13, which fell in over the years. Each deposit is saved in the browser as it falls. A reload keeps the hoard, and starts a new evening. Anything saved that can't be read is left alone, and isn't counted.
+- The sofa starts with 166 coins, worth $10.13, which fell in over the years. Each deposit is saved in the browser as it falls. A reload keeps the hoard, and starts a new evening.
 - Sitters ignore a coin that's lying flat, and a flat coin drops into any open crack that it slides over.
 - A flat coin that would move more than 2 units in a tick stops where it was. It takes a hard knock at someone who has only just begun to sit.
-- A sitter stops a coin at its middle, so its rim sinks into them. In the corner between a sitter and the back, it's the sitter who slows it and tips it away. A coin there is drawn behind them, and can be mostly hidden.
+- A sitter stops a coin at its middle, so its rim sinks into them. In the corner between a sitter and the back, it's the sitter who slows it and tips it away. A coin there is drawn behind them.
 - The cushions give back more speed than they take, and drag grows during a roll so that it ends.
 - For half a second after the seat appears or the help closes, a press on it doesn't roll the coin, since that may be the rest of a double click.
 - With several fingers on the seat, the coin follows the last one to come down.
