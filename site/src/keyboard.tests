@@ -1,5 +1,5 @@
-import test_tabs { BrowserTab }
-import ./helpers { comes_to_say, open_game }
+import test_tabs { BrowserTab, css, wait }
+import ./helpers { comes_to_say, open_game, text_of }
 
 with test_tabs
 
@@ -44,4 +44,106 @@ test "Space still rolls after a click on Quarter and another on Mute" {
   tab.click("Mute")
   tab.press("space")
   expect is_rolling(tab, "quarter") and is_pressed(tab, "Mute")
+}
+
+// All that a press of Space could change before a roll. No coin is chosen once one has rolled.
+data Seen { chosen: Text?, is_muted: Bool, is_paused: Bool }
+
+fn seen(tab: BrowserTab) -> Seen {
+  Seen {
+    chosen: if tab.count(css(".choice")) > 0 {
+      tab.attribute(css(".choice[aria-pressed=true]"), "aria-label")
+    } else {
+      none
+    },
+    is_muted: tab.count(css("[aria-label=Mute][aria-pressed=true]")) == 1,
+    is_paused: tab.count(css("dialog")) == 1,
+  }
+}
+
+fn after_working(button: Str, before: Seen) -> Seen {
+  match button {
+    "Mute" => Seen { ..before, is_muted: not before.is_muted }
+    "Pause and help" => Seen { ..before, is_paused: true }
+    _ if button == "Roll" or button == before.chosen => Seen { ..before, chosen: none }
+    else => Seen { ..before, chosen: button }
+  }
+}
+
+const buttons = ["Mute", "Pause and help", "Nickel", "Dime", "Quarter", "Roll"]
+
+test "Space works each button that's reached by Tab, and does nothing else" {
+  set_time_limit(3m)
+  button = buttons[each(0..buttons.size)]
+  tab = open_game()
+  expect tab.count(css("button")) == buttons.size
+  if each(false, true) { tab.click("Dime") }
+  tab_to(tab, button)
+  before = seen(tab)
+  tab.key_down("space")
+  tab.key_repeat("space")
+  tab.key_up("space")
+  expect seen(tab) == after_working(button, before)
+}
+
+test "Space only rolls after a click or a tap on any button, even one that was reached by Tab" {
+  set_time_limit(3m)
+  button = buttons[each(0..buttons.size - 1)]
+  tab = open_game()
+  tab_to(tab, button)
+  if each(false, true) { tab.tap(button) } else { tab.click(button) }
+
+  // A browser shows the focus once a key is pressed, though nobody has tabbed to it.
+  tab.press("escape")
+  before = seen(tab)
+  tab.press("space")
+  expect seen(tab) == Seen { ..before, chosen: none }
+}
+
+test "the help gives the focus back to a button as it was reached" {
+  is_tabbed = each(false, true)
+  tab = open_game()
+  if is_tabbed { tab_to(tab, "Mute") } else { tab.click("Nickel") }
+  tab.press("p")
+  tab.press("tab")
+  tab.press_in("Carry on", "space")
+  expect seen(tab) == Seen { chosen: "Nickel", is_muted: false, is_paused: false }
+  tab.press("space")
+  expect tab.is_visible("Roll") == is_tabbed and is_pressed(tab, "Mute") == is_tabbed
+}
+
+test "Space leans the coin for as long as it's held on a lean button" {
+  button = each("Lean left", "Lean right")
+  tab = open_game()
+  tab.press("space")
+  tab_to(tab, button)
+  tab.key_down("space")
+  expect text_of(tab, ".held") == button
+  tab.key_up("space")
+  expect text_of(tab, ".held") == ""
+
+  // It's let go if the focus moves on.
+  tab.key_down("space")
+  tab.press("shift+tab")
+  expect text_of(tab, ".held") == ""
+}
+
+test "Space that's still held when its lean button goes neither rolls nor leans the next coin" {
+  tab = open_game()
+  tab.press("space")
+  tab_to(tab, "Lean right")
+  tab.key_down("space")
+  expect comes_to_say(tab, "The nickel went over the edge.")
+  wait(3s)
+  tab.key_repeat("space")
+  tab.click("Roll")
+  expect tab.is_visible("Lean right") and text_of(tab, ".held") == ""
+}
+
+test "Space doesn't lean on a lean button that was clicked" {
+  tab = open_game()
+  tab.press("space")
+  tab.click("Lean right")
+  tab.key_down("space")
+  expect tab.is_focused("Lean right") and text_of(tab, ".held") == ""
 }
