@@ -8,10 +8,13 @@ The sofa has been saving for years, and it would like one more deposit. This is 
 
 It's written in Stet, whose pages are experimental, and has only been tried in Chromium.
 
+## Space, the ending, unread savings and hidden coins
+
+- **Space works a button that was reached by Tab, and does nothing else.** Held on a lean button, it leans, and on Roll or the chosen coin, it rolls. Everywhere else it rolls, including after a click or a tap on any button, until Tab is next used.
+
 ## Questions for the owner
 
 - **Should the evening wait for a coin that's still sliding?** It ends 2.4 seconds after the last roll, and such a coin is listed as on the seat, wherever it was heading.
-- **Should Space press the button that has the focus?** It always rolls, so that you can click a coin and then roll it. Someone who tabs to a coin has to choose it with Enter, and Space rolls the one that was already chosen.
 - **Should the page say when some savings can't be read?** It leaves them alone, and shows the balance without them.
 - **Should a coin behind a sitter show through them?** In the corner by the sofa's back, it can be mostly hidden.
 

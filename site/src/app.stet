@@ -23,7 +23,12 @@ claim never uses deposit_for except [Savings.record]
 claim never uses Storage.set except [Storage.set_file, sound.toggle]
 
 view Page() {
-  <main class="dark" on.keydown={keyboard.press(event)} on.keyup={keyboard.release(event)}>
+  <main
+    class="dark"
+    on.keydown={keyboard.press(event)}
+    on.keyup={keyboard.release(event)}
+    on.pointerdown={keyboard.hear_pointer(event)}
+  >
     <TopBar/>
     if game.is_over {
       <Ending/>

@@ -3,7 +3,7 @@ import ./rules/plane { Point }
 import ./rules/roller { Roller }
 import ./rules/turning { Lean }
 
-pub type Control = keyboard(code: Text) | button(pointer: Int)
+pub type Control = keyboard(code: Text) | button(pointer: Int) | focused_button
 
 // Each key or button that's down, and the way that it leans the coin.
 var held = Map<Control, F64>()

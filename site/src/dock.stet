@@ -2,6 +2,7 @@
 import icons { Icon }
 import ./controls
 import ./game
+import ./keyboard
 import ./picture/coins { metal_of }
 import ./remarks { remark }
 import ./rules/coin { Coin }
@@ -31,9 +32,20 @@ pub view Dock() {
     <div class="buttons">
       if @choice is some(chosen) {
         for index, coin in @choices key index {
-          <CoinButton coin={coin} aria-pressed={index == chosen} on.click={game.choose(index)}/>
+          <CoinButton
+            coin={coin}
+            aria-pressed={index == chosen}
+            on.click={game.choose(index)}
+            on.keydown={if index == chosen { keyboard.roll_by_space(event) }}
+          />
         }
-        <button class="primary roll" on.click={game.launch()}>"Roll"</button>
+        <button
+          class="primary roll"
+          on.click={game.launch()}
+          on.keydown={keyboard.roll_by_space(event)}
+        >
+          "Roll"
+        </button>
       } else {
         <LeanButton lean={-1.0}><Icon name={icons.rotate_ccw}/>"Lean left"</LeanButton>
         <LeanButton lean={1.0}>"Lean right"<Icon name={icons.rotate_cw}/></LeanButton>
@@ -75,6 +87,9 @@ view LeanButton(lean: Lean, children: view()) {
     on.pointermove={}
     on.pointerup={controls.release(:button(event.id))}
     on.pointercancel={controls.release(:button(event.id))}
+    on.keydown={keyboard.lean_by_space(event, lean)}
+    on.keyup={if event.key == " " { controls.release(:focused_button) }}
+    on.blur={controls.release(:focused_button)}
     on.contextmenu.prevent={}
   >
     children()

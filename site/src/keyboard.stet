@@ -1,6 +1,8 @@
+import browser
 import widgets/shortcuts { Command }
 import ./controls
 import ./game
+import ./rules/turning { Lean }
 import ./sound
 
 pub type Order = roll | choose(Size) | pause | mute
@@ -16,8 +18,15 @@ pub const commands: List<Command<Order>> = [
 
 var listener = shortcuts.Listener()
 
+// Whether a button has been clicked or tapped since Tab was last used. The browser's
+// :focus-visible can't tell, since it turns on at any key.
+var was_button_clicked = false
+
 // The keys that lean are held down, so they can't be shortcuts.
 pub fn press(key: KeyEvent) {
+  hear_tab(key)
+  if is_space_on_tabbed_button(key) { return }
+
   // The statement needs these keys for its button and for scrolling.
   if game.is_over and key.code is "Space" | "ArrowLeft" | "ArrowRight" { return }
 
@@ -29,7 +38,40 @@ pub fn press(key: KeyEvent) {
   }
 }
 
-pub fn release(key: KeyEvent) { controls.release(:keyboard(key.code)) }
+pub fn release(key: KeyEvent) {
+  // A Tab that comes in from the browser's own bar is only heard as it's let go.
+  hear_tab(key)
+  controls.release(:keyboard(key.code))
+}
+
+pub fn hear_pointer(event: PointerEvent) {
+  if is_on_button(event.handle) { @was_button_clicked = true }
+}
+
+// Tab doesn't move the game's focus while the help is open, and with Ctrl it changes the page.
+fn hear_tab(key: KeyEvent) {
+  if key.key == "Tab" and not game.is_paused and not key.ctrl { @was_button_clicked = false }
+}
+
+// That Space is the button's own. The browser clicks it, unless it has one of the handlers below.
+fn is_space_on_tabbed_button(key: KeyEvent) -> Bool {
+  key.key == " " and not @was_button_clicked and is_on_button(key.handle)
+}
+
+fn is_on_button(event: EventHandle) -> Bool {
+  browser.event_of(event)?.target?.as<Element>()?.closest("button") is not none
+}
+
+// The moment of a roll matters, so this doesn't wait for Space to come up, as a click would.
+pub fn roll_by_space(key: KeyEvent) {
+  if not is_space_on_tabbed_button(key) { return }
+  key.prevent_default()
+  if not key.repeat { game.launch() }
+}
+
+pub fn lean_by_space(key: KeyEvent, lean: Lean) {
+  if is_space_on_tabbed_button(key) { controls.hold(:focused_button, lean) }
+}
 
 fn obey(order: Order) {
   match order {
