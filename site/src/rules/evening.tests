@@ -322,3 +322,44 @@ test "a hand that closes just as the coin falls flat is too late" {
   expect endings.has((false, :grabbed(:walt))) and endings.has((true, none))
   expect not endings.has((true, :grabbed(:walt)))
 }
+
+// The test card has been on for a while, and its roll ends over the front edge in the last tick.
+fn after_last_roll(ticks_in: Int, take flat_coins: List<FlatCoin>) -> Evening {
+  var evening = one_coin_evening(8, :dime)
+  for _ in 1..ticks_in { evening.step(0.0) }
+
+  stake = evening.stake + flat_coins.map(flat => flat.coin)
+  roller = Roller(:dime, point(20.0, 119.9), pi / 2.0)
+  evening = Evening { ..evening, purse: [], phase: :rolling(roller) }
+  expect evening.step(0.0).map(outcome => outcome.fate) == [Fate.dropped]
+  Evening { ..evening, flat_coins, stake }
+}
+
+fn ticks_until_over(edit evening: Evening) -> Int {
+  var ticks = 0
+  while evening.phase is not :over {
+    evening.step(0.0)
+    ticks += 1
+  }
+
+  ticks
+}
+
+test "the evening waits for a dollar that's sliding into a crack, and for a second more" {
+  var evening = after_last_roll(5 * 120, [FlatCoin { coin: :dollar, at: point(248.0, 56.0) }])
+  for _ in 0..288 { evening.step(0.0) }
+  expect (evening.flat_coins[0].at - point(245.0, 56.6)).length() < 0.1
+
+  for _ in 0..90 {
+    expect evening.step(0.0).is_empty() and evening.phase is not :over
+  }
+
+  expect evening.step(0.0).map(outcome => outcome.fate) == [Fate.banked(:right)]
+  expect ticks_until_over(edit evening) == 120
+  expect evening.cents_banked() == 100 and evening.flat_coins.is_empty()
+}
+
+test "with no coin on the seat, the evening ends 2.4 seconds after the last roll" {
+  var evening = after_last_roll(5 * 120, [])
+  expect ticks_until_over(edit evening) == 288
+}
