@@ -42,6 +42,7 @@ pub type Evening {
   pub readonly clock: F64 = 0.0,
   // The coins that the evening began with.
   stake: List<Coin> = full_purse,
+  ticks_since_last_roll: Int = 0,
 }
   // No coin appears, vanishes or turns into another, so none can be banked twice.
   claim every kind: Coin {
@@ -62,6 +63,10 @@ pub type Evening {
 
   // Only a tick adds an outcome, and it hands back each one that it adds.
   claim every method except [step] { identical(@outcomes, old @outcomes) }
+
+  // Once the last roll is over, the evening ends within 6 seconds.
+  claim if @phase is not :over { 0 <= @ticks_since_last_roll < 6 * 120 }
+  claim if not @purse.is_empty() or @phase is :rolling(_) { @ticks_since_last_roll == 0 }
 
   // What an interval reports is so, for as long as it's reported.
   claim if @phase is :interval(coin, none, _) { @flat_coins.count(flat => flat.coin == coin) > 0 }
@@ -154,6 +159,19 @@ pub fn Evening.step(edit self, steer: Lean) -> ignorable List<Outcome> {
   claim if @phase is :rolling(roller) { may_roll_on(roller, @sofa) }
   claim every flat in @flat_coins { flat.may_lie_on(@sofa) }
 
+  // The evening never ends on a sliding coin, until it has had its 6 seconds.
+  claim @ticks_since_last_roll == old @ticks_since_last_roll + Int(old @is_closing())
+  claim if @phase is :over and old @phase is not :over {
+    @ticks_since_last_roll == 6 * 120
+      or every flat in @flat_coins { flat.velocity.x == 0.0 and flat.velocity.y == 0.0 }
+  }
+
+  // An interval between shows waits for nothing.
+  claim if old @phase is :interval(_, _, until) and not @purse.is_empty() {
+    (@phase is :choosing(_)) == (@clock >= until)
+  }
+
+  if @is_closing() { @ticks_since_last_roll += 1 }
   @clock += tick
   @sofa.shift(shows[@show_number])
 
@@ -244,6 +262,8 @@ fn roll(edit sofa: Sofa, edit roller: Roller, steer: Lean) -> Fate? {
   if sofa.watch(if rolls_on { roller } else { none }) is some(who) { return :grabbed(who) }
   fate
 }
+
+fn Evening.is_closing(self) -> Bool { @purse.is_empty() and @phase is :interval(_, _, _) }
 
 fn Evening.next_show(edit self) {
   proved require @phase is not :rolling(_)

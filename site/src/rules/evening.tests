@@ -363,3 +363,42 @@ test "with no coin on the seat, the evening ends 2.4 seconds after the last roll
   var evening = after_last_roll(5 * 120, [])
   expect ticks_until_over(edit evening) == 288
 }
+
+// `slid` says whether a coin was sliding as each tick ended, from the one that ended the last roll.
+// `due` is the tick that's 2.4 seconds after that one.
+fn tick_to_end_on(slid: [Bool], due: Int) -> Int {
+  if not slid[due] { return due }
+  for last in due..720 {
+    if not slid[last - 120..=last].has(true) { return last }
+  }
+
+  720
+}
+
+// Returns the tick that the evening ended on. The coins can be played on after that.
+fn expect_timely_end(take evening: Evening) -> Int {
+  due_at = evening.clock + 2.4
+  var slid = List.filled(1, false), due: Int? = none, ended: Int? = none
+  for ticks in 1..=720 {
+    evening.step(0.0)
+    slid.push(evening.flat_coins.any(flat => flat.velocity.length() > 0.0))
+    if due is none and evening.clock >= due_at { due = ticks }
+    if ended is none and evening.phase is :over { ended = ticks }
+  }
+
+  expect due is some(ticks) and ended == tick_to_end_on(slid, ticks)
+  ended else panic("it was just expected to end")
+}
+
+// The coins lie in front of Walt and the cat, whose valleys come and go.
+test "wherever coins lie, the evening ends when the sliding calls for it" (seed: u64) {
+  set_time_limit(120s)
+  var rng = random.new(seed)
+  for _ in 0..5 {
+    flat_coins = List.filled_by(rng.below(4), _ => {
+      FlatCoin { coin: :half, at: point(170.0 + 140.0 * rng.float(), 45.0 + 50.0 * rng.float()) }
+    })
+
+    _ = expect_timely_end(after_last_roll(120 + rng.below(1500), flat_coins))
+  }
+}
