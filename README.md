@@ -11,10 +11,10 @@ It's written in Stet, whose pages are experimental, and has only been tried in C
 ## Space, the ending, unread savings and hidden coins
 
 - **Space works a button that was reached by Tab, and does nothing else.** Held on a lean button, it leans, and on Roll or the chosen coin, it rolls. Everywhere else it rolls, including after a click or a tap on any button, until Tab is next used.
+- **The evening waits for a sliding coin.** It ends 2.4 seconds after the last roll, unless a coin is sliding then. If so, it goes on until no coin has slid for a whole second, but to 6 seconds after that roll at most. A coin that falls meanwhile counts like any other, and one that's pressed against a sitter has stopped. The intervals between shows are always 2.4 seconds.
 
 ## Questions for the owner
 
-- **Should the evening wait for a coin that's still sliding?** It ends 2.4 seconds after the last roll, and such a coin is listed as on the seat, wherever it was heading.
 - **Should the page say when some savings can't be read?** It leaves them alone, and shows the balance without them.
 - **Should a coin behind a sitter show through them?** In the corner by the sofa's back, it can be mostly hidden.
 
@@ -51,7 +51,11 @@ The proofs are about the game's state after each tick, which is 1/120 of a secon
 - Checked on every call: a flat coin keeps that limit because each slide is measured, and one that's too long is given up, as the next section says. That an ordinary slide isn't given up is only tested.
 - Only tested: which side a coin is held at, and that the dots and the picture agree with the game.
 
-Also only tested are that every evening ends, that any coin can reach the crack in any show, the controls, the figures on the page, and chosen pixels of the picture. test/sound.py checks that tones start only once the browser allows sound. Nothing checks which tones they are.
+**Once the last roll is over, the evening ends within 6 seconds, and never sooner while a coin is sliding.**
+- Proved: it's over within 720 ticks of that roll, and if it ends sooner, every flat coin has a speed of zero. An interval between shows ends as soon as its time is up, whatever is sliding.
+- Only tested: the 2.4 seconds, the second of quiet, that it waits no longer than those call for, and that every roll ends.
+
+Also only tested are that any coin can reach the crack in any show, the controls, the figures on the page, and chosen pixels of the picture. test/sound.py checks that tones start only once the browser allows sound. Nothing checks which tones they are.
 
 ## Where the brief was silent
 

@@ -20,6 +20,11 @@ pub const full_purse: List<Coin> = [
 const handful = 3
 const interval_seconds = 2.4
 
+// If a coin is sliding when the last interval is up, the evening waits until none has slid for a
+// second, but only until 6 seconds after the roll. These are ticks, since the clock has rounding.
+const quiet_ticks = 120
+const longest_wait_ticks = 720
+
 // Between a roll and the next show there's an interval. It reports on a coin, whose fate is none
 // if it's at rest.
 pub type Phase =
@@ -43,6 +48,8 @@ pub type Evening {
   // The coins that the evening began with.
   stake: List<Coin> = full_purse,
   ticks_since_last_roll: Int = 0,
+  // The last of those ticks that a sliding coin has asked for.
+  waits_through: Int = 0,
 }
   // No coin appears, vanishes or turns into another, so none can be banked twice.
   claim every kind: Coin {
@@ -160,7 +167,8 @@ pub fn Evening.step(edit self, steer: Lean) -> ignorable List<Outcome> {
   claim every flat in @flat_coins { flat.may_lie_on(@sofa) }
 
   // The evening never ends on a sliding coin, until it has had its 6 seconds.
-  claim @ticks_since_last_roll == old @ticks_since_last_roll + Int(old @is_closing())
+  spec was_closing = old @purse.is_empty() and old @phase is :interval(_, _, _)
+  claim @ticks_since_last_roll == old @ticks_since_last_roll + Int(was_closing)
   claim if @phase is :over and old @phase is not :over {
     @ticks_since_last_roll == 6 * 120
       or every flat in @flat_coins { flat.velocity.x == 0.0 and flat.velocity.y == 0.0 }
@@ -171,7 +179,7 @@ pub fn Evening.step(edit self, steer: Lean) -> ignorable List<Outcome> {
     (@phase is :choosing(_)) == (@clock >= until)
   }
 
-  if @is_closing() { @ticks_since_last_roll += 1 }
+  was_interval = @phase is :interval(_, _, _)
   @clock += tick
   @sofa.shift(shows[@show_number])
 
@@ -204,7 +212,7 @@ pub fn Evening.step(edit self, steer: Lean) -> ignorable List<Outcome> {
     @phase = :interval(fallen.coin, fallen.fate, until)
   }
 
-  if @phase is :interval(_, _, until) and @clock >= until { @next_show() }
+  if was_interval { @pass_interval() }
   ended
 }
 
@@ -263,14 +271,19 @@ fn roll(edit sofa: Sofa, edit roller: Roller, steer: Lean) -> Fate? {
   fate
 }
 
-fn Evening.is_closing(self) -> Bool { @purse.is_empty() and @phase is :interval(_, _, _) }
-
-fn Evening.next_show(edit self) {
-  proved require @phase is not :rolling(_)
-
+// Plays a tick of an interval, and goes on to the next show or the ending if it's time.
+fn Evening.pass_interval(edit self) {
+  :interval(_, _, until) = @phase else return
+  is_due = @clock >= until
   if @purse.is_empty() {
-    @phase = :over
-  } else {
+    @ticks_since_last_roll += 1
+    if is_due and @flat_coins.any(flat => flat.is_sliding()) {
+      @waits_through = @ticks_since_last_roll + quiet_ticks
+    }
+
+    has_settled = is_due and @ticks_since_last_roll > @waits_through
+    if has_settled or @ticks_since_last_roll == longest_wait_ticks { @phase = :over }
+  } else if is_due {
     @show_number += 1
     @phase = :choosing(0)
   }

@@ -402,3 +402,14 @@ test "wherever coins lie, the evening ends when the sliding calls for it" (seed:
     _ = expect_timely_end(after_last_roll(120 + rng.below(1500), flat_coins))
   }
 }
+
+fn ticks_to_end_with_coin(ticks_in: Int, at: Point) -> Int {
+  expect_timely_end(after_last_roll(ticks_in, [FlatCoin { coin: :half, at }]))
+}
+
+test ticks_to_end_with_coin {
+  360, point(190.0, 70.0) => 288  // It stops just before 2.4 seconds.
+  480, point(200.0, 60.0) => 288  // It would start just after.
+  600, point(210.0, 60.0) => 720  // It would keep the evening past 6 seconds.
+  240, point(200.0, 80.0) => 720  // It stops, and starts again within the second.
+}

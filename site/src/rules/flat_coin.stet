@@ -13,6 +13,9 @@ const longest_move = 2.0
 
 pub data FlatCoin { coin: Coin, at: Point, velocity: Point = point(0.0, 0.0) }
 
+// A coin that's pressed against a sitter, the back or an arm has stopped.
+pub fn FlatCoin.is_sliding(self) -> Bool { @velocity != point(0.0, 0.0) }
+
 // It has room where it lies, and there's nothing there for it to fall into or off.
 pub spec fn FlatCoin.may_lie_on(self, sofa: Sofa) -> Bool {
   has_room(sofa.sitters, @at, @coin.radius) and may_stay(@coin, @at, 0.0, sofa.seat, sofa.sitters)
