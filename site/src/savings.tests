@@ -5,6 +5,10 @@ with test_tabs
 
 fn figures(tab: BrowserTab) -> Text { text_of(tab, ".figures dd") }
 
+const warning = "Some savings couldn't be read, and aren't counted."
+
+fn warns(tab: BrowserTab) -> Bool { tab.has_text(css("header"), warning) }
+
 test "a deposit is added once, a lost coin isn't, and the balance outlasts a reload" {
   set_time_limit(3m)
   tab = open_game()
@@ -143,4 +147,28 @@ test "a deposit still counts when the browser can't save it" {
   lead_into_crack(tab)
   tab.reload()
   expect figures(tab) == "$0.00|$10.23"
+}
+
+test "the page warns of a deposit that can't be read, and plays on without touching it" {
+  set_time_limit(3m)
+  tab = open_game()
+  tab.store_file("deposits/odd", `{"coin":"doubloon"}`)
+  tab.reload()
+  wait(1s)
+  expect figures(tab) == "$0.00|$10.13" and warns(tab)
+  lead_into_crack(tab)
+  expect figures(tab) == "$0.05|$10.18" and warns(tab)
+  expect tab.stored_file("deposits/odd")?.text() == `{"coin":"doubloon"}`
+}
+
+test "the page warns of an earlier version's hoard that can't be read, and leaves it as it was" {
+  set_time_limit(3m)
+  saved = `{"coins":["dollar","doubloon"]}`
+  tab = open_game()
+  tab.store(:local, "hoard", saved)
+  tab.reload()
+  wait(1s)
+  expect figures(tab) == "$0.00|$10.13" and warns(tab)
+  lead_into_crack(tab)
+  expect figures(tab) == "$0.05|$10.18" and warns(tab) and tab.stored(:local, "hoard") == saved
 }
