@@ -39,6 +39,18 @@ test "the evening ends with a cutaway of the hoard" {
   expect not has_coins_on_the_floor(tab)
 }
 
+test "the ending warns beside each balance, while some savings can't be read" {
+  set_time_limit(5m)
+  tab = play_an_evening()
+  expect text_of(tab, ".warning") == ""
+  tab.store_file("deposits/odd", `{"coin":"doubloon"}`)
+  for selector in ["header .warning", ".total + .warning"] {
+    expect text_of(tab, selector) == "Some savings couldn't be read, and aren't counted."
+  }
+
+  expect text_of(tab, ".balance, .total strong") == "$10.18|$10.18"
+}
+
 test "another evening starts with a full purse, and keeps the balance" {
   set_time_limit(5m)
   tab = play_an_evening()

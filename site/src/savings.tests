@@ -1,5 +1,6 @@
 import test_tabs { BrowserTab, css, wait }
 import ./helpers { comes_to_say, lead_into_crack, open_game, text_of, waste_coins }
+import ./rules/coin { dollars }
 
 with test_tabs
 
@@ -171,4 +172,60 @@ test "the page warns of an earlier version's hoard that can't be read, and leave
   expect figures(tab) == "$0.00|$10.13" and warns(tab)
   lead_into_crack(tab)
   expect figures(tab) == "$0.05|$10.18" and warns(tab) and tab.stored(:local, "hoard") == saved
+}
+
+// What may be saved, and what it's worth in cents. That's none if it can't be read.
+const saved_hoards: List<(Text?, Int?)> = [
+  (none, 1013),
+  (`{"coins":["dollar"]}`, 100),
+  (`{"coins":[]}`, 0),
+  (`{"coins":["dollar","doubloon"]}`, none),
+  (`{"coins":["dol`, none),
+  ("null", none),
+  ("", none),
+]
+
+const saved_deposits: List<(Text?, Int?)> = [
+  (none, 0),
+  (`{"coin":"dime","time":"2027-01-01T00:00:00Z"}`, 10),
+  (`{"coin":"doubloon","time":"2027-01-01T00:00:00Z"}`, none),
+  (`{"coin":"dime"}`, none),
+  (`{"coin":"di`, none),
+  ("", none),
+]
+
+// Another tab makes each change, so the warning has to come and go with no reload.
+test "whatever is saved, the page warns just when the balance leaves some of it out" {
+  set_time_limit(3m)
+  tab = open_game()
+  for (hoard_text, hoard_cents) in saved_hoards {
+    tab.store(:local, "hoard", hoard_text)
+    for (deposit_text, deposit_cents) in saved_deposits {
+      if deposit_text is some(text) {
+        tab.store_file("deposits/one", text.bytes)
+      } else {
+        tab.store_file("deposits/one", none)
+      }
+
+      expect text_of(tab, ".balance") == dollars((hoard_cents else 1013) + (deposit_cents else 0))
+      expect warns(tab) == (hoard_cents is none or deposit_cents is none)
+    }
+  }
+}
+
+test "the warning is whole, by the balance and off the seat, in a window of any shape" {
+  set_time_limit(3m)
+  tab = open_game()
+  tab.store(:local, "hoard", `{"coins":["dollar","doubloon"]}`)
+  for width in [320, 390, 600, 601, 720, 721, 860, 861, 1280] {
+    for height in [320, 800] {
+      tab.resize(width, height)
+      (words, balance) = (tab.bounding_box(css(".warning")), tab.bounding_box(css(".balance")))
+      (stage, buttons) = (tab.bounding_box(css(".stage")), tab.bounding_box(css(".buttons")))
+      expect words.x >= 0.0 and words.x + words.width <= F64(width)
+      expect not tab.overflows_horizontally(css("html, .warning"))
+      expect (words.y - balance.y).abs() < 40.0 and not words.overlaps(balance)
+      expect words.y + words.height <= stage.y and buttons.y + buttons.height <= F64(height)
+    }
+  }
 }
