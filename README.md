@@ -12,10 +12,10 @@ It's written in Stet, whose pages are experimental, and has only been tried in C
 
 - **Space works a button that was reached by Tab, and does nothing else.** Held on a lean button, it leans, and on Roll or the chosen coin, it rolls. Everywhere else it rolls, including after a click or a tap on any button, until Tab is next used.
 - **The evening waits for a sliding coin.** It ends 2.4 seconds after the last roll, unless a coin is sliding then. If so, it goes on until no coin has slid for a whole second, but to 6 seconds after that roll at most. A coin that falls meanwhile counts like any other, and one that's pressed against a sitter has stopped. The intervals between shows are always 2.4 seconds.
+- **The page says when some savings couldn't be read.** That's a deposit or an earlier version's hoard that makes no sense to it, or that the browser refuses to read. The warning shows by each balance for as long as it's true, and those savings are left untouched. There's none while they're only loading, or when none have been saved. A browser that refuses gets it even so, since the page can't tell what's there.
 
 ## Questions for the owner
 
-- **Should the page say when some savings can't be read?** It leaves them alone, and shows the balance without them.
 - **Should a coin behind a sitter show through them?** In the corner by the sofa's back, it can be mostly hidden.
 
 ## How to play
@@ -41,10 +41,10 @@ The proofs are about the game's state after each tick, which is 1/120 of a secon
 - Proved: in every tick that a sitter has noticed a rolling coin or is reaching for it, and at the moment that they catch it, they're sitting right down with their eyes open. The coin is within about 40 degrees of where they face, and within their own reach, which is from 54 to 72 units. Nobody catches a coin from behind their head, without reaching first, or unless it's under their palm. Nobody grabs a flat coin, even in the tick that it falls flat. A sitter whose hand is idle does notice a coin that they're shown in view and reach.
 - Only tested: which way each sitter looks and when their eyes shut, how quick they are, where a hand aims, that only one hand gets a coin, and that anyone catches one at all.
 
-**The sofa's balance is exactly the value of the coins that fell into its cracks.**
+**The sofa's balance is exactly the value of the coins that fell into its cracks, or else the page says that some couldn't be read.**
 - Proved, of the seat: each kind of coin is always all there, between the purse, the seat and those that have left it. A coin is banked only over an open crack, and always is there, unless it's rolling across too fast. It's pocketed only in that sitter's pocket, and dropped only past the front edge, so neither can happen over a crack. No coin stays in any of those places when it should fall.
 - Proved, of the savings: a tick tells them how each coin ended, exactly once, and what has ended is never rewritten. A banked coin makes a deposit of that coin, and no other outcome makes one. The hoard is the coins that it began with plus its deposits, and the balance is their face value. The compiler checks that the page has no other way to play a tick, tell the savings or make a deposit.
-- Only tested: that the page keeps the evening that it has just played, and savings.stet, which saves each deposit and reads them all back, with two tabs open or after a crash too. When each crack opens is only tested too.
+- Only tested: that the page keeps the evening that it has just played, and savings.stet, which saves each deposit and reads them all back, with two tabs open or after a crash too. So is the warning, for which test/unread_savings.py has the browser refuse. When each crack opens is only tested too.
 
 **A coin on the seat is never inside a sitter, the sofa's back or an arm, and never jumps.**
 - Proved: each coin in play, rolling or flat, is always at a real place on the seat, at least its radius from the back and the arms. Its middle is outside every sitter, to within a thousandth of a unit, even one who's sitting down or getting up. A rolling coin moves no more than 2 units in a tick. After a tick, each coin that lies flat or has just left the seat is within 2 units of where one of its kind was.

@@ -40,6 +40,9 @@ h1 { margin: 0 auto 0 0; font-size: 1.5rem; font-style: italic; white-space: now
 .figures dd { margin: 0; font-size: 1.2rem; font-weight: 700; font-variant-numeric: tabular-nums }
 .figures .balance { color: var(--gold) }
 
+.warning { margin: 0; color: #ffab9b; font-size: 0.8rem; line-height: 1.2 }
+header .warning { max-width: 12.5rem }
+
 .stage { position: relative; flex: 1; min-height: 0 }
 canvas { position: absolute; width: 100%; height: 100% }
 .stage canvas { touch-action: none; cursor: crosshair }
@@ -135,6 +138,11 @@ h2 { margin: 0; font: 600 0.8rem var(--font-sans); letter-spacing: 0.04em; color
 
 @keyframes lights-out { from { opacity: 0 } }
 
+@media (max-width: 900px) {
+  main > header:has(.warning) { flex-wrap: wrap; row-gap: 0 }
+  header .warning { order: 2; width: 100%; max-width: none; text-align: right }
+}
+
 @media (max-width: 720px) {
   main > header { flex-wrap: wrap; gap: 0 0.5rem; padding: 0.4rem 0.75rem }
   h1 { font-size: 1.2rem }
@@ -142,6 +150,7 @@ h2 { margin: 0; font: 600 0.8rem var(--font-sans); letter-spacing: 0.04em; color
 
 @media (max-width: 600px) {
   .figures { order: 1; width: 100% }
+  header .warning { text-align: left }
 }
 
 /* A phone on its side, or a small window, needs all the room that it can get for the sofa. */

@@ -20,7 +20,8 @@ claim never uses Savings.record except [play_tick]
 claim never uses deposit_for except [Savings.record]
 
 // A saved text can be lost to another tab or a crash, so only the mute button may save one.
-claim never uses Storage.set except [Storage.set_file, sound.toggle]
+// refuses_opening only reads, but by the browser's own API, where any call counts as a write.
+claim never uses Storage.set except [Storage.set_file, sound.toggle, savings.refuses_opening]
 
 view Page() {
   <main

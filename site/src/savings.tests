@@ -217,7 +217,7 @@ test "the warning is whole, by the balance and off the seat, in a window of any 
   set_time_limit(3m)
   tab = open_game()
   tab.store(:local, "hoard", `{"coins":["dollar","doubloon"]}`)
-  for width in [320, 390, 600, 601, 720, 721, 860, 861, 1280] {
+  for width in [320, 390, 600, 601, 720, 721, 860, 900, 901, 1280] {
     for height in [320, 800] {
       tab.resize(width, height)
       (words, balance) = (tab.bounding_box(css(".warning")), tab.bounding_box(css(".balance")))

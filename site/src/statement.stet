@@ -7,6 +7,7 @@ import ./remarks { remark, whereabouts }
 import ./rules/coin { Coin, dollars }
 import ./rules/hoard { Hoard }
 import ./savings
+import ./top_bar { SavingsWarning }
 
 data Holding { coins: Text, count: Int, value: Text }
 Holding is fields.Fields
@@ -32,6 +33,7 @@ pub view Statement() {
     <p class="remark" role="status">{remark(game.evening)}</p>
     <data_table.Table table={@table} label="The hoard" cards={false}/>
     <p class="total">"Balance " <strong>{dollars(savings.hoard.balance())}</strong></p>
+    <SavingsWarning/>
     <button class="primary" on.click={game.start_again()}>"Another evening"</button>
   </section>
 }

@@ -14,6 +14,7 @@ pub view TopBar() {
       <div><dt>"Tonight"</dt><dd class="tonight">{dollars(@cents_tonight)}</dd></div>
       <div><dt>"Sofa's balance"</dt><dd class="balance">{@balance}</dd></div>
     </dl>
+    <SavingsWarning role="alert"/>
     <div class="tools">
       <button
         class="ghost icon"
@@ -28,4 +29,11 @@ pub view TopBar() {
       </button>
     </div>
   </header>
+}
+
+// This goes beside any balance that the page shows.
+pub view SavingsWarning(...p) {
+  if savings.is_short {
+    <p class="warning" ...>"Some savings couldn't be read, and aren't counted."</p>
+  }
 }
