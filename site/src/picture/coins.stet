@@ -22,14 +22,19 @@ pub table metal_of(coin: Coin) -> Metal {
   else    => :silver
 }
 
-// Draws a coin about a point. `across` and `down` are where two radii at right angles reach to.
-pub fn draw_coin(pen: Pen, coin: Coin, middle: Point, across: Point, down: Point) {
-  metal = metal_of(coin)
-  rim = List.filled_by(21, step => {
-    around = direction(F64(step) * tau / 20.0)
-    middle + across * around.x + down * around.y
-  })
+// Where a coin is in the scene. `across` and `down` are where two radii at right angles reach to.
+pub data Face { middle: Point, across: Point, down: Point }
 
+pub fn Face.rim(self) -> List<Point> {
+  List.filled_by(21, step => {
+    around = direction(F64(step) * tau / 20.0)
+    @middle + @across * around.x + @down * around.y
+  })
+}
+
+pub fn draw_coin(pen: Pen, coin: Coin, face: Face) {
+  Face { middle, across, down } = face
+  (metal, rim) = (metal_of(coin), face.rim())
   line(pen, rim, 5.5, metal.rim)
   line(pen, rim, 3, metal.shine)
   placed(pen, middle, () => {
@@ -45,39 +50,44 @@ pub fn draw_coin(pen: Pen, coin: Coin, middle: Point, across: Point, down: Point
 
 pub fn draw_facing_coin(pen: Pen, coin: Coin, middle: Point, zoom: F64) {
   radius = coin.radius * zoom
-  draw_coin(pen, coin, middle, point(radius, 0.0), point(0.0, radius))
+  draw_coin(pen, coin, Face { middle, across: point(radius, 0.0), down: point(0.0, radius) })
 }
 
-pub fn draw_flat_coin(pen: Pen, seat: Seat, coin: Coin, at: Point) {
+pub fn flat_face(seat: Seat, coin: Coin, at: Point) -> Face {
   radius = coin.radius * enlargement
   middle = on_seat(seat, at)
   across = on_seat(seat, at + point(radius, 0.0)) - middle
-  draw_coin(pen, coin, middle, across, on_seat(seat, at + point(0.0, radius)) - middle)
+  Face { middle, across, down: on_seat(seat, at + point(0.0, radius)) - middle }
 }
 
 pub fn draw_roller(pen: Pen, seat: Seat, roller: Roller) {
   radius = roller.coin.radius * enlargement
-  ground = seat.height(roller.at)
-  tilt = tilt_of(roller)
-  ahead = direction(roller.heading) * radius
-  sideways = direction(roller.heading + pi / 2.0) * (radius * tilt.sin())
-  rise = radius * tilt.cos()
+  shadow = project(place_under(roller), seat.height(roller.at))
+  glow(pen, shadow, radius * 5.0, radius * 2.6, "0 12 20", 0.7)
+  draw_coin(pen, roller.coin, rolling_face(seat, roller))
+}
 
-  // At the end of its spiral, a coin's rim runs around a middle that stays put.
-  under = roller.at + sideways * (1.0 - roller.rattle())
+pub fn rolling_face(seat: Seat, roller: Roller) -> Face {
+  radius = roller.coin.radius * enlargement
+  ground = seat.height(roller.at)
+  ahead = direction(roller.heading) * radius
+  rise = radius * tilt_of(roller).cos()
+  under = place_under(roller)
   middle = project(under, ground + rise)
   forward = project(under + ahead, ground + rise) - middle
-  down = project(under - sideways, ground) - middle
+  down = project(under - overhang_of(roller), ground) - middle
   spin = direction(roller.distance / radius)
+  Face { middle, across: forward * spin.x + down * spin.y, down: down * spin.x - forward * spin.y }
+}
 
-  glow(pen, project(under, ground), radius * 5.0, radius * 2.6, "0 12 20", 0.7)
-  draw_coin(
-    pen,
-    roller.coin,
-    middle,
-    forward * spin.x + down * spin.y,
-    down * spin.x - forward * spin.y,
-  )
+// At the end of its spiral, a coin's rim runs around a middle that stays put.
+fn place_under(roller: Roller) -> Point {
+  roller.at + overhang_of(roller) * (1.0 - roller.rattle())
+}
+
+// How far the coin's middle is to the side of where it touches the seat.
+fn overhang_of(roller: Roller) -> Point {
+  direction(roller.heading + pi / 2.0) * (roller.coin.radius * enlargement * tilt_of(roller).sin())
 }
 
 // The angle from upright at which a coin is drawn.

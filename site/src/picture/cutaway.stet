@@ -3,7 +3,7 @@ import browser
 import ../rules/plane { Point, direction, point, ramp }
 import ../rules/seat { Seam }
 import ./camera { Frame, scene_middle }
-import ./coins { draw_coin }
+import ./coins { Face, draw_coin }
 import ./heap { Heap, HeapedCoin, chute_x }
 import ./pen { Pen, box, cream, disc, glow, label, line, mirrored, placed, shaded, stroke }
 import ./room { draw_room }
@@ -96,7 +96,7 @@ fn draw_lost_things(pen: Pen) {
 
 fn draw_heaped(pen: Pen, heaped: HeapedCoin, at: Point, zoom: F64) {
   across = direction(heaped.angle) * (heaped.coin.radius * zoom)
-  draw_coin(pen, heaped.coin, at, across, across.perpendicular() * 0.8)
+  draw_coin(pen, heaped.coin, Face { middle: at, across, down: across.perpendicular() * 0.8 })
 }
 
 // Tonight's coins drop from their cracks one after another, and glow where they land.

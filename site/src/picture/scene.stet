@@ -7,7 +7,7 @@ import ../rules/shows { start_minutes }
 import ../rules/sitter { Sitter, hips_row }
 import ../rules/turning { Lean }
 import ./camera { Frame, project }
-import ./coins { draw_flat_coin, draw_roller }
+import ./coins { draw_coin, draw_roller, flat_face }
 import ./cushions { draw_cushions }
 import ./exits { draw_exit }
 import ./guides { draw_forecast, draw_sight, draw_signposts, draw_thought }
@@ -61,7 +61,9 @@ fn for_each_sitter(pen: Pen, evening: Evening, draw: fn(Sitter)) {
 fn draw_coins(pen: Pen, evening: Evening, steer: Lean, is_in_layer: fn(Point) -> Bool) {
   seat = evening.sofa.seat
   for flat in evening.flat_coins {
-    if is_in_layer(flat.at) { draw_flat_coin(pen, seat, flat.coin, flat.at) }
+    if is_in_layer(flat.at) {
+      draw_coin(pen, flat.coin, flat_face(seat, flat.coin, flat.at))
+    }
   }
 
   if evening.upright_coin() is some(roller) and is_in_layer(roller.at) {
