@@ -1,6 +1,8 @@
 // These read the picture back, at places that were worked out by hand from the seat's measurements.
+import math { tau }
 import test_tabs { BrowserTab, css, wait }
 import ./helpers { comes_to_say, open_game, pixel, waste_coins }
+import ./rules/plane { direction }
 
 with test_tabs
 
@@ -132,4 +134,28 @@ test "a coin at the back covers none of Walt, whether it rolls, rattles or lies 
   beside_coin = sweater_by_second(tab)
   expect alone.count(is_his => is_his) > 20
   for index, is_his in alone { expect not is_his or beside_coin[index] }
+}
+
+// Walt is orange and cream, and a coin's face is silver. A coin's edge is darker than any of those.
+fn is_dark(tab: BrowserTab, at: Point) -> Bool { pixel(tab, at.x, at.y).r < 170 }
+
+// Whether the first dark pixel in each direction from the middle is about on this oval.
+fn has_whole_outline(tab: BrowserTab, middle: Point, across: F64, down: F64) -> Bool {
+  List.filled_by(16, step => direction(F64(step) * tau / 16.0)).all(way => {
+    radius = 1.0 / point(way.x / across, way.y / down).length()
+    path = List.filled_by(50, step => F64(step) / 2.0)
+    path.first_where(length => is_dark(tab, middle + way * length)) is some(length)
+      and (length - radius).abs() <= 3.0
+  })
+}
+
+test "a coin that Walt leans over has its whole outline, with his sweater inside" {
+  set_time_limit(3m)
+  tab = open_game()
+  wait(3s)
+  press_on_collar(tab)
+  wait(9.5s)
+  expect has_whole_outline(tab, point(909.5, 358.0), 15.5, 17.0) and is_sweater(tab, 912.0, 358.0)
+  wait(1s)
+  expect has_whole_outline(tab, point(910.0, 371.0), 16.0, 12.0) and is_sweater(tab, 908.0, 376.0)
 }
