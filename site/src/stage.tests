@@ -157,5 +157,42 @@ test "a coin that Walt leans over has its whole outline, with his sweater inside
   wait(9.5s)
   expect has_whole_outline(tab, point(909.5, 358.0), 15.5, 17.0) and is_sweater(tab, 912.0, 358.0)
   wait(1s)
-  expect has_whole_outline(tab, point(910.0, 371.0), 16.0, 12.0) and is_sweater(tab, 908.0, 376.0)
+  expect has_whole_outline(tab, point(911.0, 371.0), 15.5, 11.5) and is_sweater(tab, 908.0, 376.0)
+}
+
+// Whether the coin goes behind Walt in this row of the picture, and if so, whether it's outlined.
+fn is_outlined_in_row(tab: BrowserTab, y: F64) -> Bool? {
+  xs = List.filled_by(30, step => 892.0 + F64(step))
+  side = try xs.first_where(x => is_sweater(tab, x, y))
+  if not [2.0, 3.0].all(back => pixel(tab, side - back, y).b > 180) { return none }
+  List.filled_by(34, step => side - 1.0 + F64(step)).any(x => is_dark(tab, point(x, y)))
+}
+
+// In these seconds the coin rolls, rattles and lies flat, behind Walt's body and behind his arm.
+test "wherever a coin goes behind Walt, its outline goes on through him" {
+  set_time_limit(3m)
+  tab = open_game()
+  press_on_collar(tab)
+  wait(6s)
+  var seconds_hidden = 0
+  for _ in 0..6 {
+    wait(1s)
+    rows = [348.0, 354.0, 360.0, 366.0, 372.0].filter_map(y => is_outlined_in_row(tab, y))
+    expect not rows.has(false)
+    if not rows.is_empty() { seconds_hidden += 1 }
+  }
+
+  expect seconds_hidden >= 5
+}
+
+// An outline has more red than green. The cloth, a shadow and a nickel don't.
+test "a coin in plain view has no outline" {
+  tab = open_game()
+  expect is_silver(tab, 163.0, 543.0)
+  for y in [541.0, 545.0, 549.0] {
+    for x in 140..186 {
+      color = pixel(tab, F64(x), y)
+      expect color.r <= color.g
+    }
+  }
 }
