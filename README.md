@@ -13,10 +13,7 @@ It's written in Stet, whose pages are experimental, and has only been tried in C
 - **Space works a button that was reached by Tab, and does nothing else.** Held on a lean button, it leans, and on Roll or the chosen coin, it rolls. Everywhere else it rolls, including after a click or a tap on any button, until Tab is next used.
 - **The evening waits for a sliding coin.** It ends 2.4 seconds after the last roll, unless a coin is sliding then. If so, it goes on until no coin has slid for a whole second, but to 6 seconds after that roll at most. A coin that falls meanwhile counts like any other, and one that's pressed against a sitter has stopped. The intervals between shows are always 2.4 seconds.
 - **The page says when some savings couldn't be read.** That's a deposit or an earlier version's hoard that makes no sense to it, or that the browser refuses to read. The warning shows by each balance for as long as it's true, and those savings are left untouched. There's none while they're only loading, or when none have been saved. A browser that refuses gets it even so, since the page can't tell what's there.
-
-## Questions for the owner
-
-- **Should a coin behind a sitter show through them?** In the corner by the sofa's back, it can be mostly hidden.
+- **A coin behind a sitter shows through them.** The part that a body or an arm hides has a thin dashed outline, with the sitter showing inside it, whether the coin rolls, rattles or lies flat. What's in plain view has none.
 
 ## How to play
 

@@ -108,30 +108,36 @@ test "a coin at Walt's side is partly hidden when he leans over it" {
   expect is_silver(tab, 897.0, 360.0) and is_sweater(tab, 912.0, 358.0)
 }
 
-// Which points of a grid over Walt's side show his sweater, in each of the next seconds.
-fn sweater_by_second(tab: BrowserTab) -> List<Bool> {
+// An outline is too thin to cover a point and all of those that are 3 pixels from it.
+fn is_sweater_or_outline(tab: BrowserTab, x: F64, y: F64) -> Bool {
+  is_sweater(tab, x, y)
+    or [-3.0, 3.0].any(off => is_sweater(tab, x + off, y) or is_sweater(tab, x, y + off))
+}
+
+// Which points of a grid over Walt's side pass a test, in each of the next seconds.
+fn grid_by_second(passes: fn(F64, F64) -> Bool) -> List<Bool> {
   var seen = List<Bool>()
   for _ in 0..6 {
     wait(1s)
     for x in [904.0, 912.0, 920.0, 928.0] {
-      for y in [350.0, 360.0, 370.0] { seen.push(is_sweater(tab, x, y)) }
+      for y in [350.0, 360.0, 370.0] { seen.push(passes(x, y)) }
     }
   }
 
   seen
 }
 
-test "a coin at the back covers none of Walt, whether it rolls, rattles or lies flat" {
+test "only a thin line of a coin at the back covers Walt, whether it rolls, rattles or lies flat" {
   set_time_limit(3m)
   without = open_game()
   wait(6s)
-  alone = sweater_by_second(without)
+  alone = grid_by_second((x, y) => is_sweater(without, x, y))
   without.close()
 
   tab = open_game()
   press_on_collar(tab)
   wait(6s)
-  beside_coin = sweater_by_second(tab)
+  beside_coin = grid_by_second((x, y) => is_sweater_or_outline(tab, x, y))
   expect alone.count(is_his => is_his) > 20
   for index, is_his in alone { expect not is_his or beside_coin[index] }
 }

@@ -7,13 +7,14 @@ import ../rules/shows { start_minutes }
 import ../rules/sitter { Sitter, hips_row }
 import ../rules/turning { Lean }
 import ./camera { Frame, project }
-import ./coins { draw_coin, draw_roller, flat_face }
+import ./coins { Face, draw_coin, draw_roller, flat_face, rolling_face }
 import ./cushions { draw_cushions }
 import ./exits { draw_exit }
 import ./guides { draw_forecast, draw_sight, draw_signposts, draw_thought }
+import ./outlines { outline_hidden }
 import ./pen { Pen }
 import ./room { draw_room }
-import ./sitters { draw_arms, draw_sitter }
+import ./sitters { draw_arms, draw_shadow, draw_sitter }
 import ./upholstery { draw_arms_and_base, draw_back }
 
 pub fn draw_scene(pen: Pen, frame: Frame, evening: Evening, steer: Lean) {
@@ -23,13 +24,30 @@ pub fn draw_scene(pen: Pen, frame: Frame, evening: Evening, steer: Lean) {
   draw_cushions(pen, seat, evening.clock)
   for sitter in evening.sofa.sitters { draw_sight(pen, seat, sitter) }
   draw_arms_and_base(pen)
-  draw_coins(pen, evening, steer, at => at.y < hips_row)
-  for_each_sitter(pen, evening, sitter => draw_sitter(pen, seat, sitter, evening.clock))
-  draw_coins(pen, evening, steer, at => at.y >= hips_row)
-  for_each_sitter(pen, evening, sitter => draw_arms(pen, seat, sitter))
+  draw_coins_and_sitters(pen, evening, steer)
   for_each_sitter(pen, evening, sitter => draw_thought(pen, seat, sitter, evening.clock))
   for outcome in evening.outcomes { draw_exit(pen, seat, outcome, evening.clock) }
   draw_signposts(pen, seat, frame)
+}
+
+// A body hides the coins that are behind its hips, and an arm can hide any.
+fn draw_coins_and_sitters(pen: Pen, evening: Evening, steer: Lean) {
+  (seat, clock) = (evening.sofa.seat, evening.clock)
+  behind = draw_coins(pen, evening, steer, at => at.y < hips_row)
+  for_each_sitter(pen, evening, sitter => {
+    draw_shadow(pen, seat, sitter)
+    draw_sitter(pen, seat, sitter, clock)
+  })
+
+  outline_hidden(pen, behind, () => {
+    for_each_sitter(pen, evening, sitter => draw_sitter(pen, seat, sitter, clock))
+  })
+
+  in_front = draw_coins(pen, evening, steer, at => at.y >= hips_row)
+  for_each_sitter(pen, evening, sitter => draw_arms(pen, seat, sitter))
+  outline_hidden(pen, behind + in_front, () => {
+    for_each_sitter(pen, evening, sitter => draw_arms(pen, seat, sitter))
+  })
 }
 
 // Where the action is, which is a little ahead of the coin.
@@ -58,16 +76,27 @@ fn for_each_sitter(pen: Pen, evening: Evening, draw: fn(Sitter)) {
   pen.global_alpha = 1
 }
 
-fn draw_coins(pen: Pen, evening: Evening, steer: Lean, is_in_layer: fn(Point) -> Bool) {
+// Returns where it drew them.
+fn draw_coins(
+  pen: Pen,
+  evening: Evening,
+  steer: Lean,
+  is_in_layer: fn(Point) -> Bool,
+) -> List<Face> {
   seat = evening.sofa.seat
+  var faces = List<Face>()
   for flat in evening.flat_coins {
-    if is_in_layer(flat.at) {
-      draw_coin(pen, flat.coin, flat_face(seat, flat.coin, flat.at))
-    }
+    if not is_in_layer(flat.at) { continue }
+    face = flat_face(seat, flat.coin, flat.at)
+    draw_coin(pen, flat.coin, face)
+    faces.push(face)
   }
 
   if evening.upright_coin() is some(roller) and is_in_layer(roller.at) {
     draw_forecast(pen, seat, Forecast(evening.sofa, roller, steer))
     draw_roller(pen, seat, roller)
+    faces.push(rolling_face(seat, roller))
   }
+
+  faces
 }

@@ -27,9 +27,12 @@ pub fn head_of(seat: Seat, sitter: Sitter) -> Point {
   on_body(seat, sitter, point(0.0, -look_of(sitter.who).height - 28.0))
 }
 
+pub fn draw_shadow(pen: Pen, seat: Seat, sitter: Sitter) {
+  glow(pen, on_seat(seat, sitter.at() + point(0.0, 10.0)), 95, 50, "0 12 20", 0.7)
+}
+
 pub fn draw_sitter(pen: Pen, seat: Seat, sitter: Sitter, clock: F64) {
   look = look_of(sitter.who)
-  glow(pen, on_seat(seat, sitter.at() + point(0.0, 10.0)), 95, 50, "0 12 20", 0.7)
   placed(pen, hips_of(seat, sitter), () => {
     if sitter.who == :cat { draw_cat_body(pen, look, clock) } else { draw_body(pen, sitter, look) }
   })
