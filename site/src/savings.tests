@@ -1,5 +1,6 @@
 import test_tabs { BrowserTab, css, wait }
 import ./helpers { comes_to_say, lead_into_crack, open_game, text_of, waste_coins }
+import ./keyboard
 import ./rules/coin { dollars }
 
 with test_tabs
@@ -227,5 +228,42 @@ test "the warning is whole, by the balance and off the seat, in a window of any 
       expect (words.y - balance.y).abs() < 40.0 and not words.overlaps(balance)
       expect words.y + words.height <= stage.y and buttons.y + buttons.height <= F64(height)
     }
+  }
+}
+
+test "muting doesn't add a deposit again" {
+  set_time_limit(3m)
+  tab = open_game()
+  lead_into_crack(tab)
+  tab.press("m")
+  tab.reload()
+  expect figures(tab) == "$0.00|$10.18"
+}
+
+// package.stet keeps other files from the deposits. This is for a task in savings.stet itself.
+test "no key, button or wait changes the savings, before a reload or after it" {
+  set_time_limit(5m)
+  tab = open_game()
+  lead_into_crack(tab)
+  wait(3s)
+  for _ in 0..2 {
+    for button in ["Mute", "Pause and help", "Carry on", "Dime"] {
+      tab.click(button)
+      wait(1s)
+    }
+
+    for command in keyboard.commands {
+      tab.press(command.keys)
+      tab.press("escape")
+    }
+
+    tab.key_down("right")
+    wait(10s)
+    tab.key_up("right")
+    tab.hide()
+    tab.show()
+    expect text_of(tab, ".balance") == "$10.18"
+    tab.reload()
+    expect figures(tab) == "$0.00|$10.18"
   }
 }
