@@ -42,7 +42,7 @@ The proofs are about the game's state after each tick, which is 1/120 of a secon
 - Proved, of the seat: each kind of coin is always all there, between the purse, the seat and those that have left it. A coin is banked only over an open crack, and always is there, unless it's rolling across too fast. It's pocketed only in that sitter's pocket, and dropped only past the front edge, so neither can happen over a crack. No coin stays in any of those places when it should fall.
 - Proved, of the savings: a tick tells them how each coin ended, exactly once, and what has ended is never rewritten. A banked coin makes a deposit of that coin, and no other outcome makes one. The hoard is the coins that it began with plus its deposits, and the balance is their face value. The compiler checks that the page has no other way to play a tick, tell the savings or make a deposit.
 - Checked by the compiler, of what's stored: the limits in package.stet let only savings.stet write or remove a deposit's file, by any route, and let other files call it only through `Savings.record`. Besides it, only sound.stet may use storage at all, and a claim in app.stet lets only Mute save a text, such as the earlier hoard. That claim also lets off `refuses_opening`, which only reads. No claim or limit can tell one write in savings.stet from another, so a task that's added there is left to a test, which works the keys and buttons after a deposit, and reads the balance back.
-- Only tested: that the page keeps the evening that it has just played, and savings.stet, which saves each deposit and reads them all back, with two tabs open or after a crash too. So is the warning, for which test/unread_savings.py has the browser refuse. When each crack opens is only tested too.
+- Only tested: that the page keeps the evening that it has just played, and savings.stet, which saves each deposit and reads them all back, with two tabs open or after a crash too. So is the warning, for which test/unread_savings.py has the browser refuse. When each crack opens is only tested too: it's open within 17 ticks of being held, and shut within 17 of being let go.
 
 **A coin on the seat is never inside a sitter, the sofa's back or an arm, and never jumps.**
 - Proved: each coin in play, rolling or flat, is always at a real place on the seat, at least its radius from the back and the arms. Its middle is outside every sitter, to within a thousandth of a unit, even one who's sitting down or getting up. A rolling coin moves no more than 2 units in a tick. After a tick, each coin that lies flat or has just left the seat is within 2 units of where one of its kind was.

@@ -1,7 +1,7 @@
 import random
 import ./forecast { Forecast }
 import ./plane { Point }
-import ./seat { seat_depth }
+import ./seat { Seam, seat_depth }
 
 fn one_coin_evening(show_number: Size, coin: Coin) -> Evening {
   Evening { show_number, purse: [coin], stake: [coin] }
@@ -412,4 +412,16 @@ test ticks_to_end_with_coin {
   480, point(200.0, 60.0) => 288  // It would start just after.
   600, point(210.0, 60.0) => 720  // It would keep the evening past 6 seconds.
   240, point(200.0, 80.0) => 720  // It stops, and starts again within the second.
+}
+
+test "the middle crack is open for the first 17 ticks of the quiz at most" {
+  var evening = waited(Evening(), 2)
+  evening.launch()
+  while evening.show_number == 0 { evening.step(1.0) }
+
+  // The quiz's first tick is the one that brought it on.
+  for ticks in 1..=600 {
+    expect evening.sofa.seat.cracks[Int(Seam.middle)].is_open() == (ticks <= 17)
+    evening.step(0.0)
+  }
 }

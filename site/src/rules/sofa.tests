@@ -1,3 +1,4 @@
+import random
 import ./seat { Seam }
 import ./shows { shows }
 import ./sitter { Part }
@@ -81,4 +82,41 @@ test "when two hands close on a coin in the same tick, only one of them gets it"
 
   expect sofa.watch(roller) == :gran
   expect sofa.sitters.count(sitter => sitter.hand is :withdrawing(_, _, some(_))) == 1
+}
+
+// This has the measurements written out, so that it doesn't share a mistake with the sofa's.
+fn is_held_open(sofa: Sofa, show: Show, seam: Seam) -> Bool {
+  (on_left, on_right) = (Int(seam), Int(seam) + 1)
+  seam == show.seam or sofa.sitters.any(sitter => {
+    sitter.seated == 1.0
+      and ((sitter.cushion == on_left and sitter.pose.tilt < -0.5)
+        or (sitter.cushion == on_right and sitter.pose.tilt > 0.5))
+  })
+}
+
+// The shows last for any time, so a crack can be let go or taken up when it's only partway there.
+test "a crack is open once it's been held for 17 ticks, and shut 17 after it's let go" (seed: u64) {
+  set_time_limit(120s)
+  var rng = random.new(seed), sofa = Sofa(), runs = [(false, 17); 3]
+  for show in shows {
+    for _ in 0..rng.below(if rng.below(3) == 0 { 30 } else { 900 }) {
+      sofa.shift(show)
+      for seam in Seam.all {
+        is_held = is_held_open(sofa, show, seam)
+        (was_held, before) = runs[Int(seam)]
+        ticks = if is_held == was_held { before + 1 } else { 1 }
+        runs[Int(seam)] = (is_held, ticks)
+        if ticks >= 17 { expect open_seams(sofa).has(seam) == is_held }
+      }
+    }
+  }
+}
+
+test "when the show changes, the old crack shuts and the new one opens in the 17th tick" {
+  var sofa = Sofa()
+  for _ in 0..240 { sofa.shift(shows[0]) }
+  for ticks in 1..=120 {
+    sofa.shift(shows[1])
+    expect open_seams(sofa) == if ticks < 17 { [Seam.middle] } else { [Seam.left] }
+  }
 }
