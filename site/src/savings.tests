@@ -267,3 +267,18 @@ test "no key, button or wait changes the savings, before a reload or after it" {
     expect figures(tab) == "$0.00|$10.18"
   }
 }
+
+test "the page never warns of good deposits, as they're saved, heard of or loaded" {
+  set_time_limit(3m)
+  (first, second) = (open_game(), open_game())
+  always(
+    () => not warns(first) and not warns(second),
+    () => {
+      lead_into_crack(first)
+      second.reload()
+      wait(1s)
+    },
+  )
+
+  expect figures(second) == "$0.00|$10.18"
+}
