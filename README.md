@@ -71,4 +71,4 @@ Also only tested are that any coin can reach the crack in any show, the controls
 
 site/src/rules has the game, with no vars or views, and evening.stet is the place to start. There, yardstick.stet and lengths.stet are only for the proofs. site/src/picture draws it. The files beside those folders hold the page's state and views.
 
-The page uses Stet's look, icons, dialog, shortcuts and data table. It leaves out toasts, since the sofa's remarks have a line of their own that doesn't cover the seat. The keys that lean aren't shortcuts, since they have to be held.
+The page uses Stet's look, icons, dialog, shortcuts and data table. It leaves out toasts, since the sofa's remarks have a line of their own that doesn't cover the seat, and the warning about savings has to stay by the balance. The keys that lean aren't shortcuts, since they have to be held.

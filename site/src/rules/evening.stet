@@ -74,6 +74,9 @@ pub type Evening {
   // Once the last roll is over, the evening ends within 6 seconds.
   claim if @phase is not :over { 0 <= @ticks_since_last_roll < 6 * 120 }
   claim if not @purse.is_empty() or @phase is :rolling(_) { @ticks_since_last_roll == 0 }
+  claim every method except [step, pass_interval] {
+    @ticks_since_last_roll == old @ticks_since_last_roll
+  }
 
   // What an interval reports is so, for as long as it's reported.
   claim if @phase is :interval(coin, none, _) { @flat_coins.count(flat => flat.coin == coin) > 0 }
@@ -169,6 +172,7 @@ pub fn Evening.step(edit self, steer: Lean) -> ignorable List<Outcome> {
   // The evening never ends on a sliding coin, until it has had its 6 seconds.
   spec was_closing = old @purse.is_empty() and old @phase is :interval(_, _, _)
   claim @ticks_since_last_roll == old @ticks_since_last_roll + Int(was_closing)
+  claim if @purse.is_empty() and @phase is :choosing(_) { old @phase is :choosing(_) }
   claim if @phase is :over and old @phase is not :over {
     @ticks_since_last_roll == 6 * 120
       or every flat in @flat_coins { flat.velocity.x == 0.0 and flat.velocity.y == 0.0 }
