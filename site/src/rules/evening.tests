@@ -425,3 +425,27 @@ test "the middle crack is open for the first 17 ticks of the quiz at most" {
     evening.step(0.0)
   }
 }
+
+// Plays a Monday with the pointer wandering, and says where and when each coin ended up.
+fn wandering_monday(seed: u64) -> Text {
+  var rng = random.new(seed), evening = Evening(), pointer = point(160.0, 68.0), trail = 0.0
+  while evening.phase is not :over {
+    if rng.below(200) == 0 { evening.choose(rng.below(3)) }
+    if rng.below(200) == 0 { evening.launch() }
+    if rng.below(240) == 0 { pointer = point(320.0 * rng.float(), 110.0 * rng.float()) }
+    evening.step(evening.roller().map(roller => roller.lean_toward(pointer)) else 0.0)
+    for (_, at) in places(evening) { trail += (at.x + 3.0 * at.y) * tick }
+  }
+
+  "{evening.cents_banked()} cents in {evening.clock.to_fixed(2)} s, by {trail.to_fixed(4)}"
+}
+
+// These were recorded before there was a week.
+test wandering_monday {
+  1 => "10 cents in 96.53 s, by 116975.4126"
+  2 => "0 cents in 95.43 s, by 153088.0440"
+  3 => "10 cents in 116.20 s, by 175845.6285"
+  4 => "0 cents in 124.62 s, by 121320.4512"
+  5 => "1 cents in 93.14 s, by 147399.0356"
+  6 => "0 cents in 105.98 s, by 162372.2339"
+}
