@@ -6,9 +6,10 @@ import ./keyboard
 import ./picture/coins { metal_of }
 import ./remarks { remark }
 import ./rules/coin { Coin }
-import ./rules/shows { shows, start_time }
+import ./rules/shows { start_time }
 import ./rules/turning { Lean }
 
+live day = game.evening.day
 live show_number = game.evening.show_number
 live sofa_says = remark(game.evening)
 live choices: List<Coin> = game.evening.choices()
@@ -22,11 +23,11 @@ task release_lean_buttons {
 }
 
 pub view Dock() {
-  live listing = "{start_time(@show_number)} · {shows[@show_number].title}"
+  live listing = "{start_time(@show_number)} · {@day.lineup().shows[@show_number].title}"
 
   <section class="dock" tabindex="-1">
     <div class="commentary">
-      <h2>"Coin {@show_number + 1} of {shows.size} · {@listing}"</h2>
+      <h2>"Coin {@show_number + 1} of {@day.lineup().shows.size} · {@listing}"</h2>
       <p class="remark" role="status">{@sofa_says}</p>
     </div>
     <div class="buttons">

@@ -9,7 +9,7 @@ import ./sound
 // A hidden tab gets no frames, and the game shouldn't race to make up for them.
 const longest_frame = 0.25
 
-pub var evening = Evening()
+pub var evening = Evening(:monday)
 pub var is_paused = false
 pub live is_over = @evening.phase is :over
 
@@ -67,7 +67,7 @@ pub fn steer() -> Lean {
   if @evening.upright_coin() is some(roller) { controls.steer(roller) } else { 0.0 }
 }
 
-pub fn start_again() { @evening = Evening() }
+pub fn start_again() { @evening = Evening(:monday) }
 
 pub fn choose(index: Size) { @evening.choose(index) }
 

@@ -6,7 +6,7 @@ fn roll_toward(edit evening: Evening, place: Point) {
 }
 
 test "a coin that comes to rest and then slides into a pocket isn't said to be at rest" {
-  var evening = Evening()
+  var evening = Evening(:monday)
   evening.choose(1)
   roll_toward(edit evening, point(220.0, 30.0))
   expect remark(evening) == "The dime has come to rest. One good knock could still send it in."
@@ -16,7 +16,7 @@ test "a coin that comes to rest and then slides into a pocket isn't said to be a
 }
 
 test "the last coin isn't promised a knock" {
-  var evening = Evening()
+  var evening = Evening(:monday)
   while evening.purse.size > 1 {
     roll_toward(edit evening, point(160.0, 400.0))
     while evening.phase is :interval(_, _, _) { evening.step(0.0) }

@@ -1,20 +1,17 @@
 // One game: a purse of coins, which are rolled one to a show.
 import math { pi }
 import ./coin { Coin, total_cents }
+import ./day { Day }
 import ./fate { Fate, Outcome, fall, is_fair, may_stay }
 import ./flat_coin { FlatCoin, lay_near, slide_all }
 import ./plane { Point, point, tick }
 import ./roller { Roller, turned_lawfully }
 import ./seat { seat_width }
-import ./shows { Show, shows }
+import ./shows { Show }
 import ./sitter { Sitter }
 import ./sofa { Sofa, may_grab, traveled_or_was_held, was_reaching }
 import ./turning { Lean }
 import ./yardstick { distance, has_room, is_nearly_on_seat, is_on_seat, must_bank }
-
-pub const full_purse: List<Coin> = [
-  :nickel, :dime, :quarter, :penny, :half, :dime, :quarter, :dollar, :nickel,
-]
 
 // The player chooses among this many coins from the top of the purse.
 const handful = 3
@@ -38,15 +35,16 @@ fn Phase.roller(self) -> Roller? {
 }
 
 pub type Evening {
+  pub readonly day: Day = :monday,
   pub readonly sofa: Sofa = Sofa(),
   pub readonly show_number: Size = 0,
   pub readonly phase: Phase = :choosing(0),
-  pub readonly purse: List<Coin> = full_purse,
+  pub readonly purse: List<Coin>,
   pub readonly flat_coins: List<FlatCoin> = [],
   pub readonly outcomes: List<Outcome> = [],
   pub readonly clock: F64 = 0.0,
   // The coins that the evening began with.
-  stake: List<Coin> = full_purse,
+  stake: List<Coin>,
   ticks_since_last_roll: Int = 0,
   // The last of those ticks that a sliding coin has asked for.
   waits_through: Int = 0,
@@ -66,7 +64,7 @@ pub type Evening {
       + @flat_coins.sum(flat => flat.coin.cents)
       + @outcomes.sum(outcome => outcome.coin.cents)
 
-  claim every method { @stake == old @stake }
+  claim every method { @stake == old @stake and @day == old @day }
 
   // Only a tick adds an outcome, and it hands back each one that it adds.
   claim every method except [step] { identical(@outcomes, old @outcomes) }
@@ -92,13 +90,14 @@ fn cents_rolling(phase: Phase) -> Int {
   if phase is :rolling(roller) { roller.coin.cents } else { 0 }
 }
 
-pub fn Evening.new() -> Evening {
-  claim result.stake == full_purse and result.purse == full_purse and result.outcomes.is_empty()
+pub fn Evening.new(day: Day) -> Evening {
+  claim result.day == day and result.outcomes.is_empty()
+  claim result.stake == day.lineup().purse and result.purse == day.lineup().purse
 
-  Evening {}
+  Evening { day, purse: day.lineup().purse, stake: day.lineup().purse }
 }
 
-pub fn Evening.show(self) -> read Show { shows[@show_number] }
+pub fn Evening.show(self) -> read Show { @day.lineup().shows[@show_number] }
 
 pub fn Evening.choices(self) -> [Coin] { @purse[..min(handful, @purse.size)] }
 
@@ -185,7 +184,7 @@ pub fn Evening.step(edit self, steer: Lean) -> ignorable List<Outcome> {
 
   was_interval = @phase is :interval(_, _, _)
   @clock += tick
-  @sofa.shift(shows[@show_number])
+  @sofa.shift(@day.lineup().shows[@show_number])
 
   var ended = List<Outcome>(), come_to_rest: FlatCoin? = none
   if @phase is :rolling(before) {

@@ -2,6 +2,7 @@ import random
 import ./forecast { Forecast }
 import ./plane { Point }
 import ./seat { Seam, seat_depth }
+import ./week/monday
 
 fn one_coin_evening(show_number: Size, coin: Coin) -> Evening {
   Evening { show_number, purse: [coin], stake: [coin] }
@@ -55,15 +56,13 @@ fn rolled_with_no_lean(take evening: Evening) -> Evening {
   evening
 }
 
-expect full_purse.size == shows.size
-
 test "any coin can reach the crack in any show" {
   set_time_limit(120s)
-  expect can_be_banked(each(0..shows.size), Coin.all[each(0..6)])
+  expect can_be_banked(each(0..monday.lineup.shows.size), Coin.all[each(0..6)])
 }
 
 test "the chosen coin is the one that leaves the purse" {
-  var evening = Evening()
+  var evening = Evening(:monday)
   evening.choose(2)
   evening.choose(3)
   evening.launch()
@@ -71,7 +70,7 @@ test "the chosen coin is the one that leaves the purse" {
 }
 
 test "choosing or launching during a roll does nothing" {
-  var evening = Evening()
+  var evening = Evening(:monday)
   evening.launch()
   before = copy evening
   evening.choose(1)
@@ -95,7 +94,12 @@ test "a coin at rest counts once a later coin knocks it into a crack" {
 }
 
 test "no show is won without leaning" {
-  start = Evening { show_number: each(0..shows.size), purse: [:quarter], stake: [:quarter] }
+  start = Evening {
+    show_number: each(0..monday.lineup.shows.size),
+    purse: [:quarter],
+    stake: [:quarter],
+  }
+
   expect rolled_with_no_lean(waited(start, 1)).cents_banked() == 0
 }
 
@@ -104,7 +108,7 @@ type Steer = Int where -1 <= it <= 1
 // Each of the leans is held for half a second, over and over.
 test "however it's steered, an evening ends with every coin somewhere" (leans: [Steer; 7]) {
   set_time_limit(120s)
-  var evening = Evening(), ticks = 0
+  var evening = Evening(:monday), ticks = 0
   while evening.phase is not :over {
     evening.launch()
     evening.step(F64(leans[ticks / 60 % leans.size]))
@@ -116,7 +120,7 @@ test "however it's steered, an evening ends with every coin somewhere" (leans: [
   }
 
   coins = evening.outcomes.map(outcome => outcome.coin) + evening.flat_coins.map(flat => flat.coin)
-  expect coins.sorted_by(coin => coin.cents) == full_purse.sorted_by(coin => coin.cents)
+  expect coins.sorted_by(coin => coin.cents) == monday.lineup.purse.sorted_by(coin => coin.cents)
 }
 
 // Every coin that has been rolled, and where it is or where it left the seat.
@@ -165,7 +169,7 @@ fn roll_smoothly(edit evening: Evening, pointer: Point?) -> List<Point> {
 const walts_collar = point(284.57, -24.19)
 
 test "a coin that's led along the back into Walt is held at the side that it came from" {
-  var evening = waited(Evening(), each(1, 4))
+  var evening = waited(Evening(:monday), each(1, 4))
   path = roll_smoothly(edit evening, walts_collar)
   expect path.map(at => at.x).max() == 258.0
 }
@@ -214,7 +218,7 @@ fn expect_true_forecast(still: Sofa, start: Roller, steer: Lean) {
 
 test "from anywhere, the dots follow the coin until it falls or rattles" (seed: u64) {
   var rng = random.new(seed)
-  sofa = waited(one_coin_evening(rng.below(shows.size), :dime), 1 + rng.below(6)).sofa
+  sofa = waited(one_coin_evening(rng.below(monday.lineup.shows.size), :dime), 1 + rng.below(6)).sofa
   for _ in 0..20 {
     at = point(7.0 + 306.0 * rng.float(), 45.0 + 75.0 * rng.float())
     speed = 5.0 + 65.0 * rng.float()
@@ -232,7 +236,7 @@ test "Walt eases aside a coin that's right under his spine" {
 
 test "with no lean, every coin rolls smoothly to its end in every show" {
   set_time_limit(120s)
-  var start = one_coin_evening(each(0..shows.size), Coin.all[each(0..6)])
+  var start = one_coin_evening(each(0..monday.lineup.shows.size), Coin.all[each(0..6)])
   for _ in 1..=12 {
     start = waited(start, 1)
     var evening = copy start
@@ -243,7 +247,7 @@ test "with no lean, every coin rolls smoothly to its end in every show" {
 // The pointer is often behind the seat, which drives coins along the back and into its corners.
 test "wherever the pointer is held, no coin jumps or gets inside anything" (seed: u64) {
   set_time_limit(120s)
-  var rng = random.new(seed), evening = Evening()
+  var rng = random.new(seed), evening = Evening(:monday)
   while evening.phase is not :over {
     for _ in 0..rng.below(600) { step_smoothly(edit evening, 0.0) }
     evening.choose(rng.below(3))
@@ -259,10 +263,10 @@ const forwards = [5.7, 12.0, 20.0, 20.1, 35.0]
 
 test "whoever sits down eases a coin aside, wherever it lies" {
   set_time_limit(120s)
-  show_number = each(0..shows.size)
+  show_number = each(0..monday.lineup.shows.size)
   var sofa = Sofa()
   if show_number > 0 {
-    for _ in 0..120 { sofa.shift(shows[show_number - 1]) }
+    for _ in 0..120 { sofa.shift(monday.lineup.shows[show_number - 1]) }
   }
 
   middle = each(40.0, 120.0, 200.0, 280.0)
@@ -306,13 +310,13 @@ test resting_place {
 // The coin stalls in front of Walt as he stretches. His eyes open, and his hand closes about when
 // the coin falls flat, so one of these starts has the two happen in the same tick.
 test "a hand that closes just as the coin falls flat is too late" {
-  var start = waited(Evening(), 7).sofa, endings = Set<(Bool, Fate?)>()
+  var start = waited(Evening(:monday), 7).sofa, endings = Set<(Bool, Fate?)>()
   for _ in 0..120 {
-    start.shift(shows[0])
+    start.shift(monday.lineup.shows[0])
     var sofa = copy start, fate: Fate? = none
     var roller = Roller(:dime, point(290.0, 80.0), pi / 2.0, speed: 5.0)
     while fate is none and not roller.is_flat() {
-      sofa.shift(shows[0])
+      sofa.shift(monday.lineup.shows[0])
       fate = roll(edit sofa, edit roller, 1.0)
     }
 
@@ -415,7 +419,7 @@ test ticks_to_end_with_coin {
 }
 
 test "the middle crack is open for the first 17 ticks of the quiz at most" {
-  var evening = waited(Evening(), 2)
+  var evening = waited(Evening(:monday), 2)
   evening.launch()
   while evening.show_number == 0 { evening.step(1.0) }
 
@@ -428,7 +432,7 @@ test "the middle crack is open for the first 17 ticks of the quiz at most" {
 
 // Plays a Monday with the pointer wandering, and says where and when each coin ended up.
 fn wandering_monday(seed: u64) -> Text {
-  var rng = random.new(seed), evening = Evening(), pointer = point(160.0, 68.0), trail = 0.0
+  var rng = random.new(seed), evening = Evening(:monday), pointer = point(160.0, 68.0), trail = 0.0
   while evening.phase is not :over {
     if rng.below(200) == 0 { evening.choose(rng.below(3)) }
     if rng.below(200) == 0 { evening.launch() }

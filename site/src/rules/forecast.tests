@@ -1,11 +1,11 @@
 import math { pi }
 import ./plane { point }
-import ./shows { shows }
+import ./week/monday
 
 // Gran is asleep on the first cushion, and the middle crack is open.
 fn the_news() -> Sofa {
   var sofa = Sofa()
-  for _ in 0..240 { sofa.shift(shows[0]) }
+  for _ in 0..240 { sofa.shift(monday.lineup.shows[0]) }
   sofa
 }
 

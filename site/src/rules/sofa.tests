@@ -1,12 +1,12 @@
 import random
 import ./seat { Seam }
-import ./shows { shows }
 import ./sitter { Part }
+import ./week/monday
 
 // In the cooking show, Pip is on the first cushion, and Walt begins with a snack on the third.
 fn cooking_show(seconds: Int) -> Sofa {
   var sofa = Sofa()
-  for _ in 0..seconds * 120 { sofa.shift(shows[3]) }
+  for _ in 0..seconds * 120 { sofa.shift(monday.lineup.shows[3]) }
   sofa
 }
 
@@ -54,8 +54,8 @@ test "a sitter slows a coin and tips it away, whether or not it's against the ba
 
 test "while the cat takes Gran's cushion, a coin is kept outside both of them" {
   var sofa = Sofa()
-  for _ in 0..120 { sofa.shift(shows[0]) }
-  for _ in 0..30 { sofa.shift(shows[1]) }
+  for _ in 0..120 { sofa.shift(monday.lineup.shows[0]) }
+  for _ in 0..30 { sofa.shift(monday.lineup.shows[1]) }
 
   // Gran is down to a girth of 5.5, and the cat is up to 8.
   expect sofa.contact(point(45.0, 10.0), 4.0) is some(contact)
@@ -69,7 +69,7 @@ test "when two hands close on a coin in the same tick, only one of them gets it"
   ]
 
   var sofa = Sofa()
-  for _ in 0..240 { sofa.shift(Show { ..shows[0], parts }) }
+  for _ in 0..240 { sofa.shift(Show { ..monday.lineup.shows[0], parts }) }
 
   // Walt is slower by six ticks, so he's shown the coin that much sooner.
   roller = Roller(:dime, point(160.0, 55.0), 0.0, speed: 5.0)
@@ -98,7 +98,7 @@ fn is_held_open(sofa: Sofa, show: Show, seam: Seam) -> Bool {
 test "a crack is open once it's been held for 17 ticks, and shut 17 after it's let go" (seed: u64) {
   set_time_limit(120s)
   var rng = random.new(seed), sofa = Sofa(), runs = [(false, 17); 3]
-  for show in shows {
+  for show in monday.lineup.shows {
     for _ in 0..rng.below(if rng.below(3) == 0 { 30 } else { 900 }) {
       sofa.shift(show)
       for seam in Seam.all {
@@ -114,9 +114,9 @@ test "a crack is open once it's been held for 17 ticks, and shut 17 after it's l
 
 test "when the show changes, the old crack shuts and the new one opens in the 17th tick" {
   var sofa = Sofa()
-  for _ in 0..240 { sofa.shift(shows[0]) }
+  for _ in 0..240 { sofa.shift(monday.lineup.shows[0]) }
   for ticks in 1..=120 {
-    sofa.shift(shows[1])
+    sofa.shift(monday.lineup.shows[1])
     expect open_seams(sofa) == if ticks < 17 { [Seam.middle] } else { [Seam.left] }
   }
 }
