@@ -94,7 +94,9 @@ pub fn Evening.new(day: Day) -> Evening {
   claim result.day == day and result.outcomes.is_empty()
   claim result.stake == day.lineup().purse and result.purse == day.lineup().purse
 
-  Evening { day, purse: day.lineup().purse, stake: day.lineup().purse }
+  var evening = Evening { day, purse: day.lineup().purse, stake: day.lineup().purse }
+  evening.put_on(0)
+  evening
 }
 
 pub fn Evening.show(self) -> read Show { @day.lineup().shows[@show_number] }
@@ -287,7 +289,12 @@ fn Evening.pass_interval(edit self) {
     has_settled = is_due and @ticks_since_last_roll > @waits_through
     if has_settled or @ticks_since_last_roll == longest_wait_ticks { @phase = :over }
   } else if is_due {
-    @show_number += 1
+    @put_on(@show_number + 1)
     @phase = :choosing(0)
   }
+}
+
+fn Evening.put_on(edit self, show_number: Size) {
+  @show_number = show_number
+  @sofa.scatter(@day.lineup().shows[show_number].crumbs)
 }

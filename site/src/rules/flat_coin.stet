@@ -8,7 +8,8 @@ import ./sofa { Sofa, is_a_stride_from }
 import ./yardstick { distance, has_room, is_near_seat, is_nearly_on_seat }
 
 const gravity = 120.0
-const friction = 34.0
+const cloth_friction = 34.0
+const crumb_friction = 68.0
 const longest_move = 2.0
 
 pub data FlatCoin { coin: Coin, at: Point, velocity: Point = point(0.0, 0.0) }
@@ -76,6 +77,7 @@ pub fn FlatCoin.slide(edit self, sofa: Sofa) {
   claim @coin == old @coin
 
   start = copy @at
+  friction = if sofa.seat.has_crumbs(@at) { crumb_friction } else { cloth_friction }
   pulled = @velocity - sofa.seat.slope(@at) * (gravity * tick)
   @velocity = pulled.normalize_or_zero() * max(pulled.length() - friction * tick, 0.0)
   @at += @velocity * tick

@@ -18,6 +18,8 @@ const seconds_to_fall = 3.2
 const downhill_pull = 115.0
 const uphill_pull = 50.0
 
+const crumb_drag = 16.0
+
 // How far a slope across the coin's path leans it downhill.
 const camber = 1.5
 
@@ -65,7 +67,7 @@ pub spec fn traveled_lawfully(before: Roller, after: Roller) -> Bool {
 }
 
 // Rolls for one tick. `steer` is the lean that the player asks for, and `slope` points uphill.
-pub fn Roller.roll(edit self, steer: Lean, slope: Point) {
+pub fn Roller.roll(edit self, steer: Lean, slope: Point, is_on_crumbs: Bool = false) {
   claim turned_lawfully(old self, self) and traveled_lawfully(old self, self)
   claim @coin == old @coin
 
@@ -76,7 +78,8 @@ pub fn Roller.roll(edit self, steer: Lean, slope: Point) {
   ahead: Direction = direction(@heading)
   goal = @wanted_lean(steer) - camber * ahead.cross(slope)
   @lean = ease(@lean, goal, 26.0 / @coin.radius).clamp(-1.0, 1.0)
-  @speed = (@speed + @acceleration(ahead.dot(slope)) * tick).clamp(min_speed, max_speed)
+  gain = @acceleration(ahead.dot(slope)) - if is_on_crumbs { crumb_drag } else { 0.0 }
+  @speed = (@speed + gain * tick).clamp(min_speed, max_speed)
   @wobble = (@wobble + @wobble_rate() * tick).clamp(0.0, 1.0)
   @at = advance(@at, ahead, @speed)
   @distance += @speed * tick

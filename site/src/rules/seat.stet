@@ -1,6 +1,7 @@
 // The shape of the seat at one moment: four cushions, the valleys in them, and the cracks between.
 import math { pi }
 import ./coin { Coin }
+import ./crumbs { Crumbs }
 import ./plane { Point, point, ramp }
 
 pub const cushion_count = 4
@@ -48,7 +49,7 @@ fn Valley.sag(self, at: Point) -> F64 {
   @depth * (-(at - @at).length_squared() / (@spread * @spread)).exp()
 }
 
-pub data Seat { valleys: List<Valley>, cracks: List<Crack> }
+pub data Seat { valleys: List<Valley>, cracks: List<Crack>, crumbs: List<Crumbs> = [] }
 
 pub fn Seat.empty() -> Seat {
   Seat { valleys: [], cracks: Seam.all.map(seam => Crack { seam }) }
@@ -58,6 +59,8 @@ pub fn Seat.height(self, at: Point) -> F64 {
   plumpness = 1.2 * (pi * at.x / cushion_width).sin().abs()
   plumpness - @valleys.sum(valley => valley.sag(at)) - @cracks.sum(crack => crack.sag(at))
 }
+
+pub fn Seat.has_crumbs(self, at: Point) -> Bool { @crumbs.any(patch => patch.covers(at)) }
 
 // Points uphill, and is longer where the seat is steeper.
 pub fn Seat.slope(self, at: Point) -> Point {

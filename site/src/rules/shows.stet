@@ -1,12 +1,13 @@
 // An evening's television. Each show has its own audience, and is the setting for one coin.
 import ./character { Character }
+import ./crumbs { Crumbs }
 import ./seat { Seam }
 import ./sitter { Cushion, Part, Routine }
 
 pub type Arm = left | right
 
 // The coin starts by the arm `from`, and the sofa holds `seam` open for it.
-pub data Show { title: Text, advice: Text, from: Arm, seam: Seam, parts: List<Part> }
+pub data Show { title: Text, advice: Text, from: Arm, seam: Seam, parts: List<Part>, crumbs: List<Crumbs> = [] }
 
 pub fn part(who: Character, cushion: Cushion, take routine: Routine) -> Part {
   Part { who, cushion, routine }

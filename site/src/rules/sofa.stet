@@ -2,6 +2,7 @@
 import ./body { Contact, all_spread_slowly, put_out_nearby, side_clears_others, side_near }
 import ./character { Character }
 import ./coin { Radius }
+import ./crumbs { Crumbs }
 import ./lengths { walls_bring_closer }
 import ./plane { Point, ease, point, tick }
 import ./roller { Roller, traveled_lawfully, turned_lawfully }
@@ -19,6 +20,9 @@ pub type Sofa { pub readonly sitters: List<Sitter>, pub readonly seat: Seat, sec
 pub fn Sofa.new() -> Sofa {
   Sofa { sitters: Character.all.map(who => Sitter(who)), seat: Seat.empty() }
 }
+
+// Sweeps away the crumbs that were there, and leaves these.
+pub fn Sofa.scatter(edit self, take crumbs: List<Crumbs>) { @seat.crumbs = crumbs }
 
 // Lets everyone shift for one tick, and reshapes the seat under them.
 pub fn Sofa.shift(edit self, show: Show) {
@@ -58,7 +62,7 @@ pub fn Sofa.carry(self, edit roller: Roller, steer: Lean) {
     distance(old roller.at, roller.at) <= 1.6
   }
 
-  roller.roll(steer, @seat.slope(roller.at))
+  roller.roll(steer, @seat.slope(roller.at), is_on_crumbs: @seat.has_crumbs(roller.at))
   if @contact(roller.at, roller.coin.radius) is some(contact) {
     roller.scrape(contact.edge, contact.outward)
   }

@@ -56,6 +56,11 @@ pub spec fn is_over(seam: Seam, at: Point) -> Bool {
   (at.x - x).abs() <= 3.6 and (at.y - y).abs() <= 24.0
 }
 
+// A coin starts 9 from one arm or the other, and 98 from the back. None has a radius over 7.
+pub spec fn is_by_a_mark(at: Point) -> Bool {
+  (at.x <= 16.0 or at.x >= 304.0) and 91.0 <= at.y <= 105.0
+}
+
 pub spec fn is_open_under(crack: Crack, at: Point) -> Bool {
   crack.gape >= 0.5 and is_over(crack.seam, at)
 }
