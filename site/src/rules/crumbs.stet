@@ -17,7 +17,7 @@ fn is_off(seam: Seam, left: F64, right: F64, back: F64) -> Bool {
   right <= seam.x - 5.0 or seam.x + 5.0 <= left or seam.y + 25.0 <= back
 }
 
-pub fn crumbs(across: (F64, F64), along: (F64, F64)) -> Crumbs {
+pub fn patch(across: (F64, F64), along: (F64, F64)) -> Crumbs {
   Crumbs { left: across.0, right: across.1, back: along.0, front: along.1 }
 }
 

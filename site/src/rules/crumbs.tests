@@ -4,17 +4,17 @@ import ./forecast { Forecast }
 import ./roller { Roller }
 import ./sofa { Sofa }
 
-const patch = crumbs((90.0, 150.0), (80.0, 120.0))
+const spill = patch((90.0, 150.0), (80.0, 120.0))
 
 fn crumbed() -> Sofa {
   var sofa = Sofa()
-  sofa.scatter([patch])
+  sofa.scatter([spill])
   sofa
 }
 
 test "a patch is an oval" {
-  expect [point(120.0, 100.0), point(91.0, 100.0), point(120.0, 81.0)].all(at => patch.covers(at))
-  expect not [point(89.0, 100.0), point(120.0, 79.0), point(95.0, 85.0)].any(at => patch.covers(at))
+  expect [point(120.0, 100.0), point(91.0, 100.0), point(120.0, 81.0)].all(at => spill.covers(at))
+  expect not [point(89.0, 100.0), point(120.0, 79.0), point(95.0, 85.0)].any(at => spill.covers(at))
 }
 
 fn carried(sofa: Sofa, take roller: Roller, steer: F64) -> Roller {

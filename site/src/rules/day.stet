@@ -2,9 +2,15 @@
 import ./coin { Coin, total_cents }
 import ./shows { Show }
 import ./week/monday
+import ./week/thursday
+import ./week/tuesday
+import ./week/wednesday
 
 pub table Day | title: Str {
   monday      | "Monday"
+  tuesday     | "Tuesday"
+  wednesday   | "Wednesday"
+  thursday    | "Thursday"
 }
 
 // `goals` has the cents that earn one star, and two. The purse has a coin for each show.
@@ -13,6 +19,9 @@ pub data Lineup { theme: Text, purse: List<Coin>, goals: (Int, Int), shows: List
 pub fn Day.lineup(self) -> read Lineup {
   match self {
     :monday => monday.lineup
+    :tuesday => tuesday.lineup
+    :wednesday => wednesday.lineup
+    :thursday => thursday.lineup
   }
 }
 

@@ -1,3 +1,8 @@
+import ./evening { Evening, one_coin_evening, waited }
+import ./fate { Fate }
+import ./plane { Point, point }
+import ./roller { Roller }
+
 test "a day has five to nine shows, and a coin for each" (day: Day) {
   expect 5 <= day.lineup().shows.size <= 9 and day.lineup().purse.size == day.lineup().shows.size
 }
@@ -7,4 +12,105 @@ test "nobody shares a cushion, or has two" (day: Day) {
     expect Set.of(show.parts.map(own => own.cushion)).size == show.parts.size
     expect Set.of(show.parts.map(own => own.who)).size == show.parts.size
   }
+}
+
+// Rolls the chosen coin toward each place in turn, as a player does with the pointer.
+fn steered(take evening: Evening, route: [Point]) -> Fate? {
+  evening.launch()
+  var next = 0
+  while evening.roller() is some(roller) {
+    if next + 1 < route.size and (route[next] - roller.at).length() < 12.0 { next += 1 }
+    evening.step(roller.lean_toward(route[next]))
+  }
+
+  evening.outcomes.last()?.fate
+}
+
+// Runs along a lane, swings wide of the show's crack, and turns into it.
+fn route_to_crack(show: Show, lane: F64, swing: F64) -> List<Point> {
+  back = if show.from == :left { -1.0 } else { 1.0 }
+  crack = point(show.seam.x, show.seam.y)
+  [
+    point(160.0 + back * 81.0, lane),
+    point(crack.x + back * 60.0, lane),
+    crack + point(back * 24.0, swing),
+    crack - point(0.0, swing / 2.0),
+  ]
+}
+
+fn can_be_banked(take start: Evening) -> Bool {
+  for _ in 0..8 {
+    start = waited(start, 1)
+    for lane in [88.0, 78.0, 68.0, 58.0, 100.0] {
+      for swing in [28.0, 14.0, -14.0, -28.0] {
+        fate = steered(start, route_to_crack(start.show(), lane, swing))
+        if fate == :banked(start.show().seam) { return true }
+      }
+    }
+  }
+
+  false
+}
+
+test "any coin in a purse can reach the crack in any of that evening's shows" {
+  set_time_limit(120s)
+  day = Day.all[each(0..Day.all.size)]
+  show_number = each(0..day.lineup().shows.size)
+  for coin in Set.of(day.lineup().purse) {
+    expect can_be_banked(one_coin_evening(show_number, coin, day: day))
+  }
+}
+
+test "no single coin meets a goal after Monday, and the purse is worth more than both" (day: Day) {
+  (one, two) = day.lineup().goals
+  expect 0 < one < two < day.cents_in_purse()
+  expect day == :monday or day.lineup().purse.all(coin => coin.cents < one)
+}
+
+fn all_shows() -> List<(Day, Show)> {
+  Day.all.flat_map(day => day.lineup().shows.map(show => (day, show)))
+}
+
+// The dock's tests try the news's advice, so no other may be longer.
+test "every show has a title and advice of its own, which fit the dock" {
+  shows_in_week = all_shows().map(((_, show)) => show)
+  expect Set.of(shows_in_week.map(show => show.title)).size == shows_in_week.size
+  expect Set.of(shows_in_week.map(show => show.advice)).size == shows_in_week.size
+  expect shows_in_week.all(show => show.advice.size <= shows_in_week[0].advice.size)
+}
+
+test "crumbs come every day from Wednesday, along the front, and are explained at once" {
+  crumbed = all_shows().filter(((_, show)) => not show.crumbs.is_empty())
+  expect Set.of(crumbed.map(((day, _)) => day)) == Set.of(Day.all[2..])
+  expect crumbed[0].1.advice.starts_with("Crumbs! They slow")
+  expect crumbed.all(((_, show)) => show.crumbs.any(spill => spill.front == 120.0))
+}
+
+test "each show has its own crumbs, from the tick that brings it on" (day: Day) {
+  var evening = Evening(day)
+  while evening.phase is not :over {
+    expect evening.sofa.seat.crumbs == evening.show().crumbs
+    evening.launch()
+    evening.step(1.0)
+  }
+}
+
+test "a coin leaves Wednesday's first crumbs slower than without them, and turns as it would" {
+  with_crumbs = waited(Evening(:wednesday), 1).sofa
+  var without = with_crumbs
+  without.scatter([])
+  var speeds = List<F64>()
+  for sofa in [with_crumbs, without] {
+    var roller = Roller(:quarter, point(150.0, 116.0), 0.0)
+    while roller.at.x < 200.0 {
+      before = copy roller
+      sofa.carry(edit roller, roller.lean_toward(point(220.0, 112.0)))
+      turn = 290.0 * before.lean / (4.9 * before.speed) / 120.0
+      expect roller.heading.is_near(before.heading + turn, 1e-12)
+    }
+
+    speeds.push(roller.speed)
+  }
+
+  expect speeds[0] < speeds[1] - 10.0
 }

@@ -4,61 +4,21 @@ import ./plane { Point }
 import ./seat { Seam, seat_depth }
 import ./week/monday
 
-fn one_coin_evening(show_number: Size, coin: Coin) -> Evening {
-  Evening { show_number, purse: [coin], stake: [coin] }
-}
-
-fn waited(take evening: Evening, seconds: Int) -> Evening {
-  for _ in 0..seconds * 120 { evening.step(0.0) }
+pub fn one_coin_evening(show_number: Size, coin: Coin, day: Day = :monday) -> Evening {
+  var evening = Evening { day, purse: [coin], stake: [coin] }
+  evening.put_on(show_number)
   evening
 }
 
-// Rolls the chosen coin toward each place in turn, as a player does with the pointer.
-fn steered(take evening: Evening, route: [Point]) -> Fate? {
-  evening.launch()
-  var next = 0
-  while evening.roller() is some(roller) {
-    if next + 1 < route.size and (route[next] - roller.at).length() < 12.0 { next += 1 }
-    evening.step(roller.lean_toward(route[next]))
-  }
-
-  evening.outcomes.last()?.fate
-}
-
-// Runs along a lane, swings wide of the show's crack, and turns into it.
-fn route_to_crack(show: Show, lane: F64, swing: F64) -> List<Point> {
-  back = if show.from == :left { -1.0 } else { 1.0 }
-  crack = point(show.seam.x, show.seam.y)
-  [
-    point(crack.x + back * 110.0, lane),
-    crack + point(back * 24.0, swing),
-    crack - point(0.0, swing / 2.0),
-  ]
-}
-
-fn can_be_banked(show_number: Size, coin: Coin) -> Bool {
-  for seconds in 1..9 {
-    start = waited(one_coin_evening(show_number, coin), seconds)
-    for lane in [100.0, 75.0, 58.0] {
-      for swing in [28.0, -28.0] {
-        fate = steered(start, route_to_crack(start.show(), lane, swing))
-        if fate == :banked(start.show().seam) { return true }
-      }
-    }
-  }
-
-  false
+pub fn waited(take evening: Evening, seconds: Int) -> Evening {
+  for _ in 0..seconds * 120 { evening.step(0.0) }
+  evening
 }
 
 fn rolled_with_no_lean(take evening: Evening) -> Evening {
   evening.launch()
   while evening.phase is :rolling(_) { evening.step(0.0) }
   evening
-}
-
-test "any coin can reach the crack in any show" {
-  set_time_limit(120s)
-  expect can_be_banked(each(0..monday.lineup.shows.size), Coin.all[each(0..6)])
 }
 
 test "the chosen coin is the one that leaves the purse" {
