@@ -1,7 +1,10 @@
 // The days of the week, and what's on in each one's evening.
 import ./coin { Coin, total_cents }
 import ./shows { Show }
+import ./week/friday
 import ./week/monday
+import ./week/saturday
+import ./week/sunday
 import ./week/thursday
 import ./week/tuesday
 import ./week/wednesday
@@ -11,6 +14,9 @@ pub table Day | title: Str {
   tuesday     | "Tuesday"
   wednesday   | "Wednesday"
   thursday    | "Thursday"
+  friday      | "Friday"
+  saturday    | "Saturday"
+  sunday      | "Sunday"
 }
 
 // `goals` has the cents that earn one star, and two. The purse has a coin for each show.
@@ -22,6 +28,9 @@ pub fn Day.lineup(self) -> read Lineup {
     :tuesday => tuesday.lineup
     :wednesday => wednesday.lineup
     :thursday => thursday.lineup
+    :friday => friday.lineup
+    :saturday => saturday.lineup
+    :sunday => sunday.lineup
   }
 }
 

@@ -114,3 +114,59 @@ test "a coin leaves Wednesday's first crumbs slower than without them, and turns
 
   expect speeds[0] < speeds[1] - 10.0
 }
+
+// The percentage of the purse's coins that these routes bank, over every show and six moments.
+fn percent_banked(day: Day, lanes: [F64], swings: [F64]) -> Int {
+  var banked = 0, rolled = 0
+  for number, show in day.lineup().shows {
+    for coin in Set.of(day.lineup().purse) {
+      weight = day.lineup().purse.count(other => other == coin)
+      var start = one_coin_evening(number, coin, day: day)
+      for _ in 0..6 {
+        start = waited(start, 1)
+        for lane in lanes {
+          for swing in swings {
+            rolled += weight
+            if steered(start, route_to_crack(show, lane, swing)) is some(:banked(_)) {
+              banked += weight
+            }
+          }
+        }
+      }
+    }
+  }
+
+  100 * banked / rolled
+}
+
+test "hugging the front edge pays on Monday, and later the valleys pay far better" {
+  set_time_limit(120s)
+  day = Day.all[each(0..7)]
+  by_front = percent_banked(day, [112.0, 106.0, 100.0], [28.0])
+  by_valleys = percent_banked(day, [88.0, 78.0, 68.0], [28.0, 14.0])
+  match day {
+    :monday => expect by_front > 60
+    :tuesday => expect by_front < 30 and by_valleys > by_front + 10
+    else => expect by_front < 10 and by_valleys > by_front + 10
+  }
+}
+
+test "each day banks less by the same routes than the one before, and asks for more of its purse" {
+  set_time_limit(120s)
+  shares = Day.all.map(day => percent_banked(day, [106.0, 88.0, 78.0, 68.0], [28.0, -14.0]))
+  asked = Day.all.map(day => 100 * day.lineup().goals.0 / day.cents_in_purse())
+  for index in 1..7 {
+    expect shares[index] < shares[index - 1] and asked[index] > asked[index - 1]
+  }
+}
+
+test "moves come every day from Friday, to an empty cushion, and are explained at once" {
+  restless = all_shows().filter(((_, show)) => show.move is not none)
+  expect Set.of(restless.map(((day, _)) => day)) == Set.of(Day.all[4..])
+  expect restless[0].1.advice.starts_with("Walt keeps changing cushions")
+  for (_, show) in restless {
+    expect show.move is some(move)
+      and show.parts.any(own => own.who == move.who and own.cushion == move.from)
+      and show.parts.all(own => own.cushion != move.to)
+  }
+}

@@ -4,6 +4,7 @@ import ./coin { Coin, total_cents }
 import ./day { Day }
 import ./fate { Fate, Outcome, fall, is_fair, may_stay }
 import ./flat_coin { FlatCoin, lay_near, slide_all }
+import ./move { Move }
 import ./plane { Point, point, tick }
 import ./roller { Roller, turned_lawfully }
 import ./seat { seat_width }
@@ -45,6 +46,8 @@ pub type Evening {
   pub readonly clock: F64 = 0.0,
   // The coins that the evening began with.
   stake: List<Coin>,
+  // How long this show's mover has had.
+  move_ticks: Size = 0,
   ticks_since_last_roll: Int = 0,
   // The last of those ticks that a sliding coin has asked for.
   waits_through: Int = 0,
@@ -100,6 +103,9 @@ pub fn Evening.new(day: Day) -> Evening {
 }
 
 pub fn Evening.show(self) -> read Show { @day.lineup().shows[@show_number] }
+
+// The move that someone will begin within a second.
+pub fn Evening.coming_move(self) -> Move? { (try @show().move).coming_at(@move_ticks) }
 
 pub fn Evening.choices(self) -> [Coin] { @purse[..min(handful, @purse.size)] }
 
@@ -186,7 +192,10 @@ pub fn Evening.step(edit self, steer: Lean) -> ignorable List<Outcome> {
 
   was_interval = @phase is :interval(_, _, _)
   @clock += tick
-  @sofa.shift(@day.lineup().shows[@show_number])
+
+  // No warning begins in an interval, since the next show might come before the move did.
+  if not was_interval or @coming_move() is not none { @move_ticks += 1 }
+  @sofa.shift(@day.lineup().shows[@show_number], move_ticks: @move_ticks)
 
   var ended = List<Outcome>(), come_to_rest: FlatCoin? = none
   if @phase is :rolling(before) {
@@ -296,5 +305,6 @@ fn Evening.pass_interval(edit self) {
 
 fn Evening.put_on(edit self, show_number: Size) {
   @show_number = show_number
+  @move_ticks = 0
   @sofa.scatter(@day.lineup().shows[show_number].crumbs)
 }

@@ -1,4 +1,5 @@
 import random
+import ./character { Character }
 import ./forecast { Forecast }
 import ./plane { Point }
 import ./seat { Seam, seat_depth }
@@ -66,9 +67,12 @@ test "no show is won without leaning" {
 type Steer = Int where -1 <= it <= 1
 
 // Each of the leans is held for half a second, over and over.
-test "however it's steered, an evening ends with every coin somewhere" (leans: [Steer; 7]) {
+test "however it's steered, an evening ends with every coin somewhere" (
+  day: Day,
+  leans: [Steer; 7],
+) {
   set_time_limit(120s)
-  var evening = Evening(:monday), ticks = 0
+  var evening = Evening(day), ticks = 0
   while evening.phase is not :over {
     evening.launch()
     evening.step(F64(leans[ticks / 60 % leans.size]))
@@ -80,7 +84,7 @@ test "however it's steered, an evening ends with every coin somewhere" (leans: [
   }
 
   coins = evening.outcomes.map(outcome => outcome.coin) + evening.flat_coins.map(flat => flat.coin)
-  expect coins.sorted_by(coin => coin.cents) == monday.lineup.purse.sorted_by(coin => coin.cents)
+  expect coins.sorted_by(coin => coin.cents) == day.lineup().purse.sorted_by(coin => coin.cents)
 }
 
 // Every coin that has been rolled, and where it is or where it left the seat.
@@ -176,9 +180,10 @@ fn expect_true_forecast(still: Sofa, start: Roller, steer: Lean) {
   expect forecast.exit == exit and forecast.dots == passed
 }
 
-test "from anywhere, the dots follow the coin until it falls or rattles" (seed: u64) {
+test "from anywhere, the dots follow the coin until it falls or rattles" (day: Day, seed: u64) {
   var rng = random.new(seed)
-  sofa = waited(one_coin_evening(rng.below(monday.lineup.shows.size), :dime), 1 + rng.below(6)).sofa
+  start = one_coin_evening(rng.below(day.lineup().shows.size), :dime, day: day)
+  sofa = waited(start, 1 + rng.below(6)).sofa
   for _ in 0..20 {
     at = point(7.0 + 306.0 * rng.float(), 45.0 + 75.0 * rng.float())
     speed = 5.0 + 65.0 * rng.float()
@@ -205,9 +210,9 @@ test "with no lean, every coin rolls smoothly to its end in every show" {
 }
 
 // The pointer is often behind the seat, which drives coins along the back and into its corners.
-test "wherever the pointer is held, no coin jumps or gets inside anything" (seed: u64) {
+test "wherever the pointer is held, no coin jumps or gets inside anything" (day: Day, seed: u64) {
   set_time_limit(120s)
-  var rng = random.new(seed), evening = Evening(:monday)
+  var rng = random.new(seed), evening = Evening(day)
   while evening.phase is not :over {
     for _ in 0..rng.below(600) { step_smoothly(edit evening, 0.0) }
     evening.choose(rng.below(3))
@@ -412,4 +417,56 @@ test wandering_monday {
   4 => "0 cents in 124.62 s, by 121320.4512"
   5 => "1 cents in 93.14 s, by 147399.0356"
   6 => "0 cents in 105.98 s, by 162372.2339"
+}
+
+fn walt_in(evening: Evening) -> Sitter { evening.sofa.sitters[Int(Character.walt)] }
+
+test "Friday warns of Walt's move for a second, and he then eases aside a coin that's there" {
+  at = point(200.0 + acrosses[each(0..5)], forwards[each(0..5)])
+  flat_coins: List<FlatCoin> = [FlatCoin { coin: :half, at }]
+  var evening = Evening { day: :friday, purse: [:dime], flat_coins, stake: [:half, :dime] }
+  for ticks in 1..=720 {
+    step_smoothly(edit evening, 0.0)
+    expect (evening.coming_move() == Move { who: :walt, from: 1, to: 2 }) == (480 <= ticks < 600)
+    if 70 <= ticks < 600 {
+      expect walt_in(evening).is_seated() and walt_in(evening).cushion == 1
+    }
+
+    if ticks == 600 {
+      expect not walt_in(evening).is_seated() and evening.flat_coins[0].at == at
+    }
+  }
+
+  expect walt_in(evening).is_seated() and walt_in(evening).cushion == 2
+  expect places(evening)[0].1 != at
+}
+
+// This watches the sitters themselves, while the rolls and the shows end at any moment.
+test "each move in a show has had a second's warning, and each warning comes true" (seed: u64) {
+  set_time_limit(120s)
+  var rng = random.new(seed), evening = Evening(Day.all[4 + rng.below(3)])
+  var warned = 0, ticks_in_show = 0, promised: Move? = none, moves = 0
+  while evening.phase is not :over {
+    if rng.below(400) == 0 { evening.launch() }
+    before = copy evening
+    evening.step(evening.roller().map(roller => roller.lean_toward(point(160.0, 60.0))) else 0.0)
+    ticks_in_show = if evening.show_number == before.show_number { ticks_in_show + 1 } else { 0 }
+    if ticks_in_show == 0 { expect promised is none and evening.coming_move() is none }
+
+    for index, sitter in evening.sofa.sitters {
+      if ticks_in_show > 1 and before.sofa.sitters[index].is_seated() and not sitter.is_seated() {
+        expect warned == 120 and promised?.who == sitter.who and promised?.from == sitter.cushion
+      }
+
+      if promised is some(move) and move.who == sitter.who and move.to == sitter.cushion {
+        promised = none
+        moves += 1
+      }
+    }
+
+    warned = if evening.coming_move() is none { 0 } else { warned + 1 }
+    if warned == 1 { promised = evening.coming_move() }
+  }
+
+  expect promised is none and moves > 0
 }

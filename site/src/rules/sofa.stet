@@ -24,16 +24,14 @@ pub fn Sofa.new() -> Sofa {
 // Sweeps away the crumbs that were there, and leaves these.
 pub fn Sofa.scatter(edit self, take crumbs: List<Crumbs>) { @seat.crumbs = crumbs }
 
-// Lets everyone shift for one tick, and reshapes the seat under them.
-pub fn Sofa.shift(edit self, show: Show) {
+// Lets everyone shift for one tick, and reshapes the seat under them. `move_ticks` times a move.
+pub fn Sofa.shift(edit self, show: Show, move_ticks: Size = 0) {
   claim every at: Point, radius: Radius {
     if is_on_seat(old @sitters, at, radius) { is_nearly_on_seat(@sitters, at, radius) }
   }
 
   @seconds += tick
-  for edit sitter in @sitters {
-    sitter.act(show.parts.first_where(part => part.who == sitter.who), @seconds)
-  }
+  for edit sitter in @sitters { sitter.act(show.part_of(sitter.who, move_ticks), @seconds) }
 
   prove every at: Point, radius: Radius {
     if is_on_seat(old @sitters, at, radius) { is_nearly_on_seat(@sitters, at, radius) }
