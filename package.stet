@@ -5,9 +5,9 @@ limits site
   may connect to self
 
   // The deposits are files, which only savings.stet may write. Other code may read its values, but
-  // can call it only through Savings.record. The mute switch keeps a text.
-  only site/src/savings, site/src/sound may use Storage
+  // can call it only through Savings.record. The mute switch and the results are texts.
+  only site/src/savings, site/src/sound, site/src/results may use Storage
   only site/src/savings may use Storage.set_file
-  nobody may use site/src/savings.stet except site/src/savings.hoard, site/src/savings.is_counted, site/src/savings.is_short, site/src/savings.BrowserSavings
+  nobody may use site/src/savings.stet except site/src/savings.hoard, site/src/savings.is_counted, site/src/savings.is_short, site/src/savings.are_texts_refused, site/src/savings.BrowserSavings
 
 ui site/

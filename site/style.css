@@ -47,6 +47,18 @@ header .warning { max-width: 12.5rem }
 canvas { position: absolute; width: 100%; height: 100% }
 .stage canvas { touch-action: none; cursor: crosshair }
 
+.goal {
+  position: absolute;
+  inset: 0.5rem auto auto 0.75rem;
+  margin: 0;
+  padding: 0.25rem 0.8rem;
+  border-radius: 1rem;
+  background: rgb(30 21 38 / 0.92);
+  pointer-events: none;
+}
+
+.stars { color: var(--gold); white-space: nowrap }
+
 .hint {
   position: absolute;
   inset: auto 0.75rem 4%;

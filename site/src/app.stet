@@ -3,15 +3,18 @@ import ./ending { Ending }
 import ./game
 import ./help { Help }
 import ./keyboard
+import ./results { BrowserScorebook }
 import ./rules/evening { Evening }
 import ./rules/hoard { deposit_for }
-import ./rules/teller { Savings, play_tick }
+import ./rules/progress { Progress }
+import ./rules/teller { Savings, Scorebook, play_tick }
 import ./savings { BrowserSavings }
 import ./sound
 import ./stage { Stage }
 import ./top_bar { TopBar }
 
 with Savings = BrowserSavings {}
+with Scorebook = BrowserScorebook {}
 
 // No handler or task can play a tick without telling the savings, tell them of anything else, or
 // make a deposit in another way.
@@ -19,9 +22,19 @@ claim never uses Evening.step except [play_tick]
 claim never uses Savings.record except [play_tick]
 claim never uses deposit_for except [Savings.record]
 
-// A saved text can be lost to another tab or a crash, so only the mute button may save one.
+// Nor can one start an evening without asking whether its day is open, or record a result itself.
+claim never uses Evening.new except [Progress.begin]
+claim never uses Scorebook.record except [play_tick]
+claim never uses results.save except [Scorebook.record]
+
+// Only the mute button may save a text, apart from results.save, which claims to keep to its own.
 // refuses_opening only reads, but by the browser's own API, where any call counts as a write.
-claim never uses Storage.set except [Storage.set_file, sound.toggle, savings.refuses_opening]
+claim never uses Storage.set except [
+  Storage.set_file,
+  sound.toggle,
+  results.save,
+  savings.refuses_opening,
+]
 
 view Page() {
   <main

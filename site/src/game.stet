@@ -1,6 +1,7 @@
 // The state of the game, and the clock that drives it.
 import ./controls
-import ./rules/evening { Evening }
+import ./results
+import ./rules/day { Day }
 import ./rules/plane { tick }
 import ./rules/teller { play_tick }
 import ./rules/turning { Lean }
@@ -9,7 +10,9 @@ import ./sound
 // A hidden tab gets no frames, and the game shouldn't race to make up for them.
 const longest_frame = 0.25
 
-pub var evening = Evening(:monday)
+pub var evening =
+  results.so_far.begin(results.so_far.opening_day()) else panic("the opening day is always open")
+
 pub var is_paused = false
 pub live is_over = @evening.phase is :over
 
@@ -67,7 +70,10 @@ pub fn steer() -> Lean {
   if @evening.upright_coin() is some(roller) { controls.steer(roller) } else { 0.0 }
 }
 
-pub fn start_again() { @evening = Evening(:monday) }
+// Starts a day afresh, unless it's locked.
+pub fn start(day: Day) {
+  if results.so_far.begin(day) is some(fresh) { @evening = fresh }
+}
 
 pub fn choose(index: Size) { @evening.choose(index) }
 

@@ -1,5 +1,6 @@
 // The steps that page tests share.
 import test_tabs { BrowserTab, TestColor, becomes_true, css, open_tab, wait }
+import ./rules/day { Day }
 
 // Opens the game in a window where one pixel of the canvas is one unit of the scene.
 pub fn open_game() -> BrowserTab {
@@ -38,4 +39,81 @@ pub fn waste_coins(tab: BrowserTab, count: Int) {
     wait(5.5s)
     tab.pointer_up()
   }
+}
+
+// Where to hold the pointer on the canvas, for how long, and where to hold it after that.
+data Route { first: (F64, F64), time: Duration, second: (F64, F64) }
+
+// These were found by a search, for the coins and the moments that they're used with below.
+const in_the_news = Route { first: (790.0, 490.0), time: 1.5s, second: (640.0, 450.0) }
+const in_the_quiz = Route { first: (246.0, 490.0), time: 1.5s, second: (396.0, 450.0) }
+const in_cartoons = Route { first: (790.0, 490.0), time: 3s, second: (660.0, 500.0) }
+const in_cooking = Route { first: (246.0, 590.0), time: 5.5s, second: (396.0, 450.0) }
+const last_nickel = Route { first: (1034.0, 575.0), time: 4.25s, second: (904.0, 500.0) }
+const last_dollar = Route { first: (1034.0, 590.0), time: 5.25s, second: (904.0, 400.0) }
+
+// Banks the coin that this key chooses, and waits for the next show.
+fn bank(tab: BrowserTab, key: Str, route: Route) {
+  tab.press(key)
+  tab.point_at(css("canvas"), route.first.0, route.first.1)
+  tab.pointer_down()
+  wait(route.time)
+  tab.point_at(css("canvas"), route.second.0, route.second.1)
+  wait(13s - route.time)
+  tab.pointer_up()
+}
+
+// Each of these plays from a second into Monday. This one stops as the fifth show begins.
+pub fn bank_90_cents(tab: BrowserTab) {
+  bank(tab, "1", in_the_news)
+  bank(tab, "1", in_the_quiz)
+  bank(tab, "1", in_cartoons)
+  bank(tab, "2", in_cooking)
+}
+
+pub fn finish_with_a_nickel(tab: BrowserTab) {
+  lead_into_crack(tab)
+  wait(3s)
+  waste_coins(tab, 8)
+}
+
+// That's both nickels, a dime, the penny and the half dollar.
+pub fn finish_with_71_cents(tab: BrowserTab) {
+  bank(tab, "1", in_the_news)
+  bank(tab, "1", in_the_quiz)
+  bank(tab, "2", in_cartoons)
+  bank(tab, "2", in_cooking)
+  waste_coins(tab, 4)
+  bank(tab, "1", last_nickel)
+}
+
+pub fn finish_with_75_cents(tab: BrowserTab) {
+  bank(tab, "3", in_the_news)
+  waste_coins(tab, 2)
+  bank(tab, "2", in_cooking)
+  waste_coins(tab, 5)
+}
+
+pub fn finish_with_150_cents(tab: BrowserTab) {
+  waste_coins(tab, 3)
+  bank(tab, "2", in_cooking)
+  waste_coins(tab, 3)
+  tab.press("2")
+  waste_coins(tab, 1)
+  wait(11s)
+  bank(tab, "1", last_dollar)
+}
+
+// Saves a result as another tab would.
+pub fn store_result(tab: BrowserTab, day: Day, cents: Int) {
+  tab.store(:unsent, "result/{day.name}-{cents}", "\{\"day\":\"{day.name}\",\"cents\":{cents}}")
+}
+
+// Opens the game for someone who has a star for each day before this one.
+pub fn open_game_on(day: Day) -> BrowserTab {
+  tab = open_game()
+  for earlier in Day.all[..Int(day)] { store_result(tab, earlier, earlier.lineup().goals.0) }
+  tab.reload()
+  wait(1s)
+  tab
 }

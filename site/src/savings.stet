@@ -26,6 +26,7 @@ pub live is_counted = not @deposits.is_loading
 
 // A slot that the browser refuses to read looks just like one that was never saved.
 var was_opening_refused = refuses_opening()
+pub live are_texts_refused = @was_opening_refused and @opening.found is none
 
 fn refuses_opening() -> Bool {
   _ = window.local_storage.get_item(opening_key) catch _ { return true }
@@ -34,7 +35,7 @@ fn refuses_opening() -> Bool {
 
 // Whether the hoard may lack something that was saved.
 pub live is_short = @opening.is_unreadable
-  or (@was_opening_refused and @opening.found is none)
+  or @are_texts_refused
   or @deposits.is_unavailable
   or not @deposits.unreadable.is_empty()
 

@@ -2,6 +2,7 @@
 import browser
 import ./controls
 import ./game
+import ./goal { Goal }
 import ./picture/camera { Frame, unproject }
 import ./picture/easel
 import ./picture/scene { draw_scene, focus_of }
@@ -71,6 +72,7 @@ pub view Stage() {
       on.pointercancel={release(event)}
       on.contextmenu.prevent={}
     ></canvas>
+    <Goal/>
     if @is_before_first_roll {
       <p class="hint">
         <strong>"Press and hold on the seat"</strong>

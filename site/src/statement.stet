@@ -34,7 +34,7 @@ pub view Statement() {
     <data_table.Table table={@table} label="The hoard" cards={false}/>
     <p class="total">"Balance " <strong>{dollars(savings.hoard.balance())}</strong></p>
     <SavingsWarning/>
-    <button class="primary" on.click={game.start_again()}>"Another evening"</button>
+    <button class="primary" on.click={game.start(game.evening.day)}>"Another evening"</button>
   </section>
 }
 
