@@ -143,7 +143,12 @@ h2 { margin: 0; font: 600 0.8rem var(--font-sans); letter-spacing: 0.04em; color
 
 .statement { display: grid; grid-area: statement; grid-auto-rows: max-content; align-content: safe center; gap: 0.8rem; padding: 1.25rem; overflow-y: auto; background: var(--panel) }
 .statement h2, .help h2 { font: 700 1.45rem var(--font-heading); letter-spacing: 0 }
-.statement .primary { height: 3rem; font-size: 1.05rem; font-weight: 700 }
+.rating { display: grid; grid-template-columns: auto 1fr; align-items: center; column-gap: 0.8rem }
+.rating .stars { grid-row: span 2; font-size: 2.2rem; line-height: 1 }
+.rating p { margin: 0 }
+.rating strong { color: var(--gold) }
+.offers { display: flex; gap: 0.5rem }
+.offers button { flex: 1 1 auto; height: 3rem; padding: 0 0.5rem; font-size: 1rem; font-weight: 700 }
 .statement :is(div, table, thead, tr, th, td) { --row-background: var(--panel); background: var(--panel) }
 .total { display: flex; justify-content: space-between; margin: 0; font-size: 1.2rem }
 .total strong { color: var(--gold) }

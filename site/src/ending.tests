@@ -1,14 +1,15 @@
 import test_tabs { BrowserTab, css, wait }
-import ./helpers { lead_into_crack, open_game, pixel, text_of, waste_coins }
+import ./helpers {
+  finish_with_150_cents, finish_with_71_cents, finish_with_75_cents, finish_with_a_nickel,
+  lead_into_crack, open_game, pixel, text_of,
+}
 
 with test_tabs
 
 // Banks the nickel, and sends the other eight coins over the edge.
 fn play_an_evening() -> BrowserTab {
   tab = open_game()
-  lead_into_crack(tab)
-  wait(3s)
-  waste_coins(tab, 8)
+  finish_with_a_nickel(tab)
   tab
 }
 
@@ -54,7 +55,7 @@ test "the ending warns beside each balance, while some savings can't be read" {
 test "another evening starts with a full purse, and keeps the balance" {
   set_time_limit(5m)
   tab = play_an_evening()
-  tab.press_in("Another evening", "space")
+  tab.press_in("Monday again", "space")
   expect text_of(tab, ".dock h2") == "Coin 1 of 9 · 7:00 pm · The news"
   expect text_of(tab, ".figures dd") == "$0.00|$10.18"
   wait(1s)
@@ -62,10 +63,51 @@ test "another evening starts with a full purse, and keeps the balance" {
   expect text_of(tab, ".figures dd") == "$0.05|$10.23"
 }
 
-test "a double click on Another evening doesn't roll its first coin" {
+test "a double click on Monday again doesn't roll its first coin" {
   set_time_limit(5m)
   tab = play_an_evening()
-  tab.double_click("Another evening")
+  tab.double_click("Monday again")
   wait(1s)
   expect text_of(tab, ".dock h2").starts_with("Coin 1 of 9") and tab.is_visible("Roll")
+}
+
+fn rating(tab: BrowserTab) -> Text { text_of(tab, ".rating > *") }
+
+fn offers(tab: BrowserTab) -> Text { text_of(tab, ".offers button") }
+
+test "71 cents is a best that falls 4 cents short, and doesn't open Tuesday" {
+  set_time_limit(5m)
+  tab = open_game()
+  finish_with_71_cents(tab)
+  expect rating(tab) == "☆☆☆|$0.04 short of one star.|A new best for Monday!"
+  expect text_of(tab, ".total strong") == "$10.84" and offers(tab) == "Monday again"
+}
+
+test "four Mondays in a row keep the best of them, and Tuesday stays on offer" {
+  set_time_limit(10m)
+  tab = open_game()
+  finish_with_75_cents(tab)
+  expect rating(tab) == "★☆☆|$0.75 short of two stars.|A new best for Monday!"
+  expect text_of(tab, ".total strong") == "$10.88" and offers(tab) == "Monday again|On to Tuesday"
+
+  tab.click("Monday again")
+  wait(1s)
+  finish_with_150_cents(tab)
+  expect rating(tab) == "★★☆|$0.81 short of three stars.|A new best for Monday!"
+  expect text_of(tab, ".total strong") == "$12.38"
+
+  tab.click("Monday again")
+  wait(1s)
+  finish_with_a_nickel(tab)
+  expect rating(tab) == "☆☆☆|$0.70 short of one star.|Monday's best is $1.50."
+  expect text_of(tab, ".total strong") == "$12.43" and offers(tab) == "Monday again|On to Tuesday"
+
+  tab.click("Monday again")
+  wait(1s)
+  finish_with_150_cents(tab)
+  expect rating(tab) == "★★☆|$0.81 short of three stars.|Monday's best is $1.50."
+
+  tab.click("On to Tuesday")
+  expect text_of(tab, ".dock h2") == "Coin 1 of 6 · 7:00 pm · The weather"
+  expect text_of(tab, ".figures dd") == "$0.00|$13.93"
 }

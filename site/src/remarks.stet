@@ -11,6 +11,9 @@ pub fn remark(evening: Evening) -> Text {
     :interval(coin, none, _) if evening.purse.is_empty() =>
       "The {coin.title.lower_ascii()} has come to rest. So, for tonight, shall I."
     :interval(coin, fate, _) => verdict(coin, fate)
+    :over if evening.day == :sunday and evening.day.stars_for(evening.cents_banked()) > 0 =>
+      "That was the week. I meant to spend it all one day, but I find I have everything I need. "
+        + "Come and sit down. You've earned the good cushion."
     :over =>
       farewell(100 * evening.cents_banked() / evening.cents_staked(), evening.cents_banked() > 0)
   }

@@ -1,3 +1,4 @@
+import ./rules/evening { ended_with }
 import ./rules/plane { Point, point }
 
 fn roll_toward(edit evening: Evening, place: Point) {
@@ -24,4 +25,14 @@ test "the last coin isn't promised a knock" {
 
   roll_toward(edit evening, point(10.0, 80.0))
   expect remark(evening) == "The nickel has come to rest. So, for tonight, shall I."
+}
+
+test "only a star on Sunday gets the week's farewell" {
+  endings = [
+    ended_with(:sunday, [:dollar, :dollar, :nickel]),
+    ended_with(:sunday, [:dollar, :dollar, :penny]),
+    ended_with(:saturday, [:dollar, :half, :half, :quarter]),
+  ]
+  expect endings.map(ending => remark(ending).starts_with("That was the week."))
+    == [true, false, false]
 }

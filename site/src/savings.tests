@@ -144,7 +144,7 @@ test "a deposit still counts when the browser can't save it" {
   tab.set_storage_full(false)
   wait(3s)
   waste_coins(tab, 8)
-  tab.click("Another evening")
+  tab.click("Monday again")
   wait(1s)
   lead_into_crack(tab)
   tab.reload()

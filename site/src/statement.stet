@@ -3,7 +3,9 @@ import fields
 import extra/data_table
 import ./dock { Token }
 import ./game
+import ./goal { Stars }
 import ./remarks { remark, whereabouts }
+import ./results
 import ./rules/coin { Coin, dollars }
 import ./rules/hoard { Hoard }
 import ./savings
@@ -30,12 +32,49 @@ pub view Statement() {
 
   <section class="statement">
     <h2>"You banked {@banked} of {dollars(game.evening.cents_staked())}"</h2>
+    <Rating/>
     <p class="remark" role="status">{remark(game.evening)}</p>
+    <Offers/>
     <data_table.Table table={@table} label="The hoard" cards={false}/>
     <p class="total">"Balance " <strong>{dollars(savings.hoard.balance())}</strong></p>
     <SavingsWarning/>
-    <button class="primary" on.click={game.start(game.evening.day)}>"Another evening"</button>
   </section>
+}
+
+view Rating() {
+  live day = game.evening.day
+  live banked = game.evening.cents_banked()
+  live stars = @day.stars_for(@banked)
+
+  <div class="rating">
+    <Stars count={@stars}/>
+    <p class="shortfall">
+      if @day.goal_above(@banked) is some(goal) {
+        "{dollars(goal - @banked)} short of {["one star", "two stars", "three stars"][@stars]}."
+      } else {
+        "The whole purse."
+      }
+    </p>
+    if results.was_new_best {
+      <p class="best"><strong>"A new best for {@day.title}!"</strong></p>
+    } else if results.so_far.best(@day) is some(best) {
+      <p class="best">"{@day.title}'s best is {dollars(best)}."</p>
+    }
+  </div>
+}
+
+view Offers() {
+  live day = game.evening.day
+  live next = if @day.day_after() is some(after) and results.so_far.is_open(after) { after } else { none }
+
+  <div class="offers">
+    if results.so_far.is_open(@day) {
+      <button class.primary={@next is none} on.click={game.start(@day)}>"{@day.title} again"</button>
+    }
+    if @next is some(next) {
+      <button class="primary" on.click={game.start(next)}>"On to {next.title}"</button>
+    }
+  </div>
 }
 
 // Where each of tonight's coins ended up.

@@ -293,7 +293,7 @@ test "a hand that closes just as the coin falls flat is too late" {
 }
 
 // The test card has been on for a while, and its roll ends over the front edge in the last tick.
-fn after_last_roll(ticks_in: Int, take flat_coins: List<FlatCoin>) -> Evening {
+pub fn after_last_roll(ticks_in: Int, take flat_coins: List<FlatCoin>) -> Evening {
   var evening = one_coin_evening(8, :dime)
   for _ in 1..ticks_in { evening.step(0.0) }
 
@@ -469,4 +469,10 @@ test "each move in a show has had a second's warning, and each warning comes tru
   }
 
   expect promised is none and moves > 0
+}
+
+// An evening that has ended with these coins banked.
+pub fn ended_with(day: Day, coins: [Coin]) -> Evening {
+  outcomes = coins.map(coin => Outcome { coin, fate: :banked(:left), at: point(80.0, 76.0), clock: 0.0 })
+  Evening { day, phase: :over, purse: [], outcomes, stake: coins }
 }
