@@ -1,6 +1,8 @@
+import widgets/dialog
 import ./dock { Dock }
 import ./ending { Ending }
 import ./game
+import ./guide { Guide }
 import ./help { Help }
 import ./keyboard
 import ./results { BrowserScorebook }
@@ -50,6 +52,8 @@ view Page() {
       <Stage/>
       <Dock/>
     }
-    if game.is_paused { <Help/> }
+    if game.cover == :help { <Help/> }
+    if game.cover == :guide { <Guide/> }
+    <dialog.ConfirmDialog/>
   </main>
 }

@@ -13,7 +13,10 @@ const longest_frame = 0.25
 pub var evening =
   results.so_far.begin(results.so_far.opening_day()) else panic("the opening day is always open")
 
-pub var is_paused = false
+// The game stands still while one of these covers it.
+pub type Cover = help | guide
+pub var cover: Cover? = none
+pub live is_paused = @cover is not none
 pub live is_over = @evening.phase is :over
 
 task keep_time {
@@ -36,7 +39,7 @@ task pause_on_leaving {
   loop {
     await Window.wait_for(["blur", "visibilitychange"])
     controls.release_all()
-    if @evening.phase is :rolling(_) { pause() }
+    if @evening.phase is :rolling(_) and not @is_paused { pause(:help) }
   }
 }
 
@@ -46,12 +49,12 @@ task sound_the_alarm {
   sound.play_alarm()
 }
 
-pub fn pause() {
-  @is_paused = true
+pub fn pause(behind: Cover) {
+  @cover = behind
   controls.release_all()
 }
 
-pub fn resume() { @is_paused = false }
+pub fn resume() { @cover = none }
 
 fn step() {
   roller = @evening.roller()
@@ -72,7 +75,8 @@ pub fn steer() -> Lean {
 
 // Starts a day afresh, unless it's locked.
 pub fn start(day: Day) {
-  if results.so_far.begin(day) is some(fresh) { @evening = fresh }
+  @evening = results.so_far.begin(day) else return
+  resume()
 }
 
 pub fn choose(index: Size) { @evening.choose(index) }

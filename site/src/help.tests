@@ -56,7 +56,11 @@ test "keys that are pressed in the help don't reach the game" {
 
 // The names of the buttons that can be pressed, which are only the dialog's while it's open.
 fn buttons(is_paused: Bool) -> List<Text> {
-  if is_paused { ["Carry on"] } else { ["Mute", "Pause and help", "Nickel", "Dime", "Quarter"] }
+  if is_paused {
+    ["Carry on"]
+  } else {
+    ["TV guide", "Mute", "Pause and help", "Nickel", "Dime", "Quarter"]
+  }
 }
 
 test "a double click on any button but Roll leaves the coin on its mark" {

@@ -5,7 +5,7 @@ import ./game
 import ./rules/turning { Lean }
 import ./sound
 
-pub type Order = roll | choose(Size) | pause | mute
+pub type Order = roll | choose(Size) | pause | guide | mute
 
 pub const commands: List<Command<Order>> = [
   Command { id: Order.roll, label: "Roll the coin", keys: "space" },
@@ -13,6 +13,7 @@ pub const commands: List<Command<Order>> = [
   Command { id: Order.choose(1), label: "Choose the second coin", keys: "2" },
   Command { id: Order.choose(2), label: "Choose the third coin", keys: "3" },
   Command { id: Order.pause, label: "Pause", keys: "p" },
+  Command { id: Order.guide, label: "Open the TV guide", keys: "g" },
   Command { id: Order.mute, label: "Turn the sound off or on", keys: "m" },
 ]
 
@@ -48,7 +49,7 @@ pub fn hear_pointer(event: PointerEvent) {
   if is_on_button(event.handle) { @was_button_clicked = true }
 }
 
-// Tab doesn't move the game's focus while the help is open, and with Ctrl it changes the page.
+// Tab doesn't move the game's focus while a dialog is open, and with Ctrl it changes the page.
 fn hear_tab(key: KeyEvent) {
   if key.key == "Tab" and not game.is_paused and not key.ctrl { @was_button_clicked = false }
 }
@@ -77,7 +78,8 @@ fn obey(order: Order) {
   match order {
     :roll => game.launch()
     :choose(index) => game.choose(index)
-    :pause => game.pause()
+    :pause => game.pause(:help)
+    :guide => game.pause(:guide)
     :mute => sound.toggle()
   }
 }

@@ -64,13 +64,13 @@ fn seen(tab: BrowserTab) -> Seen {
 fn after_working(button: Str, before: Seen) -> Seen {
   match button {
     "Mute" => Seen { ..before, is_muted: not before.is_muted }
-    "Pause and help" => Seen { ..before, is_paused: true }
+    "TV guide" | "Pause and help" => Seen { ..before, is_paused: true }
     _ if button == "Roll" or button == before.chosen => Seen { ..before, chosen: none }
     else => Seen { ..before, chosen: button }
   }
 }
 
-const buttons = ["Mute", "Pause and help", "Nickel", "Dime", "Quarter", "Roll"]
+const buttons = ["TV guide", "Mute", "Pause and help", "Nickel", "Dime", "Quarter", "Roll"]
 
 test "Space works each button that's reached by Tab, and does nothing else" {
   set_time_limit(3m)

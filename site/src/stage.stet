@@ -18,14 +18,14 @@ pub view Stage() {
   // the coin, and what's under it changes as the camera moves.
   var pressed = Map<Int, Point>()
 
-  // The canvas can't hear a pointer that's let go while the help covers it.
+  // The canvas can't hear a pointer that's let go while a dialog covers it.
   task release_on_pause {
     run while game.is_paused
 
     @pressed.clear()
   }
 
-  // The help and the ending each give way to the seat at a click. If that's the first half of a
+  // A dialog and the ending each give way to the seat at a click. If that's the first half of a
   // double click, the second half lands here, and mustn't spend a coin.
   task outlast_double_click {
     run while not game.is_paused
@@ -37,8 +37,9 @@ pub view Stage() {
     pen = canvas.get_context("2d") else return
     var focus_x = 0.0, clock = game.evening.clock
     loop {
+      // The clock goes back when the guide starts an evening afresh, and the camera then cuts.
       if focus_of(game.evening) is some(focus) {
-        focus_x += (focus.x - focus_x) * min(4.0 * (game.evening.clock - clock), 1.0)
+        focus_x += (focus.x - focus_x) * min(4.0 * (game.evening.clock - clock).abs(), 1.0)
       }
 
       clock = game.evening.clock

@@ -65,11 +65,17 @@ view Rating() {
 
 view Offers() {
   live day = game.evening.day
-  live next = if @day.day_after() is some(after) and results.so_far.is_open(after) { after } else { none }
+  live next = if @day.day_after() is some(after) and results.so_far.is_open(after) {
+    after
+  } else {
+    none
+  }
 
   <div class="offers">
     if results.so_far.is_open(@day) {
-      <button class.primary={@next is none} on.click={game.start(@day)}>"{@day.title} again"</button>
+      <button class.primary={@next is none} on.click={game.start(@day)}>
+        "{@day.title} again"
+      </button>
     }
     if @next is some(next) {
       <button class="primary" on.click={game.start(next)}>"On to {next.title}"</button>

@@ -16,6 +16,10 @@ pub view TopBar() {
     </dl>
     <SavingsWarning role="alert"/>
     <div class="tools">
+      <button class="ghost open-guide" aria-label="TV guide" on.click={game.pause(:guide)}>
+        <Icon name={icons.tv}/>
+        <span>"TV guide"</span>
+      </button>
       <button
         class="ghost icon"
         aria-label="Mute"
@@ -24,7 +28,7 @@ pub view TopBar() {
       >
         <Icon name={if sound.is_muted { icons.volume_x } else { icons.volume_2 }}/>
       </button>
-      <button class="ghost icon" aria-label="Pause and help" on.click={game.pause()}>
+      <button class="ghost icon" aria-label="Pause and help" on.click={game.pause(:help)}>
         <Icon name={icons.circle_question_mark}/>
       </button>
     </div>

@@ -109,6 +109,9 @@ pub fn Evening.coming_move(self) -> Move? { (try @show().move).coming_at(@move_t
 
 pub fn Evening.choices(self) -> [Coin] { @purse[..min(handful, @purse.size)] }
 
+// Whether a coin has been rolled, and the evening has yet to end.
+pub fn Evening.is_under_way(self) -> Bool { @purse.size < @stake.size and @phase is not :over }
+
 pub fn Evening.cents_staked(self) -> Int { total_cents(@stake) }
 
 pub fn Evening.cents_banked(self) -> Int {

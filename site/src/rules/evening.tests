@@ -473,6 +473,7 @@ test "each move in a show has had a second's warning, and each warning comes tru
 
 // An evening that has ended with these coins banked.
 pub fn ended_with(day: Day, coins: [Coin]) -> Evening {
-  outcomes = coins.map(coin => Outcome { coin, fate: :banked(:left), at: point(80.0, 76.0), clock: 0.0 })
+  outcomes =
+    coins.map(coin => Outcome { coin, fate: :banked(:left), at: point(80.0, 76.0), clock: 0.0 })
   Evening { day, phase: :over, purse: [], outcomes, stake: coins }
 }

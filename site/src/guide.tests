@@ -1,0 +1,263 @@
+import test_tabs { BrowserTab, css, in_row, open_blank_tab, wait }
+import ./helpers {
+  bank_90_cents, comes_to_say, finish_with_150_cents, finish_with_75_cents, finish_with_a_nickel,
+  open_game, open_game_on, pixel, store_result, text_of,
+}
+
+with test_tabs
+
+fn bests(tab: BrowserTab) -> List<Text> { tab.texts(css(".guide td.best")) }
+
+fn open_days(tab: BrowserTab) -> Text {
+  Day.all.filter(day => tab.is_visible("Play {day.title}")).map(day => day.title).join(" ")
+}
+
+fn heading(tab: BrowserTab) -> Text { text_of(tab, ".goal strong, .dock h2") }
+
+const mondays_news = "Monday|Coin 1 of 9 · 7:00 pm · The news"
+
+fn says_unread(tab: BrowserTab) -> Bool {
+  tab.has_text(css(".guide"), "Some results couldn't be read.")
+}
+
+test "the guide lists each day's purse, goals, best and stars, and what opens a locked one" {
+  tab = open_game()
+  for (day, cents) in [(Day.monday, 231), (Day.tuesday, 27), (Day.wednesday, 40)] {
+    store_result(tab, day, cents)
+  }
+
+  tab.click("TV guide")
+  expect tab.texts(css(".guide tbody tr")) == [
+    "Monday A quiet night in $2.31 $0.75, $1.50 $2.31 ★★★ Play",
+    "Tuesday Small change, heavy eyelids $0.37 $0.15, $0.27 $0.27 ★★☆ Play",
+    "Wednesday Baking night $1.05 $0.45, $0.80 $0.40 ☆☆☆ Play",
+    "Thursday The cat has the remote $1.20 $0.60, $0.95 None ☆☆☆ Locked. A star on Wednesday opens it.",
+    "Friday Musical cushions $1.75 $0.90, $1.40 None ☆☆☆ Locked. A star on Thursday opens it.",
+    "Saturday Sports night, high stakes $2.95 $1.60, $2.35 None ☆☆☆ Locked. A star on Friday opens it.",
+    "Sunday The grand finale $3.66 $2.05, $3.00 None ☆☆☆ Locked. A star on Saturday opens it.",
+  ]
+  expect not says_unread(tab)
+}
+
+test "in a new browser, no click, tap or key starts a locked day" {
+  set_time_limit(3m)
+  tab = open_game()
+  tab.press("g")
+  expect bests(tab) == List.filled(7, "None") and open_days(tab) == "Monday"
+  for day in Day.all[1..] {
+    for cell in [".day", ".way-in"] {
+      tab.click(in_row(day.title, css(cell)))
+      tab.tap(in_row(day.title, css(cell)))
+    }
+  }
+
+  for key in ["2", "7", "down", "right", "t"] { tab.press(key) }
+  expect tab.is_visible(css(".guide")) and heading(tab) == mondays_news
+  for tabs in 0..5 {
+    for _ in 0..tabs { tab.press("tab") }
+    tab.press("enter")
+    tab.press("escape")
+    expect heading(tab) == mondays_news and tab.is_visible("Roll")
+    tab.press("g")
+  }
+}
+
+test "the keyboard alone starts an open day, with no question before the first roll" {
+  tab = open_game_on(:wednesday)
+  tab.press("g")
+  for _ in 0..5 {
+    if not tab.is_focused("Play Tuesday") { tab.press("tab") }
+  }
+
+  tab.press("space")
+  expect heading(tab) == "Tuesday|Coin 1 of 6 · 7:00 pm · The weather"
+  expect tab.count(css("dialog")) == 0 and tab.is_visible("Roll")
+  tab.press("space")
+  expect tab.is_visible("Lean left")
+}
+
+// A row of the picture that runs through the starting mark, and along the coin's way from it.
+fn coins_row(tab: BrowserTab) -> List<Int> {
+  List.filled_by(40, step => pixel(tab, 150.0 + 6.0 * F64(step), 548.0).b)
+}
+
+test "the guide stops a roll, and asks before leaving it" {
+  set_time_limit(5m)
+  tab = open_game()
+  bank_90_cents(tab)
+  tab.press("space")
+  wait(750ms)
+  tab.press("g")
+  wait(250ms)
+  stopped = coins_row(tab)
+  wait(10s)
+  tab.click("Play Monday")
+  wait(1s)
+  tab.click("Stay")
+  wait(1s)
+  expect tab.is_visible(css(".guide")) and coins_row(tab) == stopped
+
+  tab.click("Close")
+  expect tab.is_visible("Lean left") and text_of(tab, ".figures dd") == "$0.90|$11.03"
+  wait(750ms)
+  expect coins_row(tab) != stopped
+
+  tab.press("g")
+  tab.click("Play Monday")
+  wait(1s)
+  tab.click("Start Monday")
+  expect heading(tab) == mondays_news and text_of(tab, ".choice .token") == "5|10|25"
+  expect text_of(tab, ".figures dd") == "$0.00|$11.03"
+  tab.press("g")
+  expect bests(tab)[0] == "None" and open_days(tab) == "Monday"
+}
+
+test "starting afresh clears a coin from the seat" {
+  set_time_limit(3m)
+  tab = open_game()
+  tab.click("Dime")
+  tab.click("Roll")
+  wait(2.5s)
+  tab.key_down("left")
+  expect comes_to_say(tab, "The dime has come to rest.")
+  wait(3s)
+  tab.press("g")
+  tab.click("Play Monday")
+  wait(1s)
+  tab.click("Start Monday")
+  wait(1s)
+  for x in 0..12 {
+    for y in 0..12 {
+      (across, down) = (340.0 + 3.0 * F64(x), 550.0 + 3.0 * F64(y))
+      expect pixel(tab, across, down).r < 150
+    }
+  }
+
+  expect heading(tab) == mondays_news
+}
+
+test "leaving the page during a roll doesn't swap the guide for the help" {
+  tab = open_game()
+  tab.press("space")
+  tab.press("g")
+  tab.hide()
+  tab.show()
+  expect tab.is_visible(css(".guide")) and not tab.is_visible("Carry on")
+}
+
+test "a day that's locked while the question is asked doesn't start" {
+  tab = open_game_on(:tuesday)
+  tab.press("space")
+  tab.press("g")
+  tab.click("Play Tuesday")
+  tab.store(:unsent, "result/monday-75", "spoiled")
+  wait(1s)
+  tab.click("Start Tuesday")
+  expect open_days(tab) == "Monday" and tab.count(css(".choice")) == 0
+}
+
+test "the guide opens at the ending, and starts a day there without asking" {
+  set_time_limit(5m)
+  tab = open_game()
+  finish_with_a_nickel(tab)
+  tab.press("g")
+  expect bests(tab)[0] == "$0.05"
+  tab.double_click("Play Monday")
+  wait(1s)
+  expect heading(tab) == mondays_news and tab.is_visible("Roll")
+}
+
+test "two tabs keep the better of their results, before and after a reload" {
+  set_time_limit(10m)
+  (first, second) = (open_game(), open_game())
+
+  // A hidden tab's evening stands still, and the routes count on when they're played.
+  for tab in [first, second] { tab.reload() }
+  wait(1s)
+  second.hide()
+  finish_with_150_cents(first)
+  first.hide()
+  second.show()
+  finish_with_a_nickel(second)
+  first.show()
+  expect text_of(second, ".rating .best") == "Monday's best is $1.50."
+  for _ in 0..2 {
+    for tab in [first, second] {
+      tab.press("g")
+      expect bests(tab)[0] == "$1.50" and open_days(tab) == "Monday Tuesday"
+      expect text_of(tab, ".balance") == "$11.68"
+      tab.reload()
+    }
+  }
+}
+
+test "two tabs that finish at the same moment both keep their results" {
+  set_time_limit(10m)
+  tabs = [open_game(), open_game_on(:thursday)]
+  for tab in tabs { tab.reload() }
+  wait(1s)
+  for _ in 0..5 {
+    for tab in tabs {
+      tab.point_at(css("canvas"), 640.0, 735.0)
+      tab.pointer_down()
+    }
+
+    wait(5.5s)
+    for tab in tabs { tab.pointer_up() }
+  }
+
+  for tab in tabs {
+    tab.press("g")
+    expect bests(tab)[3] == "$0.00" and tab.stored_keys(:unsent).size == 3 + 2
+  }
+}
+
+test "a spoiled result counts as none, is left untouched, and brings no savings warning" {
+  set_time_limit(5m)
+  tab = open_game_on(:tuesday)
+  tab.store(:unsent, "result/monday-75", `{"day":"mon`)
+  tab.reload()
+  wait(1s)
+  tab.press("g")
+  expect heading(tab) == mondays_news and says_unread(tab) and open_days(tab) == "Monday"
+  expect text_of(tab, ".balance") == "$10.13" and not tab.has_text(css("body"), "Some savings")
+  tab.press("escape")
+  wait(1s)
+  finish_with_75_cents(tab)
+  tab.press("g")
+  expect says_unread(tab) and open_days(tab) == "Monday Tuesday"
+  expect tab.stored(:unsent, "result/monday-75") == `{"day":"mon`
+}
+
+test "a result that the browser won't save lasts until the page closes" {
+  set_time_limit(5m)
+  tab = open_game()
+  tab.set_storage_full(true)
+  finish_with_75_cents(tab)
+  tab.set_storage_full(false)
+  store_result(tab, :friday, 5)
+  tab.press("g")
+  expect bests(tab)[0] == "$0.75" and open_days(tab) == "Monday Tuesday" and not says_unread(tab)
+  tab.reload()
+  expect heading(tab) == mondays_news
+}
+
+test "the guide fits a phone, and a finger can start a day far down it" {
+  set_time_limit(3m)
+  (width, height) = each((320, 568), (390, 800), (568, 320), (721, 360))
+  tab = open_blank_tab()
+  tab.add_touch_screen()
+  tab.resize(width, height)
+  tab.visit("/")
+  for day in Day.all[..5] { store_result(tab, day, day.cents_in_purse()) }
+  tab.set_frame_rate(4)
+  expect not tab.overflows_horizontally(css("html"))
+  tab.tap("TV guide")
+  wait(1s)
+  guide = tab.bounding_box(css(".guide"))
+  expect guide.x >= 0.0 and guide.x + guide.width <= F64(width)
+  expect guide.y >= 0.0 and guide.y + guide.height <= F64(height)
+  expect not tab.overflows_horizontally(css(".guide, .guide div, .guide td"))
+  tab.tap("Play Saturday")
+  expect text_of(tab, ".goal strong") == "Saturday"
+}
