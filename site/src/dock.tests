@@ -1,5 +1,6 @@
 import test_tabs { BrowserTab, css }
-import ./helpers { open_game }
+import ./helpers { open_game, open_game_on }
+import ./rules/day { Day }
 
 with test_tabs
 
@@ -32,4 +33,14 @@ test "the dock shows whole in a window of any shape" {
   }
 
   expect cut_off == []
+}
+
+test "every later day's dock shows whole on the smallest phone, either way up" {
+  set_time_limit(3m)
+  tab = open_game_on(Day.all[each(1..7)])
+  for (width, height) in [(320, 480), (568, 320)] {
+    tab.resize(width, height)
+    expect [".commentary", ".buttons"].all(part => shows_whole(tab, part, width, height))
+    expect not tab.bounding_box(css(".remark")).overlaps(tab.bounding_box(css(".buttons")))
+  }
 }

@@ -76,6 +76,7 @@ test "every show has a title and advice of its own, which fit the dock" {
   shows_in_week = all_shows().map(((_, show)) => show)
   expect Set.of(shows_in_week.map(show => show.title)).size == shows_in_week.size
   expect Set.of(shows_in_week.map(show => show.advice)).size == shows_in_week.size
+  expect shows_in_week.all(show => show.title.size <= "A detective story".size)
   expect shows_in_week.all(show => show.advice.size <= shows_in_week[0].advice.size)
 }
 

@@ -13,7 +13,7 @@ pub const lineup = Lineup {
 
 const listings: List<Show> = [
   Show {
-    title: "The week in review",
+    title: "The weekly review",
     advice: "Crumbs, fidgets and the cat. Everything you've learned, and all at once.",
     from: :left,
     seam: :right,
@@ -64,7 +64,7 @@ const listings: List<Show> = [
     crumbs: [patch((88.0, 234.0), (93.0, 120.0))],
   },
   Show {
-    title: "Deserts of the world",
+    title: "Great deserts",
     advice: "A dune of cracker has formed on my third cushion. Cross its tip at speed.",
     from: :left,
     seam: :right,

@@ -20,7 +20,7 @@ const listings: List<Show> = [
     crumbs: [patch((85.0, 225.0), (93.0, 120.0))],
   },
   Show {
-    title: "Life in the fish tank",
+    title: "The fish tank",
     advice: "Its eyes follow the fish from side to side. Go when they go the other way.",
     from: :right,
     seam: :left,

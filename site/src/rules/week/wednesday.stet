@@ -20,7 +20,7 @@ const listings: List<Show> = [
     crumbs: [patch((85.0, 205.0), (94.0, 120.0))],
   },
   Show {
-    title: "The history of toast",
+    title: "The age of toast",
     advice: "Walt has been researching along with it. Keep behind his findings.",
     from: :right,
     seam: :left,
@@ -55,7 +55,7 @@ const listings: List<Show> = [
     crumbs: [patch((86.0, 154.0), (82.0, 120.0)), patch((166.0, 226.0), (96.0, 120.0))],
   },
   Show {
-    title: "Bread around the world",
+    title: "Bread of heaven",
     advice: "When Gran goes for a snack, the middle crack opens. It's nearer, if you're quick.",
     from: :right,
     seam: :left,
@@ -63,7 +63,7 @@ const listings: List<Show> = [
     crumbs: [patch((100.0, 234.0), (93.0, 120.0))],
   },
   Show {
-    title: "The midnight feast",
+    title: "A midnight feast",
     advice: "Everyone is full, and so are my seams. There's still room for a coin.",
     from: :left,
     seam: :right,
