@@ -47,15 +47,10 @@ header .warning { max-width: 12.5rem }
 canvas { position: absolute; width: 100%; height: 100% }
 .stage canvas { touch-action: none; cursor: crosshair }
 
-.goal {
-  position: absolute;
-  inset: 0.5rem auto auto 0.75rem;
-  margin: 0;
-  padding: 0.25rem 0.8rem;
-  border-radius: 1rem;
-  background: rgb(30 21 38 / 0.92);
-  pointer-events: none;
-}
+.notices { position: absolute; inset: 0.5rem 0.75rem auto; display: flex; flex-wrap: wrap; gap: 0.25rem 0.5rem; pointer-events: none }
+.notices p { margin: 0; padding: 0.25rem 0.8rem; border-radius: 1rem }
+.goal { background: rgb(30 21 38 / 0.92) }
+.move { background: var(--cream); color: var(--night); font-weight: 700 }
 
 .stars { color: var(--gold); white-space: nowrap }
 

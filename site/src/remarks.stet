@@ -2,6 +2,7 @@
 import ./rules/coin { Coin }
 import ./rules/evening { Evening }
 import ./rules/fate { Fate }
+import ./rules/move { Move }
 
 pub fn remark(evening: Evening) -> Text {
   match evening.phase {
@@ -36,6 +37,11 @@ table farewell(percent_banked: Int, has_deposit: Bool) -> Str {
   60..=99 | _     => "A splendid evening. I shall jingle when they sit down."
   25..=59 | _     => "A sound return. The armchair has nothing like it."
   _       | _     => "It all adds up. That is how I got where I am."
+}
+
+pub fn move_warning(move: Move) -> Text {
+  way = if move.to < move.from { "left" } else { "right" }
+  "{move.who.title} is moving {way}, to the {["first", "second", "third", "fourth"][move.to]} cushion."
 }
 
 pub fn whereabouts(fate: Fate) -> Text {

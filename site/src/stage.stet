@@ -6,12 +6,16 @@ import ./goal { Goal }
 import ./picture/camera { Frame, unproject }
 import ./picture/easel
 import ./picture/scene { draw_scene, focus_of }
+import ./remarks { move_warning }
 import ./rules/plane { Point, point }
 import ./sound
 
 const double_click_time = 500ms
 
-live is_before_first_roll = game.evening.show_number == 0 and game.evening.phase is :choosing(_)
+// On a small screen the hint covers the front of the seat, where later days have crumbs.
+live is_before_first_roll = game.evening.day == :monday
+  and game.evening.show_number == 0
+  and game.evening.phase is :choosing(_)
 
 pub view Stage() {
   // The pixel that each pointer is held on, in the order that they came down. The last one leads
@@ -73,7 +77,13 @@ pub view Stage() {
       on.pointercancel={release(event)}
       on.contextmenu.prevent={}
     ></canvas>
-    <Goal/>
+    <div class="notices">
+      <Goal/>
+      // A narrow screen may show neither the mover nor where they're going.
+      if game.evening.coming_move() is some(move) {
+        <p class="move" role="alert">{move_warning(move)}</p>
+      }
+    </div>
     if @is_before_first_roll {
       <p class="hint">
         <strong>"Press and hold on the seat"</strong>

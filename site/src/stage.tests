@@ -1,7 +1,7 @@
 // These read the picture back, at places that were worked out by hand from the seat's measurements.
 import math { tau }
 import test_tabs { BrowserTab, css, wait }
-import ./helpers { comes_to_say, open_game, pixel, waste_coins }
+import ./helpers { comes_to_say, open_game, open_game_on, pixel, text_of, waste_coins }
 import ./rules/plane { direction }
 
 with test_tabs
@@ -201,4 +201,36 @@ test "a coin in plain view has no outline" {
       expect color.r <= color.g
     }
   }
+}
+
+// How many of 20 pixels from here to the right are brown, which the cloth never is.
+fn crumbs_at(tab: BrowserTab, x: F64, y: F64) -> Int {
+  List.filled_by(20, step => pixel(tab, x + 3.0 * F64(step), y)).count(color => color.r > color.b)
+}
+
+test "Wednesday's crumbs are drawn along the front, and go with their show" {
+  set_time_limit(3m)
+  tab = open_game_on(:wednesday)
+  expect text_of(tab, ".remark").starts_with("Crumbs! They slow")
+  expect crumbs_at(tab, 580.0, 588.0) > 10 and crumbs_at(tab, 280.0, 600.0) == 0
+  waste_coins(tab, 2)
+  expect text_of(tab, ".dock h2").starts_with("Coin 3") and crumbs_at(tab, 580.0, 588.0) == 0
+}
+
+test "for the second before Walt moves, words and an arrow say where to" {
+  set_time_limit(3m)
+  tab = open_game_on(:friday)
+  tab.press("space")
+  var warnings = List<Text>()
+  for _ in 0..20 {
+    wait(250ms)
+    words = text_of(tab, ".move")
+    if words != "" {
+      warnings.push(words)
+      expect is_sweater(tab, 753.0, 375.0) and is_sweater(tab, 527.0, 385.0)
+    }
+  }
+
+  expect warnings == List.filled(4, "Walt is moving right, to the third cushion.")
+  expect is_sweater(tab, 753.0, 385.0) and not is_sweater(tab, 527.0, 385.0)
 }

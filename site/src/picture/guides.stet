@@ -1,15 +1,17 @@
 // Marks that show the rules at work: where a coin is going, and where it would be grabbed.
 import browser
+import math { pi }
 import ../rules/forecast { Forecast }
 import ../rules/hand { palm_radius }
 import ../rules/plane { direction, point }
 import ../rules/roller { stall_speed }
-import ../rules/seat { Seat, seat_width }
+import ../rules/seat { Seat, cushion_width, seat_width }
 import ../rules/sight { view_cosine }
-import ../rules/sitter { Sitter }
+import ../rules/sitter { Cushion, Sitter, hips_row }
 import ./camera { Frame, on_seat, row_height, zoom_at }
-import ./pen { Pen, cream, disc, gold, label, line, oval, polygon }
+import ./pen { Pen, cream, disc, gold, ink, label, line, oval, polygon }
 import ./sitters { head_of }
+import ./wardrobe { look_of }
 
 const alarm = "#ff7a66"
 
@@ -66,6 +68,32 @@ pub fn draw_signposts(pen: Pen, seat: Seat, frame: Frame) {
     .map(crack => on_seat(seat, point(crack.seam.x, crack.seam.y)))
   if places.any(at => at.x < left) { label(pen, "← Crack", point(left + 75.0, 640.0), 26, gold) }
   if places.any(at => at.x > right) { label(pen, "Crack →", point(right - 75.0, 640.0), 26, gold) }
+}
+
+// Marks the room that someone is about to take up, with an arrow to it in their own color.
+pub fn draw_move(pen: Pen, seat: Seat, mover: Sitter, to: Cushion) {
+  hips = point((F64(to) + 0.5) * cushion_width, hips_row)
+  lap = List.filled_by(13, step => hips + direction(F64(step) * pi / 12.0) * mover.girth())
+  room = ([point(lap[0].x, 0.0)] + lap + [point(lap[12].x, 0.0)]).map(at => on_seat(seat, at))
+  polygon(pen, room, "rgb(255 243 217 / 0.3)")
+  pen.set_line_dash([9.0, 10.0])
+  line(pen, room, 4, cream)
+  pen.set_line_dash(List<F64>())
+
+  tip = on_seat(seat, hips) - point(0.0, 16.0)
+  head = head_of(seat, mover)
+  tail = head + point(58.0 * (tip.x - head.x).sign(), -10.0)
+  bend = point(tip.x, tail.y - 50.0)
+  shaft = List.filled_by(17, step => {
+    share = F64(step) / 16.0
+    tail.mix(bend, share).mix(bend.mix(tip, share), share)
+  })
+
+  barbs = [tip + point(-19.0, -24.0), tip, tip + point(19.0, -24.0)]
+  for (width, color) in [(17.0, ink), (13.0, cream), (8.0, look_of(mover.who).top)] {
+    line(pen, shaft, width, color)
+    line(pen, barbs, width, color)
+  }
 }
 
 pub fn draw_thought(pen: Pen, seat: Seat, sitter: Sitter, clock: F64) {

@@ -10,11 +10,12 @@ import ./camera { Frame, project }
 import ./coins { Face, draw_coin, draw_roller, flat_face, rolling_face }
 import ./cushions { draw_cushions }
 import ./exits { draw_exit }
-import ./guides { draw_forecast, draw_sight, draw_signposts, draw_thought }
+import ./guides { draw_forecast, draw_move, draw_sight, draw_signposts, draw_thought }
 import ./outlines { outline_hidden }
 import ./pen { Pen }
 import ./room { draw_room }
 import ./sitters { draw_arms, draw_shadow, draw_sitter }
+import ./spills { draw_crumbs }
 import ./upholstery { draw_arms_and_base, draw_back }
 
 pub fn draw_scene(pen: Pen, frame: Frame, evening: Evening, steer: Lean) {
@@ -22,10 +23,15 @@ pub fn draw_scene(pen: Pen, frame: Frame, evening: Evening, steer: Lean) {
   draw_room(pen, frame, start_minutes(evening.show_number))
   draw_back(pen, focus_of(evening) else point(640.0, 500.0), delight_of(evening))
   draw_cushions(pen, seat, evening.clock)
+  for crumbs in seat.crumbs { draw_crumbs(pen, seat, crumbs) }
   for sitter in evening.sofa.sitters { draw_sight(pen, seat, sitter) }
   draw_arms_and_base(pen)
   draw_coins_and_sitters(pen, evening, steer)
   for_each_sitter(pen, evening, sitter => draw_thought(pen, seat, sitter, evening.clock))
+  if evening.coming_move() is some(move) {
+    draw_move(pen, seat, evening.sofa.sitters[Int(move.who)], move.to)
+  }
+
   for outcome in evening.outcomes { draw_exit(pen, seat, outcome, evening.clock) }
   draw_signposts(pen, seat, frame)
 }

@@ -128,8 +128,9 @@ fn hand_of(seat: Seat, sitter: Sitter, side: F64) -> Point {
     else => return idle
   }
 
+  // Someone who has just changed cushions may have left the target far behind.
   if side == side_of(sitter, target) {
-    idle.mix(on_seat(seat, target) - point(0.0, 10.0), extent)
+    idle.mix(on_seat(seat, sitter.sight().nearest(target)) - point(0.0, 10.0), extent)
   } else {
     idle
   }
