@@ -78,7 +78,7 @@ test "the keyboard alone starts an open day, with no question before the first r
 
 // A row of the picture that runs through the starting mark, and along the coin's way from it.
 fn coins_row(tab: BrowserTab) -> List<Int> {
-  List.filled_by(40, step => pixel(tab, 150.0 + 6.0 * F64(step), 548.0).b)
+  List.filled_by(40, step => pixel(tab, 150.0 + 6.0 * F64(step), 552.0).b)
 }
 
 test "the guide stops a roll, and asks before leaving it" {

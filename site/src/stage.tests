@@ -22,20 +22,20 @@ test "the coin on the mark is the chosen one, until it rolls away" {
   tab = open_game()
   tab.click("Quarter")
   wait(250ms)
-  expect is_silver(tab, 163.0, 533.0)
+  expect is_silver(tab, 163.0, 537.0)
   tab.click("Dime")
   wait(250ms)
-  expect not is_silver(tab, 163.0, 533.0) and is_silver(tab, 163.0, 543.0)
+  expect not is_silver(tab, 163.0, 537.0) and is_silver(tab, 163.0, 547.0)
   tab.click("Roll")
   wait(1s)
-  expect not is_silver(tab, 163.0, 543.0)
+  expect not is_silver(tab, 163.0, 547.0)
 }
 
 test "the light ends at Walt's reach, and goes out when he shuts his eyes" {
   tab = open_game()
-  expect pixel(tab, 1012.0, 535.0).r > 85 and pixel(tab, 1012.0, 567.0).r < 70
+  expect pixel(tab, 1012.0, 552.0).r > 85 and pixel(tab, 1012.0, 584.0).r < 70
   wait(7s)
-  expect pixel(tab, 1012.0, 535.0).r < 70
+  expect pixel(tab, 1012.0, 552.0).r < 70
 }
 
 fn has_bright_mark(tab: BrowserTab, left: F64, top: F64) -> Bool {
@@ -194,8 +194,8 @@ test "wherever a coin goes behind Walt, its outline goes on through him" {
 // An outline has more red than green. The cloth, a shadow and a nickel don't.
 test "a coin in plain view has no outline" {
   tab = open_game()
-  expect is_silver(tab, 163.0, 543.0)
-  for y in [541.0, 545.0, 549.0] {
+  expect is_silver(tab, 163.0, 547.0)
+  for y in [545.0, 549.0, 553.0] {
     for x in 140..186 {
       color = pixel(tab, F64(x), y)
       expect color.r <= color.g
@@ -233,4 +233,24 @@ test "for the second before Walt moves, words and an arrow say where to" {
 
   expect warnings == List.filled(4, "Walt is moving right, to the third cushion.")
   expect is_sweater(tab, 753.0, 385.0) and not is_sweater(tab, 527.0, 385.0)
+}
+
+// How far down the picture the pale piping of the seat's front edge is.
+fn front_edge(tab: BrowserTab, x: F64) -> F64 {
+  rows = List.filled_by(30, step => 658.0 - 2.0 * F64(step))
+  rows.first_where(y => pixel(tab, x, y).g > 180) else panic("there's no piping at {x}")
+}
+
+test "Walt's cushion sinks under him, and tips toward the snack that he leans for" {
+  set_time_limit(3m)
+  tab = open_game()
+  expect front_edge(tab, 1030.0) > front_edge(tab, 510.0) + 18.0
+  expect front_edge(tab, 940.0).is_near(front_edge(tab, 1120.0), 2.0)
+  wait(4s)
+  expect front_edge(tab, 940.0) > front_edge(tab, 1120.0) + 18.0
+}
+
+test "the bottom of Gran's valley is far darker than the same place on an empty cushion" {
+  tab = open_game()
+  expect 3 * pixel(tab, 275.0, 500.0).g < 2 * pixel(tab, 515.0, 475.0).g
 }

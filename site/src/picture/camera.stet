@@ -10,6 +10,8 @@ pub const scene_middle = scene_width / 2.0
 const back_row = 352.0
 pub const row_height = 2.15
 
+const front_sag = 0.55
+
 // A narrow canvas shows only this much of the scene, so that the coin stays big enough to see.
 const narrowest_view = 640.0
 
@@ -24,8 +26,17 @@ pub fn project(at: Point, height: F64) -> Point {
   )
 }
 
+// The picture carries each valley on to the front edge, at a share of its depth, so that a whole
+// cushion sinks and tips with its sitter. The valley's walls still slope the way that they do.
+pub fn drawn_height(seat: Seat, at: Point) -> F64 {
+  seat.height(at) - seat.valleys.sum(valley => {
+    level_with = point(at.x, valley.at.y)
+    if at.y > valley.at.y { front_sag * (valley.sag(level_with) - valley.sag(at)) } else { 0.0 }
+  })
+}
+
 // Where a point of the cloth is in the scene.
-pub fn on_seat(seat: Seat, at: Point) -> Point { project(at, seat.height(at)) }
+pub fn on_seat(seat: Seat, at: Point) -> Point { project(at, drawn_height(seat, at)) }
 
 // The place on a level seat that's drawn at a point of the scene.
 pub fn unproject(at: Point) -> Point {

@@ -4,7 +4,7 @@ import ../rules/coin { Coin }
 import ../rules/plane { Point, direction, point }
 import ../rules/roller { Roller }
 import ../rules/seat { Seat }
-import ./camera { on_seat, project }
+import ./camera { drawn_height, on_seat, project }
 import ./pen { Pen, disc, glow, line, placed }
 
 // Coins are drawn a little larger than life.
@@ -62,14 +62,14 @@ pub fn flat_face(seat: Seat, coin: Coin, at: Point) -> Face {
 
 pub fn draw_roller(pen: Pen, seat: Seat, roller: Roller) {
   radius = roller.coin.radius * enlargement
-  shadow = project(place_under(roller), seat.height(roller.at))
+  shadow = project(place_under(roller), drawn_height(seat, roller.at))
   glow(pen, shadow, radius * 5.0, radius * 2.6, "0 12 20", 0.7)
   draw_coin(pen, roller.coin, rolling_face(seat, roller))
 }
 
 pub fn rolling_face(seat: Seat, roller: Roller) -> Face {
   radius = roller.coin.radius * enlargement
-  ground = seat.height(roller.at)
+  ground = drawn_height(seat, roller.at)
   ahead = direction(roller.heading) * radius
   rise = radius * tilt_of(roller).cos()
   under = place_under(roller)

@@ -7,6 +7,7 @@ import ../rules/seat {
 }
 import ./camera { on_seat, project, row_height, zoom_at }
 import ./pen { Pen, disc, fade, follow, glow, gold, line, oval, polygon }
+import ./slopes { draw_chevrons, draw_valley }
 import ./upholstery { piping }
 
 const thickness = 56.0
@@ -22,7 +23,8 @@ pub fn draw_cushions(pen: Pen, seat: Seat, clock: F64) {
   }
 
   line(pen, draped(seat, point(0.0, 0.0), point(seat_width, 0.0)), 7, "rgb(6 30 36 / 0.55)")
-  for valley in seat.valleys { shade_valley(pen, valley) }
+  for valley in seat.valleys { draw_valley(pen, seat, valley) }
+  draw_chevrons(pen, seat)
   for crack in seat.cracks { draw_crack(pen, seat, crack, clock) }
 }
 
@@ -83,15 +85,6 @@ fn draw_front(pen: Pen, seat: Seat, left: F64, right: F64) {
   fill_between(pen, edge + hem, (608.0, "#2b7b6f"), (668.0, "#195251"))
   line(pen, hem, 2.5, "#2f8274")
   line(pen, edge, 4, piping)
-}
-
-fn shade_valley(pen: Pen, valley: Valley) {
-  if valley.depth <= 0.0 { return }
-
-  size = valley.spread * 1.5
-  darkness = min(valley.depth / 24.0, 0.7)
-  middle = project(valley.at, -valley.depth * 0.55)
-  glow(pen, middle, size * zoom_at(valley.at.y), size * row_height, "4 24 38", darkness)
 }
 
 fn draw_crack(pen: Pen, seat: Seat, crack: Crack, clock: F64) {

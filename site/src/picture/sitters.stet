@@ -33,13 +33,16 @@ pub fn draw_shadow(pen: Pen, seat: Seat, sitter: Sitter) {
 
 pub fn draw_sitter(pen: Pen, seat: Seat, sitter: Sitter, clock: F64) {
   look = look_of(sitter.who)
+  pocket = sitter.pocket().map(at => on_seat(seat, at))
+  if pocket is some(at) {
+    placed(pen, at, () => draw_hem(pen, look, sitter.snack_side()))
+  }
+
   placed(pen, hips_of(seat, sitter), () => {
     if sitter.who == :cat { draw_cat_body(pen, look, clock) } else { draw_body(pen, sitter, look) }
   })
 
-  if sitter.pocket() is some(pocket) {
-    placed(pen, on_seat(seat, pocket), () => draw_pocket(pen, look, sitter.snack_side()))
-  }
+  if pocket is some(at) { placed(pen, at, () => draw_pocket(pen, look)) }
 
   placed(pen, head_of(seat, sitter), () => {
     pen.rotate(tilt_of(sitter) * (3.0 - 2.0 * sitter.pose.eyes))
@@ -82,12 +85,27 @@ fn draw_cat_body(pen: Pen, look: Look, clock: F64) {
   mirrored(pen, () => stroke(pen, "M45 -8 l-10 2 M45 8 l-10 1", 4, look.hair))
 }
 
-fn draw_pocket(pen: Pen, look: Look, side: F64) {
+// The hem of their top fans out over the cushion from under their knee, and the pocket is on it.
+fn draw_hem(pen: Pen, look: Look, side: F64) {
   pen.scale(side, 1)
-  shape(pen, "M-26 -2 Q-26 -34 -14 -56 L0 -58 Q26 -38 26 -2 Z", look.trim)
-  oval(pen, 0, 0, 26, 18, look.top)
-  oval(pen, 0, 1, 21, 13, ink)
-  stroke(pen, "M-17 -24 l5 -2 m6 -1 h6 m6 0 l5 2 m5 2 l3 2", 1.5, cream)
+  edge = "Q42 -8 31 26 Q-6 44 -52 18"
+  cloth = "M-70 -78 H-18 Q6 -52 36 -40 {edge} Z"
+  shaded(pen, cloth, (-78.0, look.top), (-20.0, look.trim))
+  stroke(pen, "M-12 -60 L24 -28 M-16 -48 L8 -24", 2, "rgb(20 10 40 / 0.2)")
+  stroke(pen, "M36 -40 {edge}", 6, look.top)
+}
+
+// It's a patch pocket, stitched on and gaping open.
+fn draw_pocket(pen: Pen, look: Look) {
+  patch = "M-26 -9 V14 L0 27 L26 14 V-9 Z"
+  shape(pen, patch, look.top)
+  stroke(pen, patch, 2, "rgb(20 10 40 / 0.45)")
+  shape(pen, "M-25 -11 Q0 -20 25 -11 Q22 7 0 7 Q-22 7 -25 -11", ink)
+  stroke(pen, "M-26 -11 Q-22 8 0 8 Q22 8 26 -11", 3, cream)
+  pen.set_line_dash([3.0, 4.0])
+  stroke(pen, "M-22 5 V11.5 L0 22.5 L22 11.5 V5", 1.4, cream)
+  pen.set_line_dash(List<F64>())
+  disc(pen, 0, 15, 3, cream)
 }
 
 // Arms are drawn apart from bodies, since they reach out over the coins.

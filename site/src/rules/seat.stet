@@ -45,7 +45,7 @@ fn Crack.sag(self, at: Point) -> F64 {
 
 pub data Valley { at: Point, depth: F64, spread: F64 }
 
-fn Valley.sag(self, at: Point) -> F64 {
+pub fn Valley.sag(self, at: Point) -> F64 {
   @depth * (-(at - @at).length_squared() / (@spread * @spread)).exp()
 }
 
