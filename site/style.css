@@ -102,13 +102,17 @@ h2 { margin: 0; font: 600 0.8rem var(--font-sans); letter-spacing: 0.04em; color
 .ending {
   display: grid;
   flex: 1;
-  grid-template: "cutaway statement" minmax(10rem, 1fr) "receipt statement" auto / 1fr 22rem;
+  grid-template: "cutaway statement" minmax(10rem, 1fr) "things statement" auto "receipt statement" auto / 1fr 22rem;
   min-height: 0;
   overflow-y: auto;
   animation: lights-out 1.2s;
 }
 
 .cutaway { position: relative; grid-area: cutaway }
+
+.lost-things { display: flex; flex-wrap: wrap; grid-area: things; justify-content: center; gap: 0.15rem 0.9rem; margin: 0; padding: 0.5rem 0.75rem 0; font-size: 0.9rem; list-style-position: inside }
+.lost-things li { margin: 0; white-space: nowrap }
+.lost-things li::marker { color: var(--gold); font-weight: 700 }
 
 .receipt {
   position: relative;
@@ -142,7 +146,7 @@ h2 { margin: 0; font: 600 0.8rem var(--font-sans); letter-spacing: 0.04em; color
 .rating .stars { grid-row: span 2; font-size: 2.2rem; line-height: 1 }
 .rating p { margin: 0 }
 .rating strong { color: var(--gold) }
-.offers { display: flex; gap: 0.5rem }
+.offers { display: flex; flex-wrap: wrap; gap: 0.5rem }
 .offers button { flex: 1 1 auto; height: 3rem; padding: 0 0.5rem; font-size: 1rem; font-weight: 700 }
 .guide :is(div, table, thead, tr, th, td),
 .statement :is(div, table, thead, tr, th, td) { --row-background: var(--panel); background: var(--panel) }

@@ -5,6 +5,8 @@ import ./picture/camera { Frame }
 import ./picture/cutaway { draw_cutaway }
 import ./picture/easel
 import ./picture/heap { Heap }
+import ./picture/lost_things { LostThing, has_room_for_captions }
+import ./results
 import ./rules/plane { Point }
 import ./savings
 import ./statement { Receipt, Statement }
@@ -23,20 +25,24 @@ pub view Ending() {
 view Cutaway() {
   live outcomes = game.evening.outcomes
   live heap = Heap(savings.hoard.coins, @outcomes)
+  live things =
+    LostThing.all.filter(thing => thing.day.map(day => results.so_far.stars(day) > 0) else true)
+  var is_captioned = true
 
   // A hoard can have thousands of coins, so it's only drawn again if something has changed.
   fn paint(canvas: HTMLCanvasElement) {
     pen = canvas.get_context("2d") else return
     start = await Window.next_frame()
-    var now = start, drawn: (F64, Point, Int)? = none
+    var now = start, drawn: (F64, Point, Int, List<LostThing>)? = none
     loop {
       seconds = min((now - start) / 1000.0, settled_seconds)
       size = easel.size_of(canvas)
-      if drawn != some((seconds, size, @heap.coins.size)) {
+      if drawn != some((seconds, size, @heap.coins.size, @things)) {
         frame = Frame.whole(size)
         easel.set_up(pen, frame)
-        draw_cutaway(pen, frame, @heap, seconds)
-        drawn = (seconds, size, @heap.coins.size)
+        draw_cutaway(pen, frame, @heap, @things, seconds)
+        drawn = (seconds, size, @heap.coins.size, @things)
+        @is_captioned = has_room_for_captions(frame)
       }
 
       now = await Window.next_frame()
@@ -50,4 +56,7 @@ view Cutaway() {
       on.mount={await paint(element)}
     ></canvas>
   </div>
+  <ol class="lost-things" class.sr-only={@is_captioned} aria-label="Lost things">
+    for thing in @things { <li>{thing.caption}</li> }
+  </ol>
 }

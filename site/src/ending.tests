@@ -1,8 +1,10 @@
-import test_tabs { BrowserTab, css, wait }
+import test_tabs { BrowserTab, TestColor, css, wait }
 import ./helpers {
   finish_with_150_cents, finish_with_71_cents, finish_with_75_cents, finish_with_a_nickel,
-  lead_into_crack, open_game, pixel, text_of,
+  lead_into_crack, open_game, pixel, store_result, text_of,
 }
+
+import ./rules/day { Day }
 
 with test_tabs
 
@@ -110,4 +112,46 @@ test "four Mondays in a row keep the best of them, and Tuesday stays on offer" {
   tab.click("On to Tuesday")
   expect text_of(tab, ".dock h2") == "Coin 1 of 6 · 7:00 pm · The weather"
   expect text_of(tab, ".figures dd") == "$0.00|$13.93"
+}
+
+// The color at a point of the scene, which the cutaway shows whole.
+fn in_cutaway(tab: BrowserTab, x: F64, y: F64) -> TestColor {
+  canvas = tab.bounding_box(css("canvas"))
+  zoom = min(canvas.width / 1280.0, canvas.height / 740.0)
+  pixel(tab, canvas.width / 2.0 + (x - 640.0) * zoom, canvas.height / 2.0 + (y - 370.0) * zoom)
+}
+
+// Whether something bright hangs in each day's place, among the dark springs.
+fn hanging(tab: BrowserTab) -> List<Bool> {
+  List.filled_by(7, number => [-21.0, -10.0, 0.0, 10.0, 21.0].any(off => {
+    color = in_cutaway(tab, 205.0 + 145.0 * F64(number) + off, 474.0)
+    max(color.r, color.b) > 170
+  }))
+}
+
+test "each day with a star adds a lost thing, whose caption can be read on a phone" {
+  set_time_limit(5m)
+  tab = open_game()
+  finish_with_75_cents(tab)
+  wait(6s)
+  expect text_of(tab, ".lost-things li") == "The remote|The other sock|Gran's specs"
+  expect hanging(tab) == [true] + List.filled(6, false)
+
+  // A result with no star adds nothing.
+  store_result(tab, :tuesday, 14)
+  store_result(tab, :friday, 90)
+  wait(500ms)
+  expect hanging(tab) == [true, false, false, false, true, false, false]
+
+  for day in Day.all { store_result(tab, day, day.cents_in_purse()) }
+  wait(500ms)
+  expect hanging(tab) == List.filled(7, true) and text_of(tab, ".total strong") == "$10.88"
+  for (width, height) in [(320, 568), (390, 800), (740, 360)] {
+    tab.resize(width, height)
+    wait(500ms)
+    captions = tab.bounding_boxes(css(".lost-things li"))
+    expect captions.size == 9 and tab.bounding_box(css(".lost-things")).height > 40.0
+    expect captions.all(line => line.height > 16.0 and 0.0 <= line.x <= F64(width) - line.width)
+    expect not tab.overflows_horizontally(css("html, .ending, .statement, .offers"))
+  }
 }

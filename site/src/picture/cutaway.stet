@@ -5,6 +5,7 @@ import ../rules/seat { Seam }
 import ./camera { Frame, scene_middle }
 import ./coins { Face, draw_coin }
 import ./heap { Heap, HeapedCoin, chute_x }
+import ./lost_things { LostThing, draw_captions, draw_lost_thing }
 import ./pen { Pen, box, cream, disc, glow, label, line, mirrored, placed, shaded, stroke }
 import ./room { draw_room }
 import ./upholstery { draw_back, piping, wood }
@@ -13,19 +14,20 @@ const bedtime_minutes = 11 * 60 + 30
 const foam = "#e9d29a"
 const cloth = "#2f8274"
 
-pub fn draw_cutaway(pen: Pen, frame: Frame, heap: Heap, seconds: F64) {
+pub fn draw_cutaway(pen: Pen, frame: Frame, heap: Heap, things: [LostThing], seconds: F64) {
   draw_room(pen, frame, bedtime_minutes)
   box(pen, frame.corner.x, frame.corner.y, frame.size.x, frame.size.y, "rgb(12 10 36 / 0.6)")
   draw_back(pen, point(scene_middle, 600.0), 1.0)
   placed(pen, point(scene_middle, 0.0), () => draw_insides(pen))
   for seam in Seam.all { draw_shaft_of_light(pen, chute_x(seam)) }
-  draw_lost_things(pen)
   for heaped in heap.coins {
     if heaped.arrival is none { draw_heaped(pen, heaped, heaped.at, heap.zoom) }
   }
 
+  for thing in things { draw_lost_thing(pen, thing) }
   for heaped in heap.coins { draw_arrival(pen, heaped, seconds) }
   placed(pen, point(scene_middle, 0.0), () => mirrored(pen, () => draw_cut_edges(pen)))
+  draw_captions(pen, frame, things)
 }
 
 fn draw_insides(pen: Pen) {
@@ -75,23 +77,6 @@ fn draw_cut_edges(pen: Pen) {
   box(pen, 551, 300, 24, 432, wood, corner: 4)
   disc(pen, 564, 306, 25, "#96613a")
   box(pen, -4, 684, 618, 22, "#96613a", corner: 4)
-}
-
-fn draw_lost_things(pen: Pen) {
-  placed(pen, point(165.0, 575.0), () => {
-    pen.rotate(-0.3)
-    box(pen, -18, 0, 38, 112, "#666078", corner: 9)
-    disc(pen, -6, 15, 5, "#ec6252")
-    for button in 0..12 {
-      disc(pen, F64(button % 3 * 10 - 9), F64(button / 3 * 14 + 38), 3, cream)
-    }
-  })
-
-  label(pen, "The remote", point(196.0, 550.0), 17, "#c4b2cb")
-
-  stroke(pen, "M1120 596 l2 66 l-46 8", 28, "#5a8ed0")
-  stroke(pen, "M1108 604 h24 M1109 619 h24", 5, cream)
-  label(pen, "The other sock", point(1076.0, 560.0), 17, "#c4b2cb")
 }
 
 fn draw_heaped(pen: Pen, heaped: HeapedCoin, at: Point, zoom: F64) {
