@@ -14,6 +14,8 @@ const thickness = 56.0
 const seam_gap = 0.6
 
 pub fn draw_cushions(pen: Pen, seat: Seat, clock: F64) {
+  // These lines have many slight bends, which are slow to round off and look the same without.
+  pen.line_join = :bevel
   for cushion in 0..cushion_count {
     left = F64(cushion) * cushion_width + seam_gap
     right = left + cushion_width - 2.0 * seam_gap
@@ -24,6 +26,7 @@ pub fn draw_cushions(pen: Pen, seat: Seat, clock: F64) {
 
   line(pen, draped(seat, point(0.0, 0.0), point(seat_width, 0.0)), 7, "rgb(6 30 36 / 0.55)")
   for valley in seat.valleys { draw_valley(pen, seat, valley) }
+  pen.line_join = :round
   draw_chevrons(pen, seat)
   for crack in seat.cracks { draw_crack(pen, seat, crack, clock) }
 }

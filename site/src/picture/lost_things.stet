@@ -16,7 +16,7 @@ pub table LostThing | caption: Str     | day: Day?  | x: F64 | y: F64 {
   remote            | "The remote"     | none       | 196.0  | 550.0
   sock              | "The other sock" | none       | 1076.0 | 560.0
   glasses           | "Gran's specs"   | :monday    | 205.0  | 384.0
-  puzzle_piece      | "Jigsaw sky" | :tuesday   | 350.0  | 384.0
+  puzzle_piece      | "Jigsaw sky"     | :tuesday   | 350.0  | 384.0
   cookie            | "A cookie"       | :wednesday | 495.0  | 384.0
   mouse             | "A toy mouse"    | :thursday  | 640.0  | 384.0
   kazoo             | "Pip's kazoo"    | :friday    | 785.0  | 384.0

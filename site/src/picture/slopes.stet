@@ -4,10 +4,10 @@ import math { tau }
 import ../rules/plane { Point, direction, point, ramp }
 import ../rules/seat { Seat, Valley, seat_depth, seat_width }
 import ./camera { on_seat }
-import ./pen as strokes { Pen, follow, line }
+import ./pen { Pen, line, polygon }
 
 // A valley has a ring for each step of this much in depth.
-const ring_step = 2.0
+const ring_step = 2.5
 
 // Each ring darkens all that's inside it, so the cloth is as dark as it's deep.
 pub fn draw_valley(pen: Pen, seat: Seat, valley: Valley) {
@@ -19,18 +19,10 @@ pub fn draw_valley(pen: Pen, seat: Seat, valley: Valley) {
       on_seat(seat, point(at.x.clamp(0.0, seat_width), at.y.clamp(0.0, seat_depth)))
     })
 
-    follow(pen, ring)
-    pen.fill_style = "rgb(2 34 52 / 0.15)"
-    pen.fill()
+    polygon(pen, ring, "rgb(2 34 52 / 0.21)")
 
     // The lamp is on the right, so it catches a valley's left wall.
-    light = pen.create_linear_gradient(ring[16].x, 0, ring[0].x, 0)
-    light.add_color_stop(0, "rgb(110 235 200 / 0.42)")
-    light.add_color_stop(0.55, "rgb(70 190 170 / 0.22)")
-    light.add_color_stop(1, "rgb(2 34 52 / 0.4)")
-    pen.stroke_style = light
-    pen.line_width = 2
-    pen.stroke()
+    line(pen, ring[7..26], 1.8, "rgb(110 235 200 / 0.35)")
     level += ring_step
   }
 }
