@@ -1,0 +1,39 @@
+#!/usr/bin/env python3
+"""Has Chromium refuse to read the results, which a page test can't do."""
+from chromium import new_browser
+
+WARNING = "Some results couldn't be read."
+
+SAVE_MONDAY = """
+  localStorage.setItem("stet-account/:unsent/result/one", '{"day":"monday","cents":75}');
+  const refuse = () => { throw new DOMException("Access is denied.", "SecurityError") };
+"""
+
+NO_RESULT = """
+  const read = Storage.prototype.getItem;
+  Storage.prototype.getItem = function (key) {
+    return key.includes("result/") ? refuse() : read.call(this, key);
+  };
+"""
+
+NO_TEXTS = 'Object.defineProperty(window, "localStorage", { get: refuse });'
+NO_FILES = "IDBFactory.prototype.open = refuse;"
+
+# The day that opens, and whether the page warns of results and of savings.
+REFUSALS = {
+    "nothing": ("", ("Tuesday", False, False)),
+    "a result": (NO_RESULT, ("Monday", True, False)),
+    "all texts": (NO_TEXTS, ("Monday", True, True)),
+    "the deposits": (NO_FILES, ("Tuesday", False, True)),
+}
+
+for refused, (script, expected) in REFUSALS.items():
+    with new_browser() as tab:
+        tab.visit(SAVE_MONDAY + script)
+        tab.wait_for("$10.13")
+        tab.call("Input.dispatchKeyEvent", type="keyDown", key="g", code="KeyG")
+        tab.wait_for("This week on the sofa")
+        words = tab.value("document.body.innerText")
+        day = tab.value("document.querySelector('.goal strong').textContent")
+        seen = (day, WARNING in words, "Some savings" in words)
+        assert seen == expected, f"a browser that refuses {refused} showed {seen}"
