@@ -1,6 +1,6 @@
 # A Coin Comes to Rest
 
-The sofa has been saving for years, and it would like one more deposit. This is a game on a 2D canvas. Over an evening of television you roll nine coins across the cushions, past Gran, Walt, Pip and the cat. Then you see the sofa cut open, with its hoard inside.
+The sofa has been saving for years, and it would like one more deposit. This is a game on a 2D canvas. Over an evening of television you roll a purse of coins across the cushions, past Gran, Walt, Pip and the cat. Then you see the sofa cut open, with its hoard inside. There's a week of evenings to work through.
 
     stet run --watch    # serves it at http://127.0.0.1:8080
     stet test --scripts # needs Chromium and Python
@@ -9,6 +9,16 @@ The sofa has been saving for years, and it would like one more deposit. This is 
 It's written in Stet, whose pages are experimental, and has only been tried in Chromium.
 
 ## The week
+
+| Day | Character | Shows | Purse | One star | Two stars |
+|-|-|-:|-:|-:|-:|
+| Monday | A quiet night in | 9 | $2.31 | $0.75 | $1.50 |
+| Tuesday | Small change, heavy eyelids | 6 | $0.37 | $0.15 | $0.27 |
+| Wednesday | Baking night | 7 | $1.05 | $0.45 | $0.80 |
+| Thursday | The cat has the remote | 5 | $1.20 | $0.60 | $0.95 |
+| Friday | Musical cushions | 7 | $1.75 | $0.90 | $1.40 |
+| Saturday | Sports night, high stakes | 8 | $2.95 | $1.60 | $2.35 |
+| Sunday | The grand finale | 9 | $3.66 | $2.05 | $3.00 |
 
 - **There are seven evenings,** each with its own purse and shows, and a coin for each show. Any coin in a purse can be banked in any of that evening's shows. The later ones need the valleys.
 - **Crumbs** come from Wednesday on. They slow a coin that rolls or slides on them, and do nothing else. The dots allow for them. They never cover a crack or the starting mark, and go when the show changes.
@@ -28,17 +38,29 @@ It's written in Stet, whose pages are experimental, and has only been tried in C
 
 ## How to play
 
-Choose a coin, and pick your moment. Press and hold on the seat, and the coin rolls off and leans toward your pointer. Or roll it with Space, and hold ← or → to lean it to its own left or right. The dots show where it's going, if the lean stays as it is and nobody shifts. They stop at a crack that will take it, and end in a cross at a pocket or the edge. P pauses, and M mutes.
+Choose a coin, and pick your moment. Press and hold on the seat, and the coin rolls off and leans toward your pointer. Or roll it with Space, and hold ← or → to lean it to its own left or right. The dots show where it's going, if the lean stays as it is and nobody shifts. They stop at a crack that will take it, and end in a cross at a pocket or the edge. P pauses, G opens the TV guide, and M mutes.
 
 - A gold crack is a slot. Roll along it, or cross it slowly. The sofa holds one open, and another opens behind anyone who leans.
-- A slow coin turns tighter, wobbles, and then rattles to rest. A valley gives it speed, but may end in a pocket.
+- A slow coin turns tighter, wobbles, and then rattles to rest. A valley gives it speed, but may end in a pocket. The cloth is darker where it's deeper, and its chevrons point downhill.
 - The patch of light in front of a sitter is what they can both see and reach. A hand goes for where the coin is heading, so swerve.
 - Sitters are in the way, like the back and the arms. A rolling coin is held at their side, slowed and tipped away, and a sliding one stops there. Someone who sits down on a coin eases it aside.
 - A coin at rest stays on the seat, and still counts if a later one knocks it in.
 
 ## The rules that it keeps
 
-The proofs are about the game's state after each tick, which is 1/120 of a second. They say nothing about a tick that panics, or about what's drawn. Fields of view, reaches, bodies, pockets and cracks are measured out a second time for the claims, in rules/yardstick.stet, which calls none of the game's code. A coin's radius comes from the game's own table.
+The proofs are about the game's state after each tick, which is 1/120 of a second. They say nothing about a tick that panics, or about what's drawn. Fields of view, reaches, bodies, pockets and cracks are measured out a second time for the claims, in rules/yardstick.stet, which calls none of the game's code. A coin's radius comes from the game's own table, and so do each day's purse and goals. The proofs hold on every day of the week.
+
+**A day's best is exactly the most banked in one finished playing of it, so long as results can be saved and read.**
+- Proved: the tick that ends an evening records one result, with that day and the value of the coins that it banked. No other tick records one, and an evening that's over never changes. A best is one of that day's results, and none of them is higher. A further result never lowers a best or locks a day. The compiler checks that the page has no other way to record or save one.
+- Only tested: results.stet, which saves each result and reads them all back, with two tabs open, a spoiled one or a full browser too. So are the stars past the first, what counts as a new best, and what the guide and the ending show. test/unread_results.py has the browser refuse. That a result outlasts a killed browser was tried once, by hand.
+
+**A locked day can't be played.**
+- Proved: given the results, an evening is started just when its day is Monday, or some result of it or of the day before met its first goal. The day that the page opens on is open, and is the first without a star, or else Sunday. The compiler checks that the page has no other way to start an evening, and no evening changes its day.
+- Only tested: that the results which the page passes in are the saved ones.
+
+**Crumbs only slow a coin, and a move comes with a second's warning.**
+- Proved: no patch slows a coin over a crack or at a starting mark, and the law of turning holds on crumbs too. A mover's timetable gives a warning just when they're due on another cushion in 120 ticks, and it names that cushion.
+- Only tested: that crumbs slow a coin and don't lean it, that they go with their show, that the sitters keep to that timetable, and that the cushion is empty.
 
 **A coin's turn always follows from its lean, size and speed.**
 - Proved: in every tick of a roll, the heading changes by just what one law gives, which is lean divided by radius and speed. Not even a slope or a bump turns it in any other way. A coin never turns against its lean, and a slower or smaller one turns at least as fast. It travels along that heading at its speed, unless it ends the tick right against the back, an arm or a sitter.
@@ -52,7 +74,7 @@ The proofs are about the game's state after each tick, which is 1/120 of a secon
 **The sofa's balance is exactly the value of the coins that fell into its cracks, or else the page says that some couldn't be read.**
 - Proved, of the seat: each kind of coin is always all there, between the purse, the seat and those that have left it. A coin is banked only over an open crack, and always is there, unless it's rolling across too fast. It's pocketed only in that sitter's pocket, and dropped only past the front edge, so neither can happen over a crack. No coin stays in any of those places when it should fall.
 - Proved, of the savings: a tick tells them how each coin ended, exactly once, and what has ended is never rewritten. A banked coin makes a deposit of that coin, and no other outcome makes one. The hoard is the coins that it began with plus its deposits, and the balance is their face value. The compiler checks that the page has no other way to play a tick, tell the savings or make a deposit.
-- Checked by the compiler, of what's stored: the limits in package.stet let only savings.stet write or remove a deposit's file, by any route, and let other files call it only through `Savings.record`. Besides it, only sound.stet may use storage at all, and a claim in app.stet lets only Mute save a text, such as the earlier hoard. That claim also lets off `refuses_opening`, which only reads. No claim or limit can tell one write in savings.stet from another, so a task that's added there is left to a test, which works the keys and buttons after a deposit, and reads the balance back.
+- Checked by the compiler, of what's stored: the limits in package.stet let only savings.stet write or remove a deposit's file, by any route, and let other files call it only through `Savings.record`. Besides it, only sound.stet and results.stet may use storage at all, and neither may write a file. A claim in app.stet lets only Mute and `results.save` save a text, such as the earlier hoard. `results.save` is proved to write only keys under `result/`, in another area than the hoard's. That claim also lets off `refuses_opening`, which only reads. No claim or limit can tell one write in savings.stet from another, so a task that's added there is left to a test, which works the keys and buttons after a deposit, and reads the balance back.
 - Only tested: that the page keeps the evening that it has just played, and savings.stet, which saves each deposit and reads them all back, with two tabs open or after a crash too. So is the warning, for which test/unread_savings.py has the browser refuse. When each crack opens is only tested too: it's open within 17 ticks of being held, and shut within 17 of being let go.
 
 **A coin on the seat is never inside a sitter, the sofa's back or an arm, and never jumps.**
@@ -64,11 +86,19 @@ The proofs are about the game's state after each tick, which is 1/120 of a secon
 - Proved: it's over within 720 ticks of that roll, and if it ends sooner, every flat coin has a speed of zero. An interval between shows ends as soon as its time is up, whatever is sliding.
 - Only tested: the 2.4 seconds, the second of quiet, that it waits no longer than those call for, and that every roll ends.
 
-Also only tested are that any coin can reach the crack in any show, the controls, the figures on the page, and chosen pixels of the picture. test/sound.py checks that tones start only once the browser allows sound. Nothing checks which tones they are.
+Also only tested are that any coin in a purse can reach the crack in any of that evening's shows, and that Monday's rolls are as they were before the week. That the week gets harder is tested with a robot player, which banks less each day, and almost nothing along the front edge from Wednesday. No person has played it. Tests also cover the controls, the figures on the page, and chosen pixels of the picture. test/sound.py checks that tones start only once the browser allows sound. Nothing checks which tones they are.
 
 ## Where the brief was silent
 
 - The sofa starts with 166 coins, worth $10.13, which fell in over the years. Each deposit is saved in the browser as it falls. A reload keeps the hoard, and starts a new evening.
+- The stars and the goal that show during play and at the ending are that playing's own. The guide has each day's best.
+- An evening that banks nothing has a result of $0.00, which is never called a new best.
+- A result is unreadable too if it's negative or more than its day's purse. A browser that refuses to read texts gets the guide's warning even if nothing was saved.
+- If a day's only way in is spoiled while it's being played, that evening can be finished, but not started again without a star.
+- A mover goes back and forth between two cushions every 5 seconds, so that a move can't be waited out. No warning begins between shows.
+- The hint on how to play shows only on Monday, since on a small screen it would cover the crumbs.
+- The picture carries each valley on to the front edge, so that a whole cushion sinks and tips. The rings and chevrons show the slope that a coin really feels. The pointer still aims as if the seat were level.
+- Where the cutaway is too small for its captions, the lost things are numbered, and the captions are listed under it.
 - Sitters ignore a coin that's lying flat, and a flat coin drops into any open crack that it slides over.
 - A flat coin that would move more than 2 units in a tick stops where it was. It takes a hard knock at someone who has only just begun to sit.
 - A sitter stops a coin at its middle, so its rim sinks into them. In the corner between a sitter and the back, it's the sitter who slows it and tips it away. A coin there is drawn behind them.
@@ -80,6 +110,6 @@ Also only tested are that any coin can reach the crack in any show, the controls
 
 ## The code
 
-site/src/rules has the game, with no vars or views, and evening.stet is the place to start. There, yardstick.stet and lengths.stet are only for the proofs. site/src/picture draws it. The files beside those folders hold the page's state and views.
+site/src/rules has the game, with no vars or views, and evening.stet is the place to start. There, week/ has each day's shows, and yardstick.stet and lengths.stet are only for the proofs. site/src/picture draws it. The files beside those folders hold the page's state and views.
 
-The page uses Stet's look, icons, dialog, shortcuts and data table. It leaves out toasts, since the sofa's remarks have a line of their own that doesn't cover the seat, and the warning about savings has to stay by the balance. The keys that lean aren't shortcuts, since they have to be held.
+The page uses Stet's look, icons, dialog, shortcuts and data table. It leaves out toasts, since the sofa's remarks have a line of their own that doesn't cover the seat, and the warning about savings has to stay by the balance. The warning of a move has to follow the game's ticks, and stand still in a pause. The keys that lean aren't shortcuts, since they have to be held.

@@ -83,6 +83,8 @@ test "71 cents is a best that falls 4 cents short, and doesn't open Tuesday" {
   finish_with_71_cents(tab)
   expect rating(tab) == "☆☆☆|$0.04 short of one star.|A new best for Monday!"
   expect text_of(tab, ".total strong") == "$10.84" and offers(tab) == "Monday again"
+  tab.press("g")
+  expect tab.texts(css(".guide td.best"))[0] == "$0.71" and text_of(tab, ".way-in button") == "Play"
 }
 
 test "four Mondays in a row keep the best of them, and Tuesday stays on offer" {

@@ -35,6 +35,8 @@ test "a finished evening is saved once, and a reload starts the day that it open
   expect text_of(tab, ".goal") == "Tuesday ☆☆☆ Next star at $0.15"
   expect text_of(tab, ".dock h2") == "Coin 1 of 6 · 7:00 pm · The weather"
   expect text_of(tab, ".choice .token") == "10|1|5" and text_of(tab, ".balance") == "$10.88"
+  tab.press("g")
+  expect tab.texts(css(".way-in"))[..3] == ["Play", "Play", "Locked. A star on Tuesday opens it."]
 }
 
 test "someone who has only a hoard keeps it, and starts on Monday" {
