@@ -61,8 +61,10 @@ pub fn Sofa.carry(self, edit roller: Roller, steer: Lean) {
   }
 
   roller.roll(steer, @seat.slope(roller.at), is_on_crumbs: @seat.has_crumbs(roller.at))
+  prove if is_near_seat(old roller.at) { roller.at.is_finite() }
   if @contact(roller.at, roller.coin.radius) is some(contact) {
     roller.scrape(contact.edge, contact.outward)
+    prove if is_near_seat(old roller.at) { is_touching(@sitters, roller.at, roller.coin.radius) }
   }
 }
 
