@@ -141,7 +141,7 @@ h2 { margin: 0; font: 600 0.8rem var(--font-sans); letter-spacing: 0.04em; color
 .receipt li:not(.banked) .token { opacity: 0.55 }
 
 .statement { display: grid; grid-area: statement; grid-auto-rows: max-content; align-content: safe center; gap: 0.8rem; padding: 1.25rem; overflow-y: auto; background: var(--panel) }
-.statement h2, .help h2, .guide h2 { font: 700 1.45rem var(--font-heading); letter-spacing: 0 }
+.statement h2, .help h2, .guide h2, .confirm h2 { font: 700 1.45rem var(--font-heading); letter-spacing: 0 }
 .rating { display: grid; grid-template-columns: auto 1fr; align-items: center; column-gap: 0.8rem }
 .rating .stars { grid-row: span 2; font-size: 2.2rem; line-height: 1 }
 .rating p { margin: 0 }
@@ -158,6 +158,7 @@ h2 { margin: 0; font: 600 0.8rem var(--font-sans); letter-spacing: 0.04em; color
 .guide > p { margin: 0.25rem 0 0.5rem }
 .guide small { display: block; color: var(--faint); white-space: normal }
 .guide .stars { font-size: 1.2rem }
+.confirm h2 { margin-bottom: 1rem }
 
 @keyframes lights-out { from { opacity: 0 } }
 
@@ -175,7 +176,7 @@ h2 { margin: 0; font: 600 0.8rem var(--font-sans); letter-spacing: 0.04em; color
   .guide h2 { font-size: 1.15rem }
   .guide :is(table, tbody) { display: block; min-width: 0 }
   .guide :is(thead, colgroup) { display: none }
-  .guide tr { display: grid; grid-template: "day day earned" auto "purse best way-in" auto "goals goals way-in" auto / auto 1fr 6.5rem; gap: 0 0.6rem; height: auto; padding: 0.4rem 0; box-shadow: inset 0 1px var(--edge) }
+  .guide tr { display: grid; grid-template: "day day earned" auto "purse best way-in" auto "goals goals way-in" auto / auto 1fr 6.5rem; gap: 0 0.6rem; height: auto; padding: 0.4rem 0; border-top: 1px solid var(--border) }
   .guide td { display: block; height: auto; padding: 0; border: 0; font-size: 0.85rem }
   .guide .day { grid-area: day; white-space: normal }
   .guide .day small { display: inline }

@@ -261,3 +261,14 @@ test "the guide fits a phone, and a finger can start a day far down it" {
   tab.tap("Play Saturday")
   expect text_of(tab, ".goal strong") == "Saturday"
 }
+
+test "the question before leaving can be read on a phone" {
+  tab = open_game()
+  tab.resize(320, 568)
+  tab.press("space")
+  tab.press("g")
+  tab.click("Play Monday")
+  wait(1s)
+  expect not tab.bounding_box(css(".confirm h2")).overlaps(tab.bounding_box(css(".confirm p")))
+  expect not tab.overflows_horizontally(css(".confirm"))
+}
