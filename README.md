@@ -36,9 +36,17 @@ It's written in Stet, whose pages are experimental, and has only been tried in C
 - **The page says when some savings couldn't be read.** That's a deposit or an earlier version's hoard that makes no sense to it, or that the browser refuses to read. The warning shows by each balance for as long as it's true, and those savings are left untouched. There's none while they're only loading, or when none have been saved. A browser that refuses gets it even so, since the page can't tell what's there.
 - **A coin behind a sitter shows through them.** The part that a body or an arm hides has a thin dashed outline, with the sitter showing inside it, whether the coin rolls, rattles or lies flat. What's in plain view has none.
 
+## Taking a roll back
+
+- **At most one roll is taken back in a playing of an evening,** on any day. It costs nothing, and an evening in which none is taken back goes exactly as it would without the offer.
+- **"Take it back" is offered when the rolling coin is grabbed, pocketed or dropped,** until another coin is rolled or the evening ends. The game doesn't wait. A roll that banks its coin or leaves it at rest brings no offer, even if that coin slides into a pocket a moment later.
+- **It returns the evening to just before that roll,** with the coin chosen and not rolling. Coins that lay on the seat go back to where they were, even from a pocket or the rug. The ending's list leaves the roll out.
+- **A coin that has fallen into a crack stays there.** The lost roll may have knocked in a coin that lay on the seat, or one may have slid in since. The roll can still be taken back, but that coin doesn't return to the seat, and it counts once, for tonight and in the balance. Here the ticket's "as though I hadn't made it" gives way to the rule that the balance is exactly what fell into the cracks.
+- **R does the same as the button,** and nothing when there's no offer or while the guide or the help is open. The button never covers the seat, and a double click or tap on it rolls nothing.
+
 ## How to play
 
-Choose a coin, and pick your moment. Press and hold on the seat, and the coin rolls off and leans toward your pointer. Or roll it with Space, and hold ← or → to lean it to its own left or right. The dots show where it's going, if the lean stays as it is and nobody shifts. They stop at a crack that will take it, and end in a cross at a pocket or the edge. P pauses, G opens the TV guide, and M mutes.
+Choose a coin, and pick your moment. Press and hold on the seat, and the coin rolls off and leans toward your pointer. Or roll it with Space, and hold ← or → to lean it to its own left or right. The dots show where it's going, if the lean stays as it is and nobody shifts. They stop at a crack that will take it, and end in a cross at a pocket or the edge. R takes a lost roll back, P pauses, G opens the TV guide, and M mutes.
 
 - A gold crack is a slot. Roll along it, or cross it slowly. The sofa holds one open, and another opens behind anyone who leans.
 - A slow coin turns tighter, wobbles, and then rattles to rest. A valley gives it speed, but may end in a pocket. The cloth is darker where it's deeper, and its chevrons point downhill.
