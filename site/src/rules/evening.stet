@@ -205,9 +205,15 @@ pub fn Evening.step(edit self, steer: Lean) -> ignorable List<Outcome> {
     var roller = before
     fate = roll(edit @sofa, edit roller, steer)
     if fate is some(end) {
-      ended.push(Outcome { coin: roller.coin, fate: end, at: roller.at, clock: @clock })
+      ended.push(Outcome {
+        coin: roller.coin,
+        fate: end,
+        at: roller.at,
+        clock: @clock,
+        rolled_in: @show_number,
+      })
     } else if roller.is_flat() {
-      come_to_rest = FlatCoin { coin: roller.coin, at: roller.at }
+      come_to_rest = FlatCoin { coin: roller.coin, at: roller.at, rolled_in: @show_number }
     }
 
     @phase = if fate is none and not roller.is_flat() {

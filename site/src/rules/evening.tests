@@ -87,6 +87,21 @@ test "however it's steered, an evening ends with every coin somewhere" (
   expect coins.sorted_by(coin => coin.cents) == day.lineup().purse.sorted_by(coin => coin.cents)
 }
 
+test "wherever a coin ends up, it's known by the show that it was rolled in" (day: Day, seed: u64) {
+  set_time_limit(120s)
+  var rng = random.new(seed), evening = Evening(day), pointer = point(0.0, 0.0)
+  while evening.phase is not :over {
+    if evening.phase is :choosing(_) { pointer = point(320.0 * rng.float(), 110.0 * rng.float()) }
+    evening.launch()
+    evening.step(evening.roller().map(roller => roller.lean_toward(pointer)) else 0.0)
+  }
+
+  coins = evening.outcomes.map(outcome => (outcome.rolled_in, outcome.coin))
+    + evening.flat_coins.map(flat => (flat.rolled_in, flat.coin))
+  expect coins.sorted_by(found => found.0).map(found => found.1) == day.lineup().purse
+  expect Set.of(coins.map(found => found.0)).size == coins.size
+}
+
 // Every coin that has been rolled, and where it is or where it left the seat.
 fn places(evening: Evening) -> List<(Coin, Point)> {
   var found = evening.flat_coins.map(flat => (flat.coin, flat.at))

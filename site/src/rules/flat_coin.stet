@@ -12,7 +12,8 @@ const cloth_friction = 34.0
 const crumb_friction = 68.0
 const longest_move = 2.0
 
-pub data FlatCoin { coin: Coin, at: Point, velocity: Point = point(0.0, 0.0) }
+// Each show has one roll, so its number, `rolled_in`, tells apart two coins of a kind.
+pub data FlatCoin { coin: Coin, at: Point, velocity: Point = point(0.0, 0.0), rolled_in: Size = 0 }
 
 // A coin that's pressed against a sitter, the back or an arm has stopped.
 pub fn FlatCoin.is_sliding(self) -> Bool { @velocity != point(0.0, 0.0) }
@@ -61,7 +62,7 @@ pub fn slide_all(
 
     // A flat coin can't carry over a crack as a rolling one does, so its speed doesn't count.
     if fall(flat.coin, flat.at, point(0.0, 0.0), sofa.seat, sofa.sitters) is some(fate) {
-      fallen.push(Outcome { coin: flat.coin, fate, at: flat.at, clock })
+      fallen.push(Outcome { coin: flat.coin, fate, at: flat.at, clock, rolled_in: flat.rolled_in })
       _ = coins.remove(index)
     } else {
       coins[index] = flat
