@@ -51,6 +51,10 @@ pub type Evening {
   ticks_since_last_roll: Int = 0,
   // The last of those ticks that a sliding coin has asked for.
   waits_through: Int = 0,
+  // The evening just before the latest roll, for as long as that roll might be taken back.
+  before_roll: Frozen<Evening>? = none,
+  // The number of the show whose roll was taken back.
+  taken_back_in: Size? = none,
 }
   // No coin appears, vanishes or turns into another, so none can be banked twice.
   claim every kind: Coin {
@@ -70,12 +74,12 @@ pub type Evening {
   claim every method { @stake == old @stake and @day == old @day }
 
   // Only a tick adds an outcome, and it hands back each one that it adds.
-  claim every method except [step] { identical(@outcomes, old @outcomes) }
+  claim every method except [step, take_back] { identical(@outcomes, old @outcomes) }
 
-  // Once the last roll is over, the evening ends within 6 seconds.
+  // Once the last roll is over, the evening ends within 6 seconds, unless that roll is taken back.
   claim if @phase is not :over { 0 <= @ticks_since_last_roll < 6 * 120 }
   claim if not @purse.is_empty() or @phase is :rolling(_) { @ticks_since_last_roll == 0 }
-  claim every method except [step, pass_interval] {
+  claim every method except [step, pass_interval, take_back] {
     @ticks_since_last_roll == old @ticks_since_last_roll
   }
 
@@ -142,8 +146,43 @@ pub fn Evening.choose(edit self, choice: Size) {
 
 pub fn Evening.launch(edit self) {
   :choosing(choice) = @phase else return
+  if @taken_back_in is none {
+    @before_roll = Frozen.of(Evening { ..self, before_roll: none })
+  }
+
   @phase = :rolling(on_mark(@purse[choice], @show()))
   _ = @purse.remove(choice)
+}
+
+pub fn Evening.offers_take_back(self) -> Bool {
+  @before_roll is not none and @phase is :interval(_, _, _) | :choosing(_)
+}
+
+// Whether a roll has been taken back, and no coin has been rolled since.
+pub fn Evening.has_just_taken_back(self) -> Bool {
+  @taken_back_in == @show_number and @phase is :choosing(_)
+}
+
+// Returns to just before the roll that lost its coin, if that's on offer.
+pub fn Evening.take_back(edit self) {
+  if not @offers_take_back() { return }
+  before = @before_roll else panic("an offer has an evening to return to")
+  var restored = copy before.value
+
+  // A coin that has been banked since is in the savings. Back on the seat, it could count twice.
+  for outcome in @outcomes[before.outcomes.size..] {
+    if outcome.fate is not :banked(_) { continue }
+    index = restored.flat_coins.find_where(
+      flat => flat.coin == outcome.coin and flat.rolled_in == outcome.rolled_in
+    ) else panic("only a coin that lay on the seat can have been banked")
+    _ = restored.flat_coins.remove(index)
+
+    // It fell just as long ago as it did before the clock went back.
+    restored.outcomes.push(Outcome { ..outcome, clock: before.clock - (@clock - outcome.clock) })
+  }
+
+  restored.taken_back_in = restored.show_number
+  self = restored
 }
 
 // Plays one tick, with the lean that the player asks for, and returns the outcomes that it added.
@@ -215,6 +254,9 @@ pub fn Evening.step(edit self, steer: Lean) -> ignorable List<Outcome> {
     } else if roller.is_flat() {
       come_to_rest = FlatCoin { coin: roller.coin, at: roller.at, rolled_in: @show_number }
     }
+
+    // Only a roll that loses its coin can be taken back.
+    if fate is some(:banked(_)) or come_to_rest is not none { @before_roll = none }
 
     @phase = if fate is none and not roller.is_flat() {
       :rolling(roller)
