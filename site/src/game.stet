@@ -85,3 +85,7 @@ pub fn launch() {
   @evening.launch()
   sound.wake()
 }
+
+pub fn take_back() {
+  if not @is_paused { @evening.take_back() }
+}

@@ -5,13 +5,14 @@ import ./game
 import ./rules/turning { Lean }
 import ./sound
 
-pub type Order = roll | choose(Size) | pause | guide | mute
+pub type Order = roll | choose(Size) | take_back | pause | guide | mute
 
 pub const commands: List<Command<Order>> = [
   Command { id: Order.roll, label: "Roll the coin", keys: "space" },
   Command { id: Order.choose(0), label: "Choose the first coin", keys: "1" },
   Command { id: Order.choose(1), label: "Choose the second coin", keys: "2" },
   Command { id: Order.choose(2), label: "Choose the third coin", keys: "3" },
+  Command { id: Order.take_back, label: "Take a lost roll back", keys: "r" },
   Command { id: Order.pause, label: "Pause", keys: "p" },
   Command { id: Order.guide, label: "Open the TV guide", keys: "g" },
   Command { id: Order.mute, label: "Turn the sound off or on", keys: "m" },
@@ -78,6 +79,7 @@ fn obey(order: Order) {
   match order {
     :roll => game.launch()
     :choose(index) => game.choose(index)
+    :take_back => game.take_back()
     :pause => game.pause(:help)
     :guide => game.pause(:guide)
     :mute => sound.toggle()

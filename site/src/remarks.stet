@@ -8,6 +8,8 @@ pub fn remark(evening: Evening) -> Text {
   match evening.phase {
     :rolling(roller) if roller.is_rattling() => "Oh dear. I know that sound."
     :rolling(roller) if roller.wobble > 0.0 => "It's wobbling! Find a downhill, quickly."
+    :choosing(_) if evening.has_just_taken_back() =>
+      "What roll? I have a very short memory, for everything but deposits."
     :choosing(_) | :rolling(_) => evening.show().advice
     :interval(coin, none, _) if evening.purse.is_empty() =>
       "The {coin.title.lower_ascii()} has come to rest. So, for tonight, shall I."
