@@ -43,7 +43,7 @@ h1 { margin: 0 auto 0 0; font-size: 1.5rem; font-style: italic; white-space: now
 .warning { margin: 0; color: #ffab9b; font-size: 0.8rem; line-height: 1.2 }
 header .warning { max-width: 12.5rem }
 
-.stage { position: relative; flex: 1; min-height: 0 }
+.stage { position: relative; flex: 1; min-height: 0; --offer-width: 9rem }
 canvas { position: absolute; width: 100%; height: 100% }
 .stage canvas { touch-action: none; cursor: crosshair }
 
@@ -51,6 +51,10 @@ canvas { position: absolute; width: 100%; height: 100% }
 .notices p { margin: 0; padding: 0.25rem 0.8rem; border-radius: 1rem }
 .goal { background: rgb(30 21 38 / 0.92) }
 .move { background: var(--cream); color: var(--night); font-weight: 700 }
+
+/* This is on the wall, away from the seat and from the buttons that a thumb is busy with. */
+.take-back { position: absolute; inset: 0.5rem 0.75rem auto auto; width: var(--offer-width); height: 2.75rem; padding: 0 0.2rem; border: 2px solid var(--gold); border-radius: 0.75rem; background: var(--night); color: var(--gold); font-weight: 700; line-height: 1.1; white-space: normal }
+.stage:has(.take-back) .notices { margin-right: calc(var(--offer-width) + 0.25rem) }
 
 .stars { color: var(--gold); white-space: nowrap }
 
@@ -68,6 +72,7 @@ canvas { position: absolute; width: 100%; height: 100% }
 
 .hint strong, .help strong { color: var(--gold) }
 kbd { border-color: var(--faint); background: var(--panel); color: var(--cream) }
+.help { width: 36rem; max-width: calc(100vw - 2rem) }
 .help ul { display: grid; gap: 0.5rem; margin: 1rem 0; padding: 0; list-style: none }
 .help .primary { width: 100%; margin-top: 1rem }
 
@@ -196,6 +201,7 @@ h2 { margin: 0; font: 600 0.8rem var(--font-sans); letter-spacing: 0.04em; color
 
 @media (max-width: 600px) {
   .figures { order: 1; width: 100% }
+  .stage { --offer-width: 4rem }
   header .warning { text-align: left }
 }
 

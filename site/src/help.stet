@@ -26,6 +26,11 @@ pub view Help() {
         <strong>"Stay out of the light. "</strong>
         "That's where a sitter can both see and reach you."
       </li>
+      <li>
+        <strong>"Think again. "</strong>
+        "Once an evening, you can undo a roll that loses its coin. Press “Take it back” or R "
+        "before you roll another."
+      </li>
     </ul>
     <shortcuts.Sheet commands={keyboard.commands} class="wide-only"/>
     <button class="primary" on.click={game.resume()}>"Carry on"</button>

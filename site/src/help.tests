@@ -10,6 +10,12 @@ test "the first screen says how to play, until the first roll" {
   expect not tab.is_visible(css(".hint"))
 }
 
+test "the help mentions taking a roll back" {
+  tab = open_game()
+  tab.press("p")
+  expect tab.has_text(css(".help ul"), "Press “Take it back” or R")
+}
+
 test "a pause stops the coin, and forgets a key that's let go meanwhile" {
   tab = open_game()
   tab.press("space")

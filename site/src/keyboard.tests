@@ -1,5 +1,5 @@
 import test_tabs { BrowserTab, css, wait }
-import ./helpers { comes_to_say, open_game, text_of }
+import ./helpers { comes_to_say, open_game, text_of, waste_coins }
 
 with test_tabs
 
@@ -146,4 +146,18 @@ test "Space doesn't lean on a lean button that was clicked" {
   tab.click("Lean right")
   tab.key_down("space")
   expect tab.is_focused("Lean right") and text_of(tab, ".held") == ""
+}
+
+test "Space or Enter on Take it back, reached by Tab, takes the roll back and rolls nothing" {
+  set_time_limit(3m)
+  key = each("space", "enter")
+  tab = open_game()
+  waste_coins(tab, 1)
+  tab_to(tab, "Take it back")
+  tab.key_down(key)
+  tab.key_repeat(key)
+  tab.key_up(key)
+  expect text_of(tab, ".dock h2").starts_with("Coin 1 of 9") and is_pressed(tab, "Nickel")
+  tab.press("space")
+  expect is_rolling(tab, "nickel")
 }

@@ -29,10 +29,13 @@ pub view Stage() {
     @pressed.clear()
   }
 
-  // A dialog and the ending each give way to the seat at a click. If that's the first half of a
-  // double click, the second half lands here, and mustn't spend a coin.
+  var take_back_clicks = 0
+
+  // A dialog, the ending and "Take it back" each give way to the seat at a click. If that's the
+  // first half of a double click, the second half lands here, and mustn't spend a coin.
   task outlast_double_click {
     run while not game.is_paused
+    restart on @take_back_clicks
 
     await sleep(double_click_time)
   }
@@ -66,6 +69,11 @@ pub view Stage() {
     sound.wake()
   }
 
+  fn take_back() {
+    @take_back_clicks += 1
+    game.take_back()
+  }
+
   <div class="stage">
     <canvas
       role="img"
@@ -84,6 +92,9 @@ pub view Stage() {
         <p class="move" role="alert">{move_warning(move)}</p>
       }
     </div>
+    if game.evening.offers_take_back() {
+      <button class="take-back" on.click={take_back()}>"Take it back"</button>
+    }
     if @is_before_first_roll {
       <p class="hint">
         <strong>"Press and hold on the seat"</strong>
