@@ -1,6 +1,9 @@
 // Taking a roll back, through the page.
 import test_tabs { BrowserTab, becomes_true, css, wait }
-import ./helpers { comes_to_say, lead_into_crack, open_game, open_game_on, text_of, waste_coins }
+import ./helpers {
+  bank, comes_to_say, in_cooking, in_the_news, in_the_quiz, lead_into_crack, open_game,
+  open_game_on, text_of, waste_coins,
+}
 import ./picture/camera { Frame, project }
 import ./rules/plane { point }
 
@@ -106,4 +109,99 @@ test "the button is clear of the seat and of the notices, on a screen of any sha
     expect button.height >= 44.0 and button.x + button.width <= F64(width)
     expect tab.bounding_boxes(css(".notices p")).all(notice => not notice.overlaps(button))
   }
+}
+
+test "an evening with a roll taken back has no second offer, and earns its star like any other" {
+  set_time_limit(5m)
+  tab = open_game()
+  tab.press("3")
+  waste_coins(tab, 1)
+  tab.press("r")
+  bank(tab, "3", in_the_news)
+  expect text_of(tab, ".figures dd") == "$0.25|$10.38"
+
+  waste_coins(tab, 1)
+  expect not is_offered(tab)
+  tab.press("r")
+  expect scene(tab) == "Coin 3 of 9 · 8:00 pm · Cartoons | 10 1 50 (10) | $0.25 $10.38"
+
+  waste_coins(tab, 1)
+  bank(tab, "2", in_cooking)
+  waste_coins(tab, 5)
+  expect text_of(tab, ".statement h2") == "You banked $0.75 of $2.31"
+  expect text_of(tab, ".rating > *") == "★☆☆|$0.75 short of two stars.|A new best for Monday!"
+  expect text_of(tab, ".total strong") == "$10.88"
+  expect text_of(tab, ".receipt .token") == "25|5|10|50|1|10|25|$1|5"
+  expect text_of(tab, ".receipt .place")
+    == "Banked|On the rug|On the rug|Banked" + "|On the rug".repeat(5)
+
+  tab.click("Monday again")
+  wait(1s)
+  drop_coin(tab, "nickel")
+  expect is_offered(tab)
+}
+
+test "the offer goes as the next coin sets off, and comes back for that one if it's lost" {
+  set_time_limit(3m)
+  tab = open_game()
+  waste_coins(tab, 1)
+  expect is_offered(tab)
+  tab.press("space")
+  tab.press("r")
+  expect not is_offered(tab) and tab.is_visible("Lean left")
+  drop_coin(tab, "dime")
+  expect is_offered(tab)
+  tab.press("r")
+  expect scene(tab) == "Coin 2 of 9 · 7:30 pm · A quiz | 10 25 1 (10) | $0.00 $10.13"
+}
+
+// Holds the pointer on a place of the canvas until the sofa says how the roll ended.
+fn is_offered_after(tab: BrowserTab, x: F64, y: F64, words: Str) -> Bool {
+  tab.point_at(css("canvas"), x, y)
+  tab.pointer_down()
+  expect comes_to_say(tab, words)
+  tab.pointer_up()
+  is_offered(tab)
+}
+
+test "there's no offer once the next coin has been banked or has come to rest" {
+  set_time_limit(3m)
+  tab = open_game()
+  waste_coins(tab, 1)
+  if each(true, false) {
+    bank(tab, "1", in_the_quiz)
+    expect text_of(tab, ".tonight") == "$0.10" and not is_offered(tab)
+  } else {
+    expect not is_offered_after(tab, 1050.0, 520.0, "The dime has come to rest.")
+  }
+
+  wait(3s)
+  tab.press("r")
+  expect scene(tab).starts_with("Coin 3 of 9")
+}
+
+test "a coin that's pocketed brings the offer" {
+  set_time_limit(3m)
+  expect is_offered_after(open_game(), 352.0, 447.0, "The nickel rolled into Gran's pocket.")
+}
+
+test "a coin that's grabbed brings the offer" {
+  set_time_limit(3m)
+  tab = open_game()
+  waste_coins(tab, 2)
+  wait(4s)
+  expect is_offered_after(tab, 700.0, 440.0, "Pip grabbed the quarter.")
+}
+
+test "the ending doesn't wait for an answer, and has no offer" {
+  set_time_limit(5m)
+  tab = open_game()
+  waste_coins(tab, 8)
+  drop_coin(tab, "nickel")
+  wait(2s)
+  expect is_offered(tab)
+  wait(500ms)
+  expect tab.is_visible("Monday again") and not is_offered(tab)
+  tab.press("r")
+  expect tab.is_visible("Monday again") and tab.count(css(".receipt li")) == 9
 }

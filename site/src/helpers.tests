@@ -42,18 +42,18 @@ pub fn waste_coins(tab: BrowserTab, count: Int) {
 }
 
 // Where to hold the pointer on the canvas, for how long, and where to hold it after that.
-data Route { first: (F64, F64), time: Duration, second: (F64, F64) }
+pub data Route { first: (F64, F64), time: Duration, second: (F64, F64) }
 
 // These were found by a search, for the coins and the moments that they're used with below.
-const in_the_news = Route { first: (790.0, 490.0), time: 1.5s, second: (640.0, 450.0) }
-const in_the_quiz = Route { first: (246.0, 490.0), time: 1.5s, second: (396.0, 450.0) }
+pub const in_the_news = Route { first: (790.0, 490.0), time: 1.5s, second: (640.0, 450.0) }
+pub const in_the_quiz = Route { first: (246.0, 490.0), time: 1.5s, second: (396.0, 450.0) }
 const in_cartoons = Route { first: (790.0, 490.0), time: 3s, second: (660.0, 500.0) }
-const in_cooking = Route { first: (246.0, 590.0), time: 5.5s, second: (396.0, 450.0) }
+pub const in_cooking = Route { first: (246.0, 590.0), time: 5.5s, second: (396.0, 450.0) }
 const last_nickel = Route { first: (1034.0, 575.0), time: 4.25s, second: (904.0, 500.0) }
 const last_dollar = Route { first: (1034.0, 590.0), time: 5.25s, second: (904.0, 400.0) }
 
 // Banks the coin that this key chooses, and waits for the next show.
-fn bank(tab: BrowserTab, key: Str, route: Route) {
+pub fn bank(tab: BrowserTab, key: Str, route: Route) {
   tab.press(key)
   tab.point_at(css("canvas"), route.first.0, route.first.1)
   tab.pointer_down()
