@@ -76,6 +76,30 @@ pub type Evening {
   // Only a tick adds an outcome, and it hands back each one that it adds.
   claim every method except [step, take_back] { identical(@outcomes, old @outcomes) }
 
+  // Whatever is taken back, a coin that has been banked stays banked, and only a tick banks one.
+  claim every method except [step] { banked(@outcomes) == banked(old @outcomes) }
+
+  // At most one roll is taken back: that's never forgotten, and leaves nothing to return to.
+  claim every method {
+    old @taken_back_in is none or @taken_back_in == old @taken_back_in
+  }
+  claim every method except [take_back] { @taken_back_in == old @taken_back_in }
+  claim if @taken_back_in is not none { @before_roll is none }
+
+  // What there is to return to is this same evening, as the latest roll found it.
+  claim every method except [launch] {
+    @before_roll is none or identical(@before_roll, old @before_roll)
+  }
+  claim if @before_roll is some(before) {
+    before.day == @day
+      and before.stake == @stake
+      and before.phase is :choosing(_)
+      and before.before_roll is none
+      and before.taken_back_in is none
+      and before.outcomes.size <= @outcomes.size
+      and identical(before.outcomes, @outcomes[..before.outcomes.size])
+  }
+
   // Once the last roll is over, the evening ends within 6 seconds, unless that roll is taken back.
   claim if @phase is not :over { 0 <= @ticks_since_last_roll < 6 * 120 }
   claim if not @purse.is_empty() or @phase is :rolling(_) { @ticks_since_last_roll == 0 }
@@ -92,6 +116,10 @@ pub type Evening {
   // Every coin that's in play is on the seat, and isn't inside anything.
   claim if @phase is :rolling(roller) { is_on_seat(@sofa.sitters, roller.at, roller.coin.radius) }
   claim every flat in @flat_coins { is_on_seat(@sofa.sitters, flat.at, flat.coin.radius) }
+
+spec fn banked(outcomes: [Outcome]) -> [Coin] {
+  outcomes.filter(outcome => outcome.fate is :banked(_)).map(outcome => outcome.coin)
+}
 
 fn cents_rolling(phase: Phase) -> Int {
   if phase is :rolling(roller) { roller.coin.cents } else { 0 }
@@ -145,6 +173,13 @@ pub fn Evening.choose(edit self, choice: Size) {
 }
 
 pub fn Evening.launch(edit self) {
+  claim if old @phase is :choosing(_) and @taken_back_in is none {
+    @before_roll is some(before)
+      and identical(before.value, Evening { ..old self, before_roll: none })
+  }
+
+  claim if old @phase is not :choosing(_) { identical(self, old self) }
+
   :choosing(choice) = @phase else return
   if @taken_back_in is none {
     @before_roll = Frozen.of(Evening { ..self, before_roll: none })
@@ -165,12 +200,31 @@ pub fn Evening.has_just_taken_back(self) -> Bool {
 
 // Returns to just before the roll that lost its coin, if that's on offer.
 pub fn Evening.take_back(edit self) {
+  spec was_offered = old @before_roll is not none and old @phase is not :rolling(_) | :over
+  claim if was_offered { @taken_back_in is not none } else { identical(self, old self) }
+  claim @cents_banked() == (old self).cents_banked()
+
+  // All is as it was, but for any coins that have been banked since.
+  claim if was_offered and old @before_roll is some(before) {
+    identical(before.value, Evening {
+      ..self,
+      flat_coins: before.flat_coins,
+      outcomes: before.outcomes,
+      taken_back_in: none,
+    })
+      and if banked(@outcomes).size == banked(before.outcomes).size {
+        identical(@flat_coins, before.flat_coins) and identical(@outcomes, before.outcomes)
+      }
+  }
+
   if not @offers_take_back() { return }
   before = @before_roll else panic("an offer has an evening to return to")
   var restored = copy before.value
 
   // A coin that has been banked since is in the savings. Back on the seat, it could count twice.
-  for outcome in @outcomes[before.outcomes.size..] {
+  for done, outcome in @outcomes[before.outcomes.size..] {
+    invariant banked(restored.outcomes) == banked(@outcomes[..before.outcomes.size + done])
+
     if outcome.fate is not :banked(_) { continue }
     index = restored.flat_coins.find_where(
       flat => flat.coin == outcome.coin and flat.rolled_in == outcome.rolled_in
@@ -226,6 +280,9 @@ pub fn Evening.step(edit self, steer: Lean) -> ignorable List<Outcome> {
     @ticks_since_last_roll == 6 * 120
       or every flat in @flat_coins { flat.velocity.x == 0.0 and flat.velocity.y == 0.0 }
   }
+
+  // An offer stands until the evening ends.
+  claim if (old self).offers_take_back() { @offers_take_back() == (@phase is not :over) }
 
   // An interval between shows waits for nothing.
   claim if old @phase is :interval(_, _, until) and not @purse.is_empty() {
