@@ -62,6 +62,11 @@ The proofs are about the game's state after each tick, which is 1/120 of a secon
 - Proved: the tick that ends an evening records one result, with that day and the value of the coins that it banked. No other tick records one, and an evening that's over never changes. A best is one of that day's results, and none of them is higher. A further result never lowers a best or locks a day. The compiler checks that the page has no other way to record or save one.
 - Only tested: results.stet, which saves each result and reads them all back, with two tabs open, a spoiled one or a full browser too. So are the stars past the first, what counts as a new best, and what the guide and the ending show. test/unread_results.py has the browser refuse. That a result outlasts a killed browser was tried once, by hand.
 
+**At most one roll is taken back in a playing, and that neither adds nor removes a banked coin.**
+- Proved: once a roll has been taken back, that evening has no more offers, and with no offer, taking back changes nothing. With one, the show, the sitters, the clock, the purse and the choice are as the latest roll found them. So are the coins on the seat and the list of those that have left it, unless one has been banked since. Either way, the banked coins stay the same, and each kind of coin is still all there. No tick ends an offer, except the one that ends the evening.
+- Checked on every call: that a coin which was banked since is among those that lay on the seat. If it weren't, nothing would be taken back.
+- Only tested: which rolls bring an offer, which of two like coins on the seat was the banked one, the button and R. So is that an evening with nothing taken back goes as it did before, for which six recorded Mondays are replayed.
+
 **A locked day can't be played.**
 - Proved: given the results, an evening is started just when its day is Monday, or some result of it or of the day before met its first goal. The day that the page opens on is open, and is the first without a star, or else Sunday. The compiler checks that the page has no other way to start an evening, and no evening changes its day.
 - Only tested: that the results which the page passes in are the saved ones.
@@ -81,7 +86,7 @@ The proofs are about the game's state after each tick, which is 1/120 of a secon
 
 **The sofa's balance is exactly the value of the coins that fell into its cracks, or else the page says that some couldn't be read.**
 - Proved, of the seat: each kind of coin is always all there, between the purse, the seat and those that have left it. A coin is banked only over an open crack, and always is there, unless it's rolling across too fast. It's pocketed only in that sitter's pocket, and dropped only past the front edge, so neither can happen over a crack. No coin stays in any of those places when it should fall.
-- Proved, of the savings: a tick tells them how each coin ended, exactly once, and what has ended is never rewritten. A banked coin makes a deposit of that coin, and no other outcome makes one. The hoard is the coins that it began with plus its deposits, and the balance is their face value. The compiler checks that the page has no other way to play a tick, tell the savings or make a deposit.
+- Proved, of the savings: a tick tells them how each coin ended, exactly once, and no tick rewrites what has ended. Taking a roll back undoes losses, but never a banked coin. A banked coin makes a deposit of that coin, and no other outcome makes one. The hoard is the coins that it began with plus its deposits, and the balance is their face value. The compiler checks that the page has no other way to play a tick, tell the savings or make a deposit.
 - Checked by the compiler, of what's stored: the limits in package.stet let only savings.stet write or remove a deposit's file, by any route, and let other files call it only through `Savings.record`. Besides it, only sound.stet and results.stet may use storage at all, and neither may write a file. A claim in app.stet lets only Mute and `results.save` save a text, such as the earlier hoard. `results.save` is proved to write only keys under `result/`, in another area than the hoard's. That claim also lets off `refuses_opening`, which only reads. No claim or limit can tell one write in savings.stet from another, so a task that's added there is left to a test, which works the keys and buttons after a deposit, and reads the balance back.
 - Only tested: that the page keeps the evening that it has just played, and savings.stet, which saves each deposit and reads them all back, with two tabs open or after a crash too. So is the warning, for which test/unread_savings.py has the browser refuse. When each crack opens is only tested too: it's open within 17 ticks of being held, and shut within 17 of being let go.
 
@@ -90,7 +95,7 @@ The proofs are about the game's state after each tick, which is 1/120 of a secon
 - Checked on every call: a flat coin keeps that limit because each slide is measured, and one that's too long is given up, as the next section says. That an ordinary slide isn't given up is only tested.
 - Only tested: which side a coin is held at, and that the dots and the picture agree with the game.
 
-**Once the last roll is over, the evening ends within 6 seconds, and never sooner while a coin is sliding.**
+**Once the last roll is over, the evening ends within 6 seconds unless it's taken back, and never sooner while a coin is sliding.**
 - Proved: it's over within 720 ticks of that roll, and if it ends sooner, every flat coin has a speed of zero. An interval between shows ends as soon as its time is up, whatever is sliding.
 - Only tested: the 2.4 seconds, the second of quiet, that it waits no longer than those call for, and that every roll ends.
 
@@ -104,6 +109,8 @@ Also only tested are that any coin in a purse can reach the crack in any of that
 - A result is unreadable too if it's negative or more than its day's purse. A browser that refuses to read texts gets the guide's warning even if nothing was saved.
 - If a day's only way in is spoiled while it's being played, that evening can be finished, but not started again without a star.
 - A mover goes back and forth between two cushions every 5 seconds, so that a move can't be waited out. No warning begins between shows.
+- Taking back an evening's first roll leaves it as if none had been made, so Monday's hint returns, and the guide doesn't ask before leaving.
+- "Take it back" is at the top right of the picture, where a thumb that's leaning or rolling won't hit it by mistake.
 - The hint on how to play shows only on Monday, since on a small screen it would cover the crumbs.
 - The picture carries each valley on to the front edge, so that a whole cushion sinks and tips. The rings and chevrons show the slope that a coin really feels. The pointer still aims as if the seat were level.
 - Where the cutaway is too small for its captions, the lost things are numbered, and the captions are listed under it.
@@ -111,7 +118,7 @@ Also only tested are that any coin in a purse can reach the crack in any of that
 - A flat coin that would move more than 2 units in a tick stops where it was. It takes a hard knock at someone who has only just begun to sit.
 - A sitter stops a coin at its middle, so its rim sinks into them. In the corner between a sitter and the back, it's the sitter who slows it and tips it away. A coin there is drawn behind them.
 - The cushions give back more speed than they take, and drag grows during a roll so that it ends.
-- For half a second after the seat appears or the help closes, a press on it doesn't roll the coin, since that may be the rest of a double click.
+- For half a second after the seat appears, the help closes or "Take it back" is clicked, a press on the seat doesn't roll the coin, since that may be the rest of a double click.
 - With several fingers on the seat, the coin follows the last one to come down.
 - A browser allows no sound until a finger has been lifted, so a first roll can begin in silence on a touch screen.
 - A narrow screen shows part of the sofa, and follows the coin.
@@ -120,4 +127,4 @@ Also only tested are that any coin in a purse can reach the crack in any of that
 
 site/src/rules has the game, with no vars or views, and evening.stet is the place to start. There, week/ has each day's shows, and yardstick.stet and lengths.stet are only for the proofs. site/src/picture draws it. The files beside those folders hold the page's state and views.
 
-The page uses Stet's look, icons, dialog, shortcuts and data table. It leaves out toasts, since the sofa's remarks have a line of their own that doesn't cover the seat, and the warning about savings has to stay by the balance. The warning of a move has to follow the game's ticks, and stand still in a pause. The keys that lean aren't shortcuts, since they have to be held.
+The page uses Stet's look, icons, dialog, shortcuts and data table. It leaves out toasts, since the sofa's remarks have a line of their own that doesn't cover the seat, and the warning about savings has to stay by the balance. The warning of a move has to follow the game's ticks, and stand still in a pause. So does "Take it back", which a toast would time out, dismiss or leave usable over the guide. The keys that lean aren't shortcuts, since they have to be held.
