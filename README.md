@@ -56,47 +56,55 @@ Choose a coin, and pick your moment. Press and hold on the seat, and the coin ro
 
 ## The rules that it keeps
 
-The proofs are about the game's state after each tick, which is 1/120 of a second. They say nothing about a tick that panics, or about what's drawn. Fields of view, reaches, bodies, pockets and cracks are measured out a second time for the claims, in rules/yardstick.stet, which calls none of the game's code. A coin's radius comes from the game's own table, and so do each day's purse and goals. The proofs hold on every day of the week.
+The game moves in ticks of 1/120 of a second, which stop in a pause. Lengths are in units, and the seat is 320 wide and 120 deep. The proofs hold on every day of the week, and they share these limits:
+
+- **They're about the game's rules, and not the page.** It's only tested that the page draws what the rules say, passes them the saved results, and carries on from the evening that it has just played, never from an older copy.
+- **Saving and reading back are only tested,** for deposits and results alike. The tests include two tabs, spoiled data, and a browser that's full or refuses to read. A deposit is tested across a crash, and a result only by hand.
+- **Mute is trusted to save only its own switch.** No proof stops it from writing a result, or the hoard that an earlier version saved.
+- **They say nothing about a tick that panics.**
+
+The claims measure views, reaches, bodies, pockets and cracks for themselves, in rules/yardstick.stet, so a slip in the game's measurements can't hide. They take each coin's size, and each day's purse and goals, from the game.
 
 **A day's best is exactly the most banked in one finished playing of it, so long as results can be saved and read.**
-- Proved: the tick that ends an evening records one result, with that day and the value of the coins that it banked. No other tick records one, and an evening that's over never changes. A best is one of that day's results, and none of them is higher. A further result never lowers a best or locks a day. The compiler checks that the page has no other way to record or save one.
-- Only tested: results.stet, which saves each result and reads them all back, with two tabs open, a spoiled one or a full browser too. So are the stars past the first, what counts as a new best, and what the guide and the ending show. test/unread_results.py has the browser refuse. That a result outlasts a killed browser was tried once, by hand.
+- Proved: the tick that ends an evening records one result, with that day and what was banked. Nothing else records one, and no later tick changes that evening. A day's best is the highest of its results. A further result never lowers a best or locks a day.
+- Only tested: the second and third stars, and what counts as a new best.
 
 **At most one roll is taken back in a playing, and that neither adds nor removes a banked coin.**
-- Proved: once a roll has been taken back, that evening has no more offers, and with no offer, taking back changes nothing. With one, the show, the sitters, the clock, the purse and the choice are as the latest roll found them. So are the coins on the seat and the list of those that have left it, unless one has been banked since. Either way, the banked coins stay the same, and each kind of coin is still all there. No tick ends an offer, except the one that ends the evening.
-- Checked on every call: that a coin which was banked since is among those that lay on the seat. If it weren't, nothing would be taken back.
-- Only tested: which rolls bring an offer, which of two like coins on the seat was the banked one, the button and R. So is that an evening with nothing taken back goes as it did before, for which six recorded Mondays are replayed.
+- Proved: once a roll has been taken back, that evening has no more offers. With no offer, taking back does nothing. Waiting doesn't end an offer, unless the evening ends.
+- Proved: taking back puts the show, the sitters, the clock, the purse and the choice as they were just before the roll. The banked coins stay the same, and no coin appears or vanishes. If none has been banked since the roll, every other coin goes back to where it was too.
+- Checked on every call: a coin that has been banked since the roll is one that lay on the seat. If it weren't, nothing would be taken back.
+- Only tested: which rolls bring an offer, and where the other coins go when one has been banked since. So is that an evening with nothing taken back goes as it used to, for which six recorded Mondays are replayed.
 
 **A locked day can't be played.**
-- Proved: given the results, an evening is started just when its day is Monday, or some result of it or of the day before met its first goal. The day that the page opens on is open, and is the first without a star, or else Sunday. The compiler checks that the page has no other way to start an evening, and no evening changes its day.
-- Only tested: that the results which the page passes in are the saved ones.
+- Proved: a day can be started just when it's Monday, or it or the day before has a star. The page has no other way to start an evening, and an evening never changes its day. The opening day is the first without a star, or else Sunday, and it's always open.
 
 **Crumbs only slow a coin, and a move comes with a second's warning.**
-- Proved: no patch slows a coin over a crack or at a starting mark, and the law of turning holds on crumbs too. A mover's timetable gives a warning just when they're due on another cushion in 120 ticks, and it names that cushion.
-- Only tested: that crumbs slow a coin and don't lean it, that they go with their show, that the sitters keep to that timetable, and that the cushion is empty.
+- Proved: no patch of crumbs covers a crack or a starting mark, and a coin turns on crumbs as it does anywhere else. A mover's timetable has a warning for just the second before each move, which names the right cushion.
+- Only tested: that crumbs slow a coin, do so only on their patch, don't lean it, and go with their show. So is that the warning and the mover keep to the timetable, and that the new cushion is empty.
 
 **A coin's turn always follows from its lean, size and speed.**
-- Proved: in every tick of a roll, the heading changes by just what one law gives, which is lean divided by radius and speed. Not even a slope or a bump turns it in any other way. A coin never turns against its lean, and a slower or smaller one turns at least as fast. It travels along that heading at its speed, unless it ends the tick right against the back, an arm or a sitter.
-- Checked at run time, in every tick: that `sin` and `cos` give a direction of length 1, and that the lean and speed are numbers. The prover can't follow those functions, so a bad value would stop the game.
-- Only tested: how the controls, slopes and bumps change the lean and speed, where along an obstacle a coin is held, and the last spiral.
+- Proved: a rolling coin turns at a rate set by its lean, divided by its radius and its speed. Not even a slope or a bump turns it in any other way. It never turns against its lean, and a slower or smaller coin turns at least as fast. It goes the way that it's heading, at its speed, unless it's right against the back, an arm or a sitter.
+- Checked on every tick: its direction, lean and speed are valid numbers. The prover can't follow `sin` and `cos`, so a bad value would stop the game.
+- Only tested: how the controls, slopes and bumps change the lean and speed, and the last spiral.
 
 **A sitter grabs only for a coin in view and within reach.**
-- Proved: in every tick that a sitter has noticed a rolling coin or is reaching for it, and at the moment that they catch it, they're sitting right down with their eyes open. The coin is within about 40 degrees of where they face, and within their own reach, which is from 54 to 72 units. Nobody catches a coin from behind their head, without reaching first, or unless it's under their palm. Nobody grabs a flat coin, even in the tick that it falls flat. A sitter whose hand is idle does notice a coin that they're shown in view and reach.
-- Only tested: which way each sitter looks and when their eyes shut, how quick they are, where a hand aims, that only one hand gets a coin, and that anyone catches one at all.
+- Proved: whenever a sitter notices a coin, reaches for it or catches it, they're sitting right down with their eyes open. The coin is within about 40 degrees of where they face, and within their own reach, which is from 54 to 72 units. Nobody catches a coin without reaching first, or grabs one that's flat, even in the tick that it falls flat.
+- Proved of one hand, but not of the game that uses it: an idle hand notices any coin in view and reach, and catches only one that's under its palm.
+- Only tested: that anyone notices or catches a coin at all in play, which way they look, when their eyes shut, how quick they are, where a hand aims, and that only one hand gets a coin.
 
-**The sofa's balance is exactly the value of the coins that fell into its cracks, or else the page says that some couldn't be read.**
-- Proved, of the seat: each kind of coin is always all there, between the purse, the seat and those that have left it. A coin is banked only over an open crack, and always is there, unless it's rolling across too fast. It's pocketed only in that sitter's pocket, and dropped only past the front edge, so neither can happen over a crack. No coin stays in any of those places when it should fall.
-- Proved, of the savings: a tick tells them how each coin ended, exactly once, and no tick rewrites what has ended. Taking a roll back undoes losses, but never a banked coin. A banked coin makes a deposit of that coin, and no other outcome makes one. The hoard is the coins that it began with plus its deposits, and the balance is their face value. The compiler checks that the page has no other way to play a tick, tell the savings or make a deposit.
-- Checked by the compiler, of what's stored: the limits in package.stet let only savings.stet write or remove a deposit's file, by any route, and let other files call it only through `Savings.record`. Besides it, only sound.stet and results.stet may use storage at all, and neither may write a file. A claim in app.stet lets only Mute and `results.save` save a text, such as the earlier hoard. `results.save` is proved to write only keys under `result/`, in another area than the hoard's. That claim also lets off `refuses_opening`, which only reads. No claim or limit can tell one write in savings.stet from another, so a task that's added there is left to a test, which works the keys and buttons after a deposit, and reads the balance back.
-- Only tested: that the page keeps the evening that it has just played, and savings.stet, which saves each deposit and reads them all back, with two tabs open or after a crash too. So is the warning, for which test/unread_savings.py has the browser refuse. When each crack opens is only tested too: it's open within 17 ticks of being held, and shut within 17 of being let go.
+**The sofa's balance is exactly the value of the coins that fell into its cracks, or else the page says that some couldn't be read.** The exception is a deposit that the browser won't save. The page says so at the time and counts it, but it's lost if the page closes before a later save works.
+- Proved, of the seat: no coin appears, vanishes or turns into another. A coin is banked only over an open crack, and is always banked there unless it's rolling across too fast. It's pocketed only in a pocket and dropped only past the front edge, neither of which is over a crack, and it always falls there.
+- Proved, of the savings: they're told how each coin ended exactly once, and of nothing else. Only a banked coin can become a deposit, which is of that same coin. The balance is the face value of the coins that the sofa began with, plus the deposits.
+- Checked by the compiler: only savings.stet can write or remove a saved deposit, and other code can ask it to only by playing a tick. That savings.stet saves each deposit once, and nothing more, is only tested.
+- Only tested: the warning, and when a crack opens and shuts, which takes 17 ticks at most.
 
 **A coin on the seat is never inside a sitter, the sofa's back or an arm, and never jumps.**
-- Proved: each coin in play, rolling or flat, is always at a real place on the seat, at least its radius from the back and the arms. Its middle is outside every sitter, to within a thousandth of a unit, even one who's sitting down or getting up. A rolling coin moves no more than 2 units in a tick. After a tick, each coin that lies flat or has just left the seat is within 2 units of where one of its kind was.
-- Checked on every call: a flat coin keeps that limit because each slide is measured, and one that's too long is given up, as the next section says. That an ordinary slide isn't given up is only tested.
-- Only tested: which side a coin is held at, and that the dots and the picture agree with the game.
+- Proved: every coin in play is on the seat, and wholly clear of the back and the arms. Its middle is outside every sitter, to within a thousandth of a unit, even one who's sitting down or getting up. A rolling coin moves no more than 2 units in a tick. Any other coin ends each tick within 2 units of where a coin of its kind began it.
+- Checked on every call: a flat coin keeps that limit because each slide is measured, and one that's too long is given up. That an ordinary slide isn't given up is only tested.
+- Only tested: where along an obstacle a coin is held, and that the dots agree with the game.
 
 **Once the last roll is over, the evening ends within 6 seconds unless it's taken back, and never sooner while a coin is sliding.**
-- Proved: it's over within 720 ticks of that roll, and if it ends sooner, every flat coin has a speed of zero. An interval between shows ends as soon as its time is up, whatever is sliding.
+- Proved: both parts of that rule. An interval between shows ends as soon as its time is up, whatever is sliding.
 - Only tested: the 2.4 seconds, the second of quiet, that it waits no longer than those call for, and that every roll ends.
 
 Also only tested are that any coin in a purse can reach the crack in any of that evening's shows, and that Monday's rolls are as they were before the week. That the week gets harder is tested with a robot player, which banks less each day, and almost nothing along the front edge from Wednesday. No person has played it. Tests also cover the controls, the figures on the page, and chosen pixels of the picture. test/sound.py checks that tones start only once the browser allows sound. Nothing checks which tones they are.
