@@ -68,3 +68,20 @@ test "a pointer on the rug leads the nickel off the front" {
   tab.press("space")
   expect comes_to_say(tab, "The nickel went over the edge.")
 }
+
+// The warning about savings takes a line of the header, so the picture moves when it goes.
+test "a finger that stays still aims at what's under it after the picture has moved" {
+  set_time_limit(3m)
+  tab = open_game_on(:monday)
+  tab.resize(phone.0, phone.1, pixel_ratio: 2.0)
+  spot = pixel_for(tab, Evening(:monday), point(265.0, 564.0))
+  top = tab.bounding_box(css("canvas")).y
+  tab.store(:local, "hoard", "spoiled")
+  tab.reload()
+  pushed_down = tab.bounding_box(css("canvas")).y - top
+  expect pushed_down > 10.0
+  tab.finger_down(css("canvas"), spot.x, spot.y - pushed_down)
+  tab.store(:local, "hoard", none)
+  wait(4s)
+  expect leans_toward(tab, waited(Evening(:monday), 4), point(40.0, 90.0))
+}
