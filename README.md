@@ -120,7 +120,8 @@ Also only tested are that any coin in a purse can reach the crack in any of that
 - Taking back an evening's first roll leaves it as if none had been made, so Monday's hint returns, and the guide doesn't ask before leaving.
 - "Take it back" is at the top right of the picture, where a thumb that's leaning or rolling won't hit it by mistake.
 - The hint on how to play shows only on Monday, since on a small screen it would cover the crumbs.
-- The picture carries each valley on to the front edge, so that a whole cushion sinks and tips. The rings and chevrons show the slope that a coin really feels. The pointer still aims as if the seat were level.
+- The picture carries each valley on to the front edge, so that a whole cushion sinks and tips. The rings and chevrons show the slope that a coin really feels.
+- The pointer aims at the cloth that's drawn under it, or behind a sitter that it's on. Above the seat it aims at a place behind the back, and below the front edge at one past that edge.
 - Where the cutaway is too small for its captions, the lost things are numbered, and the captions are listed under it.
 - Sitters ignore a coin that's lying flat, and a flat coin drops into any open crack that it slides over.
 - A flat coin that would move more than 2 units in a tick stops where it was. It takes a hard knock at someone who has only just begun to sit.

@@ -46,7 +46,7 @@ pub data Route { first: (F64, F64), time: Duration, second: (F64, F64) }
 
 // These were found by a search, for the coins and the moments that they're used with below.
 pub const in_the_news = Route { first: (790.0, 490.0), time: 1.5s, second: (640.0, 450.0) }
-pub const in_the_quiz = Route { first: (246.0, 490.0), time: 1.5s, second: (396.0, 450.0) }
+pub const in_the_quiz = Route { first: (246.0, 490.0), time: 1.5s, second: (406.0, 460.0) }
 const in_cartoons = Route { first: (790.0, 490.0), time: 3s, second: (660.0, 500.0) }
 pub const in_cooking = Route { first: (246.0, 590.0), time: 5.5s, second: (396.0, 450.0) }
 const last_nickel = Route { first: (1034.0, 575.0), time: 4.25s, second: (904.0, 500.0) }

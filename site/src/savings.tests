@@ -38,7 +38,7 @@ test "a coin at rest is added to the balance when the next one knocks it in" {
   expect figures(tab) == "$0.00|$10.13"
 
   tab.click("Quarter")
-  tab.point_at(css("canvas"), 395.0, 515.0)
+  tab.point_at(css("canvas"), 388.0, 543.0)
   tab.pointer_down()
   expect comes_to_say(tab, "One quarter, received")
   expect figures(tab) == "$0.35|$10.48"

@@ -17,9 +17,11 @@ live is_before_first_roll = game.evening.day == :monday
   and game.evening.show_number == 0
   and game.evening.phase is :choosing(_)
 
+fn in_window(event: PointerEvent) -> Point { point(event.client_x, event.client_y) }
+
 pub view Stage() {
-  // The pixel that each pointer is held on, in the order that they came down. The last one leads
-  // the coin, and what's under it changes as the camera moves.
+  // Where each pointer is held in the window, in the order that they came down. The last one leads
+  // the coin, and what's under it changes as the cushions, the camera and the canvas move.
   var pressed = Map<Int, Point>()
 
   // The canvas can't hear a pointer that's let go while a dialog covers it.
@@ -51,7 +53,8 @@ pub view Stage() {
 
       clock = game.evening.clock
       frame = Frame(easel.size_of(canvas), focus_x)
-      controls.point_at(@pressed.values().last().map(pixel => unproject(frame.to_scene(pixel))))
+      pointer = @pressed.values().last().map(at => frame.to_scene(easel.pixel_under(canvas, at)))
+      controls.point_at(pointer.map(at => unproject(game.evening.sofa.seat, at)))
       easel.set_up(pen, frame)
       draw_scene(pen, frame, game.evening, game.steer())
       _ = await Window.next_frame()
@@ -60,7 +63,7 @@ pub view Stage() {
 
   fn press(event: PointerEvent) {
     if event.button != 0 { return }
-    @pressed[event.id] = point(event.x, event.y)
+    @pressed[event.id] = in_window(event)
     if not outlast_double_click.running { game.launch() }
   }
 
@@ -80,7 +83,7 @@ pub view Stage() {
       aria-label="A coin on a sofa"
       on.mount={await paint(element)}
       on.pointerdown={press(event)}
-      on.pointermove={if @pressed.has(event.id) { @pressed[event.id] = point(event.x, event.y) }}
+      on.pointermove={if @pressed.has(event.id) { @pressed[event.id] = in_window(event) }}
       on.pointerup={release(event)}
       on.pointercancel={release(event)}
       on.contextmenu.prevent={}

@@ -75,7 +75,7 @@ test "a coin at rest is still on the seat in the next show" {
 }
 
 fn press_on_collar(tab: BrowserTab) {
-  tab.point_at(css("canvas"), 970.0, 300.0)
+  tab.point_at(css("canvas"), 970.0, 297.7)
   tab.pointer_down()
 }
 

@@ -38,10 +38,22 @@ pub fn drawn_height(seat: Seat, at: Point) -> F64 {
 // Where a point of the cloth is in the scene.
 pub fn on_seat(seat: Seat, at: Point) -> Point { project(at, drawn_height(seat, at)) }
 
-// The place on a level seat that's drawn at a point of the scene.
-pub fn unproject(at: Point) -> Point {
-  y = max((at.y - back_row) / row_height, -seat_depth)
-  point(seat_width / 2.0 + (at.x - scene_middle) / zoom_at(y), y)
+// The place on the cloth that's drawn at a point of the scene. Above and below the seat, it's a
+// place behind the back or past the front edge.
+pub fn unproject(seat: Seat, at: Point) -> Point {
+  // No valley is steep enough to hide any cloth, so what's nearer is always drawn lower down.
+  var back = -seat_depth, front = max((at.y - back_row) / row_height, 0.0) + seat_depth
+  for _ in 0..44 {
+    middle = (back + front) / 2.0
+    if on_seat(seat, in_column(at.x, middle)).y < at.y { back = middle } else { front = middle }
+  }
+
+  in_column(at.x, front)
+}
+
+// The place that's `y` from the back, and is drawn `scene_x` across the scene.
+fn in_column(scene_x: F64, y: F64) -> Point {
+  point(seat_width / 2.0 + (scene_x - scene_middle) / zoom_at(y), y)
 }
 
 // The part of the scene that a canvas shows.

@@ -18,7 +18,7 @@ test "in every show, pointing at where some cloth is drawn finds that cloth" {
     for x in 0..=320 by 20 {
       for y in 0..=120 by 15 {
         at = point(F64(x), F64(y))
-        expect (unproject(on_seat(seat, at)) - at).length() < 0.01
+        expect (unproject(seat, on_seat(seat, at)) - at).length() < 0.01
       }
     }
   })
@@ -29,14 +29,16 @@ test "in every show, pointing below the front edge finds a place past it" {
   all_through_a_show(seat => {
     for x in 0..=320 by 20 {
       edge = on_seat(seat, point(F64(x), 120.0))
-      for below in [1.0, 30.0, 2000.0] { expect unproject(edge + point(0.0, below)).y > 120.0 }
+      for below in [1.0, 30.0, 2000.0] {
+        expect unproject(seat, edge + point(0.0, below)).y > 120.0
+      }
     }
   })
 }
 
 test "pointing at where a place is drawn finds that place" (x: u8, y: u8) {
   at = point(F64(x), F64(y))
-  expect (unproject(project(at, 0.0)) - at).length() < 1e-9
+  expect (unproject(Seat.empty(), on_seat(Seat.empty(), at)) - at).length() < 1e-9
 }
 
 test "a wide canvas shows the whole scene in its middle" {
