@@ -1,22 +1,13 @@
 // Where the pointer aims, through the page. The dots show the lean that it asks for.
 import test_tabs { BrowserTab, css, wait }
-import ./helpers { comes_to_say, open_game_on, pixel }
-import ./picture/camera { Frame, on_seat }
-import ./picture/scene { focus_of }
+import ./helpers { comes_to_say, open_game_on, pixel, pixel_for }
+import ./picture/camera { on_seat }
 import ./rules/day { Day }
 import ./rules/evening { Evening, waited }
 import ./rules/forecast { Forecast }
 import ./rules/plane { point }
 
 with test_tabs
-
-// The pixel of the canvas that shows a point of the scene, while the coin waits on its mark.
-fn pixel_for(tab: BrowserTab, evening: Evening, at: Point) -> Point {
-  canvas = tab.bounding_box(css("canvas"))
-  focus = focus_of(evening) else panic("there's no coin on the mark")
-  frame = Frame(point(canvas.width, canvas.height), focus.x)
-  (at - frame.corner) * frame.zoom
-}
 
 // Starts the day with the pointer held on a point of the scene. So early a press rolls nothing.
 fn hold_from_the_start(day: Day, window: (Int, Int), at: Point) -> BrowserTab {

@@ -1,5 +1,10 @@
-import test_tabs { css, wait }
-import ./helpers { comes_to_say, open_game, text_of }
+import test_tabs { BoundingBox, BrowserTab, css, wait }
+import ./helpers { comes_to_say, open_game, pixel_for, text_of }
+import ./picture/camera { on_seat }
+import ./picture/coins { rolling_face }
+import ./rules/evening { Evening, waited }
+import ./rules/forecast { Forecast }
+import ./rules/plane { Point, point }
 
 with test_tabs
 
@@ -8,6 +13,52 @@ test "the first screen says how to play, until the first roll" {
   expect tab.is_visible(css(".hint"))
   tab.press("space")
   expect not tab.is_visible(css(".hint"))
+}
+
+// Whether the hint is all inside the picture, and clear of the goal.
+fn is_hint_whole(tab: BrowserTab) -> Bool {
+  (hint, stage) = (tab.bounding_box(css(".hint")), tab.bounding_box(css(".stage")))
+  stage.x <= hint.x <= stage.x + stage.width - hint.width
+    and stage.y <= hint.y <= stage.y + stage.height - hint.height
+    and not hint.overlaps(tab.bounding_box(css(".goal")))
+    and not tab.overflows_horizontally(css(".hint"))
+}
+
+// The part of the window that shows these points of the scene, with room for a dot at each.
+fn box_around(tab: BrowserTab, evening: Evening, points: [Point]) -> BoundingBox {
+  (xs, ys) = (points.map(at => at.x).sorted(), points.map(at => at.y).sorted())
+  from = pixel_for(tab, evening, point(xs[0] - 4.0, ys[0] - 4.0))
+  to = pixel_for(tab, evening, point(xs[xs.size - 1] + 4.0, ys[ys.size - 1] + 4.0))
+  canvas = tab.bounding_box(css("canvas"))
+  BoundingBox {
+    x: canvas.x + from.x,
+    y: canvas.y + from.y,
+    width: to.x - from.x,
+    height: to.y - from.y,
+  }
+}
+
+test "on a small phone, the hint is whole and clear of each coin, its dots and the crack" {
+  set_time_limit(3m)
+  (width, height) = each((375, 553), (360, 560), (320, 568), (320, 480), (568, 320))
+  tab = open_game()
+  tab.resize(width, height)
+  var evening = waited(Evening(:monday), 1)
+  seat = copy evening.sofa.seat
+  for choice in 0..3 {
+    tab.click(evening.choices()[choice].title)
+    evening.choose(choice)
+    coin = evening.upright_coin() else panic("there's no coin on the mark")
+    dots = Forecast(evening.sofa, coin, 0.0).dots.map(dot => on_seat(seat, dot.at))
+    crack = [point(156.4, 44.0), point(163.6, 92.0)].map(at => on_seat(seat, at))
+    expect is_hint_whole(tab)
+    for part in [rolling_face(seat, coin).rim(), dots, crack] {
+      expect not tab.bounding_box(css(".hint")).overlaps(box_around(tab, evening, part))
+    }
+  }
+
+  tab.click(css("canvas"))
+  expect tab.is_visible("Lean left") and not tab.is_visible(css(".hint"))
 }
 
 test "the help mentions taking a roll back" {

@@ -1,6 +1,10 @@
 // The steps that page tests share.
 import test_tabs { BrowserTab, TestColor, becomes_true, css, open_tab, wait }
+import ./picture/camera { Frame }
+import ./picture/scene { focus_of }
 import ./rules/day { Day }
+import ./rules/evening { Evening }
+import ./rules/plane { Point, point }
 
 // Opens the game in a window where one pixel of the canvas is one unit of the scene.
 pub fn open_game() -> BrowserTab {
@@ -16,6 +20,14 @@ pub fn open_game() -> BrowserTab {
 pub fn text_of(tab: BrowserTab, selector: Str) -> Text { tab.texts(css(selector)).join("|") }
 
 pub fn pixel(tab: BrowserTab, x: F64, y: F64) -> TestColor { tab.color_at(css("canvas"), x, y) }
+
+// The pixel of the canvas that shows a point of the scene, while the coin waits on its mark.
+pub fn pixel_for(tab: BrowserTab, evening: Evening, at: Point) -> Point {
+  canvas = tab.bounding_box(css("canvas"))
+  focus = focus_of(evening) else panic("there's no coin on the mark")
+  frame = Frame(point(canvas.width, canvas.height), focus.x)
+  (at - frame.corner) * frame.zoom
+}
 
 pub fn comes_to_say(tab: BrowserTab, words: Str) -> Bool {
   becomes_true(15s, () => text_of(tab, ".remark").starts_with(words))
