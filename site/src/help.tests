@@ -1,5 +1,5 @@
-import test_tabs { BoundingBox, BrowserTab, css, wait }
-import ./helpers { comes_to_say, open_game, pixel_for, text_of }
+import test_tabs { BoundingBox, BrowserTab, becomes_true, css, wait }
+import ./helpers { comes_to_say, open_game, open_game_on, pixel_for, text_of, waste_coins }
 import ./picture/camera { on_seat }
 import ./picture/coins { rolling_face }
 import ./rules/evening { Evening, waited }
@@ -59,6 +59,40 @@ test "on a small phone, the hint is whole and clear of each coin, its dots and t
 
   tab.click(css("canvas"))
   expect tab.is_visible("Lean left") and not tab.is_visible(css(".hint"))
+}
+
+// The windows in which something lies over the seat, from its back to its sunken front edge, or in
+// which a check fails. The sizes include each side of the style sheet's breaks.
+fn windows_that_fail(tab: BrowserTab, check: fn() -> Bool) -> List<(Int, Int)> {
+  var failed = List<(Int, Int)>()
+  for width in [320, 375, 430, 568, 600, 601, 720, 721, 860, 861, 1280] {
+    for height in [320, 400, 480, 481, 560, 640, 720, 810, 860, 1000] {
+      if width < 568 and height < 480 { continue }
+      tab.resize(width, height)
+      seat = box_around(tab, Evening(:monday), [point(0.0, 356.0), point(1280.0, 636.0)])
+      covers = tab.bounding_boxes(css(".stage :is(p, button)"))
+      if covers.any(cover => cover.overlaps(seat)) or not check() { failed.push((width, height)) }
+    }
+  }
+
+  failed
+}
+
+test "the hint is whole, and nothing covers the seat, in any window" {
+  set_time_limit(5m)
+  tab = open_game()
+
+  // The warning about savings makes the picture smaller still.
+  if each(false, true) { tab.store(:local, "hoard", "spoiled") }
+  expect windows_that_fail(tab, () => is_hint_whole(tab)) == []
+}
+
+test "nor does anything cover the seat when a move is announced during an offer" {
+  set_time_limit(5m)
+  tab = open_game_on(:friday)
+  waste_coins(tab, 1)
+  expect becomes_true(15s, () => text_of(tab, ".move").starts_with("Pip"))
+  expect windows_that_fail(tab, () => tab.count(css(".move, .take-back")) == 2) == []
 }
 
 test "the help mentions taking a roll back" {
