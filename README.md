@@ -119,7 +119,7 @@ Also only tested are that any coin in a purse can reach the crack in any of that
 - A mover goes back and forth between two cushions every 5 seconds, so that a move can't be waited out. No warning begins between shows.
 - Taking back an evening's first roll leaves it as if none had been made, so Monday's hint returns, and the guide doesn't ask before leaving.
 - "Take it back" is at the top right of the picture, where a thumb that's leaning or rolling won't hit it by mistake.
-- The hint on how to play shows only on Monday, since on a small screen it would cover the crumbs.
+- The hint on how to play shows only on Monday, until the first roll. It never covers the seat, so in a small picture it goes above the sofa's back, under the goal. That holds from 320 by 480 up, or from 568 by 320 on its side, at the usual font size.
 - The picture carries each valley on to the front edge, so that a whole cushion sinks and tips. The rings and chevrons show the slope that a coin really feels.
 - The pointer aims at the cloth that's drawn under it, or behind a sitter that it's on. Above the seat it aims at a place behind the back, and below the front edge at one past that edge.
 - Where the cutaway is too small for its captions, the lost things are numbered, and the captions are listed under it.

@@ -43,7 +43,7 @@ h1 { margin: 0 auto 0 0; font-size: 1.5rem; font-style: italic; white-space: now
 .warning { margin: 0; color: #ffab9b; font-size: 0.8rem; line-height: 1.2 }
 header .warning { max-width: 12.5rem }
 
-.stage { position: relative; flex: 1; min-height: 0; --offer-width: 9rem }
+.stage { position: relative; flex: 1; min-height: 0; container-type: size; --offer-width: 9rem }
 canvas { position: absolute; width: 100%; height: 100% }
 .stage canvas { touch-action: none; cursor: crosshair }
 
@@ -68,6 +68,11 @@ canvas { position: absolute; width: 100%; height: 100% }
   background: rgb(30 21 38 / 0.92);
   text-align: center;
   pointer-events: none;
+}
+
+/* A short picture has no room for it under the seat, so there it goes on the wall, below the goal. */
+@container (max-height: 31rem) {
+  .hint { inset: 2.5rem 0.75rem auto; padding: 0.2rem 0.8rem; border-radius: 1rem; font-size: 0.8rem; line-height: 1.25; text-wrap: balance }
 }
 
 .hint strong, .help strong { color: var(--gold) }
@@ -213,7 +218,6 @@ h2 { margin: 0; font: 600 0.8rem var(--font-sans); letter-spacing: 0.04em; color
   .remark { margin: 0; font-size: 0.85rem }
   .buttons { width: 17rem; height: 3.25rem }
   .choice > span:last-child { display: none }
-  .hint { padding-block: 0.2rem; font-size: 0.8rem }
 }
 
 @media (max-width: 860px) and (orientation: portrait) {

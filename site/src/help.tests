@@ -66,7 +66,7 @@ test "on a small phone, the hint is whole and clear of each coin, its dots and t
 fn windows_that_fail(tab: BrowserTab, check: fn() -> Bool) -> List<(Int, Int)> {
   var failed = List<(Int, Int)>()
   for width in [320, 375, 430, 568, 600, 601, 720, 721, 860, 861, 1280] {
-    for height in [320, 400, 480, 481, 560, 640, 720, 810, 860, 1000] {
+    for height in [320, 400, 480, 481, 560, 640, 641, 720, 761, 810, 860, 1000] {
       if width < 568 and height < 480 { continue }
       tab.resize(width, height)
       seat = box_around(tab, Evening(:monday), [point(0.0, 356.0), point(1280.0, 636.0)])

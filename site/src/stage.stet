@@ -12,7 +12,6 @@ import ./sound
 
 const double_click_time = 500ms
 
-// On a small screen the hint covers the front of the seat, where later days have crumbs.
 live is_before_first_roll = game.evening.day == :monday
   and game.evening.show_number == 0
   and game.evening.phase is :choosing(_)
