@@ -1,5 +1,6 @@
-import test_tabs { BrowserTab, css, open_blank_tab, wait }
+import test_tabs { BrowserTab, becomes_true, css, open_blank_tab, wait }
 import ./helpers { comes_to_say, text_of }
+import ./rules/plane { point }
 
 with test_tabs
 
@@ -58,4 +59,126 @@ test "a second finger mutes once, and opens the help, which stays open" {
   tab.finger_up()
   wait(1s)
   expect tab.is_visible("Carry on")
+}
+
+// What another finger is doing while one taps.
+type Company = nothing | holds_the_seat | rests | slides | arrives | leaves | comes_and_goes
+
+fn tap_in(tab: BrowserTab, company: Company, button: Str) {
+  words = css(if tab.count(css("dialog")) > 0 { "dialog:last-of-type h2" } else { "h1" })
+  if company is :rests | :slides | :leaves { tab.finger_down(words, 5.0, 5.0) }
+  if company == :slides { tab.finger_move(words, 65.0, 5.0) }
+  tab.finger_down(button, 15.0, 15.0, finger: 2)
+  if company is :arrives | :comes_and_goes { tab.finger_down(words, 5.0, 5.0) }
+  if company is :leaves | :comes_and_goes { tab.finger_up() }
+  tab.finger_up(finger: 2)
+  if company is :rests | :slides | :arrives { tab.finger_up() }
+  wait(750ms)
+}
+
+// All that the buttons change: the show, the chosen coin, the sound and what's open.
+fn state(tab: BrowserTab) -> Text {
+  show = text_of(tab, ".dock h2").first_bytes(6)
+  chosen = text_of(tab, ".choice[aria-pressed=true] .token")
+  sound = if tab.count(css("[aria-label=Mute][aria-pressed=true]")) == 1 { "off" } else { "on" }
+  "{show}|{chosen}|{sound}|{tab.count(css("dialog"))}"
+}
+
+const walk_through: List<(Text, Text)> = [
+  ("Quarter", "Coin 1|25|on|0"),
+  ("Nickel", "Coin 1|5|on|0"),
+  ("Dime", "Coin 1|10|on|0"),
+  ("Mute", "Coin 1|10|off|0"),
+  ("Mute", "Coin 1|10|on|0"),
+  ("Roll", "Coin 1||on|0"),
+  ("Take it back", "Coin 1|10|on|0"),
+  ("Pause and help", "Coin 1|10|on|1"),
+  ("Carry on", "Coin 1|10|on|0"),
+  ("Roll", "Coin 1||on|0"),
+  ("TV guide", "Coin 1||on|1"),
+  ("Play Monday", "Coin 1||on|2"),
+  ("Stay", "Coin 1||on|1"),
+  ("Close", "Coin 1||on|0"),
+]
+
+test "every button answers a tap once, whatever another finger is doing" {
+  set_time_limit(5m)
+  company = Company.all[each(0..Company.all.size)]
+  tab = open_on_phone()
+
+  // Just after the page opens, a press on the picture rolls nothing.
+  tab.reload()
+  if company == :holds_the_seat { tab.finger_down(css("canvas"), 200.0, 500.0) }
+  expect tab.count(css("button")) == 7
+  for (button, after) in walk_through {
+    if button == "Take it back" {
+      tab.key_down("right")
+      expect comes_to_say(tab, "The dime went over the edge.")
+      tab.key_up("right")
+    }
+
+    tap_in(tab, company, button)
+    expect state(tab) == after
+  }
+}
+
+test "a second finger that slides off a button, or is interrupted, doesn't press it" {
+  tab = open_on_phone()
+  tab.finger_down(css("canvas"), 200.0, 300.0)
+  tab.finger_down("Mute", 15.0, 15.0, finger: 2)
+  if each(true, false) {
+    tab.finger_move("Mute", 15.0, 80.0, finger: 2)
+    tab.finger_up(finger: 2)
+  } else {
+    tab.cancel_touch()
+  }
+
+  wait(1s)
+  expect not is_pressed(tab, "Mute")
+}
+
+test "a button answers while a finger stays on a lean button that has gone" {
+  set_time_limit(3m)
+  tab = open_on_phone()
+  tab.tap("Roll")
+  wait(750ms)
+  tab.finger_down("Lean right", 15.0, 15.0)
+  expect becomes_true(15s, () => text_of(tab, ".dock h2").starts_with("Coin 2"))
+  tap_with_second_finger(tab, "Take it back")
+  tab.finger_up()
+  wait(1s)
+  expect state(tab) == "Coin 1|5|on|0"
+}
+
+test "a second finger's double tap on Carry on doesn't press the Roll that's under it" {
+  tab = open_on_phone()
+  tab.resize(320, 568)
+  roll = tab.bounding_box("Roll")
+  tab.finger_down("Nickel", 15.0, 15.0)
+  tab.press("p")
+  wait(1s)
+  carry_on = tab.bounding_box("Carry on")
+  spot = point(carry_on.x + carry_on.width - 10.0, carry_on.y + carry_on.height / 2.0)
+  tab.finger_down("Carry on", spot.x - carry_on.x, spot.y - carry_on.y, finger: 2)
+  tab.finger_up(finger: 2)
+  wait(100ms)
+  tab.finger_down("Roll", spot.x - roll.x, spot.y - roll.y, finger: 2)
+  tab.finger_up(finger: 2)
+  wait(500ms)
+  expect state(tab) == "Coin 1|5|on|0"
+
+  // One that's meant for Roll still rolls it.
+  tap_with_second_finger(tab, "Roll")
+  expect state(tab) == "Coin 1||on|0"
+}
+
+test "quick taps on one button, or on two at once, all count" {
+  tab = open_on_phone()
+  tab.finger_down(css("h1"), 5.0, 5.0)
+  for _ in 0..2 { tap_with_second_finger(tab, "Mute") }
+  expect state(tab) == "Coin 1|5|on|0"
+  tab.finger_down("Mute", 15.0, 15.0, finger: 3)
+  tap_with_second_finger(tab, "Quarter")
+  tab.finger_up(finger: 3)
+  expect state(tab) == "Coin 1|25|off|0"
 }
