@@ -128,7 +128,8 @@ Also only tested are that any coin in a purse can reach the crack in any of that
 - A sitter stops a coin at its middle, so its rim sinks into them. In the corner between a sitter and the back, it's the sitter who slows it and tips it away. A coin there is drawn behind them.
 - The cushions give back more speed than they take, and drag grows during a roll so that it ends.
 - For half a second after the seat appears, the help closes or "Take it back" is clicked, a press on the seat doesn't roll the coin, since that may be the rest of a double click.
-- With several fingers on the seat, the coin follows the last one to come down.
+- With several fingers on the seat, the coin follows the last one to come down. A pause forgets them all, so after one a finger has to come down again.
+- Every button answers a tap once, whatever other fingers are down, in the dialogs and at the ending too. Among other fingers, a tap is a touch that ends within 30 pixels of where it began, however long it lasted.
 - A browser allows no sound until a finger has been lifted, so a first roll can begin in silence on a touch screen.
 - A narrow screen shows part of the sofa, and follows the coin.
 

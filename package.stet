@@ -10,4 +10,7 @@ limits site
   only site/src/savings may use Storage.set_file
   nobody may use site/src/savings.stet except site/src/savings.hoard, site/src/savings.is_counted, site/src/savings.is_short, site/src/savings.are_texts_refused, site/src/savings.BrowserSavings
 
+  // Clicking a button for the player counts as navigating. The page has no links or forms.
+  only site/src/fingers may use browser.Navigation
+
 ui site/

@@ -1,6 +1,8 @@
+import browser
 import widgets/dialog
 import ./dock { Dock }
 import ./ending { Ending }
+import ./fingers
 import ./game
 import ./guide { Guide }
 import ./help { Help }
@@ -41,6 +43,7 @@ claim never uses Storage.set except [
 view Page() {
   <main
     class="dark"
+    on.mount={fingers.listen(element)}
     on.keydown={keyboard.press(event)}
     on.keyup={keyboard.release(event)}
     on.pointerdown={keyboard.hear_pointer(event)}
