@@ -1,6 +1,7 @@
 import test_tabs { BrowserTab, css, wait }
 import ./helpers {
-  bank_90_cents, finish_with_75_cents, open_game, open_game_on, store_result, text_of,
+  bank_90_cents, finish_with_75_cents, lead_into_crack, open_game, open_game_on, store_result,
+  text_of, waste_coins,
 }
 
 with test_tabs
@@ -52,4 +53,49 @@ test "the page opens on Sunday once every day has a star" {
   store_result(tab, :sunday, 366)
   tab.reload()
   expect text_of(tab, ".goal") == "Sunday ☆☆☆ Next star at $2.05"
+}
+
+fn ending_warns(tab: BrowserTab) -> Bool {
+  tab.has_text(css("main"), "This result couldn't be saved, and will be lost when the page closes.")
+}
+
+// Monday's best in the guide, and then any warnings there.
+fn in_guide(tab: BrowserTab) -> Text {
+  tab.press("g")
+  seen = tab.texts(css(".guide td.best"))[..1] + tab.texts(css(".guide .warning"))
+  tab.press("escape")
+  seen.join("|")
+}
+
+fn bank_a_nickel_and_fill_the_storage() -> BrowserTab {
+  tab = open_game()
+  lead_into_crack(tab)
+  wait(3s)
+  tab.set_storage_full(true)
+  waste_coins(tab, 8)
+  tab
+}
+
+test "the ending and the guide warn of a result that can't be saved, until a reload loses it" {
+  set_time_limit(5m)
+  tab = bank_a_nickel_and_fill_the_storage()
+  expect text_of(tab, ".figures dd") == "$0.05|$10.18" and ending_warns(tab)
+  expect in_guide(tab) == "$0.05|Some results couldn't be saved."
+  tab.reload()
+  expect in_guide(tab) == "None" and text_of(tab, ".warning") == ""
+  expect text_of(tab, ".balance") == "$10.18"
+}
+
+test "once there's room, the next result is saved, and its ending has no warning" {
+  set_time_limit(5m)
+  tab = bank_a_nickel_and_fill_the_storage()
+  expect ending_warns(tab)
+  tab.set_storage_full(false)
+  tab.click("Monday again")
+  wait(1s)
+  finish_with_75_cents(tab)
+  expect tab.is_visible("On to Tuesday") and not ending_warns(tab)
+  expect in_guide(tab) == "$0.75|Some results couldn't be saved."
+  tab.reload()
+  expect in_guide(tab) == "$0.75" and text_of(tab, ".goal strong") == "Tuesday"
 }
