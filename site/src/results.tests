@@ -99,3 +99,45 @@ test "once there's room, the next result is saved, and its ending has no warning
   tab.reload()
   expect in_guide(tab) == "$0.75" and text_of(tab, ".goal strong") == "Tuesday"
 }
+
+// Whether this is all in the window with no scrolling, and over no button.
+fn is_in_plain_view(tab: BrowserTab, warning: Str, buttons: Str, window: (Int, Int)) -> Bool {
+  words = tab.bounding_box(css(warning))
+  0.0 <= words.x <= F64(window.0) - words.width
+    and 0.0 <= words.y <= F64(window.1) - words.height
+    and not tab.bounding_boxes(css(buttons)).any(button => button.overlaps(words))
+}
+
+// The storage is full or not in each order. What the page says is judged by what's really stored.
+test "an ending warns just if its result isn't stored, and the guide just if any isn't" {
+  set_time_limit(10m)
+  tab = open_game_on(:thursday)
+  var stored = saved_texts(tab).size, lost = 0
+  for is_full in [false, true, true, false, false] {
+    tab.set_storage_full(is_full)
+    waste_coins(tab, 5)
+    was_stored = saved_texts(tab).size == stored + 1
+    if was_stored { stored += 1 } else { lost += 1 }
+    expect tab.is_visible("Thursday again") and ending_warns(tab) == not was_stored
+    expect in_guide(tab).contains("couldn't be saved") == (lost > 0)
+    tab.click("Thursday again")
+    wait(1s)
+    expect not ending_warns(tab)
+  }
+
+  expect lost == 2
+}
+
+test "both warnings are in plain view and clear of the buttons, in a window of any shape" {
+  set_time_limit(5m)
+  tab = open_game_on(:thursday)
+  tab.set_storage_full(true)
+  waste_coins(tab, 5)
+  for window in [(320, 480), (390, 800), (568, 320), (844, 390), (861, 600), (1280, 900)] {
+    tab.resize(window.0, window.1)
+    expect ending_warns(tab) and is_in_plain_view(tab, ".warning", "button", window)
+    tab.press("g")
+    expect is_in_plain_view(tab, ".guide .warning", ".guide button", window)
+    tab.press("escape")
+  }
+}
