@@ -25,7 +25,8 @@ It's written in Stet, whose pages are experimental, and has only been tried in C
 - **Someone moves** to an empty cushion in some shows from Friday on, even during a roll. For a second beforehand, the page shows who's going where.
 - **Stars.** An evening has a goal for one star and a higher one for two, and the whole purse earns three. Monday's goals are $0.75 and $1.50. On other days, no single coin meets a goal.
 - **A result** is what an evening banked, and is recorded only when it ends. A day's best is the most of its results, from any tab. A day is open if it's Monday, or if it or the day before has a star. The page opens on the first day without a star, or else Sunday.
-- **A result that can't be read** counts as none, and is left untouched. The guide says so, and the savings warning doesn't. If the browser won't save, results last until the page closes. Saving one can't touch the savings.
+- **A result that can't be read** counts as none, and is left untouched. The guide says so, and the savings warning doesn't. Saving one can't touch the savings.
+- **A result that can't be saved** counts until the page closes, and isn't tried again. Its ending says so, at the top. So does the guide until the page closes, even if a later result is saved.
 - **The TV guide** opens by its button or G, and stops the game. Choosing an open day starts it afresh, after asking if a coin has been rolled in an unfinished evening. Leaving an evening keeps its deposits, and records no result.
 - **Each day with a star** adds a lost thing to the cutaway, which is worth no money. Sunday's star gets a farewell of its own.
 

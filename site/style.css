@@ -112,12 +112,13 @@ h2 { margin: 0; font: 600 0.8rem var(--font-sans); letter-spacing: 0.04em; color
 .ending {
   display: grid;
   flex: 1;
-  grid-template: "cutaway statement" minmax(10rem, 1fr) "things statement" auto "receipt statement" auto / 1fr 22rem;
+  grid-template: "warning warning" auto "cutaway statement" minmax(10rem, 1fr) "things statement" auto "receipt statement" auto / 1fr 22rem;
   min-height: 0;
   overflow-y: auto;
   animation: lights-out 1.2s;
 }
 
+.ending > .warning { grid-area: warning; padding: 0.5rem 0.75rem; background: var(--edge); font-size: 0.95rem; text-align: center }
 .cutaway { position: relative; grid-area: cutaway }
 
 .lost-things { display: flex; flex-wrap: wrap; grid-area: things; justify-content: center; gap: 0.15rem 0.9rem; margin: 0; padding: 0.5rem 0.75rem 0; font-size: 0.9rem; list-style-position: inside }

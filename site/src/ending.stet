@@ -16,6 +16,12 @@ const settled_seconds = 6.0
 
 pub view Ending() {
   <div class="ending">
+    // This comes first, since on a phone the statement has to be scrolled to.
+    if not results.was_saved {
+      <p class="warning" role="alert">
+        "This result couldn't be saved, and will be lost when the page closes."
+      </p>
+    }
     <Cutaway/>
     <Receipt/>
     <Statement/>

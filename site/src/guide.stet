@@ -57,6 +57,7 @@ pub view Guide() {
     </header>
     <p class="muted">"The goals earn one star and two. The whole purse earns three."</p>
     if results.is_short { <p class="warning">"Some results couldn't be read."</p> }
+    if results.are_some_unsaved { <p class="warning">"Some results couldn't be saved."</p> }
     <data_table.Table table={@table} label="The week" cards={false}>
       view cell(listing, field) {
         match field {

@@ -24,8 +24,11 @@ pub live so_far = Progress { results: @saved.filter_map(found => found) + @unsav
 // Whether some results may be missing from that.
 pub live is_short = @saved.any(found => found is none) or savings.are_texts_refused
 
-// Whether the evening that last ended in this tab beat its day's best.
+pub live are_some_unsaved = not @unsaved.is_empty()
+
+// Whether the evening that last ended in this tab beat its day's best, and whether it was saved.
 pub var was_new_best = false
+pub var was_saved = true
 
 fn read_saved() -> List<DayResult?> {
   Storage.keys(area)
@@ -45,7 +48,8 @@ fn keep(latest: DayResult) {
   // This tab may not yet have heard of another's result.
   @saved = read_saved()
   @was_new_best = @so_far.is_beaten_by(latest)
-  if save(page.uuid(), json.encode(latest)) { @saved.push(latest) } else { @unsaved.push(latest) }
+  @was_saved = save(page.uuid(), json.encode(latest))
+  if @was_saved { @saved.push(latest) } else { @unsaved.push(latest) }
 }
 
 pub data BrowserScorebook {}
