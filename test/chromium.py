@@ -11,12 +11,12 @@ class Files(http.server.SimpleHTTPRequestHandler):
 class Tab:
     """One tab of a Chromium, which takes commands on descriptor 3 and answers on 4."""
 
-    def __init__(self, chromium, profile, address):
+    def __init__(self, chromium, profile, address, flags):
         self.address = address
         (commands, self.commands), (self.answers, answers) = os.pipe(), os.pipe()
         ends = [fcntl.fcntl(end, fcntl.F_DUPFD, 10) for end in (commands, answers)]
         self.process = subprocess.Popen(
-            [chromium, "--headless", "--no-sandbox", "--remote-debugging-pipe",
+            [chromium, "--headless", "--no-sandbox", "--remote-debugging-pipe", *flags,
              "--autoplay-policy=document-user-activation-required", f"--user-data-dir={profile}"],
             preexec_fn=lambda: (os.dup2(ends[0], 3), os.dup2(ends[1], 4)),
             close_fds=False, stdout=subprocess.DEVNULL, stderr=subprocess.DEVNULL)
@@ -52,13 +52,13 @@ class Tab:
 
 
 @contextlib.contextmanager
-def new_browser():
+def new_browser(flags=()):
     chromium = os.environ.get("CHROME_PATH") or shutil.which("chromium")
     site = http.server.ThreadingHTTPServer(
         ("127.0.0.1", 0), functools.partial(Files, directory=os.environ["SITE"]))
     threading.Thread(target=site.serve_forever, daemon=True).start()
     with tempfile.TemporaryDirectory(ignore_cleanup_errors=True) as profile:
-        tab = Tab(chromium, profile, f"http://127.0.0.1:{site.server_port}/")
+        tab = Tab(chromium, profile, f"http://127.0.0.1:{site.server_port}/", flags)
         try:
             tab.call("Page.enable")
             tab.call("Emulation.setDeviceMetricsOverride",
