@@ -68,11 +68,28 @@ def finish_evening(tab):
         wait_seconds(tab, 1)
 
 
+def check_reset(tab, screen, is_still):
+    before = tab.value("picture()")
+    after = picture_after_reset(tab)
+    assert len(set(after)) > 100 and min(after[3::4]) > 0, f"{screen} was left blank"
+    assert after == before or not is_still, f"{screen} didn't come back as it was"
+
+
+# This is every screen, both while its picture moves and while it stands still.
 with new_browser(DRAW_WITH_GPU) as tab:
     tab.visit(OPEN_THURSDAY + COUNT_FRAMES + WATCH_CANVAS)
     tab.wait_for("Coin 1 of 5")
+    wait_seconds(tab, 2)
+    check_reset(tab, "the seat", is_still=False)
+
+    tab.call("Input.dispatchKeyEvent", type="keyDown", key="p", code="KeyP")
+    tab.wait_for("Carry on")
+    wait_seconds(tab, 1)
+    check_reset(tab, "the paused seat", is_still=True)
+    tab.value("document.querySelector('.help .primary').click(), true")
+
     finish_evening(tab)
-    wait_seconds(tab, 10)
-    before = tab.value("picture()")
-    assert len(set(before)) > 100, "the cutaway was blank before the reset"
-    assert picture_after_reset(tab) == before, "the cutaway didn't come back as it was"
+    check_reset(tab, "the cutaway as it opened", is_still=False)
+    for _ in range(2):
+        wait_seconds(tab, 10)
+        check_reset(tab, "the cutaway at rest", is_still=True)
