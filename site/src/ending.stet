@@ -35,19 +35,23 @@ view Cutaway() {
     LostThing.all.filter(thing => thing.day.map(day => results.so_far.stars(day) > 0) else true)
   var is_captioned = true
 
+  // What the canvas holds. A browser that resets its graphics gives it back empty.
+  var drawn: (F64, Point, Int, List<LostThing>)? = none
+
   // A hoard can have thousands of coins, so it's only drawn again if something has changed.
   fn paint(canvas: HTMLCanvasElement) {
     pen = canvas.get_context("2d") else return
+    canvas.on_contextrestored(_ => @drawn = none)
     start = await Window.next_frame()
-    var now = start, drawn: (F64, Point, Int, List<LostThing>)? = none
+    var now = start
     loop {
       seconds = min((now - start) / 1000.0, settled_seconds)
       size = easel.size_of(canvas)
-      if drawn != some((seconds, size, @heap.coins.size, @things)) {
+      if @drawn != some((seconds, size, @heap.coins.size, @things)) {
         frame = Frame.whole(size)
         easel.set_up(pen, frame)
         draw_cutaway(pen, frame, @heap, @things, seconds)
-        drawn = (seconds, size, @heap.coins.size, @things)
+        @drawn = (seconds, size, @heap.coins.size, @things)
         @is_captioned = has_room_for_captions(frame)
       }
 
