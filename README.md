@@ -93,7 +93,7 @@ The claims measure views, reaches, bodies, pockets and cracks for themselves, in
 - Proved of one hand, but not of the game that uses it: an idle hand notices any coin in view and reach, and catches only one that's under its palm.
 - Only tested: that anyone notices or catches a coin at all in play, which way they look, when their eyes shut, how quick they are, where a hand aims, and that only one hand gets a coin.
 
-**The sofa's balance is exactly the value of the coins that fell into its cracks, or else the page says that some couldn't be read.** The exception is a deposit that the browser won't save. The page says so at the time and counts it, but it's lost if the page closes before a later save works.
+**The sofa's balance is exactly the value of the coins that fell into its cracks, or else the page says that some couldn't be read.** The exception is a deposit that the browser won't save. The page counts it, and says so if the browser refuses, but it's lost if the page closes before a later save works.
 - Proved, of the seat: no coin appears, vanishes or turns into another. A coin is banked only over an open crack, and is always banked there unless it's rolling across too fast. It's pocketed only in a pocket and dropped only past the front edge, neither of which is over a crack, and it always falls there.
 - Proved, of the savings: they're told how each coin ended exactly once, and of nothing else. Only a banked coin can become a deposit, which is of that same coin. The balance is the face value of the coins that the sofa began with, plus the deposits.
 - Checked by the compiler: only savings.stet can write or remove a saved deposit, and other code can ask it to only by playing a tick. That savings.stet saves each deposit once, and nothing more, is only tested.
@@ -109,6 +109,20 @@ The claims measure views, reaches, bodies, pockets and cracks for themselves, in
 - Only tested: the 2.4 seconds, the second of quiet, that it waits no longer than those call for, and that every roll ends.
 
 Also only tested are that any coin in a purse can reach the crack in any of that evening's shows, and that Monday's rolls are as they were before the week. That the week gets harder is tested with a robot player, which banks less each day, and almost nothing along the front edge from Wednesday. No person has played it. Tests also cover the controls, the figures on the page, and chosen pixels of the picture. test/sound.py checks that tones start only once the browser allows sound. Nothing checks which tones they are.
+
+These are about the page, and so they're only tested too:
+
+- **A pointer held on the seat leads the coin toward the cloth that's drawn under it,** to within a unit. The aim is compared with the drawing all over the seat, through every show of the week, and a few places are read back from the page.
+- **A result that the browser refuses to save is never lost without a warning.** The warnings are compared with what's really stored, over five evenings.
+- **Nothing that's laid over the picture covers the seat,** in over a hundred sizes of window.
+- **A button answers a tap once,** while another finger holds the seat, rests, slides, arrives or leaves. The touch screen is emulated.
+- **The picture returns by itself when the browser resets its graphics.** test/graphics_reset.py restarts the GPU process at the seat, in a pause and at the ending.
+
+## Limits
+
+- **Large text.** The layout is made for the browser's usual font size of 16. At 24, a small window gets scroll bars, and can cut off the sofa's remark, the balance or the help button. On a phone, the goal and the hint then cover much of the sofa.
+- **Other keyboard layouts.** A and D go by their places on a US keyboard, so on AZERTY it's Q that leans left, and on Dvorak, D does nothing. The other letters go by what they type, so on a Russian layout, G doesn't open the guide. The arrows, Space and the buttons work on any.
+- **A save that the browser never answers.** The page only says that a deposit couldn't be saved once the browser refuses it. If its storage hangs, as Chromium's sometimes does when the site's data is cleared with the page open, there's no such notice. The deposit counts in the balance, and is lost at a reload, though the browser asks before that.
 
 ## Where the brief was silent
 

@@ -70,3 +70,7 @@ All but the last was on the built page in Chromium.
 - **Dialogs and the focus:** Escape several times over, clicks outside, Enter and Space held across a change of screen, and going from Sunday's ninth show to Thursday, which has five.
 - **Layout:** each of the 51 shows' titles and advice, put into the dock at 19 window sizes, the ending on small screens, and forced colors.
 - **420 evenings on the rules,** with 3,060 rolls, steered at random places and at coins on the seat. At every tick I measured the turn, the 2-unit limit and the room on the seat, and for each of 547 grabs, the view and the reach. All held.
+
+## The owner's answers to both
+
+Both bugs have been mended. The page now warns of a result that can't be saved, and buttons answer a second finger. The other questions need no change, and README.md gives the limits.
