@@ -116,7 +116,7 @@ These are about the page, and so they're only tested too:
 - **A result that the browser refuses to save is never lost without a warning.** The warnings are compared with what's really stored, over five evenings.
 - **Nothing that's laid over the picture covers the seat,** in over a hundred sizes of window.
 - **A button answers a tap once,** while another finger holds the seat, rests, slides, arrives or leaves. The touch screen is emulated.
-- **The picture returns by itself when the browser resets its graphics.** test/graphics_reset.py restarts the GPU process at the seat, in a pause and at the ending.
+- **The picture returns by itself when the browser resets its graphics.** test/graphics_reset.py restarts the GPU process at the seat, in a pause and at the ending. The cutaway takes one frame to return. With the GPU emulated, that's a tenth of a second for a hoard of 2,000 coins, but several seconds for 20,000.
 
 ## Limits
 
