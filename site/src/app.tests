@@ -1,5 +1,9 @@
 import test_tabs { BrowserTab, css, open_blank_tab, wait }
-import ./helpers { comes_to_say, lead_into_crack, open_game, pixel, text_of, waste_coins }
+import ./helpers {
+  comes_to_say, hold_at, is_pressed, lead_into_crack, open_game, open_on_touch_screen, pixel,
+  set_dime_rolling, text_of, waste_coins,
+}
+import ./rules/plane { point }
 
 with test_tabs
 
@@ -9,7 +13,7 @@ test "the page opens on a green sofa, with three coins to choose from" {
   expect cloth.g > cloth.r + 40
   expect text_of(tab, ".dock h2") == "Coin 1 of 9 · 7:00 pm · The news"
   expect text_of(tab, ".choice small") == "steady|nimble|steady"
-  expect tab.attribute("Nickel", "aria-pressed") == "true"
+  expect is_pressed(tab, "Nickel")
 }
 
 test "the pointer leads a coin into the crack" {
@@ -33,9 +37,7 @@ test "leaning right takes the chosen coin over the edge, and the next show begin
 test "holding a lean button circles the coin until it comes to rest" {
   set_time_limit(3m)
   tab = open_game()
-  tab.click("Dime")
-  tab.click("Roll")
-  wait(2.5s)
+  set_dime_rolling(tab)
   tab.hover("Lean left")
   tab.pointer_down()
   expect text_of(tab, ".held") == "Lean left"
@@ -68,11 +70,7 @@ test "rolling twice spends one coin" {
 }
 
 test "the page fits a phone, and a touch that's canceled stops leaning" {
-  tab = open_blank_tab()
-  tab.add_touch_screen()
-  tab.resize(360, 700)
-  tab.visit("/")
-  tab.set_frame_rate(4)
+  tab = open_on_touch_screen(360, 700)
   expect not tab.overflows_horizontally(css("html"))
   tab.tap("Roll")
   wait(1s)
@@ -82,19 +80,9 @@ test "the page fits a phone, and a touch that's canceled stops leaning" {
   expect tab.count(css(".held")) == 0
 }
 
-fn open_on_touch_screen() -> BrowserTab {
-  tab = open_blank_tab()
-  tab.add_touch_screen()
-  tab.resize(1280, 900)
-  tab.visit("/")
-  tab.set_frame_rate(4)
-  wait(1s)
-  tab
-}
-
 test "a finger goes on leading the coin after another has brushed the seat" {
   set_time_limit(3m)
-  tab = open_on_touch_screen()
+  tab = open_on_touch_screen(1280, 900)
   tab.finger_down(css("canvas"), 400.0, 680.0, finger: 1)
   tab.finger_down(css("canvas"), 900.0, 400.0, finger: 2)
   tab.finger_up(finger: 2)
@@ -107,7 +95,7 @@ test "whichever of three fingers stays down is the one that leads the coin" {
   set_time_limit(3m)
   stays = each(1, 2, 3)
   others = [1, 2, 3].filter(finger => finger != stays)
-  tab = open_on_touch_screen()
+  tab = open_on_touch_screen(1280, 900)
   for finger in 1..=3 {
     y = if finger == stays { 680.0 } else { 380.0 }
     tab.finger_down(css("canvas"), 300.0 + 50.0 * F64(finger), y, finger: finger)
@@ -127,8 +115,7 @@ test "Pip grabs a coin that's led through her patch of light" {
   tab = open_game()
   waste_coins(tab, 2)
   wait(4s)
-  tab.point_at(css("canvas"), 700.0, 440.0)
-  tab.pointer_down()
+  hold_at(tab, point(700.0, 440.0))
   expect comes_to_say(tab, "Pip grabbed the quarter.")
   expect text_of(tab, ".balance") == "$10.13"
 }

@@ -1,6 +1,6 @@
 // Where the pointer aims, through the page. The dots show the lean that it asks for.
 import test_tabs { BrowserTab, css, wait }
-import ./helpers { comes_to_say, open_game_on, pixel, pixel_for }
+import ./helpers { comes_to_say, hold_at, open_game_on, pixel, pixel_for }
 import ./picture/camera { on_seat }
 import ./rules/day { Day }
 import ./rules/evening { Evening, waited }
@@ -15,8 +15,7 @@ fn hold_from_the_start(day: Day, window: (Int, Int), at: Point) -> BrowserTab {
   tab.resize(window.0, window.1, pixel_ratio: 2.0)
   tab.reload()
   spot = pixel_for(tab, Evening(day), at)
-  tab.point_at(css("canvas"), spot.x, spot.y)
-  tab.pointer_down()
+  hold_at(tab, spot)
   tab
 }
 

@@ -1,9 +1,9 @@
 import test_tabs { BrowserTab, TestColor, css, wait }
+
 import ./helpers {
-  finish_with_150_cents, finish_with_71_cents, finish_with_75_cents, finish_with_a_nickel,
+  figures, finish_with_150_cents, finish_with_71_cents, finish_with_75_cents, finish_with_a_nickel,
   lead_into_crack, open_game, pixel, store_result, text_of,
 }
-
 import ./rules/day { Day }
 
 with test_tabs
@@ -59,10 +59,10 @@ test "another evening starts with a full purse, and keeps the balance" {
   tab = play_an_evening()
   tab.press_in("Monday again", "space")
   expect text_of(tab, ".dock h2") == "Coin 1 of 9 · 7:00 pm · The news"
-  expect text_of(tab, ".figures dd") == "$0.00|$10.18"
+  expect figures(tab) == "$0.00|$10.18"
   wait(1s)
   lead_into_crack(tab)
-  expect text_of(tab, ".figures dd") == "$0.05|$10.23"
+  expect figures(tab) == "$0.05|$10.23"
 }
 
 test "a double click on Monday again doesn't roll its first coin" {
@@ -113,7 +113,7 @@ test "four Mondays in a row keep the best of them, and Tuesday stays on offer" {
 
   tab.click("On to Tuesday")
   expect text_of(tab, ".dock h2") == "Coin 1 of 6 · 7:00 pm · The weather"
-  expect text_of(tab, ".figures dd") == "$0.00|$13.93"
+  expect figures(tab) == "$0.00|$13.93"
 }
 
 // The color at a point of the scene, which the cutaway shows whole.

@@ -1,18 +1,8 @@
 import test_tabs { BrowserTab, becomes_true, css, open_blank_tab, wait }
-import ./helpers { comes_to_say, text_of }
+import ./helpers { comes_to_say, is_pressed, open_on_touch_screen, text_of }
 import ./rules/plane { point }
 
 with test_tabs
-
-fn open_on_phone() -> BrowserTab {
-  tab = open_blank_tab()
-  tab.add_touch_screen()
-  tab.resize(390, 800)
-  tab.visit("/")
-  tab.set_frame_rate(4)
-  wait(1s)
-  tab
-}
 
 // Leads the nickel off the front with the first finger, which stays on the picture.
 fn drop_nickel_and_hold_on(tab: BrowserTab) {
@@ -25,13 +15,9 @@ fn tap_with_second_finger(tab: BrowserTab, button: Str) {
   tab.finger_up(finger: 2)
 }
 
-fn is_pressed(tab: BrowserTab, button: Str) -> Bool {
-  tab.attribute(button, "aria-pressed") == "true"
-}
-
 test "a second finger takes the roll back and rolls the dime, which the first finger leads" {
   set_time_limit(3m)
-  tab = open_on_phone()
+  tab = open_on_touch_screen(390, 800)
   drop_nickel_and_hold_on(tab)
   tap_with_second_finger(tab, "Take it back")
   wait(2s)
@@ -48,7 +34,7 @@ test "a second finger takes the roll back and rolls the dime, which the first fi
 
 test "a second finger mutes once, and opens the help, which stays open" {
   set_time_limit(3m)
-  tab = open_on_phone()
+  tab = open_on_touch_screen(390, 800)
   tab.finger_down(css("canvas"), 200.0, 300.0)
   tap_with_second_finger(tab, "Mute")
   wait(1s)
@@ -104,7 +90,7 @@ const walk_through: List<(Text, Text)> = [
 test "every button answers a tap once, whatever another finger is doing" {
   set_time_limit(5m)
   company = Company.all[each(0..Company.all.size)]
-  tab = open_on_phone()
+  tab = open_on_touch_screen(390, 800)
 
   // Just after the page opens, a press on the picture rolls nothing.
   tab.reload()
@@ -123,7 +109,7 @@ test "every button answers a tap once, whatever another finger is doing" {
 }
 
 test "a second finger that slides off a button, or is interrupted, doesn't press it" {
-  tab = open_on_phone()
+  tab = open_on_touch_screen(390, 800)
   tab.finger_down(css("canvas"), 200.0, 300.0)
   tab.finger_down("Mute", 15.0, 15.0, finger: 2)
   if each(true, false) {
@@ -139,7 +125,7 @@ test "a second finger that slides off a button, or is interrupted, doesn't press
 
 test "a button answers while a finger stays on a lean button that has gone" {
   set_time_limit(3m)
-  tab = open_on_phone()
+  tab = open_on_touch_screen(390, 800)
   tab.tap("Roll")
   wait(750ms)
   tab.finger_down("Lean right", 15.0, 15.0)
@@ -151,7 +137,7 @@ test "a button answers while a finger stays on a lean button that has gone" {
 }
 
 test "a second finger's double tap on Carry on doesn't press the Roll that's under it" {
-  tab = open_on_phone()
+  tab = open_on_touch_screen(390, 800)
   tab.resize(320, 568)
   roll = tab.bounding_box("Roll")
   tab.finger_down("Nickel", 15.0, 15.0)
@@ -173,7 +159,7 @@ test "a second finger's double tap on Carry on doesn't press the Roll that's und
 }
 
 test "quick taps on one button, or on two at once, all count" {
-  tab = open_on_phone()
+  tab = open_on_touch_screen(390, 800)
   tab.finger_down(css("h1"), 5.0, 5.0)
   for _ in 0..2 { tap_with_second_finger(tab, "Mute") }
   expect state(tab) == "Coin 1|5|on|0"

@@ -1,8 +1,8 @@
 // Taking a roll back, through the page.
 import test_tabs { BrowserTab, becomes_true, css, wait }
 import ./helpers {
-  bank, comes_to_say, in_cooking, in_the_news, in_the_quiz, lead_into_crack, open_game,
-  open_game_on, text_of, waste_coins,
+  bank, comes_to_say, figures, hold_at, in_cooking, in_the_news, in_the_quiz, lead_into_crack,
+  on_the_rug, open_game, open_game_on, text_of, waste_coins,
 }
 import ./picture/camera { Frame, project }
 import ./rules/plane { point }
@@ -20,8 +20,7 @@ fn is_offered(tab: BrowserTab) -> Bool { text_of(tab, ".take-back") == "Take it 
 
 // Leads the chosen coin off the front, and stops within a frame of its drop.
 fn drop_coin(tab: BrowserTab, coin: Str) {
-  tab.point_at(css("canvas"), 640.0, 735.0)
-  tab.pointer_down()
+  hold_at(tab, on_the_rug)
   expect comes_to_say(tab, "The {coin} went over the edge.")
   tab.pointer_up()
 }
@@ -118,7 +117,7 @@ test "an evening with a roll taken back has no second offer, and earns its star 
   waste_coins(tab, 1)
   tab.press("r")
   bank(tab, "3", in_the_news)
-  expect text_of(tab, ".figures dd") == "$0.25|$10.38"
+  expect figures(tab) == "$0.25|$10.38"
 
   waste_coins(tab, 1)
   expect not is_offered(tab)
@@ -157,8 +156,7 @@ test "the offer goes as the next coin sets off, and comes back for that one if i
 
 // Holds the pointer on a place of the canvas until the sofa says how the roll ended.
 fn is_offered_after(tab: BrowserTab, x: F64, y: F64, words: Str) -> Bool {
-  tab.point_at(css("canvas"), x, y)
-  tab.pointer_down()
+  hold_at(tab, point(x, y))
   expect comes_to_say(tab, words)
   tab.pointer_up()
   is_offered(tab)

@@ -1,7 +1,8 @@
 import test_tabs { BrowserTab, css, in_row, open_blank_tab, wait }
 import ./helpers {
-  bank_90_cents, comes_to_say, finish_with_150_cents, finish_with_75_cents, finish_with_a_nickel,
-  open_game, open_game_on, pixel, store_result, text_of,
+  bank_90_cents, bring_dime_to_rest, figures, finish_with_150_cents, finish_with_75_cents,
+  finish_with_a_nickel, hold_at, on_the_rug, open_game, open_game_on, open_on_touch_screen, pixel,
+  store_result, text_of,
 }
 
 with test_tabs
@@ -98,7 +99,7 @@ test "the guide stops a roll, and asks before leaving it" {
   expect tab.is_visible(css(".guide")) and coins_row(tab) == stopped
 
   tab.click("Close")
-  expect tab.is_visible("Lean left") and text_of(tab, ".figures dd") == "$0.90|$11.03"
+  expect tab.is_visible("Lean left") and figures(tab) == "$0.90|$11.03"
   wait(750ms)
   expect coins_row(tab) != stopped
 
@@ -107,7 +108,7 @@ test "the guide stops a roll, and asks before leaving it" {
   wait(1s)
   tab.click("Start Monday")
   expect heading(tab) == mondays_news and text_of(tab, ".choice .token") == "5|10|25"
-  expect text_of(tab, ".figures dd") == "$0.00|$11.03"
+  expect figures(tab) == "$0.00|$11.03"
   tab.press("g")
   expect bests(tab)[0] == "None" and open_days(tab) == "Monday"
 }
@@ -115,11 +116,7 @@ test "the guide stops a roll, and asks before leaving it" {
 test "starting afresh clears a coin from the seat" {
   set_time_limit(3m)
   tab = open_game()
-  tab.click("Dime")
-  tab.click("Roll")
-  wait(2.5s)
-  tab.key_down("left")
-  expect comes_to_say(tab, "The dime has come to rest.")
+  bring_dime_to_rest(tab)
   wait(3s)
   tab.press("g")
   tab.click("Play Monday")
@@ -197,11 +194,7 @@ test "two tabs that finish at the same moment both keep their results" {
   for tab in tabs { tab.reload() }
   wait(1s)
   for _ in 0..5 {
-    for tab in tabs {
-      tab.point_at(css("canvas"), 640.0, 735.0)
-      tab.pointer_down()
-    }
-
+    for tab in tabs { hold_at(tab, on_the_rug) }
     wait(5.5s)
     for tab in tabs { tab.pointer_up() }
   }
@@ -245,12 +238,8 @@ test "a result that the browser won't save lasts until the page closes" {
 test "the guide fits a phone, and a finger can start a day far down it" {
   set_time_limit(3m)
   (width, height) = each((320, 568), (390, 800), (568, 320), (721, 360))
-  tab = open_blank_tab()
-  tab.add_touch_screen()
-  tab.resize(width, height)
-  tab.visit("/")
+  tab = open_on_touch_screen(width, height)
   for day in Day.all[..5] { store_result(tab, day, day.cents_in_purse()) }
-  tab.set_frame_rate(4)
   expect not tab.overflows_horizontally(css("html"))
   tab.tap("TV guide")
   wait(1s)

@@ -1,5 +1,7 @@
 import test_tabs { BoundingBox, BrowserTab, becomes_true, css, wait }
-import ./helpers { comes_to_say, open_game, open_game_on, pixel_for, text_of, waste_coins }
+import ./helpers {
+  comes_to_say, hold_at, is_pressed, open_game, open_game_on, pixel_for, text_of, waste_coins,
+}
 import ./picture/camera { on_seat }
 import ./picture/coins { rolling_face }
 import ./rules/evening { Evening, waited }
@@ -117,8 +119,7 @@ test "a pause stops the coin, and forgets a key that's let go meanwhile" {
 
 test "a pause forgets the pointer too" {
   tab = open_game()
-  tab.point_at(css("canvas"), 200.0, 735.0)
-  tab.pointer_down()
+  hold_at(tab, point(200.0, 735.0))
   tab.press("p")
   wait(500ms)
   tab.press("escape")
@@ -142,7 +143,7 @@ test "keys that are pressed in the help don't reach the game" {
   tab.click("Pause and help")
   tab.press("2")
   tab.press("escape")
-  expect not tab.is_visible("Carry on") and tab.attribute("Nickel", "aria-pressed") == "true"
+  expect not tab.is_visible("Carry on") and is_pressed(tab, "Nickel")
 }
 
 // The names of the buttons that can be pressed, which are only the dialog's while it's open.

@@ -1,5 +1,5 @@
 // The steps that page tests share.
-import test_tabs { BrowserTab, TestColor, becomes_true, css, open_tab, wait }
+import test_tabs { BrowserTab, TestColor, becomes_true, css, open_blank_tab, open_tab, wait }
 import ./picture/camera { Frame }
 import ./picture/scene { focus_of }
 import ./rules/day { Day }
@@ -17,7 +17,24 @@ pub fn open_game() -> BrowserTab {
   tab
 }
 
+pub fn open_on_touch_screen(width: Int, height: Int) -> BrowserTab {
+  tab = open_blank_tab()
+  tab.add_touch_screen()
+  tab.resize(width, height)
+  tab.visit("/")
+  tab.set_frame_rate(4)
+  wait(1s)
+  tab
+}
+
 pub fn text_of(tab: BrowserTab, selector: Str) -> Text { tab.texts(css(selector)).join("|") }
+
+pub fn is_pressed(tab: BrowserTab, button: Str) -> Bool {
+  tab.attribute(button, "aria-pressed") == "true"
+}
+
+// Tonight's takings, and the balance.
+pub fn figures(tab: BrowserTab) -> Text { text_of(tab, ".figures dd") }
 
 pub fn pixel(tab: BrowserTab, x: F64, y: F64) -> TestColor { tab.color_at(css("canvas"), x, y) }
 
@@ -33,10 +50,18 @@ pub fn comes_to_say(tab: BrowserTab, words: Str) -> Bool {
   becomes_true(15s, () => text_of(tab, ".remark").starts_with(words))
 }
 
+// A point of the scene that's past the seat's front edge.
+pub const on_the_rug = point(640.0, 735.0)
+
+// Presses on a point of the canvas, and leaves the pointer down.
+pub fn hold_at(tab: BrowserTab, at: Point) {
+  tab.point_at(css("canvas"), at.x, at.y)
+  tab.pointer_down()
+}
+
 // Leads the first coin along the front of the seat, and then up into the middle crack.
 pub fn lead_into_crack(tab: BrowserTab) {
-  tab.point_at(css("canvas"), 900.0, 570.0)
-  tab.pointer_down()
+  hold_at(tab, point(900.0, 570.0))
   wait(3.5s)
   tab.point_at(css("canvas"), 640.0, 450.0)
   wait(2s)
@@ -46,11 +71,26 @@ pub fn lead_into_crack(tab: BrowserTab) {
 // Rolls coins straight off the front, and waits each time for the next show.
 pub fn waste_coins(tab: BrowserTab, count: Int) {
   for _ in 0..count {
-    tab.point_at(css("canvas"), 640.0, 735.0)
-    tab.pointer_down()
+    hold_at(tab, on_the_rug)
     wait(5.5s)
     tab.pointer_up()
   }
+}
+
+// Rolls Monday's dime to where a lean to the left will circle it to rest, beside the left crack.
+pub fn set_dime_rolling(tab: BrowserTab) {
+  tab.click("Dime")
+  tab.click("Roll")
+  wait(2.5s)
+}
+
+// This stops within a frame of its lying flat.
+pub fn bring_dime_to_rest(tab: BrowserTab) {
+  set_dime_rolling(tab)
+  tab.key_down("left")
+  expect comes_to_say(tab, "Oh dear.")
+  expect comes_to_say(tab, "The dime has come to rest.")
+  tab.key_up("left")
 }
 
 // Where to hold the pointer on the canvas, for how long, and where to hold it after that.

@@ -1,5 +1,5 @@
 import test_tabs { BrowserTab, css, wait }
-import ./helpers { comes_to_say, open_game, text_of, waste_coins }
+import ./helpers { comes_to_say, is_pressed, open_game, text_of, waste_coins }
 
 with test_tabs
 
@@ -10,10 +10,6 @@ fn tab_to(tab: BrowserTab, button: Str) {
   }
 
   panic("Tab never reached {button}")
-}
-
-fn is_pressed(tab: BrowserTab, button: Str) -> Bool {
-  tab.attribute(button, "aria-pressed") == "true"
 }
 
 // Leans the coin over the front edge, where the sofa says which it was.

@@ -1,7 +1,7 @@
 import test_tabs { BrowserTab, css, wait }
 import ./helpers {
-  bank_90_cents, finish_with_75_cents, lead_into_crack, open_game, open_game_on, store_result,
-  text_of, waste_coins,
+  bank_90_cents, figures, finish_with_75_cents, lead_into_crack, open_game, open_game_on,
+  store_result, text_of, waste_coins,
 }
 
 with test_tabs
@@ -23,7 +23,7 @@ test "the goal moves up as it's met, and a reload keeps the coins but records no
   expect text_of(tab, ".goal") == "Monday ★☆☆ Next star at $1.50"
   tab.reload()
   expect text_of(tab, ".goal") == "Monday ☆☆☆ Next star at $0.75" and saved_texts(tab) == []
-  expect text_of(tab, ".figures dd") == "$0.00|$11.03"
+  expect figures(tab) == "$0.00|$11.03"
 }
 
 test "a finished evening is saved once, and a reload starts the day that it opened" {
@@ -79,7 +79,7 @@ fn bank_a_nickel_and_fill_the_storage() -> BrowserTab {
 test "the ending and the guide warn of a result that can't be saved, until a reload loses it" {
   set_time_limit(5m)
   tab = bank_a_nickel_and_fill_the_storage()
-  expect text_of(tab, ".figures dd") == "$0.05|$10.18" and ending_warns(tab)
+  expect figures(tab) == "$0.05|$10.18" and ending_warns(tab)
   expect in_guide(tab) == "$0.05|Some results couldn't be saved."
   tab.reload()
   expect in_guide(tab) == "None" and text_of(tab, ".warning") == ""

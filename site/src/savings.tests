@@ -1,11 +1,13 @@
 import test_tabs { BrowserTab, css, wait }
-import ./helpers { comes_to_say, lead_into_crack, open_game, text_of, waste_coins }
+import ./helpers {
+  bring_dime_to_rest, comes_to_say, figures, hold_at, lead_into_crack, open_game, text_of,
+  waste_coins,
+}
 import ./keyboard
 import ./rules/coin { dollars }
+import ./rules/plane { point }
 
 with test_tabs
-
-fn figures(tab: BrowserTab) -> Text { text_of(tab, ".figures dd") }
 
 const warning = "Some savings couldn't be read, and aren't counted."
 
@@ -27,19 +29,12 @@ test "a deposit is added once, a lost coin isn't, and the balance outlasts a rel
 test "a coin at rest is added to the balance when the next one knocks it in" {
   set_time_limit(3m)
   tab = open_game()
-  tab.click("Dime")
-  tab.click("Roll")
-  wait(2.5s)
-  tab.key_down("left")
-  expect comes_to_say(tab, "Oh dear.")
-  wait(1s)
-  tab.key_up("left")
-  wait(5s)
+  bring_dime_to_rest(tab)
+  wait(4s)
   expect figures(tab) == "$0.00|$10.13"
 
   tab.click("Quarter")
-  tab.point_at(css("canvas"), 388.0, 543.0)
-  tab.pointer_down()
+  hold_at(tab, point(388.0, 543.0))
   expect comes_to_say(tab, "One quarter, received")
   expect figures(tab) == "$0.35|$10.48"
 }
@@ -57,11 +52,7 @@ test "two tabs that pay in at the same moment both count" {
   set_time_limit(3m)
   tabs = [open_game(), open_game()]
   tabs[1].click("Dime")
-  for tab in tabs {
-    tab.point_at(css("canvas"), 900.0, 570.0)
-    tab.pointer_down()
-  }
-
+  for tab in tabs { hold_at(tab, point(900.0, 570.0)) }
   wait(3.5s)
   for tab in tabs { tab.point_at(css("canvas"), 640.0, 450.0) }
   wait(2s)

@@ -1,8 +1,10 @@
 // These read the picture back, at places that were worked out by hand from the seat's measurements.
 import math { tau }
 import test_tabs { BrowserTab, css, wait }
-import ./helpers { comes_to_say, open_game, open_game_on, pixel, text_of, waste_coins }
-import ./rules/plane { direction }
+import ./helpers {
+  bring_dime_to_rest, hold_at, open_game, open_game_on, pixel, text_of, waste_coins,
+}
+import ./rules/plane { direction, point }
 
 with test_tabs
 
@@ -65,19 +67,12 @@ test "a coin at rest is still on the seat in the next show" {
   set_time_limit(3m)
   tab = open_game()
   expect not has_bright_mark(tab, 352.0, 555.0)
-  tab.click("Dime")
-  tab.click("Roll")
-  wait(2.5s)
-  tab.key_down("left")
-  expect comes_to_say(tab, "The dime has come to rest.")
+  bring_dime_to_rest(tab)
   wait(3s)
   expect tab.is_visible("Roll") and has_bright_mark(tab, 352.0, 555.0)
 }
 
-fn press_on_collar(tab: BrowserTab) {
-  tab.point_at(css("canvas"), 970.0, 297.7)
-  tab.pointer_down()
-}
+fn press_on_collar(tab: BrowserTab) { hold_at(tab, point(970.0, 297.7)) }
 
 // Walt's sweater is orange, which a coin, its shadow and its dots are not.
 fn is_sweater(tab: BrowserTab, x: F64, y: F64) -> Bool {
