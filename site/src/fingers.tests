@@ -1,5 +1,7 @@
 import test_tabs { BrowserTab, becomes_true, css, open_blank_tab, wait }
-import ./helpers { comes_to_say, is_pressed, open_on_touch_screen, text_of }
+import ./helpers {
+  Seen, comes_to_say, is_pressed, mondays_news, open_on_touch_screen, seen, text_of, while_rolling,
+}
 import ./rules/plane { point }
 
 with test_tabs
@@ -62,29 +64,24 @@ fn tap_in(tab: BrowserTab, company: Company, button: Str) {
   wait(750ms)
 }
 
-// All that the buttons change: the show, the chosen coin, the sound and what's open.
-fn state(tab: BrowserTab) -> Text {
-  show = text_of(tab, ".dock h2").first_bytes(6)
-  chosen = text_of(tab, ".choice[aria-pressed=true] .token")
-  sound = if tab.count(css("[aria-label=Mute][aria-pressed=true]")) == 1 { "off" } else { "on" }
-  "{show}|{chosen}|{sound}|{tab.count(css("dialog"))}"
-}
+const dime_chosen = Seen { ..mondays_news, chosen: "Dime" }
+const rolling = while_rolling(mondays_news)
 
-const walk_through: List<(Text, Text)> = [
-  ("Quarter", "Coin 1|25|on|0"),
-  ("Nickel", "Coin 1|5|on|0"),
-  ("Dime", "Coin 1|10|on|0"),
-  ("Mute", "Coin 1|10|off|0"),
-  ("Mute", "Coin 1|10|on|0"),
-  ("Roll", "Coin 1||on|0"),
-  ("Take it back", "Coin 1|10|on|0"),
-  ("Pause and help", "Coin 1|10|on|1"),
-  ("Carry on", "Coin 1|10|on|0"),
-  ("Roll", "Coin 1||on|0"),
-  ("TV guide", "Coin 1||on|1"),
-  ("Play Monday", "Coin 1||on|2"),
-  ("Stay", "Coin 1||on|1"),
-  ("Close", "Coin 1||on|0"),
+const walk_through: List<(Text, Seen)> = [
+  ("Quarter", Seen { ..mondays_news, chosen: "Quarter" }),
+  ("Nickel", mondays_news),
+  ("Dime", dime_chosen),
+  ("Mute", Seen { ..dime_chosen, is_muted: true }),
+  ("Mute", dime_chosen),
+  ("Roll", rolling),
+  ("Take it back", dime_chosen),
+  ("Pause and help", Seen { ..dime_chosen, dialogs: 1 }),
+  ("Carry on", dime_chosen),
+  ("Roll", rolling),
+  ("TV guide", Seen { ..rolling, dialogs: 1 }),
+  ("Play Monday", Seen { ..rolling, dialogs: 2 }),
+  ("Stay", Seen { ..rolling, dialogs: 1 }),
+  ("Close", rolling),
 ]
 
 test "every button answers a tap once, whatever another finger is doing" {
@@ -104,7 +101,7 @@ test "every button answers a tap once, whatever another finger is doing" {
     }
 
     tap_in(tab, company, button)
-    expect state(tab) == after
+    expect seen(tab) == after
   }
 }
 
@@ -133,7 +130,7 @@ test "a button answers while a finger stays on a lean button that has gone" {
   tap_with_second_finger(tab, "Take it back")
   tab.finger_up()
   wait(1s)
-  expect state(tab) == "Coin 1|5|on|0"
+  expect seen(tab) == mondays_news
 }
 
 test "a second finger's double tap on Carry on doesn't press the Roll that's under it" {
@@ -151,20 +148,20 @@ test "a second finger's double tap on Carry on doesn't press the Roll that's und
   tab.finger_down("Roll", spot.x - roll.x, spot.y - roll.y, finger: 2)
   tab.finger_up(finger: 2)
   wait(500ms)
-  expect state(tab) == "Coin 1|5|on|0"
+  expect seen(tab) == mondays_news
 
   // One that's meant for Roll still rolls it.
   tap_with_second_finger(tab, "Roll")
-  expect state(tab) == "Coin 1||on|0"
+  expect seen(tab) == rolling
 }
 
 test "quick taps on one button, or on two at once, all count" {
   tab = open_on_touch_screen(390, 800)
   tab.finger_down(css("h1"), 5.0, 5.0)
   for _ in 0..2 { tap_with_second_finger(tab, "Mute") }
-  expect state(tab) == "Coin 1|5|on|0"
+  expect seen(tab) == mondays_news
   tab.finger_down("Mute", 15.0, 15.0, finger: 3)
   tap_with_second_finger(tab, "Quarter")
   tab.finger_up(finger: 3)
-  expect state(tab) == "Coin 1|25|off|0"
+  expect seen(tab) == Seen { ..mondays_news, chosen: "Quarter", is_muted: true }
 }

@@ -1,20 +1,13 @@
 // Taking a roll back, through the page.
 import test_tabs { BrowserTab, becomes_true, css, wait }
 import ./helpers {
-  bank, comes_to_say, figures, hold_at, in_cooking, in_the_news, in_the_quiz, lead_into_crack,
-  on_the_rug, open_game, open_game_on, text_of, waste_coins,
+  Seen, bank, comes_to_say, figures, hold_at, in_cooking, in_the_news, in_the_quiz, lead_into_crack,
+  mondays_news, mondays_quiz, on_the_rug, open_game, open_game_on, seen, text_of, waste_coins,
 }
 import ./picture/camera { Frame, project }
 import ./rules/plane { point }
 
 with test_tabs
-
-// The show, the coins to choose from, the chosen one, and the two figures.
-fn scene(tab: BrowserTab) -> Text {
-  chosen = text_of(tab, ".choice[aria-pressed=true] .token")
-  coins = tab.texts(css(".choice .token")).join(" ")
-  "{text_of(tab, ".dock h2")} | {coins} ({chosen}) | {tab.texts(css(".figures dd")).join(" ")}"
-}
 
 fn is_offered(tab: BrowserTab) -> Bool { text_of(tab, ".take-back") == "Take it back" }
 
@@ -36,7 +29,7 @@ test "R brings back the quarter, chosen and on its mark, and the sofa forgets th
   expect is_offered(tab)
   tab.press("r")
   wait(3s)
-  expect scene(tab) == "Coin 1 of 9 · 7:00 pm · The news | 5 10 25 (25) | $0.00 $10.13"
+  expect seen(tab) == Seen { ..mondays_news, chosen: "Quarter" }
   expect text_of(tab, ".remark").starts_with("What roll? I have a very short memory")
   tab.press("space")
   expect text_of(tab, ".remark").starts_with("One more deposit")
@@ -49,9 +42,9 @@ test "R does nothing behind the guide or the help, and works once it has closed"
   tab.press(each("g", "p"))
   tab.press("r")
   tab.press("escape")
-  expect scene(tab).starts_with("Coin 2 of 9") and is_offered(tab)
+  expect seen(tab) == mondays_quiz and is_offered(tab)
   tab.press("r")
-  expect scene(tab).starts_with("Coin 1 of 9")
+  expect seen(tab) == mondays_news
 }
 
 test "the last coin can be taken back, and then there's no ending and no result" {
@@ -62,7 +55,8 @@ test "the last coin can be taken back, and then there's no ending and no result"
   wait(1s)
   tab.press("r")
   wait(20s)
-  expect scene(tab) == "Coin 9 of 9 · 11:00 pm · The test card | 5 (5) | $0.00 $10.13"
+  expect seen(tab)
+    == Seen { ..mondays_news, show: "Coin 9 of 9 · 11:00 pm · The test card", coins: "5" }
   tab.press("g")
   expect tab.texts(css(".guide td.best"))[0] == "None"
 }
@@ -74,7 +68,7 @@ test "a double tap or click, long into the next show, takes the dime back and ro
   wait(3s)
   drop_coin(tab, "dime")
   wait(12.5s)
-  expect scene(tab).starts_with("Coin 3 of 9 · 8:00 pm · Cartoons")
+  expect seen(tab).show == "Coin 3 of 9 · 8:00 pm · Cartoons"
   if each(true, false) {
     tab.resize(360, 700)
     (button, canvas) = (tab.bounding_box("Take it back"), tab.bounding_box(css("canvas")))
@@ -87,7 +81,7 @@ test "a double tap or click, long into the next show, takes the dime back and ro
   }
 
   wait(1s)
-  expect scene(tab) == "Coin 2 of 9 · 7:30 pm · A quiz | 10 25 1 (10) | $0.05 $10.18"
+  expect seen(tab) == Seen { ..mondays_quiz, figures: "$0.05|$10.18" }
 
   // A press that's meant for the seat still rolls it.
   tab.click(css("canvas"))
@@ -122,7 +116,13 @@ test "an evening with a roll taken back has no second offer, and earns its star 
   waste_coins(tab, 1)
   expect not is_offered(tab)
   tab.press("r")
-  expect scene(tab) == "Coin 3 of 9 · 8:00 pm · Cartoons | 10 1 50 (10) | $0.25 $10.38"
+  expect seen(tab) == Seen {
+    ..mondays_news,
+    show: "Coin 3 of 9 · 8:00 pm · Cartoons",
+    coins: "10|1|50",
+    chosen: "Dime",
+    figures: "$0.25|$10.38",
+  }
 
   waste_coins(tab, 1)
   bank(tab, "2", in_cooking)
@@ -151,7 +151,7 @@ test "the offer goes as the next coin sets off, and comes back for that one if i
   drop_coin(tab, "dime")
   expect is_offered(tab)
   tab.press("r")
-  expect scene(tab) == "Coin 2 of 9 · 7:30 pm · A quiz | 10 25 1 (10) | $0.00 $10.13"
+  expect seen(tab) == mondays_quiz
 }
 
 // Holds the pointer on a place of the canvas until the sofa says how the roll ended.
@@ -175,7 +175,7 @@ test "there's no offer once the next coin has been banked or has come to rest" {
 
   wait(3s)
   tab.press("r")
-  expect scene(tab).starts_with("Coin 3 of 9")
+  expect seen(tab).show.starts_with("Coin 3 of 9")
 }
 
 test "a coin that's pocketed brings the offer" {

@@ -1,8 +1,8 @@
 import test_tabs { BrowserTab, css, in_row, open_blank_tab, wait }
 import ./helpers {
-  bank_90_cents, bring_dime_to_rest, figures, finish_with_150_cents, finish_with_75_cents,
-  finish_with_a_nickel, hold_at, on_the_rug, open_game, open_game_on, open_on_touch_screen, pixel,
-  store_result, text_of,
+  Seen, bank_90_cents, bring_dime_to_rest, figures, finish_with_150_cents, finish_with_75_cents,
+  finish_with_a_nickel, hold_at, mondays_news, on_the_rug, open_game, open_game_on,
+  open_on_touch_screen, pixel, seen, store_result, text_of,
 }
 
 with test_tabs
@@ -12,10 +12,6 @@ fn bests(tab: BrowserTab) -> List<Text> { tab.texts(css(".guide td.best")) }
 fn open_days(tab: BrowserTab) -> Text {
   Day.all.filter(day => tab.is_visible("Play {day.title}")).map(day => day.title).join(" ")
 }
-
-fn heading(tab: BrowserTab) -> Text { text_of(tab, ".goal strong, .dock h2") }
-
-const mondays_news = "Monday|Coin 1 of 9 · 7:00 pm · The news"
 
 fn says_unread(tab: BrowserTab) -> Bool {
   tab.has_text(css(".guide"), "Some results couldn't be read.")
@@ -53,12 +49,12 @@ test "in a new browser, no click, tap or key starts a locked day" {
   }
 
   for key in ["2", "7", "down", "right", "t"] { tab.press(key) }
-  expect tab.is_visible(css(".guide")) and heading(tab) == mondays_news
+  expect tab.is_visible(css(".guide")) and seen(tab) == Seen { ..mondays_news, dialogs: 1 }
   for tabs in 0..5 {
     for _ in 0..tabs { tab.press("tab") }
     tab.press("enter")
     tab.press("escape")
-    expect heading(tab) == mondays_news and tab.is_visible("Roll")
+    expect seen(tab) == mondays_news and tab.is_visible("Roll")
     tab.press("g")
   }
 }
@@ -71,7 +67,7 @@ test "the keyboard alone starts an open day, with no question before the first r
   }
 
   tab.press("space")
-  expect heading(tab) == "Tuesday|Coin 1 of 6 · 7:00 pm · The weather"
+  expect seen(tab).day == "Tuesday" and seen(tab).show == "Coin 1 of 6 · 7:00 pm · The weather"
   expect tab.count(css("dialog")) == 0 and tab.is_visible("Roll")
   tab.press("space")
   expect tab.is_visible("Lean left")
@@ -107,8 +103,7 @@ test "the guide stops a roll, and asks before leaving it" {
   tab.click("Play Monday")
   wait(1s)
   tab.click("Start Monday")
-  expect heading(tab) == mondays_news and text_of(tab, ".choice .token") == "5|10|25"
-  expect figures(tab) == "$0.00|$11.03"
+  expect seen(tab) == Seen { ..mondays_news, figures: "$0.00|$11.03" }
   tab.press("g")
   expect bests(tab)[0] == "None" and open_days(tab) == "Monday"
 }
@@ -130,7 +125,7 @@ test "starting afresh clears a coin from the seat" {
     }
   }
 
-  expect heading(tab) == mondays_news
+  expect seen(tab) == mondays_news
 }
 
 test "leaving the page during a roll doesn't swap the guide for the help" {
@@ -161,7 +156,7 @@ test "the guide opens at the ending, and starts a day there without asking" {
   expect bests(tab)[0] == "$0.05"
   tab.double_click("Play Monday")
   wait(1s)
-  expect heading(tab) == mondays_news and tab.is_visible("Roll")
+  expect seen(tab) == Seen { ..mondays_news, figures: "$0.00|$10.18" } and tab.is_visible("Roll")
 }
 
 test "two tabs keep the better of their results, before and after a reload" {
@@ -212,8 +207,8 @@ test "a spoiled result counts as none, is left untouched, and brings no savings 
   tab.reload()
   wait(1s)
   tab.press("g")
-  expect heading(tab) == mondays_news and says_unread(tab) and open_days(tab) == "Monday"
-  expect text_of(tab, ".balance") == "$10.13" and not tab.has_text(css("body"), "Some savings")
+  expect seen(tab) == Seen { ..mondays_news, dialogs: 1 } and open_days(tab) == "Monday"
+  expect says_unread(tab) and not tab.has_text(css("body"), "Some savings")
   tab.press("escape")
   wait(1s)
   finish_with_75_cents(tab)
@@ -232,7 +227,7 @@ test "a result that the browser won't save lasts until the page closes" {
   tab.press("g")
   expect bests(tab)[0] == "$0.75" and open_days(tab) == "Monday Tuesday" and not says_unread(tab)
   tab.reload()
-  expect heading(tab) == mondays_news
+  expect seen(tab) == mondays_news
 }
 
 test "the guide fits a phone, and a finger can start a day far down it" {

@@ -36,6 +36,52 @@ pub fn is_pressed(tab: BrowserTab, button: Str) -> Bool {
 // Tonight's takings, and the balance.
 pub fn figures(tab: BrowserTab) -> Text { text_of(tab, ".figures dd") }
 
+// All that a player's presses can change. There are no coins to choose from once one has rolled.
+pub data Seen {
+  day: Text,
+  show: Text,
+  coins: Text,
+  chosen: Text?,
+  figures: Text,
+  is_muted: Bool,
+  dialogs: Int,
+}
+
+pub fn seen(tab: BrowserTab) -> Seen {
+  coins = text_of(tab, ".choice .token")
+  chosen = css(".choice[aria-pressed=true]")
+  Seen {
+    day: text_of(tab, ".goal strong"),
+    show: text_of(tab, ".dock h2"),
+    coins,
+    chosen: if coins == "" { none } else { tab.attribute(chosen, "aria-label") },
+    figures: figures(tab),
+    is_muted: tab.count(css("[aria-label=Mute][aria-pressed=true]")) == 1,
+    dialogs: tab.count(css("dialog")),
+  }
+}
+
+// What a new browser shows.
+pub const mondays_news = Seen {
+  day: "Monday",
+  show: "Coin 1 of 9 · 7:00 pm · The news",
+  coins: "5|10|25",
+  chosen: "Nickel",
+  figures: "$0.00|$10.13",
+  is_muted: false,
+  dialogs: 0,
+}
+
+// What follows it, once the nickel has been lost.
+pub const mondays_quiz = Seen {
+  ..mondays_news,
+  show: "Coin 2 of 9 · 7:30 pm · A quiz",
+  coins: "10|25|1",
+  chosen: "Dime",
+}
+
+pub fn while_rolling(before: Seen) -> Seen { Seen { ..before, coins: "", chosen: none } }
+
 pub fn pixel(tab: BrowserTab, x: F64, y: F64) -> TestColor { tab.color_at(css("canvas"), x, y) }
 
 // The pixel of the canvas that shows a point of the scene, while the coin waits on its mark.

@@ -1,5 +1,8 @@
 import test_tabs { BrowserTab, css, wait }
-import ./helpers { comes_to_say, is_pressed, open_game, text_of, waste_coins }
+import ./helpers {
+  Seen, comes_to_say, is_pressed, mondays_news, open_game, seen, text_of, waste_coins,
+  while_rolling,
+}
 
 with test_tabs
 
@@ -42,26 +45,11 @@ test "Space still rolls after a click on Quarter and another on Mute" {
   expect is_rolling(tab, "quarter") and is_pressed(tab, "Mute")
 }
 
-// All that a press of Space could change before a roll. No coin is chosen once one has rolled.
-data Seen { chosen: Text?, is_muted: Bool, is_paused: Bool }
-
-fn seen(tab: BrowserTab) -> Seen {
-  Seen {
-    chosen: if tab.count(css(".choice")) > 0 {
-      tab.attribute(css(".choice[aria-pressed=true]"), "aria-label")
-    } else {
-      none
-    },
-    is_muted: tab.count(css("[aria-label=Mute][aria-pressed=true]")) == 1,
-    is_paused: tab.count(css("dialog")) == 1,
-  }
-}
-
 fn after_working(button: Str, before: Seen) -> Seen {
   match button {
     "Mute" => Seen { ..before, is_muted: not before.is_muted }
-    "TV guide" | "Pause and help" => Seen { ..before, is_paused: true }
-    _ if button == "Roll" or button == before.chosen => Seen { ..before, chosen: none }
+    "TV guide" | "Pause and help" => Seen { ..before, dialogs: 1 }
+    _ if button == "Roll" or button == before.chosen => while_rolling(before)
     else => Seen { ..before, chosen: button }
   }
 }
@@ -93,7 +81,7 @@ test "Space only rolls after a click or a tap on any button, even one that was r
   tab.press("escape")
   before = seen(tab)
   tab.press("space")
-  expect seen(tab) == Seen { ..before, chosen: none }
+  expect seen(tab) == while_rolling(before)
 }
 
 test "the help gives the focus back to a button as it was reached" {
@@ -103,7 +91,7 @@ test "the help gives the focus back to a button as it was reached" {
   tab.press("p")
   tab.press("tab")
   tab.press_in("Carry on", "space")
-  expect seen(tab) == Seen { chosen: "Nickel", is_muted: false, is_paused: false }
+  expect seen(tab) == mondays_news
   tab.press("space")
   expect tab.is_visible("Roll") == is_tabbed and is_pressed(tab, "Mute") == is_tabbed
 }

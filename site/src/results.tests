@@ -62,9 +62,9 @@ fn ending_warns(tab: BrowserTab) -> Bool {
 // Monday's best in the guide, and then any warnings there.
 fn in_guide(tab: BrowserTab) -> Text {
   tab.press("g")
-  seen = tab.texts(css(".guide td.best"))[..1] + tab.texts(css(".guide .warning"))
+  lines = tab.texts(css(".guide td.best"))[..1] + tab.texts(css(".guide .warning"))
   tab.press("escape")
-  seen.join("|")
+  lines.join("|")
 }
 
 fn bank_a_nickel_and_fill_the_storage() -> BrowserTab {
