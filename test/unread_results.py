@@ -1,23 +1,13 @@
 #!/usr/bin/env python3
 """Has Chromium refuse to read the results, which a page test can't do."""
 from chromium import new_browser
+from refusals import NO_FILES, NO_RESULT, NO_TEXTS, REFUSE
 
 WARNING = "Some results couldn't be read."
 
 SAVE_MONDAY = """
   localStorage.setItem("stet-account/:unsent/result/one", '{"day":"monday","cents":75}');
-  const refuse = () => { throw new DOMException("Access is denied.", "SecurityError") };
 """
-
-NO_RESULT = """
-  const read = Storage.prototype.getItem;
-  Storage.prototype.getItem = function (key) {
-    return key.includes("result/") ? refuse() : read.call(this, key);
-  };
-"""
-
-NO_TEXTS = 'Object.defineProperty(window, "localStorage", { get: refuse });'
-NO_FILES = "IDBFactory.prototype.open = refuse;"
 
 # The day that opens, and whether the page warns of results and of savings.
 REFUSALS = {
@@ -29,7 +19,7 @@ REFUSALS = {
 
 for refused, (script, expected) in REFUSALS.items():
     with new_browser() as tab:
-        tab.visit(SAVE_MONDAY + script)
+        tab.visit(SAVE_MONDAY + REFUSE + script)
         tab.wait_for("$10.13")
         tab.call("Input.dispatchKeyEvent", type="keyDown", key="g", code="KeyG")
         tab.wait_for("This week on the sofa")

@@ -1,6 +1,7 @@
 #!/usr/bin/env python3
 """Has Chromium refuse to read the savings, which a page test can't do."""
 from chromium import new_browser
+from refusals import NO_FILES, NO_READ_OF_A_TEXT, NO_TEXTS, REFUSE
 
 WARNING = "Some savings couldn't be read, and aren't counted."
 
@@ -11,14 +12,11 @@ WATCHER = """
     seen.loading ||= document.querySelector(".balance")?.textContent == "…";
     seen.warning ||= document.documentElement.textContent.includes("Some savings");
   }).observe(document, { subtree: true, childList: true, characterData: true });
-  const refuse = () => { throw new DOMException("Access is denied.", "SecurityError") };
 """
 
-NO_TEXTS = 'Object.defineProperty(window, "localStorage", { get: refuse });'
-NO_FILES = "IDBFactory.prototype.open = refuse;"
 REFUSALS = {
     "the hoard": NO_TEXTS,
-    "a read of the hoard": "Storage.prototype.getItem = refuse;",
+    "a read of the hoard": NO_READ_OF_A_TEXT,
     "the deposits": NO_FILES,
     "all storage": NO_TEXTS + NO_FILES,
 }
@@ -32,7 +30,7 @@ with new_browser() as tab:
 for refused, script in REFUSALS.items():
     print(f"The browser refuses {refused}.", flush=True)
     with new_browser() as tab:
-        tab.visit(WATCHER + script)
+        tab.visit(WATCHER + REFUSE + script)
         tab.wait_for("$10.13")
         tab.wait_for(WARNING)
         tab.call("Input.dispatchKeyEvent", type="keyDown", key=" ", code="Space")
