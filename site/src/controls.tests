@@ -3,9 +3,10 @@ import test_tabs { BrowserTab, css, wait }
 import ./helpers { comes_to_say, hold_at, open_game_on, pixel, pixel_for }
 import ./picture/camera { on_seat }
 import ./rules/day { Day }
-import ./rules/evening { Evening, waited }
+import ./rules/evening { Evening }
 import ./rules/forecast { Forecast }
 import ./rules/plane { point }
+import ./rules/rule_helpers { waited }
 
 with test_tabs
 

@@ -4,9 +4,10 @@ import ./helpers {
 }
 import ./picture/camera { on_seat }
 import ./picture/coins { rolling_face }
-import ./rules/evening { Evening, waited }
+import ./rules/evening { Evening }
 import ./rules/forecast { Forecast }
 import ./rules/plane { Point, point }
+import ./rules/rule_helpers { waited }
 
 with test_tabs
 

@@ -1,17 +1,13 @@
 import ./rules/evening { ended_with }
-import ./rules/plane { Point, point }
-
-fn roll_toward(edit evening: Evening, place: Point) {
-  evening.launch()
-  while evening.roller() is some(roller) { evening.step(roller.lean_toward(place)) }
-}
+import ./rules/plane { point }
+import ./rules/rule_helpers { play_on_to_next_show, roll_along, the_rug, waited }
 
 test "a coin that comes to rest and then slides into a pocket isn't said to be at rest" {
   var evening = Evening(:monday)
   evening.choose(1)
-  roll_toward(edit evening, point(220.0, 30.0))
+  roll_along(edit evening, [point(220.0, 30.0)])
   expect remark(evening) == "The dime has come to rest. One good knock could still send it in."
-  for _ in 0..240 { evening.step(0.0) }
+  evening = waited(evening, 2)
   expect evening.flat_coins.is_empty()
   expect remark(evening).starts_with("The dime rolled into Walt's pocket.")
 }
@@ -19,11 +15,11 @@ test "a coin that comes to rest and then slides into a pocket isn't said to be a
 test "the last coin isn't promised a knock" {
   var evening = Evening(:monday)
   while evening.purse.size > 1 {
-    roll_toward(edit evening, point(160.0, 400.0))
-    while evening.phase is :interval(_, _, _) { evening.step(0.0) }
+    roll_along(edit evening, [the_rug])
+    play_on_to_next_show(edit evening)
   }
 
-  roll_toward(edit evening, point(10.0, 80.0))
+  roll_along(edit evening, [point(10.0, 80.0)])
   expect remark(evening) == "The nickel has come to rest. So, for tonight, shall I."
 }
 

@@ -1,14 +1,10 @@
-import ../rules/fate { Fate }
+import ../rules/rule_helpers { outcome }
 
 test "every coin has a place of its own inside the sofa, however many there are" {
   count = each(0, 1, 166, 260, 20000)
   heap = Heap(List.filled(count, Coin.dime), [])
   expect Set.of(heap.coins.map(heaped => "{heaped.at.x} {heaped.at.y}")).size == count
   expect heap.coins.all(heaped => 140.0 < heaped.at.x < 1140.0 and 430.0 < heaped.at.y < 680.0)
-}
-
-fn outcome(coin: Coin, fate: Fate) -> Outcome {
-  Outcome { coin, fate, at: point(0.0, 0.0), clock: 0.0 }
 }
 
 test "just the coins that were banked tonight drop in, each from its own crack" {

@@ -1,7 +1,8 @@
-import ./evening { Evening, one_coin_evening, waited }
+import ./evening { Evening, one_coin_evening }
 import ./fate { Fate }
 import ./plane { Point, point }
 import ./roller { Roller }
+import ./rule_helpers { roll_along, waited }
 
 test "a day has five to nine shows, and a coin for each" (day: Day) {
   expect 5 <= day.lineup().shows.size <= 9 and day.lineup().purse.size == day.lineup().shows.size
@@ -14,15 +15,8 @@ test "nobody shares a cushion, or has two" (day: Day) {
   }
 }
 
-// Rolls the chosen coin toward each place in turn, as a player does with the pointer.
-fn steered(take evening: Evening, route: [Point]) -> Fate? {
-  evening.launch()
-  var next = 0
-  while evening.roller() is some(roller) {
-    if next + 1 < route.size and (route[next] - roller.at).length() < 12.0 { next += 1 }
-    evening.step(roller.lean_toward(route[next]))
-  }
-
+fn fate_by(take evening: Evening, route: [Point]) -> Fate? {
+  roll_along(edit evening, route)
   evening.outcomes.last()?.fate
 }
 
@@ -43,7 +37,7 @@ fn can_be_banked(take start: Evening) -> Bool {
     start = waited(start, 1)
     for lane in [88.0, 78.0, 68.0, 58.0, 100.0] {
       for swing in [28.0, 14.0, -14.0, -28.0] {
-        fate = steered(start, route_to_crack(start.show(), lane, swing))
+        fate = fate_by(start, route_to_crack(start.show(), lane, swing))
         if fate == :banked(start.show().seam) { return true }
       }
     }
@@ -128,7 +122,7 @@ fn percent_banked(day: Day, lanes: [F64], swings: [F64]) -> Int {
         for lane in lanes {
           for swing in swings {
             rolled += weight
-            if steered(start, route_to_crack(show, lane, swing)) is some(:banked(_)) {
+            if fate_by(start, route_to_crack(show, lane, swing)) is some(:banked(_)) {
               banked += weight
             }
           }

@@ -2,25 +2,9 @@ import random
 import ./character { Character }
 import ./forecast { Forecast }
 import ./plane { Point }
+import ./rule_helpers { lying, play_on_to_next_show, roll_along, the_rug, waited }
 import ./seat { Seam, seat_depth }
 import ./week/monday
-
-pub fn one_coin_evening(show_number: Size, coin: Coin, day: Day = :monday) -> Evening {
-  var evening = Evening { day, purse: [coin], stake: [coin] }
-  evening.put_on(show_number)
-  evening
-}
-
-pub fn waited(take evening: Evening, seconds: Int) -> Evening {
-  for _ in 0..seconds * 120 { evening.step(0.0) }
-  evening
-}
-
-fn rolled_with_no_lean(take evening: Evening) -> Evening {
-  evening.launch()
-  while evening.phase is :rolling(_) { evening.step(0.0) }
-  evening
-}
 
 test "the chosen coin is the one that leaves the purse" {
   var evening = Evening(:monday)
@@ -40,9 +24,8 @@ test "choosing or launching during a roll does nothing" {
 }
 
 test "a coin at rest counts once a later coin knocks it into a crack" {
-  flat_coins: List<FlatCoin> = [FlatCoin { coin: :half, at: point(226.0, 90.0) }]
-  var evening =
-    waited(Evening { show_number: 8, purse: [:dime], flat_coins, stake: [:half, :dime] }, 1)
+  start = with_flat_coins(one_coin_evening(8, :dime), [lying(:half, point(226.0, 90.0))])
+  var evening = waited(start, 1)
   expect evening.cents_banked() == 0
   evening = Evening {
     ..evening,
@@ -55,13 +38,9 @@ test "a coin at rest counts once a later coin knocks it into a crack" {
 }
 
 test "no show is won without leaning" {
-  start = Evening {
-    show_number: each(0..monday.lineup.shows.size),
-    purse: [:quarter],
-    stake: [:quarter],
-  }
-
-  expect rolled_with_no_lean(waited(start, 1)).cents_banked() == 0
+  var evening = waited(one_coin_evening(each(0..monday.lineup.shows.size), :quarter), 1)
+  roll_along(edit evening, [])
+  expect evening.cents_banked() == 0
 }
 
 type Steer = Int where -1 <= it <= 1
@@ -208,8 +187,7 @@ test "from anywhere, the dots follow the coin until it falls or rattles" (day: D
 }
 
 test "Walt eases aside a coin that's right under his spine" {
-  flat_coins: List<FlatCoin> = [FlatCoin { coin: :half, at: point(280.0, 5.7) }]
-  var evening = Evening { purse: [:dime], flat_coins, stake: [:half, :dime] }
+  var evening = with_flat_coins(one_coin_evening(0, :dime), [lying(:half, point(280.0, 5.7))])
   for _ in 0..10 * 120 { step_smoothly(edit evening, 0.0) }
   expect evening.flat_coins.map(flat => flat.at) == [point(302.0, 5.7)]
 }
@@ -255,8 +233,7 @@ test "whoever sits down eases a coin aside, wherever it lies" {
       at = point(middle + across, forward)
       if not is_clear(sofa, :half, at) { continue }
 
-      flat_coins: List<FlatCoin> = [FlatCoin { coin: :half, at }]
-      var evening = Evening { sofa, show_number, purse: [:dime], flat_coins, stake: [:half, :dime] }
+      var evening = with_flat_coins(show_on_sofa(show_number, sofa), [lying(:half, at)])
       for _ in 0..120 { step_smoothly(edit evening, 0.0) }
     }
   }
@@ -264,11 +241,11 @@ test "whoever sits down eases a coin aside, wherever it lies" {
 
 // A knock from a coin at top speed sends a flat one off at 119, which is a unit in a tick.
 test "a coin that's knocked at someone who's just sitting down doesn't jump out of their far side" {
-  var evening = Evening { purse: [:dime], stake: [:dime] }
+  var evening = one_coin_evening(0, :dime)
   for _ in 0..2 { evening.step(0.0) }
 
   knocked = FlatCoin { coin: :half, at: point(279.05, 10.0), velocity: point(119.0, 0.0) }
-  evening = Evening { ..evening, flat_coins: [knocked], stake: [:half, :dime] }
+  evening = with_flat_coins(evening, [knocked])
   step_smoothly(edit evening, 0.0)
   expect evening.flat_coins[0].at.x.is_near(278.9, 1e-9)
   expect evening.flat_coins[0].velocity == point(0.0, 0.0)
@@ -307,18 +284,6 @@ test "a hand that closes just as the coin falls flat is too late" {
   expect not endings.has((true, :grabbed(:walt)))
 }
 
-// The test card has been on for a while, and its roll ends over the front edge in the last tick.
-pub fn after_last_roll(ticks_in: Int, take flat_coins: List<FlatCoin>) -> Evening {
-  var evening = one_coin_evening(8, :dime)
-  for _ in 1..ticks_in { evening.step(0.0) }
-
-  stake = evening.stake + flat_coins.map(flat => flat.coin)
-  roller = Roller(:dime, point(20.0, 119.9), pi / 2.0)
-  evening = Evening { ..evening, purse: [], phase: :rolling(roller) }
-  expect evening.step(0.0).map(outcome => outcome.fate) == [Fate.dropped]
-  Evening { ..evening, flat_coins, stake }
-}
-
 fn ticks_until_over(edit evening: Evening) -> Int {
   var ticks = 0
   while evening.phase is not :over {
@@ -330,7 +295,7 @@ fn ticks_until_over(edit evening: Evening) -> Int {
 }
 
 test "the evening waits for a dollar that's sliding into a crack, and for a second more" {
-  var evening = after_last_roll(5 * 120, [FlatCoin { coin: :dollar, at: point(248.0, 56.0) }])
+  var evening = after_last_roll(5 * 120, [lying(:dollar, point(248.0, 56.0))])
   for _ in 0..288 { evening.step(0.0) }
   expect (evening.flat_coins[0].at - point(245.0, 56.6)).length() < 0.1
 
@@ -380,7 +345,7 @@ test "wherever coins lie, the evening ends when the sliding calls for it" (seed:
   var rng = random.new(seed)
   for _ in 0..5 {
     flat_coins = List.filled_by(rng.below(4), _ => {
-      FlatCoin { coin: :half, at: point(170.0 + 140.0 * rng.float(), 45.0 + 50.0 * rng.float()) }
+      lying(:half, point(170.0 + 140.0 * rng.float(), 45.0 + 50.0 * rng.float()))
     })
 
     _ = expect_timely_end(after_last_roll(120 + rng.below(1500), flat_coins))
@@ -388,7 +353,7 @@ test "wherever coins lie, the evening ends when the sliding calls for it" (seed:
 }
 
 fn ticks_to_end_with_coin(ticks_in: Int, at: Point) -> Int {
-  expect_timely_end(after_last_roll(ticks_in, [FlatCoin { coin: :half, at }]))
+  expect_timely_end(after_last_roll(ticks_in, [lying(:half, at)]))
 }
 
 test ticks_to_end_with_coin {
@@ -438,8 +403,7 @@ fn walt_in(evening: Evening) -> Sitter { evening.sofa.sitters[Int(Character.walt
 
 test "Friday warns of Walt's move for a second, and he then eases aside a coin that's there" {
   at = point(200.0 + acrosses[each(0..5)], forwards[each(0..5)])
-  flat_coins: List<FlatCoin> = [FlatCoin { coin: :half, at }]
-  var evening = Evening { day: :friday, purse: [:dime], flat_coins, stake: [:half, :dime] }
+  var evening = with_flat_coins(one_coin_evening(0, :dime, day: :friday), [lying(:half, at)])
   for ticks in 1..=720 {
     step_smoothly(edit evening, 0.0)
     expect (evening.coming_move() == Move { who: :walt, from: 1, to: 2 }) == (480 <= ticks < 600)
@@ -484,19 +448,6 @@ test "each move in a show has had a second's warning, and each warning comes tru
   }
 
   expect promised is none and moves > 0
-}
-
-// An evening that has ended with these coins banked.
-pub fn ended_with(day: Day, coins: [Coin]) -> Evening {
-  outcomes =
-    coins.map(coin => Outcome { coin, fate: :banked(:left), at: point(80.0, 76.0), clock: 0.0 })
-  Evening { day, phase: :over, purse: [], outcomes, stake: coins }
-}
-
-const the_rug = point(160.0, 400.0)
-
-fn play_on_to_next_show(edit evening: Evening) {
-  while evening.phase is :interval(_, _, _) { evening.step(0.0) }
 }
 
 // Nothing tells the two apart, but that the first has used its chance.
@@ -567,12 +518,14 @@ test "taking back a roll on Friday puts Walt on the second cushion, a second bef
 }
 
 // The cartoons, with two half dollars sliding. One is about to be banked, and the other to drop.
-pub fn with_two_sliding(is_first_banked: Bool) -> Evening {
+fn with_two_sliding(is_first_banked: Bool) -> Evening {
   to_crack = FlatCoin { coin: :half, at: point(140.0, 76.0), velocity: point(50.0, 0.0) }
   to_rug = FlatCoin { coin: :half, at: point(200.0, 110.0), velocity: point(0.0, 40.0) }
   pair = if is_first_banked { [to_crack, to_rug] } else { [to_rug, to_crack] }
-  flat_coins: List<FlatCoin> = [pair[0], FlatCoin { ..pair[1], rolled_in: 1 }]
-  Evening { ..waited(one_coin_evening(2, :dime), 1), flat_coins, stake: [:half, :half, :dime] }
+  with_flat_coins(waited(one_coin_evening(2, :dime), 1), [
+    pair[0],
+    FlatCoin { ..pair[1], rolled_in: 1 },
+  ])
 }
 
 test "a coin that was banked meanwhile stays banked, and its twin comes back from the rug" {

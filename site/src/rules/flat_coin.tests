@@ -1,3 +1,4 @@
+import ./rule_helpers { lying }
 import ./week/monday
 
 fn after_sliding(take flat: FlatCoin, take sofa: Sofa, has_audience: Bool = false) -> Point {
@@ -10,12 +11,11 @@ fn after_sliding(take flat: FlatCoin, take sofa: Sofa, has_audience: Bool = fals
 }
 
 test "a flat coin lies still on an empty sofa" {
-  expect after_sliding(FlatCoin { coin: :dime, at: point(100.0, 60.0) }, Sofa())
-    == point(100.0, 60.0)
+  expect after_sliding(lying(:dime, point(100.0, 60.0)), Sofa()) == point(100.0, 60.0)
 }
 
 test "a knock sends it sliding, and a near miss doesn't" {
-  var flat = FlatCoin { coin: :dime, at: point(100.0, 60.0) }
+  var flat = lying(:dime, point(100.0, 60.0))
   flat.meet(Roller(:penny, point(99.0, 52.0), 0.0, speed: 30.0))
   expect flat.velocity == point(0.0, 0.0)
   flat.meet(Roller(:penny, point(93.0, 60.0), 0.0, speed: 30.0))
@@ -24,7 +24,7 @@ test "a knock sends it sliding, and a near miss doesn't" {
 }
 
 test "it slides into a deep valley" {
-  at = after_sliding(FlatCoin { coin: :dime, at: point(220.0, 68.0) }, Sofa(), has_audience: true)
+  at = after_sliding(lying(:dime, point(220.0, 68.0)), Sofa(), has_audience: true)
   expect at.y < 60.0
 }
 
@@ -37,13 +37,13 @@ test "it stops at a sitter's side, even as it meets the back" {
 }
 
 test "a coin that's rolling away doesn't drag it along" {
-  var flat = FlatCoin { coin: :dime, at: point(100.0, 60.0) }
+  var flat = lying(:dime, point(100.0, 60.0))
   flat.meet(Roller(:penny, point(105.0, 60.0), 0.0))
   expect flat.velocity == point(0.0, 0.0)
 }
 
 test "the hardest knock isn't mistaken for a jump" {
-  var flat = FlatCoin { coin: :dime, at: point(20.0, 60.0) }
+  var flat = lying(:dime, point(20.0, 60.0))
   flat.meet(Roller(:penny, point(13.0, 60.0), 0.0, speed: 70.0))
 
   // Friction of 34 stops a speed of 119 in 208 units, and takes 3.5 seconds.

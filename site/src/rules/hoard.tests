@@ -1,9 +1,4 @@
-import ./fate { Fate }
-import ./plane { point }
-
-fn outcome(coin: Coin, fate: Fate) -> Outcome {
-  Outcome { coin, fate, at: point(0.0, 0.0), clock: 0.0 }
-}
+import ./rule_helpers { outcome }
 
 test "the sofa starts with the savings of years" {
   expect Hoard().balance() == 88 + 135 + 340 + 400 + 50

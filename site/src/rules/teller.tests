@@ -1,8 +1,8 @@
 import random
 import ./day { Day }
 import ./evening { after_last_roll }
-import ./flat_coin { FlatCoin }
 import ./plane { point }
+import ./rule_helpers { lying }
 
 data NoSavings {}
 
@@ -20,7 +20,7 @@ with Savings = NoSavings {}
 with Scorebook = NoScorebook {}
 
 test "a dollar that slides in while the evening waits is its result, and earns a star" {
-  var evening = after_last_roll(5 * 120, [FlatCoin { coin: :dollar, at: point(248.0, 56.0) }])
+  var evening = after_last_roll(5 * 120, [lying(:dollar, point(248.0, 56.0))])
   expect evening.cents_banked() == 0
   for _ in 0..1200 {
     _ = play_tick(edit evening, 0.0)
@@ -32,7 +32,7 @@ test "a dollar that slides in while the evening waits is its result, and earns a
 }
 
 test "a coin that's still sliding when the evening ends goes no further" {
-  var evening = after_last_roll(600, [FlatCoin { coin: :half, at: point(210.0, 60.0) }])
+  var evening = after_last_roll(600, [lying(:half, point(210.0, 60.0))])
   while evening.phase is not :over { _ = play_tick(edit evening, 0.0) }
   at_end = copy evening
   _ = play_tick(edit evening, 0.0)

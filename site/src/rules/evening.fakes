@@ -1,0 +1,35 @@
+// Evenings that tests start from. These are built here since they set private fields.
+
+pub fn one_coin_evening(show_number: Size, coin: Coin, day: Day = :monday) -> Evening {
+  var evening = Evening { day, purse: [coin], stake: [coin] }
+  evening.put_on(show_number)
+  evening
+}
+
+// One of Monday's shows, as it comes on over whoever is on this sofa.
+pub fn show_on_sofa(show_number: Size, sofa: Sofa) -> Evening {
+  Evening { ..one_coin_evening(show_number, :dime), sofa }
+}
+
+// The same evening, with these coins lying on its seat as if they'd been in the purse.
+pub fn with_flat_coins(evening: Evening, flat_coins: [FlatCoin]) -> Evening {
+  Evening { ..evening, flat_coins, stake: evening.stake + flat_coins.map(flat => flat.coin) }
+}
+
+// The test card has been on for a while, and its roll ends over the front edge in the last tick.
+pub fn after_last_roll(ticks_in: Int, flat_coins: [FlatCoin]) -> Evening {
+  var evening = one_coin_evening(8, :dime)
+  for _ in 1..ticks_in { evening.step(0.0) }
+
+  roller = Roller(:dime, point(20.0, 119.9), pi / 2.0)
+  evening = Evening { ..evening, purse: [], phase: :rolling(roller) }
+  expect evening.step(0.0).map(outcome => outcome.fate) == [Fate.dropped]
+  with_flat_coins(evening, flat_coins)
+}
+
+// An evening that has ended with these coins banked.
+pub fn ended_with(day: Day, coins: [Coin]) -> Evening {
+  outcomes =
+    coins.map(coin => Outcome { coin, fate: :banked(:left), at: point(80.0, 76.0), clock: 0.0 })
+  Evening { day, phase: :over, purse: [], outcomes, stake: coins }
+}
