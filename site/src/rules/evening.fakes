@@ -33,3 +33,10 @@ pub fn ended_with(day: Day, coins: [Coin]) -> Evening {
     coins.map(coin => Outcome { coin, fate: :banked(:left), at: point(80.0, 76.0), clock: 0.0 })
   Evening { day, phase: :over, purse: [], outcomes, stake: coins }
 }
+
+// What taking a roll back should leave: the evening before that roll, with its chance used.
+pub fn with_take_back_used(before: Evening) -> Evening {
+  Evening { ..before, before_roll: none, taken_back_in: before.show_number }
+}
+
+pub fn ticks_waited_to_end(evening: Evening) -> Int { evening.ticks_since_last_roll }

@@ -1,5 +1,7 @@
 import math { pi }
+import ./evening { one_coin_evening }
 import ./plane { point }
+import ./rule_helpers { waited }
 import ./week/monday
 
 // Gran is asleep on the first cushion, and the middle crack is open.
@@ -22,4 +24,21 @@ test "the dots end in a pocket" {
 test "the dots go on over a crack that the coin will skip" {
   forecast = Forecast(the_news(), Roller(:dime, point(145.0, 68.0), 0.0), 0.0)
   expect forecast.exit is none and forecast.dots[11].at.x > 180.0
+}
+
+// The dots carry a copy of the coin for a second, over a sofa that keeps still.
+test "the path that the dots foresee into a sitter's side is the one that the coin takes" {
+  var evening = waited(one_coin_evening(1, :quarter), 6)
+  evening.launch()
+  while evening.roller() is some(roller) and roller.at.x > 70.0 { evening.step(0.0) }
+
+  still = copy evening.sofa
+  var foreseen = evening.roller() else panic("the roll ended before it neared the cat")
+  for _ in 0..120 {
+    still.carry(edit foreseen, 0.0)
+    evening.step(0.0)
+    expect evening.roller() is some(roller) and (roller.at - foreseen.at).length() < 0.5
+  }
+
+  expect foreseen.at == point(56.0, 4.9)
 }
