@@ -65,14 +65,6 @@ test "another evening starts with a full purse, and keeps the balance" {
   expect figures(tab) == "$0.05|$10.23"
 }
 
-test "a double click on Monday again doesn't roll its first coin" {
-  set_time_limit(5m)
-  tab = play_an_evening()
-  tab.double_click("Monday again")
-  wait(1s)
-  expect text_of(tab, ".dock h2").starts_with("Coin 1 of 9") and tab.is_visible("Roll")
-}
-
 fn rating(tab: BrowserTab) -> Text { text_of(tab, ".rating > *") }
 
 fn offers(tab: BrowserTab) -> Text { text_of(tab, ".offers button") }

@@ -1,4 +1,4 @@
-import test_tabs { BrowserTab, becomes_true, css, open_blank_tab, wait }
+import test_tabs { BrowserTab, becomes_true, css, wait }
 import ./helpers {
   Seen, comes_to_say, is_pressed, mondays_news, open_on_touch_screen, seen, text_of, while_rolling,
 }

@@ -1,205 +1,39 @@
-// Taking a roll back, through the page.
-import test_tabs { BrowserTab, becomes_true, css, wait }
-import ./helpers {
-  Seen, bank, comes_to_say, figures, hold_at, in_cooking, in_the_news, in_the_quiz, lead_into_crack,
-  mondays_news, mondays_quiz, on_the_rug, open_game, open_game_on, seen, text_of, waste_coins,
-}
-import ./picture/camera { Frame, project }
-import ./rules/plane { point }
+// When the game stands still.
+import test_tabs { css, wait }
+import ./helpers { comes_to_say, open_game, text_of }
 
 with test_tabs
 
-fn is_offered(tab: BrowserTab) -> Bool { text_of(tab, ".take-back") == "Take it back" }
-
-// Leads the chosen coin off the front, and stops within a frame of its drop.
-fn drop_coin(tab: BrowserTab, coin: Str) {
-  hold_at(tab, on_the_rug)
-  expect comes_to_say(tab, "The {coin} went over the edge.")
-  tab.pointer_up()
-}
-
-test "R brings back the quarter, chosen and on its mark, and the sofa forgets the roll" {
-  set_time_limit(3m)
+test "a pause stops the coin, and forgets a key that's let go meanwhile" {
   tab = open_game()
-  tab.press("3")
-  tab.press("r")
-  expect text_of(tab, ".remark").starts_with("One more deposit")
-  expect not is_offered(tab)
-  drop_coin(tab, "quarter")
-  expect is_offered(tab)
-  tab.press("r")
-  wait(3s)
-  expect seen(tab) == Seen { ..mondays_news, chosen: "Quarter" }
-  expect text_of(tab, ".remark").starts_with("What roll? I have a very short memory")
   tab.press("space")
+  tab.key_down("right")
+  tab.press("p")
+  wait(3s)
   expect text_of(tab, ".remark").starts_with("One more deposit")
+  tab.key_up("right")
+  tab.click("Carry on")
+  expect tab.count(css(".held")) == 0
+  tab.key_down("right")
+  expect comes_to_say(tab, "The nickel went over the edge.")
 }
 
-test "R does nothing behind the guide or the help, and works once it has closed" {
-  set_time_limit(3m)
+test "leaving the page pauses a roll, but not a choice" {
   tab = open_game()
-  waste_coins(tab, 1)
-  tab.press(each("g", "p"))
-  tab.press("r")
-  tab.press("escape")
-  expect seen(tab) == mondays_quiz and is_offered(tab)
-  tab.press("r")
-  expect seen(tab) == mondays_news
+  tab.hide()
+  tab.show()
+  expect not tab.is_visible("Carry on")
+  tab.press("space")
+  tab.hide()
+  tab.show()
+  expect tab.is_visible("Carry on")
 }
 
-test "the last coin can be taken back, and then there's no ending and no result" {
-  set_time_limit(5m)
+test "leaving the page during a roll doesn't swap the guide for the help" {
   tab = open_game()
-  waste_coins(tab, 8)
-  drop_coin(tab, "nickel")
-  wait(1s)
-  tab.press("r")
-  wait(20s)
-  expect seen(tab)
-    == Seen { ..mondays_news, show: "Coin 9 of 9 · 11:00 pm · The test card", coins: "5" }
+  tab.press("space")
   tab.press("g")
-  expect tab.texts(css(".guide td.best"))[0] == "None"
-}
-
-test "a double tap or click, long into the next show, takes the dime back and rolls nothing" {
-  set_time_limit(3m)
-  tab = open_game()
-  lead_into_crack(tab)
-  wait(3s)
-  drop_coin(tab, "dime")
-  wait(12.5s)
-  expect seen(tab).show == "Coin 3 of 9 · 8:00 pm · Cartoons"
-  if each(true, false) {
-    tab.resize(360, 700)
-    (button, canvas) = (tab.bounding_box("Take it back"), tab.bounding_box(css("canvas")))
-    tab.tap("Take it back")
-    wait(250ms)
-    tab.finger_down(css("canvas"), button.x - canvas.x + 30.0, button.y - canvas.y + 20.0)
-    tab.finger_up()
-  } else {
-    tab.double_click("Take it back")
-  }
-
-  wait(1s)
-  expect seen(tab) == Seen { ..mondays_quiz, figures: "$0.05|$10.18" }
-
-  // A press that's meant for the seat still rolls it.
-  tab.click(css("canvas"))
-  expect not tab.is_visible("Roll")
-}
-
-test "the button is clear of the seat and of the notices, on a screen of any shape" {
-  set_time_limit(3m)
-  tab = open_game_on(:friday)
-  drop_coin(tab, "quarter")
-  expect becomes_true(15s, () => text_of(tab, ".move").starts_with("Pip"))
-  for (width, height) in [(320, 480), (390, 800), (568, 320), (601, 320), (844, 390), (1280, 900)] {
-    tab.resize(width, height)
-    (button, canvas) = (tab.bounding_box("Take it back"), tab.bounding_box(css("canvas")))
-    frame = Frame(point(canvas.width, canvas.height), 0.0)
-    foot = frame.to_scene(point(0.0, button.y + button.height - canvas.y))
-    expect foot.y < project(point(0.0, 0.0), 0.0).y
-    expect button.height >= 44.0 and button.x + button.width <= F64(width)
-    expect tab.bounding_boxes(css(".notices p")).all(notice => not notice.overlaps(button))
-  }
-}
-
-test "an evening with a roll taken back has no second offer, and earns its star like any other" {
-  set_time_limit(5m)
-  tab = open_game()
-  tab.press("3")
-  waste_coins(tab, 1)
-  tab.press("r")
-  bank(tab, "3", in_the_news)
-  expect figures(tab) == "$0.25|$10.38"
-
-  waste_coins(tab, 1)
-  expect not is_offered(tab)
-  tab.press("r")
-  expect seen(tab) == Seen {
-    ..mondays_news,
-    show: "Coin 3 of 9 · 8:00 pm · Cartoons",
-    coins: "10|1|50",
-    chosen: "Dime",
-    figures: "$0.25|$10.38",
-  }
-
-  waste_coins(tab, 1)
-  bank(tab, "2", in_cooking)
-  waste_coins(tab, 5)
-  expect text_of(tab, ".statement h2") == "You banked $0.75 of $2.31"
-  expect text_of(tab, ".rating > *") == "★☆☆|$0.75 short of two stars.|A new best for Monday!"
-  expect text_of(tab, ".total strong") == "$10.88"
-  expect text_of(tab, ".receipt .token") == "25|5|10|50|1|10|25|$1|5"
-  expect text_of(tab, ".receipt .place")
-    == "Banked|On the rug|On the rug|Banked" + "|On the rug".repeat(5)
-
-  tab.click("Monday again")
-  wait(1s)
-  drop_coin(tab, "nickel")
-  expect is_offered(tab)
-}
-
-test "the offer goes as the next coin sets off, and comes back for that one if it's lost" {
-  set_time_limit(3m)
-  tab = open_game()
-  waste_coins(tab, 1)
-  expect is_offered(tab)
-  tab.press("space")
-  tab.press("r")
-  expect not is_offered(tab) and tab.is_visible("Lean left")
-  drop_coin(tab, "dime")
-  expect is_offered(tab)
-  tab.press("r")
-  expect seen(tab) == mondays_quiz
-}
-
-// Holds the pointer on a place of the canvas until the sofa says how the roll ended.
-fn is_offered_after(tab: BrowserTab, x: F64, y: F64, words: Str) -> Bool {
-  hold_at(tab, point(x, y))
-  expect comes_to_say(tab, words)
-  tab.pointer_up()
-  is_offered(tab)
-}
-
-test "there's no offer once the next coin has been banked or has come to rest" {
-  set_time_limit(3m)
-  tab = open_game()
-  waste_coins(tab, 1)
-  if each(true, false) {
-    bank(tab, "1", in_the_quiz)
-    expect text_of(tab, ".tonight") == "$0.10" and not is_offered(tab)
-  } else {
-    expect not is_offered_after(tab, 1050.0, 520.0, "The dime has come to rest.")
-  }
-
-  wait(3s)
-  tab.press("r")
-  expect seen(tab).show.starts_with("Coin 3 of 9")
-}
-
-test "a coin that's pocketed brings the offer" {
-  set_time_limit(3m)
-  expect is_offered_after(open_game(), 352.0, 447.0, "The nickel rolled into Gran's pocket.")
-}
-
-test "a coin that's grabbed brings the offer" {
-  set_time_limit(3m)
-  tab = open_game()
-  waste_coins(tab, 2)
-  wait(4s)
-  expect is_offered_after(tab, 700.0, 440.0, "Pip grabbed the quarter.")
-}
-
-test "the ending doesn't wait for an answer, and has no offer" {
-  set_time_limit(5m)
-  tab = open_game()
-  waste_coins(tab, 8)
-  drop_coin(tab, "nickel")
-  wait(2s)
-  expect is_offered(tab)
-  wait(500ms)
-  expect tab.is_visible("Monday again") and not is_offered(tab)
-  tab.press("r")
-  expect tab.is_visible("Monday again") and tab.count(css(".receipt li")) == 9
+  tab.hide()
+  tab.show()
+  expect tab.is_visible(css(".guide")) and not tab.is_visible("Carry on")
 }

@@ -1,4 +1,4 @@
-import test_tabs { BrowserTab, css, in_row, open_blank_tab, wait }
+import test_tabs { BrowserTab, css, in_row, wait }
 import ./helpers {
   Seen, bank_90_cents, bring_dime_to_rest, figures, finish_with_150_cents, finish_with_75_cents,
   finish_with_a_nickel, hold_at, mondays_news, on_the_rug, open_game, open_game_on,
@@ -126,15 +126,6 @@ test "starting afresh clears a coin from the seat" {
   }
 
   expect seen(tab) == mondays_news
-}
-
-test "leaving the page during a roll doesn't swap the guide for the help" {
-  tab = open_game()
-  tab.press("space")
-  tab.press("g")
-  tab.hide()
-  tab.show()
-  expect tab.is_visible(css(".guide")) and not tab.is_visible("Carry on")
 }
 
 test "a day that's locked while the question is asked doesn't start" {

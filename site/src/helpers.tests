@@ -114,6 +114,13 @@ pub fn lead_into_crack(tab: BrowserTab) {
   tab.pointer_up()
 }
 
+// Leads the chosen coin off the front, and stops within a frame of its drop.
+pub fn drop_coin(tab: BrowserTab, coin: Str) {
+  hold_at(tab, on_the_rug)
+  expect comes_to_say(tab, "The {coin} went over the edge.")
+  tab.pointer_up()
+}
+
 // Rolls coins straight off the front, and waits each time for the next show.
 pub fn waste_coins(tab: BrowserTab, count: Int) {
   for _ in 0..count {

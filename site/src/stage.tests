@@ -1,6 +1,6 @@
 // These read the picture back, at places that were worked out by hand from the seat's measurements.
 import math { tau }
-import test_tabs { BrowserTab, css, wait }
+import test_tabs { BrowserTab, wait }
 import ./helpers {
   bring_dime_to_rest, hold_at, open_game, open_game_on, pixel, text_of, waste_coins,
 }
