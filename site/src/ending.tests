@@ -1,8 +1,8 @@
 import test_tabs { BrowserTab, TestColor, css, wait }
 
 import ./helpers {
-  figures, finish_with_150_cents, finish_with_71_cents, finish_with_75_cents, finish_with_a_nickel,
-  lead_into_crack, open_game, pixel, store_result, text_of,
+  bests, figures, finish_with_150_cents, finish_with_71_cents, finish_with_75_cents,
+  finish_with_a_nickel, lead_into_crack, open_game, pixel, store_result, text_of,
 }
 import ./rules/day { Day }
 
@@ -76,7 +76,7 @@ test "71 cents is a best that falls 4 cents short, and doesn't open Tuesday" {
   expect rating(tab) == "☆☆☆|$0.04 short of one star.|A new best for Monday!"
   expect text_of(tab, ".total strong") == "$10.84" and offers(tab) == "Monday again"
   tab.press("g")
-  expect tab.texts(css(".guide td.best"))[0] == "$0.71" and text_of(tab, ".way-in button") == "Play"
+  expect bests(tab)[0] == "$0.71" and text_of(tab, ".way-in button") == "Play"
 }
 
 test "four Mondays in a row keep the best of them, and Tuesday stays on offer" {

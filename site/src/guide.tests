@@ -1,21 +1,11 @@
 import test_tabs { BrowserTab, css, in_row, wait }
 import ./helpers {
-  Seen, bank_90_cents, bring_dime_to_rest, figures, finish_with_150_cents, finish_with_75_cents,
-  finish_with_a_nickel, hold_at, mondays_news, on_the_rug, open_game, open_game_on,
-  open_on_touch_screen, pixel, seen, store_result, text_of,
+  Seen, bank_90_cents, bests, bring_dime_to_rest, figures, finish_with_a_nickel, mondays_news,
+  open_days, open_game, open_game_on, open_on_touch_screen, pixel, says_unread, seen, store_result,
+  text_of,
 }
 
 with test_tabs
-
-fn bests(tab: BrowserTab) -> List<Text> { tab.texts(css(".guide td.best")) }
-
-fn open_days(tab: BrowserTab) -> Text {
-  Day.all.filter(day => tab.is_visible("Play {day.title}")).map(day => day.title).join(" ")
-}
-
-fn says_unread(tab: BrowserTab) -> Bool {
-  tab.has_text(css(".guide"), "Some results couldn't be read.")
-}
 
 test "the guide lists each day's purse, goals, best and stars, and what opens a locked one" {
   tab = open_game()
@@ -148,77 +138,6 @@ test "the guide opens at the ending, and starts a day there without asking" {
   tab.double_click("Play Monday")
   wait(1s)
   expect seen(tab) == Seen { ..mondays_news, figures: "$0.00|$10.18" } and tab.is_visible("Roll")
-}
-
-test "two tabs keep the better of their results, before and after a reload" {
-  set_time_limit(10m)
-  (first, second) = (open_game(), open_game())
-
-  // A hidden tab's evening stands still, and the routes count on when they're played.
-  for tab in [first, second] { tab.reload() }
-  wait(1s)
-  second.hide()
-  finish_with_150_cents(first)
-  first.hide()
-  second.show()
-  finish_with_a_nickel(second)
-  first.show()
-  expect text_of(second, ".rating .best") == "Monday's best is $1.50."
-  for _ in 0..2 {
-    for tab in [first, second] {
-      tab.press("g")
-      expect bests(tab)[0] == "$1.50" and open_days(tab) == "Monday Tuesday"
-      expect text_of(tab, ".balance") == "$11.68"
-      tab.reload()
-    }
-  }
-}
-
-test "two tabs that finish at the same moment both keep their results" {
-  set_time_limit(10m)
-  tabs = [open_game(), open_game_on(:thursday)]
-  for tab in tabs { tab.reload() }
-  wait(1s)
-  for _ in 0..5 {
-    for tab in tabs { hold_at(tab, on_the_rug) }
-    wait(5.5s)
-    for tab in tabs { tab.pointer_up() }
-  }
-
-  for tab in tabs {
-    tab.press("g")
-    expect bests(tab)[3] == "$0.00" and tab.stored_keys(:unsent).size == 3 + 2
-  }
-}
-
-test "a spoiled result counts as none, is left untouched, and brings no savings warning" {
-  set_time_limit(5m)
-  tab = open_game_on(:tuesday)
-  tab.store(:unsent, "result/monday-75", `{"day":"mon`)
-  tab.reload()
-  wait(1s)
-  tab.press("g")
-  expect seen(tab) == Seen { ..mondays_news, dialogs: 1 } and open_days(tab) == "Monday"
-  expect says_unread(tab) and not tab.has_text(css("body"), "Some savings")
-  tab.press("escape")
-  wait(1s)
-  finish_with_75_cents(tab)
-  tab.press("g")
-  expect says_unread(tab) and open_days(tab) == "Monday Tuesday"
-  expect tab.stored(:unsent, "result/monday-75") == `{"day":"mon`
-}
-
-test "a result that the browser won't save lasts until the page closes" {
-  set_time_limit(5m)
-  tab = open_game()
-  tab.set_storage_full(true)
-  finish_with_75_cents(tab)
-  tab.set_storage_full(false)
-  store_result(tab, :friday, 5)
-  tab.press("g")
-  expect bests(tab)[0] == "$0.75" and open_days(tab) == "Monday Tuesday" and not says_unread(tab)
-  tab.reload()
-  expect seen(tab) == mondays_news
 }
 
 test "the guide fits a phone, and a finger can start a day far down it" {

@@ -82,6 +82,17 @@ pub const mondays_quiz = Seen {
 
 pub fn while_rolling(before: Seen) -> Seen { Seen { ..before, coins: "", chosen: none } }
 
+// These three read the guide, which has to be open.
+pub fn bests(tab: BrowserTab) -> List<Text> { tab.texts(css(".guide td.best")) }
+
+pub fn open_days(tab: BrowserTab) -> Text {
+  Day.all.filter(day => tab.is_visible("Play {day.title}")).map(day => day.title).join(" ")
+}
+
+pub fn says_unread(tab: BrowserTab) -> Bool {
+  tab.has_text(css(".guide"), "Some results couldn't be read.")
+}
+
 pub fn pixel(tab: BrowserTab, x: F64, y: F64) -> TestColor { tab.color_at(css("canvas"), x, y) }
 
 // The pixel of the canvas that shows a point of the scene, while the coin waits on its mark.
@@ -212,6 +223,10 @@ pub fn finish_with_150_cents(tab: BrowserTab) {
 // Saves a result as another tab would.
 pub fn store_result(tab: BrowserTab, day: Day, cents: Int) {
   tab.store(:unsent, "result/{day.name}-{cents}", "\{\"day\":\"{day.name}\",\"cents\":{cents}}")
+}
+
+pub fn saved_results(tab: BrowserTab) -> List<Text> {
+  tab.stored_keys(:unsent).filter_map(key => tab.stored(:unsent, key)).sorted()
 }
 
 // Opens the game for someone who has a star for each day before this one.

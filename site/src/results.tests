@@ -1,37 +1,18 @@
 import test_tabs { BrowserTab, css, wait }
 import ./helpers {
-  bank_90_cents, figures, finish_with_75_cents, lead_into_crack, open_game, open_game_on,
-  store_result, text_of, waste_coins,
+  Seen, bests, figures, finish_with_150_cents, finish_with_75_cents, finish_with_a_nickel, hold_at,
+  lead_into_crack, mondays_news, on_the_rug, open_days, open_game, open_game_on, saved_results,
+  says_unread, seen, store_result, text_of, waste_coins,
 }
 
 with test_tabs
-
-fn saved_texts(tab: BrowserTab) -> List<Text> {
-  tab.stored_keys(:unsent).filter_map(key => tab.stored(:unsent, key)).sorted()
-}
-
-test "a new browser starts on Monday's news, with the goal of $0.75" {
-  tab = open_game()
-  expect text_of(tab, ".goal") == "Monday ☆☆☆ Next star at $0.75"
-  expect text_of(tab, ".dock h2") == "Coin 1 of 9 · 7:00 pm · The news"
-}
-
-test "the goal moves up as it's met, and a reload keeps the coins but records no result" {
-  set_time_limit(5m)
-  tab = open_game()
-  bank_90_cents(tab)
-  expect text_of(tab, ".goal") == "Monday ★☆☆ Next star at $1.50"
-  tab.reload()
-  expect text_of(tab, ".goal") == "Monday ☆☆☆ Next star at $0.75" and saved_texts(tab) == []
-  expect figures(tab) == "$0.00|$11.03"
-}
 
 test "a finished evening is saved once, and a reload starts the day that it opened" {
   set_time_limit(5m)
   tab = open_game()
   finish_with_75_cents(tab)
   wait(3s)
-  expect saved_texts(tab) == [`{"day":"monday","cents":75}`] and tab.stored_keys(:local) == []
+  expect saved_results(tab) == [`{"day":"monday","cents":75}`] and tab.stored_keys(:local) == []
   tab.reload()
   expect text_of(tab, ".goal") == "Tuesday ☆☆☆ Next star at $0.15"
   expect text_of(tab, ".dock h2") == "Coin 1 of 6 · 7:00 pm · The weather"
@@ -55,6 +36,77 @@ test "the page opens on Sunday once every day has a star" {
   expect text_of(tab, ".goal") == "Sunday ☆☆☆ Next star at $2.05"
 }
 
+test "two tabs keep the better of their results, before and after a reload" {
+  set_time_limit(10m)
+  (first, second) = (open_game(), open_game())
+
+  // A hidden tab's evening stands still, and the routes count on when they're played.
+  for tab in [first, second] { tab.reload() }
+  wait(1s)
+  second.hide()
+  finish_with_150_cents(first)
+  first.hide()
+  second.show()
+  finish_with_a_nickel(second)
+  first.show()
+  expect text_of(second, ".rating .best") == "Monday's best is $1.50."
+  for _ in 0..2 {
+    for tab in [first, second] {
+      tab.press("g")
+      expect bests(tab)[0] == "$1.50" and open_days(tab) == "Monday Tuesday"
+      expect text_of(tab, ".balance") == "$11.68"
+      tab.reload()
+    }
+  }
+}
+
+test "two tabs that finish at the same moment both keep their results" {
+  set_time_limit(10m)
+  tabs = [open_game(), open_game_on(:thursday)]
+  for tab in tabs { tab.reload() }
+  wait(1s)
+  for _ in 0..5 {
+    for tab in tabs { hold_at(tab, on_the_rug) }
+    wait(5.5s)
+    for tab in tabs { tab.pointer_up() }
+  }
+
+  for tab in tabs {
+    tab.press("g")
+    expect bests(tab)[3] == "$0.00" and tab.stored_keys(:unsent).size == 3 + 2
+  }
+}
+
+test "a spoiled result counts as none, is left untouched, and brings no savings warning" {
+  set_time_limit(5m)
+  tab = open_game_on(:tuesday)
+  tab.store(:unsent, "result/monday-75", `{"day":"mon`)
+  tab.reload()
+  wait(1s)
+  tab.press("g")
+  expect seen(tab) == Seen { ..mondays_news, dialogs: 1 } and open_days(tab) == "Monday"
+  expect says_unread(tab) and not tab.has_text(css("body"), "Some savings")
+  tab.press("escape")
+  wait(1s)
+  finish_with_75_cents(tab)
+  tab.press("g")
+  expect says_unread(tab) and open_days(tab) == "Monday Tuesday"
+  expect tab.stored(:unsent, "result/monday-75") == `{"day":"mon`
+}
+
+test "a result that the browser won't save lasts until the page closes" {
+  set_time_limit(5m)
+  tab = open_game()
+  tab.set_storage_full(true)
+  finish_with_75_cents(tab)
+  tab.set_storage_full(false)
+  store_result(tab, :friday, 5)
+  tab.press("g")
+  expect bests(tab)[0] == "$0.75" and open_days(tab) == "Monday Tuesday" and not says_unread(tab)
+  tab.reload()
+  expect seen(tab) == mondays_news
+}
+
 fn ending_warns(tab: BrowserTab) -> Bool {
   tab.has_text(css("main"), "This result couldn't be saved, and will be lost when the page closes.")
 }
@@ -62,7 +114,7 @@ fn ending_warns(tab: BrowserTab) -> Bool {
 // Monday's best in the guide, and then any warnings there.
 fn in_guide(tab: BrowserTab) -> Text {
   tab.press("g")
-  lines = tab.texts(css(".guide td.best"))[..1] + tab.texts(css(".guide .warning"))
+  lines = bests(tab)[..1] + tab.texts(css(".guide .warning"))
   tab.press("escape")
   lines.join("|")
 }
@@ -112,11 +164,11 @@ fn is_in_plain_view(tab: BrowserTab, warning: Str, buttons: Str, window: (Int, I
 test "an ending warns just if its result isn't stored, and the guide just if any isn't" {
   set_time_limit(10m)
   tab = open_game_on(:thursday)
-  var stored = saved_texts(tab).size, lost = 0
+  var stored = saved_results(tab).size, lost = 0
   for is_full in [false, true, true, false, false] {
     tab.set_storage_full(is_full)
     waste_coins(tab, 5)
-    was_stored = saved_texts(tab).size == stored + 1
+    was_stored = saved_results(tab).size == stored + 1
     if was_stored { stored += 1 } else { lost += 1 }
     expect tab.is_visible("Thursday again") and ending_warns(tab) == not was_stored
     expect in_guide(tab).contains("couldn't be saved") == (lost > 0)

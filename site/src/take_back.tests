@@ -1,8 +1,8 @@
 // Taking a roll back, through the page.
 import test_tabs { BrowserTab, css, wait }
 import ./helpers {
-  Seen, bank, comes_to_say, drop_coin, figures, hold_at, in_cooking, in_the_news, in_the_quiz,
-  mondays_news, mondays_quiz, open_game, seen, text_of, waste_coins,
+  Seen, bank, bests, comes_to_say, drop_coin, figures, hold_at, in_cooking, in_the_news,
+  in_the_quiz, mondays_news, mondays_quiz, open_game, seen, text_of, waste_coins,
 }
 import ./rules/plane { point }
 
@@ -50,7 +50,7 @@ test "the last coin can be taken back, and then there's no ending and no result"
   expect seen(tab)
     == Seen { ..mondays_news, show: "Coin 9 of 9 · 11:00 pm · The test card", coins: "5" }
   tab.press("g")
-  expect tab.texts(css(".guide td.best"))[0] == "None"
+  expect bests(tab)[0] == "None"
 }
 
 test "an evening with a roll taken back has no second offer, and earns its star like any other" {
