@@ -1,6 +1,5 @@
-import test_tabs { wait }
-import ./helpers { comes_to_say, hold_at, is_pressed, open_game, pixel, text_of, waste_coins }
-import ./rules/plane { point }
+import test_tabs
+import ./helpers { is_pressed, open_game, pixel, text_of }
 
 with test_tabs
 
@@ -11,16 +10,6 @@ test "the page opens on a green sofa, with three coins to choose from" {
   expect text_of(tab, ".dock h2") == "Coin 1 of 9 · 7:00 pm · The news"
   expect text_of(tab, ".choice small") == "steady|nimble|steady"
   expect is_pressed(tab, "Nickel")
-}
-
-test "Pip grabs a coin that's led through her patch of light" {
-  set_time_limit(3m)
-  tab = open_game()
-  waste_coins(tab, 2)
-  wait(4s)
-  hold_at(tab, point(700.0, 440.0))
-  expect comes_to_say(tab, "Pip grabbed the quarter.")
-  expect text_of(tab, ".balance") == "$10.13"
 }
 
 test "random clicks and keys don't break the page" {

@@ -39,15 +39,6 @@ test "a coin at rest is added to the balance when the next one knocks it in" {
   expect figures(tab) == "$0.35|$10.48"
 }
 
-test "two tabs pay into the same sofa" {
-  set_time_limit(3m)
-  (first, second) = (open_game(), open_game())
-  second.click("Dime")
-  lead_into_crack(first)
-  lead_into_crack(second)
-  expect figures(first) == "$0.05|$10.28" and figures(second) == "$0.10|$10.28"
-}
-
 test "two tabs that pay in at the same moment both count" {
   set_time_limit(3m)
   tabs = [open_game(), open_game()]
@@ -64,11 +55,11 @@ fn hold_back_saved_texts(tab: BrowserTab) {
   for key in tab.stored_keys(:local) { tab.store(:local, key, none) }
 }
 
-test "a deposit outlasts one from a tab that hasn't yet heard of it" {
+test "two tabs pay into the same sofa, whether or not one has yet heard of the other's deposit" {
   set_time_limit(3m)
   (first, second) = (open_game(), open_game())
   lead_into_crack(first)
-  hold_back_saved_texts(second)
+  if each(false, true) { hold_back_saved_texts(second) }
   second.click("Dime")
   lead_into_crack(second)
   expect figures(first) == "$0.05|$10.28" and figures(second) == "$0.10|$10.28"
@@ -105,24 +96,6 @@ test "a hoard that an earlier version saved is kept, and new deposits join it" {
   expect figures(tab) == "$0.00|$1.06"
 }
 
-test "saved text that can't be read gives way to the old savings" {
-  tab = open_game()
-  tab.store(:local, "hoard", `{"coins":["dollar","penny"]}`)
-  expect figures(tab) == "$0.00|$1.01"
-  tab.store(:local, "hoard", `{"coins":["doubloon"]}`)
-  tab.reload()
-  expect figures(tab) == "$0.00|$10.13"
-}
-
-test "a deposit that can't be read is left alone, and the others still count" {
-  set_time_limit(3m)
-  tab = open_game()
-  tab.store_file("deposits/odd", `{"coin":"doubloon"}`)
-  lead_into_crack(tab)
-  tab.reload()
-  expect figures(tab) == "$0.00|$10.18" and tab.stored_file("deposits/odd") is not none
-}
-
 test "a deposit still counts when the browser can't save it" {
   set_time_limit(5m)
   tab = open_game()
@@ -146,11 +119,18 @@ test "the page warns of a deposit that can't be read, and plays on without touch
   set_time_limit(3m)
   tab = open_game()
   tab.store_file("deposits/odd", `{"coin":"doubloon"}`)
-  tab.reload()
-  wait(1s)
+
+  // It either turns up while the page is open, or is there as the page loads.
+  if each(false, true) {
+    tab.reload()
+    wait(1s)
+  }
+
   expect figures(tab) == "$0.00|$10.13" and warns(tab)
   lead_into_crack(tab)
   expect figures(tab) == "$0.05|$10.18" and warns(tab)
+  tab.reload()
+  expect figures(tab) == "$0.00|$10.18" and warns(tab)
   expect tab.stored_file("deposits/odd")?.text() == `{"coin":"doubloon"}`
 }
 
@@ -158,6 +138,8 @@ test "the page warns of an earlier version's hoard that can't be read, and leave
   set_time_limit(3m)
   saved = `{"coins":["dollar","doubloon"]}`
   tab = open_game()
+  tab.store(:local, "hoard", `{"coins":["dollar","penny"]}`)
+  expect figures(tab) == "$0.00|$1.01"
   tab.store(:local, "hoard", saved)
   tab.reload()
   wait(1s)

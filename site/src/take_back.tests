@@ -132,12 +132,13 @@ test "a coin that's pocketed brings the offer" {
   expect is_offered_after(open_game(), 352.0, 447.0, "The nickel rolled into Gran's pocket.")
 }
 
-test "a coin that's grabbed brings the offer" {
+test "Pip grabs a coin that's led through her patch of light, which brings the offer" {
   set_time_limit(3m)
   tab = open_game()
   waste_coins(tab, 2)
   wait(4s)
   expect is_offered_after(tab, 700.0, 440.0, "Pip grabbed the quarter.")
+  expect text_of(tab, ".balance") == "$10.13"
 }
 
 test "the ending doesn't wait for an answer, and has no offer" {
