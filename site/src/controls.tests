@@ -1,6 +1,9 @@
 // Leaning by the keys and the buttons.
 import test_tabs { css, wait }
-import ./helpers { comes_to_say, open_game, open_on_touch_screen, set_dime_rolling, text_of }
+import ./helpers {
+  comes_to_say, hold_at, mondays_news, on_the_rug, open_game, open_on_touch_screen, seen,
+  set_dime_rolling, text_of, while_rolling,
+}
 
 with test_tabs
 
@@ -38,6 +41,24 @@ test "letting go of one key leaves the other leaning" {
   tab.key_down("d")
   tab.key_up("left")
   expect text_of(tab, ".held") == "Lean right"
+}
+
+test "both lean keys at once cancel each other, and outrank the pointer" {
+  set_time_limit(3m)
+  tab = open_game()
+  tab.key_down("left")
+  tab.key_down("right")
+  hold_at(tab, on_the_rug)
+  wait(3s)
+  expect seen(tab) == while_rolling(mondays_news)
+  expect text_of(tab, ".remark").starts_with("One more deposit")
+}
+
+test "with no key held, the pointer on the rug has the nickel over the edge in two seconds" {
+  tab = open_game()
+  hold_at(tab, on_the_rug)
+  wait(2s)
+  expect text_of(tab, ".remark").starts_with("The nickel went over the edge.")
 }
 
 test "the page fits a phone, and a touch that's canceled stops leaning" {

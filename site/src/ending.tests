@@ -2,7 +2,7 @@ import test_tabs { BrowserTab, TestColor, css, wait }
 
 import ./helpers {
   bests, figures, finish_with_150_cents, finish_with_71_cents, finish_with_75_cents,
-  finish_with_a_nickel, lead_into_crack, open_game, pixel, store_result, text_of,
+  finish_with_a_nickel, lead_into_crack, open_game, pixel, saved_results, store_result, text_of,
 }
 import ./rules/day { Day }
 
@@ -63,6 +63,17 @@ test "another evening starts with a full purse, and keeps the balance" {
   wait(1s)
   lead_into_crack(tab)
   expect figures(tab) == "$0.05|$10.23"
+}
+
+test "the keys that choose a coin change nothing at the ending" {
+  set_time_limit(5m)
+  tab = play_an_evening()
+  for key in ["1", "2", "3"] { tab.press(key) }
+  wait(5s)
+  expect text_of(tab, ".statement h2") == "You banked $0.05 of $2.31"
+  expect tab.count(css(".receipt li")) == 9
+  expect text_of(tab, ".balance, .total strong") == "$10.18|$10.18"
+  expect saved_results(tab) == [`{"day":"monday","cents":5}`]
 }
 
 fn rating(tab: BrowserTab) -> Text { text_of(tab, ".rating > *") }

@@ -145,3 +145,14 @@ test "Space or Enter on Take it back, reached by Tab, takes the roll back and ro
   tab.press("space")
   expect is_rolling(tab, "nickel")
 }
+
+test "with two coins left, 2 chooses the second, and 3 does nothing" {
+  set_time_limit(5m)
+  tab = open_game()
+  waste_coins(tab, 7)
+  expect seen(tab).coins == "$1|5" and seen(tab).chosen == "Dollar"
+  tab.press("2")
+  tab.press("3")
+  wait(1s)
+  expect seen(tab).coins == "$1|5" and seen(tab).chosen == "Nickel" and tab.is_visible("Roll")
+}

@@ -1,3 +1,5 @@
+import ./rules/coin { dollars }
+import ./rules/day { Day }
 import ./rules/evening { ended_with }
 import ./rules/plane { point }
 import ./rules/rule_helpers { play_on_to_next_show, roll_along, the_rug, waited }
@@ -21,6 +23,24 @@ test "the last coin isn't promised a knock" {
 
   roll_along(edit evening, [point(10.0, 80.0)])
   expect remark(evening) == "The nickel has come to rest. So, for tonight, shall I."
+}
+
+// The amount, and the first sentence of what the sofa says of it.
+fn mondays_farewell(banked: [Coin]) -> Text {
+  evening = ended_with(:monday, banked)
+  "{dollars(evening.cents_banked())} {remark(evening).cut('.').0}."
+}
+
+// The remark changes at a cent, at 25% and 60% of the purse, and at all of it.
+test mondays_farewell {
+  []                                  => "$0.00 Nothing tonight."
+  [:penny]                            => "$0.01 It all adds up."
+  [:half, :nickel]                    => "$0.55 It all adds up."
+  [:half, :dime]                      => "$0.60 A sound return."
+  [:dollar, :quarter, :dime, :penny]  => "$1.36 A sound return."
+  [:dollar, :quarter, :dime, :nickel] => "$1.40 A splendid evening."
+  [:dollar, :half, :quarter, :quarter, :dime, :dime, :nickel, :nickel] => "$2.30 A splendid evening."
+  Day.monday.lineup().purse           => "$2.31 Every last coin."
 }
 
 test "only a star on Sunday gets the week's farewell" {

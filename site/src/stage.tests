@@ -1,8 +1,9 @@
 // These read the picture back, at places that were worked out by hand from the seat's measurements.
 import math { tau }
-import test_tabs { BrowserTab, wait }
+import test_tabs { BrowserTab, css, wait }
 import ./helpers {
-  bring_dime_to_rest, hold_at, open_game, open_game_on, pixel, text_of, waste_coins,
+  bring_dime_to_rest, comes_to_say, hold_at, mondays_quiz, open_game, open_game_on, pixel, seen,
+  text_of, waste_coins,
 }
 import ./rules/plane { direction, point }
 
@@ -248,4 +249,35 @@ test "Walt's cushion sinks under him, and tips toward the snack that he leans fo
 test "the bottom of Gran's valley is far darker than the same place on an empty cushion" {
   tab = open_game()
   expect 3 * pixel(tab, 275.0, 500.0).g < 2 * pixel(tab, 515.0, 475.0).g
+}
+
+// Where a row of the canvas has the gold of a crack's rim, or of a sign.
+fn gold_in_row(tab: BrowserTab, y: F64) -> List<F64> {
+  width = tab.bounding_box(css("canvas")).width.to_int_clamped()
+  List.filled_by(width, x => F64(x)).filter(x => {
+    color = pixel(tab, x, y)
+    color.r > 200 and color.g > 160 and color.b < 120
+  })
+}
+
+test "a sign points to a crack that's out of view on a phone, and a wide window has none" {
+  set_time_limit(3m)
+  tab = open_game()
+  tab.resize(390, 800)
+  hold_at(tab, point(200.0, 500.0))
+  expect comes_to_say(tab, "The nickel went over the edge.")
+  tab.pointer_up()
+  wait(5s)
+  expect seen(tab) == mondays_quiz and gold_in_row(tab, 362.0) == []
+
+  // The sign is all at the left. Its arrow comes first, and isn't as tall as its letters.
+  (middle, top) = (gold_in_row(tab, 427.0), gold_in_row(tab, 423.0))
+  expect middle.size > 10 and middle[0] < 25.0 and middle.all(x => x < 85.0)
+  expect top.first() is some(letter) and letter > middle[0] + 10.0
+
+  tab.resize(1280, 900)
+  wait(1s)
+  crack = gold_in_row(tab, 533.0)
+  expect not crack.is_empty() and crack.all(x => 375.0 < x < 415.0)
+  expect gold_in_row(tab, 648.0) == []
 }

@@ -2,7 +2,7 @@
 import test_tabs { BrowserTab, css, wait }
 import ./helpers {
   Seen, bank, bests, comes_to_say, drop_coin, figures, hold_at, in_cooking, in_the_news,
-  in_the_quiz, mondays_news, mondays_quiz, open_game, seen, text_of, waste_coins,
+  in_the_quiz, lead_into_crack, mondays_news, mondays_quiz, open_game, seen, text_of, waste_coins,
 }
 import ./rules/plane { point }
 
@@ -125,6 +125,32 @@ test "there's no offer once the next coin has been banked or has come to rest" {
   wait(3s)
   tab.press("r")
   expect seen(tab).show.starts_with("Coin 3 of 9")
+}
+
+test "R does nothing while the sofa is thanking you for a coin" {
+  set_time_limit(3m)
+  tab = open_game()
+  lead_into_crack(tab)
+  expect text_of(tab, ".remark") == "One nickel, received with thanks."
+  tab.press("r")
+  wait(250ms)
+  expect text_of(tab, ".remark") == "One nickel, received with thanks."
+  wait(3s)
+  expect seen(tab) == Seen { ..mondays_quiz, figures: "$0.05|$10.18" }
+}
+
+test "R does nothing when a coin that was taken back is lost again" {
+  set_time_limit(3m)
+  tab = open_game()
+  drop_coin(tab, "nickel")
+  tab.press("r")
+  expect seen(tab) == mondays_news
+  drop_coin(tab, "nickel")
+  tab.press("r")
+  wait(250ms)
+  expect text_of(tab, ".remark").starts_with("The nickel went over the edge.")
+  wait(3s)
+  expect seen(tab) == mondays_quiz and not is_offered(tab)
 }
 
 test "a coin that's pocketed brings the offer" {

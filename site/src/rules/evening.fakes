@@ -1,4 +1,5 @@
 // Evenings that tests start from. These are built here since they set private fields.
+import ./rule_helpers { outcome }
 
 pub fn one_coin_evening(show_number: Size, coin: Coin, day: Day = :monday) -> Evening {
   var evening = Evening { day, purse: [coin], stake: [coin] }
@@ -23,15 +24,20 @@ pub fn after_last_roll(ticks_in: Int, flat_coins: [FlatCoin]) -> Evening {
 
   roller = Roller(:dime, point(20.0, 119.9), pi / 2.0)
   evening = Evening { ..evening, purse: [], phase: :rolling(roller) }
-  expect evening.step(0.0).map(outcome => outcome.fate) == [Fate.dropped]
+  expect evening.step(0.0).map(ended => ended.fate) == [Fate.dropped]
   with_flat_coins(evening, flat_coins)
 }
 
-// An evening that has ended with these coins banked.
-pub fn ended_with(day: Day, coins: [Coin]) -> Evening {
+// An evening that has ended with these of the day's coins banked, and the others on the rug.
+pub fn ended_with(day: Day, banked: [Coin]) -> Evening {
+  var lost = copy day.lineup().purse
+  for coin in banked {
+    _ = lost.remove(lost.find(coin) else panic("the purse has no such coin"))
+  }
+
   outcomes =
-    coins.map(coin => Outcome { coin, fate: :banked(:left), at: point(80.0, 76.0), clock: 0.0 })
-  Evening { day, phase: :over, purse: [], outcomes, stake: coins }
+    banked.map(coin => outcome(coin, :banked(:left))) + lost.map(coin => outcome(coin, :dropped))
+  Evening { ..Evening(day), phase: :over, purse: [], outcomes }
 }
 
 // What taking a roll back should leave: the evening before that roll, with its chance used.
