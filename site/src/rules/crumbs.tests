@@ -1,7 +1,7 @@
 import ./coin { Coin }
-import ./flat_coin { FlatCoin }
 import ./forecast { Forecast }
 import ./roller { Roller }
+import ./rule_helpers { sliding }
 import ./sofa { Sofa }
 
 const spill = patch((90.0, 150.0), (80.0, 120.0))
@@ -37,7 +37,7 @@ test "a coin beside the crumbs rolls as if they weren't there" (coin: Coin) {
 }
 
 fn slid(sofa: Sofa, velocity: Point) -> Point {
-  var flat = FlatCoin { coin: :dime, at: point(120.0, 100.0), velocity }
+  var flat = sliding(:dime, point(120.0, 100.0), velocity)
   for _ in 0..240 { flat.slide(sofa) }
   flat.at
 }

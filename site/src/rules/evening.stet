@@ -5,7 +5,7 @@ import ./day { Day }
 import ./fate { Fate, Outcome, fall, is_fair, may_stay }
 import ./flat_coin { FlatCoin, lay_near, slide_all }
 import ./move { Move }
-import ./plane { Point, point, tick }
+import ./plane { Point, point, tick, ticks_per_second }
 import ./roller { Roller, turned_lawfully }
 import ./seat { seat_width }
 import ./shows { Show }
@@ -20,8 +20,8 @@ const interval_seconds = 2.4
 
 // If a coin is sliding when the last interval is up, the evening waits until none has slid for a
 // second, but only until 6 seconds after the roll. These are ticks, since the clock has rounding.
-const quiet_ticks = 120
-const longest_wait_ticks = 720
+const quiet_ticks = ticks_per_second
+const longest_wait_ticks = 6 * ticks_per_second
 
 // Between a roll and the next show there's an interval. It reports on a coin, whose fate is none
 // if it's at rest.
@@ -36,7 +36,7 @@ fn Phase.roller(self) -> Roller? {
 }
 
 pub type Evening {
-  pub readonly day: Day = :monday,
+  pub readonly day: Day,
   pub readonly sofa: Sofa = Sofa(),
   pub readonly show_number: Size = 0,
   pub readonly phase: Phase = :choosing(0),

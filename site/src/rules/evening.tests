@@ -116,11 +116,11 @@ test "from anywhere, the dots follow the coin until it falls or rattles" (day: D
 test "a hand that closes just as the coin falls flat is too late" {
   var start = waited(Evening(:monday), 7).sofa, endings = Set<(Bool, Fate?)>()
   for _ in 0..120 {
-    start.shift(monday.lineup.shows[0])
+    start.shift(monday.lineup.shows[0], move_ticks: 0)
     var sofa = copy start, fate: Fate? = none
     var roller = Roller(:dime, point(290.0, 80.0), pi / 2.0, speed: 5.0)
     while fate is none and not roller.is_flat() {
-      sofa.shift(monday.lineup.shows[0])
+      sofa.shift(monday.lineup.shows[0], move_ticks: 0)
       fate = roll(edit sofa, edit roller, 1.0)
     }
 

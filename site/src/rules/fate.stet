@@ -11,7 +11,7 @@ import ./yardstick {
 pub type Fate = banked(Seam) | pocketed(Character) | grabbed(Character) | dropped
 
 // `clock` is the seconds since the evening began, and `rolled_in` is the number of the coin's show.
-pub data Outcome { coin: Coin, fate: Fate, at: Point, clock: F64, rolled_in: Size = 0 }
+pub data Outcome { coin: Coin, fate: Fate, at: Point, clock: F64, rolled_in: Size }
 
 pub fn Outcome.cents_banked(self) -> Int {
   if @fate is :banked(_) { @coin.cents } else { 0 }

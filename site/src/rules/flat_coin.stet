@@ -13,7 +13,7 @@ const crumb_friction = 68.0
 const longest_move = 2.0
 
 // Each show has one roll, so its number, `rolled_in`, tells apart two coins of a kind.
-pub data FlatCoin { coin: Coin, at: Point, velocity: Point = point(0.0, 0.0), rolled_in: Size = 0 }
+pub data FlatCoin { coin: Coin, at: Point, velocity: Point = point(0.0, 0.0), rolled_in: Size }
 
 // A coin that's pressed against a sitter, the back or an arm has stopped.
 pub fn FlatCoin.is_sliding(self) -> Bool { @velocity != point(0.0, 0.0) }

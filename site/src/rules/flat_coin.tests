@@ -1,9 +1,9 @@
-import ./rule_helpers { lying }
+import ./rule_helpers { lying, sliding }
 import ./week/monday
 
 fn after_sliding(take flat: FlatCoin, take sofa: Sofa, has_audience: Bool = false) -> Point {
   for _ in 0..360 {
-    if has_audience { sofa.shift(monday.lineup.shows[3]) }
+    if has_audience { sofa.shift(monday.lineup.shows[3], move_ticks: 0) }
     flat.slide(sofa)
   }
 
@@ -30,8 +30,8 @@ test "it slides into a deep valley" {
 
 test "it stops at a sitter's side, even as it meets the back" {
   var sofa = Sofa()
-  for _ in 0..120 { sofa.shift(monday.lineup.shows[0]) }
-  var flat = FlatCoin { coin: :dime, at: point(257.9, 3.5), velocity: point(90.0, -30.0) }
+  for _ in 0..120 { sofa.shift(monday.lineup.shows[0], move_ticks: 0) }
+  var flat = sliding(:dime, point(257.9, 3.5), point(90.0, -30.0))
   flat.slide(sofa)
   expect flat.at == point(258.0, 3.4) and flat.velocity == point(0.0, 0.0)
 }

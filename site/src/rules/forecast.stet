@@ -1,6 +1,6 @@
 // Where a coin goes in the next second, if the lean is held and nobody moves.
 import ./fate { Fate, fall }
-import ./plane { Point }
+import ./plane { Point, ticks_per_second }
 import ./roller { Roller }
 import ./sofa { Sofa }
 import ./turning { Lean }
@@ -10,7 +10,7 @@ pub data Forecast { dots: List<Roller>, exit: (Fate, Point)? = none }
 
 pub fn Forecast.new(sofa: Sofa, start: Roller, steer: Lean) -> Forecast {
   var roller = start, dots = List<Roller>()
-  for ticks in 1..=120 {
+  for ticks in 1..=ticks_per_second {
     sofa.carry(edit roller, steer)
     if roller.is_rattling() { break }
     if fall(roller.coin, roller.at, roller.velocity(), sofa.seat, sofa.sitters) is some(fate) {

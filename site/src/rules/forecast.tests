@@ -7,7 +7,7 @@ import ./week/monday
 // Gran is asleep on the first cushion, and the middle crack is open.
 fn the_news() -> Sofa {
   var sofa = Sofa()
-  for _ in 0..240 { sofa.shift(monday.lineup.shows[0]) }
+  for _ in 0..240 { sofa.shift(monday.lineup.shows[0], move_ticks: 0) }
   sofa
 }
 

@@ -17,7 +17,7 @@ fn grabs_for(sight: Sight, x: F64, y: F64) -> Bool {
 fn is_caught(steer: Lean) -> Bool {
   var hand = Hand.resting, roller = Roller(:dime, point(0.0, 15.0), 1.57)
   for _ in 0..120 {
-    roller.roll(if hand is :grabbing(_, _) { steer } else { 0.0 }, origin)
+    roller.roll(if hand is :grabbing(_, _) { steer } else { 0.0 }, origin, is_on_crumbs: false)
     if hand.follow(awake, 0.3, roller) { return true }
   }
 

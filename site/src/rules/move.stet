@@ -1,9 +1,10 @@
 // Someone who can't settle, and goes back and forth between two cushions all through a show.
 import ./character { Character }
+import ./plane { ticks_per_second }
 import ./sitter { Cushion }
 
-const stay_ticks = 5 * 120
-const warning_ticks = 120
+const stay_ticks = 5 * ticks_per_second
+const warning_ticks = ticks_per_second
 
 pub data Move { who: Character, from: Cushion, to: Cushion } where from != to
 

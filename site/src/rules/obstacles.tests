@@ -3,9 +3,11 @@ import random
 import ./coin { Coin }
 import ./day { Day }
 import ./evening { Evening, one_coin_evening, show_on_sofa, with_flat_coins }
-import ./flat_coin { FlatCoin }
+import ./flat_coin
 import ./plane { Point, point }
-import ./rule_helpers { acrosses, forwards, is_clear, lying, roll_smoothly, step_smoothly, waited }
+import ./rule_helpers {
+  acrosses, forwards, is_clear, lying, roll_smoothly, sliding, step_smoothly, waited,
+}
 import ./sofa { Sofa }
 import ./week/monday
 
@@ -57,7 +59,9 @@ test "whoever sits down eases a coin aside, wherever it lies" {
   show_number = each(0..monday.lineup.shows.size)
   var sofa = Sofa()
   if show_number > 0 {
-    for _ in 0..120 { sofa.shift(monday.lineup.shows[show_number - 1]) }
+    for _ in 0..120 {
+      sofa.shift(monday.lineup.shows[show_number - 1], move_ticks: 0)
+    }
   }
 
   middle = each(40.0, 120.0, 200.0, 280.0)
@@ -77,7 +81,7 @@ test "a coin that's knocked at someone who's just sitting down doesn't jump out 
   var evening = one_coin_evening(0, :dime)
   for _ in 0..2 { evening.step(0.0) }
 
-  knocked = FlatCoin { coin: :half, at: point(279.05, 10.0), velocity: point(119.0, 0.0) }
+  knocked = sliding(:half, point(279.05, 10.0), point(119.0, 0.0))
   evening = with_flat_coins(evening, [knocked])
   step_smoothly(edit evening, 0.0)
   expect evening.flat_coins[0].at.x.is_near(278.9, 1e-9)

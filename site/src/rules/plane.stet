@@ -9,8 +9,9 @@ pub type Point = Vec2<F64>
 pub type Direction = Point
   where it.x.abs() <= 1.01, it.y.abs() <= 1.01, (it.length_squared() - 1.0).abs() <= 1e-12
 
-// The rules move in steps of this many seconds, whatever the screen's frame rate.
-pub const tick = 1.0 / 120.0
+// The rules move in ticks, whatever the screen's frame rate. `tick` is how many seconds one lasts.
+pub const ticks_per_second = 120
+pub const tick = 1.0 / F64(ticks_per_second)
 
 pub fn point(x: F64, y: F64) -> Point { vec2(x, y) }
 

@@ -67,7 +67,7 @@ pub spec fn traveled_lawfully(before: Roller, after: Roller) -> Bool {
 }
 
 // Rolls for one tick. `steer` is the lean that the player asks for, and `slope` points uphill.
-pub fn Roller.roll(edit self, steer: Lean, slope: Point, is_on_crumbs: Bool = false) {
+pub fn Roller.roll(edit self, steer: Lean, slope: Point, is_on_crumbs: Bool) {
   claim turned_lawfully(old self, self) and traveled_lawfully(old self, self)
   claim @coin == old @coin
 

@@ -6,7 +6,7 @@ const level = point(0.0, 0.0)
 fn start(coin: Coin, speed: Speed = launch_speed) -> Roller { Roller(coin, level, 0.0, speed) }
 
 fn rolled(take roller: Roller, ticks: Int, steer: Lean = 0.0, slope: Point = level) -> Roller {
-  for _ in 0..ticks { roller.roll(steer, slope) }
+  for _ in 0..ticks { roller.roll(steer, slope, is_on_crumbs: false) }
   roller
 }
 
@@ -46,7 +46,7 @@ test "a downhill run saves a wobbling coin, but not a rattling one" {
 
 test "a coin spirals at least twice around before it lies flat" (coin: Coin) {
   var roller = start(coin)
-  while not roller.is_flat() { roller.roll(0.0, level) }
+  while not roller.is_flat() { roller.roll(0.0, level, is_on_crumbs: false) }
   expect roller.heading.abs() > 2.0 * tau
 }
 

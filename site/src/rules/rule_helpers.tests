@@ -13,10 +13,15 @@ import ./turning { Lean }
 pub const the_rug = point(160.0, 400.0)
 
 pub fn outcome(coin: Coin, fate: Fate) -> Outcome {
-  Outcome { coin, fate, at: point(0.0, 0.0), clock: 0.0 }
+  Outcome { coin, fate, at: point(0.0, 0.0), clock: 0.0, rolled_in: 0 }
 }
 
-pub fn lying(coin: Coin, at: Point) -> FlatCoin { FlatCoin { coin, at } }
+// These two are coins from the first show's roll.
+pub fn lying(coin: Coin, at: Point) -> FlatCoin { FlatCoin { coin, at, rolled_in: 0 } }
+
+pub fn sliding(coin: Coin, at: Point, velocity: Point) -> FlatCoin {
+  FlatCoin { coin, at, velocity, rolled_in: 0 }
+}
 
 pub fn waited(take evening: Evening, seconds: Int) -> Evening {
   for _ in 0..seconds * 120 { evening.step(0.0) }

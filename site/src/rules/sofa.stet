@@ -12,7 +12,7 @@ import ./sitter { Sitter }
 import ./turning { Lean }
 import ./yardstick {
   distance, has_room, is_inside, is_near_seat, is_nearly_on_seat, is_on_seat, is_touching,
-  sees_and_reaches, spread_slowly,
+  sees_and_reaches,
 }
 
 pub type Sofa { pub readonly sitters: List<Sitter>, pub readonly seat: Seat, seconds: F64 = 0.0 }
@@ -25,7 +25,7 @@ pub fn Sofa.new() -> Sofa {
 pub fn Sofa.scatter(edit self, take crumbs: List<Crumbs>) { @seat.crumbs = crumbs }
 
 // Lets everyone shift for one tick, and reshapes the seat under them. `move_ticks` times a move.
-pub fn Sofa.shift(edit self, show: Show, move_ticks: Size = 0) {
+pub fn Sofa.shift(edit self, show: Show, move_ticks: Size) {
   claim every at: Point, radius: Radius {
     if is_on_seat(old @sitters, at, radius) { is_nearly_on_seat(@sitters, at, radius) }
   }

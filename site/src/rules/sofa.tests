@@ -6,7 +6,7 @@ import ./week/monday
 // In the cooking show, Pip is on the first cushion, and Walt begins with a snack on the third.
 fn cooking_show(seconds: Int) -> Sofa {
   var sofa = Sofa()
-  for _ in 0..seconds * 120 { sofa.shift(monday.lineup.shows[3]) }
+  for _ in 0..seconds * 120 { sofa.shift(monday.lineup.shows[3], move_ticks: 0) }
   sofa
 }
 
@@ -47,15 +47,15 @@ test "a sitter slows a coin and tips it away, whether or not it's against the ba
   var roller = Roller(:dime, point(177.9, each(3.4, 12.0)), -0.3)
   var scraped = copy roller
   sofa.carry(edit roller, 0.0)
-  scraped.roll(0.0, sofa.seat.slope(scraped.at))
+  scraped.roll(0.0, sofa.seat.slope(scraped.at), is_on_crumbs: false)
   scraped.scrape(point(178.0, max(scraped.at.y, 3.4)), point(-1.0, 0.0))
   expect roller == scraped and roller.lean < -0.2 and roller.speed < 43.6
 }
 
 test "while the cat takes Gran's cushion, a coin is kept outside both of them" {
   var sofa = Sofa()
-  for _ in 0..120 { sofa.shift(monday.lineup.shows[0]) }
-  for _ in 0..30 { sofa.shift(monday.lineup.shows[1]) }
+  for _ in 0..120 { sofa.shift(monday.lineup.shows[0], move_ticks: 0) }
+  for _ in 0..30 { sofa.shift(monday.lineup.shows[1], move_ticks: 0) }
 
   // Gran is down to a girth of 5.5, and the cat is up to 8.
   expect sofa.contact(point(45.0, 10.0), 4.0) is some(contact)
@@ -69,7 +69,9 @@ test "when two hands close on a coin in the same tick, only one of them gets it"
   ]
 
   var sofa = Sofa()
-  for _ in 0..240 { sofa.shift(Show { ..monday.lineup.shows[0], parts }) }
+  for _ in 0..240 {
+    sofa.shift(Show { ..monday.lineup.shows[0], parts }, move_ticks: 0)
+  }
 
   // Walt is slower by six ticks, so he's shown the coin that much sooner.
   roller = Roller(:dime, point(160.0, 55.0), 0.0, speed: 5.0)
@@ -100,7 +102,7 @@ test "a crack is open once it's been held for 17 ticks, and shut 17 after it's l
   var rng = random.new(seed), sofa = Sofa(), runs = [(false, 17); 3]
   for show in monday.lineup.shows {
     for _ in 0..rng.below(if rng.below(3) == 0 { 30 } else { 900 }) {
-      sofa.shift(show)
+      sofa.shift(show, move_ticks: 0)
       for seam in Seam.all {
         is_held = is_held_open(sofa, show, seam)
         (was_held, before) = runs[Int(seam)]
@@ -114,9 +116,9 @@ test "a crack is open once it's been held for 17 ticks, and shut 17 after it's l
 
 test "when the show changes, the old crack shuts and the new one opens in the 17th tick" {
   var sofa = Sofa()
-  for _ in 0..240 { sofa.shift(monday.lineup.shows[0]) }
+  for _ in 0..240 { sofa.shift(monday.lineup.shows[0], move_ticks: 0) }
   for ticks in 1..=120 {
-    sofa.shift(monday.lineup.shows[1])
+    sofa.shift(monday.lineup.shows[1], move_ticks: 0)
     expect open_seams(sofa) == if ticks < 17 { [Seam.middle] } else { [Seam.left] }
   }
 }

@@ -7,8 +7,8 @@ import ./fate { Fate }
 import ./flat_coin { FlatCoin }
 import ./plane { point }
 import ./rule_helpers {
-  expect_timely_end, play_on_to_next_show, roll_smoothly, the_rug, ticks_until_over, waited,
-  walt_in,
+  expect_timely_end, play_on_to_next_show, roll_smoothly, sliding, the_rug, ticks_until_over,
+  waited, walt_in,
 }
 
 test "a lost roll can be taken back at once or in the next show, but only one in an evening" {
@@ -75,8 +75,8 @@ test "taking back a roll on Friday puts Walt on the second cushion, a second bef
 
 // The cartoons, with two half dollars sliding. One is about to be banked, and the other to drop.
 fn with_two_sliding(is_first_banked: Bool) -> Evening {
-  to_crack = FlatCoin { coin: :half, at: point(140.0, 76.0), velocity: point(50.0, 0.0) }
-  to_rug = FlatCoin { coin: :half, at: point(200.0, 110.0), velocity: point(0.0, 40.0) }
+  to_crack = sliding(:half, point(140.0, 76.0), point(50.0, 0.0))
+  to_rug = sliding(:half, point(200.0, 110.0), point(0.0, 40.0))
   pair = if is_first_banked { [to_crack, to_rug] } else { [to_rug, to_crack] }
   with_flat_coins(waited(one_coin_evening(2, :dime), 1), [
     pair[0],
