@@ -2,17 +2,18 @@
 import math { pi }
 import ./coin { Coin, total_cents }
 import ./day { Day }
-import ./fate { Fate, Outcome, fall, is_fair, may_stay }
+import ./fate { Fate, Outcome, is_fair }
 import ./flat_coin { FlatCoin, lay_near, slide_all }
 import ./move { Move }
 import ./plane { Point, point, tick, ticks_per_second }
+import ./roll { is_left_alone, may_roll_on, roll }
 import ./roller { Roller, turned_lawfully }
 import ./seat { seat_width }
 import ./shows { Show }
-import ./sitter { Sitter }
+import ./sitter
 import ./sofa { Sofa, may_grab, traveled_or_was_held, was_reaching }
 import ./turning { Lean }
-import ./yardstick { distance, has_room, is_nearly_on_seat, is_on_seat, must_bank }
+import ./yardstick { distance, is_on_seat }
 
 // The player chooses among this many coins from the top of the purse.
 const handful = 3
@@ -343,54 +344,6 @@ spec fn was_near(evening: Evening, coin: Coin, at: Point) -> Bool {
     or (evening.phase is :rolling(roller)
       and roller.coin == coin
       and distance(roller.at, at) <= 2.0)
-}
-
-spec fn is_left_alone(sitters: [Sitter]) -> Bool {
-  every sitter in sitters { sitter.hand is :resting | :withdrawing(_, _, _) }
-}
-
-spec fn speed_across(roller: Roller) -> F64 {
-  if roller.wobble >= 1.0 { 0.0 } else { roller.heading.cos() * roller.speed }
-}
-
-spec fn may_roll_on(roller: Roller, sofa: Sofa) -> Bool {
-  may_stay(roller.coin, roller.at, speed_across(roller), sofa.seat, sofa.sitters)
-}
-
-// Rolls the coin for one tick, and returns its fate if it leaves the seat.
-fn roll(edit sofa: Sofa, edit roller: Roller, steer: Lean) -> Fate? {
-  proved require is_nearly_on_seat(sofa.sitters, roller.at, roller.coin.radius)
-
-  claim roller.coin == old roller.coin and turned_lawfully(old roller, roller)
-  claim traveled_or_was_held(old roller, roller, sofa.sitters)
-  claim has_room(sofa.sitters, roller.at, roller.coin.radius)
-  claim distance(old roller.at, roller.at) <= 2.0
-  claim if result is some(fate) {
-    is_fair(fate, roller.at, sofa.seat, sofa.sitters)
-  } else {
-    may_roll_on(roller, sofa)
-  }
-
-  claim if result is some(:grabbed(who)) { was_reaching(old sofa.sitters, who) }
-  claim every sitter in sofa.sitters {
-    sitter.hand is :resting | :withdrawing(_, _, _) or may_grab(sitter, roller)
-  }
-
-  // From the moment that a coin lies flat, nobody takes it or goes for it.
-  claim if roller.wobble >= 1.0 {
-    result is not some(:grabbed(_)) and is_left_alone(sofa.sitters)
-  }
-
-  // No hand takes a coin that a crack would have had.
-  claim (result is some(:banked(_)))
-    == must_bank(sofa.seat.cracks, roller.coin, roller.at, speed_across(roller))
-
-  sofa.carry(edit roller, steer)
-  velocity = if roller.is_flat() { point(0.0, 0.0) } else { roller.velocity() }
-  fate = fall(roller.coin, roller.at, velocity, sofa.seat, sofa.sitters)
-  rolls_on = fate is none and not roller.is_flat()
-  if sofa.watch(if rolls_on { roller } else { none }) is some(who) { return :grabbed(who) }
-  fate
 }
 
 // Plays a tick of an interval, and goes on to the next show or the ending if it's time.

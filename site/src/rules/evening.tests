@@ -1,6 +1,5 @@
 import random
-import ./forecast { Forecast }
-import ./plane { Point }
+import ./plane
 import ./rule_helpers { lying, places, roll_along, waited }
 import ./seat { Seam, seat_depth }
 import ./week/monday
@@ -78,57 +77,6 @@ test "wherever a coin ends up, it's known by the show that it was rolled in" (da
     + evening.flat_coins.map(flat => (flat.rolled_in, flat.coin))
   expect coins.sorted_by(found => found.0).map(found => found.1) == day.lineup().purse
   expect Set.of(coins.map(found => found.0)).size == coins.size
-}
-
-// Plays the game's own tick for a second. Each has a fresh copy of the sofa, so nobody moves.
-fn expect_true_forecast(still: Sofa, start: Roller, steer: Lean) {
-  forecast = Forecast(still, start, steer)
-  var roller = start, passed = List<Roller>(), exit: (Fate, Point)? = none
-  for ticks in 1..=120 {
-    var sofa = copy still
-    fate = roll(edit sofa, edit roller, steer)
-    if roller.is_rattling() { break }
-    if fate is some(end) {
-      exit = (end, roller.at)
-      break
-    }
-
-    if ticks % 10 == 0 { passed.push(roller) }
-  }
-
-  expect forecast.exit == exit and forecast.dots == passed
-}
-
-test "from anywhere, the dots follow the coin until it falls or rattles" (day: Day, seed: u64) {
-  var rng = random.new(seed)
-  start = one_coin_evening(rng.below(day.lineup().shows.size), :dime, day: day)
-  sofa = waited(start, 1 + rng.below(6)).sofa
-  for _ in 0..20 {
-    at = point(7.0 + 306.0 * rng.float(), 45.0 + 75.0 * rng.float())
-    speed = 5.0 + 65.0 * rng.float()
-    roller = Roller(Coin.all[rng.below(6)], at, 2.0 * pi * rng.float(), speed: speed)
-    expect_true_forecast(sofa, roller, 2.0 * rng.float() - 1.0)
-  }
-}
-
-// The coin stalls in front of Walt as he stretches. His eyes open, and his hand closes about when
-// the coin falls flat, so one of these starts has the two happen in the same tick.
-test "a hand that closes just as the coin falls flat is too late" {
-  var start = waited(Evening(:monday), 7).sofa, endings = Set<(Bool, Fate?)>()
-  for _ in 0..120 {
-    start.shift(monday.lineup.shows[0], move_ticks: 0)
-    var sofa = copy start, fate: Fate? = none
-    var roller = Roller(:dime, point(290.0, 80.0), pi / 2.0, speed: 5.0)
-    while fate is none and not roller.is_flat() {
-      sofa.shift(monday.lineup.shows[0], move_ticks: 0)
-      fate = roll(edit sofa, edit roller, 1.0)
-    }
-
-    endings.add((roller.is_flat(), fate))
-  }
-
-  expect endings.has((false, :grabbed(:walt))) and endings.has((true, none))
-  expect not endings.has((true, :grabbed(:walt)))
 }
 
 test "the middle crack is open for the first 17 ticks of the quiz at most" {

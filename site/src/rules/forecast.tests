@@ -1,6 +1,10 @@
 import math { pi }
+import random
+import ./coin { Coin }
+import ./day { Day }
 import ./evening { one_coin_evening }
 import ./plane { point }
+import ./roll { roll }
 import ./rule_helpers { waited }
 import ./week/monday
 
@@ -41,4 +45,35 @@ test "the path that the dots foresee into a sitter's side is the one that the co
   }
 
   expect foreseen.at == point(56.0, 4.9)
+}
+
+// Plays the game's own tick for a second. Each has a fresh copy of the sofa, so nobody moves.
+fn expect_true_forecast(still: Sofa, start: Roller, steer: Lean) {
+  forecast = Forecast(still, start, steer)
+  var roller = start, passed = List<Roller>(), exit: (Fate, Point)? = none
+  for ticks in 1..=120 {
+    var sofa = copy still
+    fate = roll(edit sofa, edit roller, steer)
+    if roller.is_rattling() { break }
+    if fate is some(end) {
+      exit = (end, roller.at)
+      break
+    }
+
+    if ticks % 10 == 0 { passed.push(roller) }
+  }
+
+  expect forecast.exit == exit and forecast.dots == passed
+}
+
+test "from anywhere, the dots follow the coin until it falls or rattles" (day: Day, seed: u64) {
+  var rng = random.new(seed)
+  start = one_coin_evening(rng.below(day.lineup().shows.size), :dime, day: day)
+  sofa = waited(start, 1 + rng.below(6)).sofa
+  for _ in 0..20 {
+    at = point(7.0 + 306.0 * rng.float(), 45.0 + 75.0 * rng.float())
+    speed = 5.0 + 65.0 * rng.float()
+    roller = Roller(Coin.all[rng.below(6)], at, 2.0 * pi * rng.float(), speed: speed)
+    expect_true_forecast(sofa, roller, 2.0 * rng.float() - 1.0)
+  }
 }
