@@ -45,4 +45,4 @@ pub fn with_take_back_used(before: Evening) -> Evening {
   Evening { ..before, before_roll: none, taken_back_in: before.show_number }
 }
 
-pub fn ticks_waited_to_end(evening: Evening) -> Int { evening.ticks_since_last_roll }
+pub fn ticks_waited_to_end(evening: Evening) -> Int { evening.ending_wait.ticks }

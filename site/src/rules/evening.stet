@@ -2,10 +2,11 @@
 import math { pi }
 import ./coin { Coin, total_cents }
 import ./day { Day }
+import ./ending_wait { EndingWait }
 import ./fate { Fate, Outcome, is_fair }
 import ./flat_coin { FlatCoin, lay_near, slide_all }
 import ./move { Move }
-import ./plane { Point, point, tick, ticks_per_second }
+import ./plane { Point, point, tick }
 import ./roll { is_left_alone, may_roll_on, roll }
 import ./roller { Roller, turned_lawfully }
 import ./seat { seat_width }
@@ -18,11 +19,6 @@ import ./yardstick { distance, is_on_seat }
 // The player chooses among this many coins from the top of the purse.
 const handful = 3
 const interval_seconds = 2.4
-
-// If a coin is sliding when the last interval is up, the evening waits until none has slid for a
-// second, but only until 6 seconds after the roll. These are ticks, since the clock has rounding.
-const quiet_ticks = ticks_per_second
-const longest_wait_ticks = 6 * ticks_per_second
 
 // Between a roll and the next show there's an interval. It reports on a coin, whose fate is none
 // if it's at rest.
@@ -49,9 +45,7 @@ pub type Evening {
   stake: List<Coin>,
   // How long this show's mover has had.
   move_ticks: Size = 0,
-  ticks_since_last_roll: Int = 0,
-  // The last of those ticks that a sliding coin has asked for.
-  waits_through: Int = 0,
+  ending_wait: EndingWait = EndingWait(),
   // The evening just before the latest roll, for as long as that roll might be taken back.
   before_roll: Frozen<Evening>? = none,
   // The number of the show whose roll was taken back.
@@ -102,10 +96,10 @@ pub type Evening {
   }
 
   // Once the last roll is over, the evening ends within 6 seconds, unless that roll is taken back.
-  claim if @phase is not :over { 0 <= @ticks_since_last_roll < 6 * 120 }
-  claim if not @purse.is_empty() or @phase is :rolling(_) { @ticks_since_last_roll == 0 }
-  claim every method except [step, pass_interval, take_back] {
-    @ticks_since_last_roll == old @ticks_since_last_roll
+  claim if @phase is not :over { 0 <= @ending_wait.ticks < 6 * 120 }
+  claim if not @purse.is_empty() or @phase is :rolling(_) { @ending_wait.ticks == 0 }
+  claim every method except [step, wait_for_ending, take_back] {
+    @ending_wait.ticks == old @ending_wait.ticks
   }
 
   // What an interval reports is so, for as long as it's reported.
@@ -275,10 +269,10 @@ pub fn Evening.step(edit self, steer: Lean) -> ignorable List<Outcome> {
 
   // The evening never ends on a sliding coin, until it has had its 6 seconds.
   spec was_closing = old @purse.is_empty() and old @phase is :interval(_, _, _)
-  claim @ticks_since_last_roll == old @ticks_since_last_roll + Int(was_closing)
+  claim @ending_wait.ticks == old @ending_wait.ticks + Int(was_closing)
   claim if @purse.is_empty() and @phase is :choosing(_) { old @phase is :choosing(_) }
   claim if @phase is :over and old @phase is not :over {
-    @ticks_since_last_roll == 6 * 120
+    @ending_wait.ticks == 6 * 120
       or every flat in @flat_coins { flat.velocity.x == 0.0 and flat.velocity.y == 0.0 }
   }
 
@@ -335,7 +329,14 @@ pub fn Evening.step(edit self, steer: Lean) -> ignorable List<Outcome> {
     @phase = :interval(fallen.coin, fallen.fate, until)
   }
 
-  if was_interval { @pass_interval() }
+  if was_interval and @phase is :interval(_, _, until) {
+    if @purse.is_empty() {
+      @wait_for_ending(is_interval_up: @clock >= until)
+    } else if @clock >= until {
+      @begin_next_show()
+    }
+  }
+
   ended
 }
 
@@ -346,22 +347,18 @@ spec fn was_near(evening: Evening, coin: Coin, at: Point) -> Bool {
       and distance(roller.at, at) <= 2.0)
 }
 
-// Plays a tick of an interval, and goes on to the next show or the ending if it's time.
-fn Evening.pass_interval(edit self) {
-  :interval(_, _, until) = @phase else return
-  is_due = @clock >= until
-  if @purse.is_empty() {
-    @ticks_since_last_roll += 1
-    if is_due and @flat_coins.any(flat => flat.is_sliding()) {
-      @waits_through = @ticks_since_last_roll + quiet_ticks
-    }
+fn Evening.wait_for_ending(edit self, is_interval_up: Bool) {
+  proved require @purse.is_empty() and @phase is :interval(_, _, _)
 
-    has_settled = is_due and @ticks_since_last_roll > @waits_through
-    if has_settled or @ticks_since_last_roll == longest_wait_ticks { @phase = :over }
-  } else if is_due {
-    @put_on(@show_number + 1)
-    @phase = :choosing(0)
-  }
+  @ending_wait.count_tick(is_interval_up, @flat_coins.any(flat => flat.is_sliding()))
+  if @ending_wait.is_over(is_interval_up) { @phase = :over }
+}
+
+fn Evening.begin_next_show(edit self) {
+  proved require not @purse.is_empty() and @phase is :interval(_, _, _)
+
+  @put_on(@show_number + 1)
+  @phase = :choosing(0)
 }
 
 fn Evening.put_on(edit self, show_number: Size) {
