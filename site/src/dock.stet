@@ -23,7 +23,7 @@ task release_lean_buttons {
 }
 
 pub view Dock() {
-  live listing = "{start_time(@show_number)} · {@day.lineup().shows[@show_number].title}"
+  live listing = "{start_time(@show_number)} · {@day.show(@show_number).title}"
 
   <section class="dock" tabindex="-1">
     <div class="commentary">

@@ -37,6 +37,8 @@ pub fn Day.lineup(self) -> read Lineup {
   }
 }
 
+pub fn Day.show(self, number: Size) -> read Show { @lineup().shows[number] }
+
 pub fn Day.cents_in_purse(self) -> Int { total_cents(@lineup().purse) }
 
 // What it takes to earn one star, two and three.

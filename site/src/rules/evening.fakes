@@ -1,4 +1,5 @@
 // Evenings that tests start from. These are built here since they set private fields.
+import ./fate { Fate }
 import ./rule_helpers { outcome }
 
 pub fn one_coin_evening(show_number: Size, coin: Coin, day: Day = :monday) -> Evening {

@@ -3,9 +3,10 @@ import math { pi }
 import ./coin { Coin, total_cents }
 import ./day { Day }
 import ./ending_wait { EndingWait }
-import ./fate { Fate, Outcome, is_fair }
+import ./fate { Outcome, is_fair }
 import ./flat_coin { FlatCoin, lay_near, slide_all }
 import ./move { Move }
+import ./phase { Phase, phase_after }
 import ./plane { Point, point, tick }
 import ./roll { is_left_alone, may_roll_on, roll }
 import ./roller { Roller, turned_lawfully }
@@ -18,19 +19,6 @@ import ./yardstick { distance, is_on_seat }
 
 // The player chooses among this many coins from the top of the purse.
 const handful = 3
-const interval_seconds = 2.4
-
-// Between a roll and the next show there's an interval. It reports on a coin, whose fate is none
-// if it's at rest.
-pub type Phase =
-  | choosing(choice: Size)
-  | rolling(Roller)
-  | interval(coin: Coin, fate: Fate?, until: F64)
-  | over
-
-fn Phase.roller(self) -> Roller? {
-  if self is :rolling(roller) { roller } else { none }
-}
 
 pub type Evening {
   pub readonly day: Day,
@@ -68,11 +56,16 @@ pub type Evening {
 
   claim every method { @stake == old @stake and @day == old @day }
 
-  // Only a tick adds an outcome, and it hands back each one that it adds.
-  claim every method except [step, take_back] { identical(@outcomes, old @outcomes) }
+  // Only a tick adds an outcome, and it hands back each one that it adds. The two private parts of
+  // a tick are excepted with it, but any other method that called one would still be held to this.
+  claim every method except [step, play_with_roll, play_without_roll, take_back] {
+    identical(@outcomes, old @outcomes)
+  }
 
   // Whatever is taken back, a coin that has been banked stays banked, and only a tick banks one.
-  claim every method except [step] { banked(@outcomes) == banked(old @outcomes) }
+  claim every method except [step, play_with_roll, play_without_roll] {
+    banked(@outcomes) == banked(old @outcomes)
+  }
 
   // At most one roll is taken back: that's never forgotten, and leaves nothing to return to.
   claim every method {
@@ -129,7 +122,9 @@ pub fn Evening.new(day: Day) -> Evening {
   evening
 }
 
-pub fn Evening.show(self) -> read Show { @day.lineup().shows[@show_number] }
+// This borrows the whole evening. So a tick, which edits the sofa while it reads the show, asks the
+// day instead, or the show would be copied every time.
+pub fn Evening.show(self) -> read Show { @day.show(@show_number) }
 
 // The move that someone will begin within a second.
 pub fn Evening.coming_move(self) -> Move? { (try @show().move).coming_at(@move_ticks) }
@@ -284,60 +279,18 @@ pub fn Evening.step(edit self, steer: Lean) -> ignorable List<Outcome> {
     (@phase is :choosing(_)) == (@clock >= until)
   }
 
-  was_interval = @phase is :interval(_, _, _)
-  @clock += tick
+  @run_clocks()
+  if @phase is :rolling(_) { return @play_with_roll(steer) }
 
-  // No warning begins in an interval, since the next show might come before the move did.
-  if not was_interval or @coming_move() is not none { @move_ticks += 1 }
-  @sofa.shift(@day.lineup().shows[@show_number], move_ticks: @move_ticks)
-
-  var ended = List<Outcome>(), come_to_rest: FlatCoin? = none
-  if @phase is :rolling(before) {
-    var roller = before
-    fate = roll(edit @sofa, edit roller, steer)
-    if fate is some(end) {
-      ended.push(Outcome {
-        coin: roller.coin,
-        fate: end,
-        at: roller.at,
-        clock: @clock,
-        rolled_in: @show_number,
-      })
-    } else if roller.is_flat() {
-      come_to_rest = FlatCoin { coin: roller.coin, at: roller.at, rolled_in: @show_number }
-    }
-
-    // Only a roll that loses its coin can be taken back.
-    if fate is some(:banked(_)) or come_to_rest is not none { @before_roll = none }
-
-    @phase = if fate is none and not roller.is_flat() {
-      :rolling(roller)
-    } else {
-      :interval(roller.coin, fate, @clock + interval_seconds)
-    }
-  } else {
-    _ = @sofa.watch(none)
+  fallen = @play_without_roll()
+  :interval(_, _, until) = @phase else return fallen
+  if @purse.is_empty() {
+    @wait_for_ending(is_interval_up: @clock >= until)
+  } else if @clock >= until {
+    @begin_next_show()
   }
 
-  // A coin that has just come to rest has had its move for this tick.
-  ended.append(slide_all(edit @flat_coins, @sofa, @phase.roller(), @clock))
-  if come_to_rest is some(flat) { @flat_coins.push(flat) }
-  @outcomes.extend(ended)
-
-  // A coin at rest can still fall, which is then the news.
-  if @phase is :interval(_, none, until) and ended.last() is some(fallen) {
-    @phase = :interval(fallen.coin, fallen.fate, until)
-  }
-
-  if was_interval and @phase is :interval(_, _, until) {
-    if @purse.is_empty() {
-      @wait_for_ending(is_interval_up: @clock >= until)
-    } else if @clock >= until {
-      @begin_next_show()
-    }
-  }
-
-  ended
+  fallen
 }
 
 spec fn was_near(evening: Evening, coin: Coin, at: Point) -> Bool {
@@ -345,6 +298,55 @@ spec fn was_near(evening: Evening, coin: Coin, at: Point) -> Bool {
     or (evening.phase is :rolling(roller)
       and roller.coin == coin
       and distance(roller.at, at) <= 2.0)
+}
+
+fn Evening.run_clocks(edit self) {
+  @clock += tick
+
+  // No warning begins in an interval, since the next show might come before the move did.
+  if @phase is not :interval(_, _, _) or @coming_move() is not none { @move_ticks += 1 }
+}
+
+// Moves the sitters, then the rolling coin, and then the flat ones.
+fn Evening.play_with_roll(edit self, steer: Lean) -> List<Outcome> {
+  proved require @phase is :rolling(_)
+  claim identical(@outcomes, old @outcomes + result)
+  claim every flat in @flat_coins { was_near(old self, flat.coin, flat.at) }
+
+  var roller = @roller() else panic("a coin is rolling")
+  @sofa.shift(@day.show(@show_number), @move_ticks)
+  fate = roll(edit @sofa, edit roller, steer)
+  @phase = phase_after(roller, fate, @clock)
+
+  var outcomes = List<Outcome>()
+  (coin, at, rolled_in) = (roller.coin, roller.at, @show_number)
+  if fate is some(end) {
+    outcomes.push(Outcome { coin, fate: end, at, clock: @clock, rolled_in })
+  }
+
+  // A coin that has just come to rest has had its move, so it joins the others after their slide.
+  outcomes.append(slide_all(edit @flat_coins, @sofa, @phase.roller(), @clock))
+  if fate is none and roller.is_flat() { @flat_coins.push(FlatCoin { coin, at, rolled_in }) }
+
+  // Only a roll that loses its coin can be taken back.
+  if @phase is :interval(_, none | some(:banked(_)), _) { @before_roll = none }
+
+  @outcomes.extend(outcomes)
+  @phase.report(outcomes)
+  outcomes
+}
+
+// Moves the sitters, who have no coin to go for, and then the flat coins.
+fn Evening.play_without_roll(edit self) -> List<Outcome> {
+  proved require @phase is not :rolling(_)
+  claim identical(@outcomes, old @outcomes + result)
+
+  @sofa.shift(@day.show(@show_number), @move_ticks)
+  _ = @sofa.watch(none)
+  outcomes = slide_all(edit @flat_coins, @sofa, none, @clock)
+  @outcomes.extend(outcomes)
+  @phase.report(outcomes)
+  outcomes
 }
 
 fn Evening.wait_for_ending(edit self, is_interval_up: Bool) {
@@ -355,7 +357,7 @@ fn Evening.wait_for_ending(edit self, is_interval_up: Bool) {
 }
 
 fn Evening.begin_next_show(edit self) {
-  proved require not @purse.is_empty() and @phase is :interval(_, _, _)
+  proved require @phase is :interval(_, _, _)
 
   @put_on(@show_number + 1)
   @phase = :choosing(0)
@@ -364,5 +366,5 @@ fn Evening.begin_next_show(edit self) {
 fn Evening.put_on(edit self, show_number: Size) {
   @show_number = show_number
   @move_ticks = 0
-  @sofa.scatter(@day.lineup().shows[show_number].crumbs)
+  @sofa.scatter(@day.show(show_number).crumbs)
 }
