@@ -1,8 +1,8 @@
 // The second half of a double click or tap never spends a coin.
 import test_tabs { css, wait }
 import ./helpers {
-  Seen, comes_to_say, drop_coin, finish_with_a_nickel, lead_into_crack, mondays_quiz, open_game,
-  seen, text_of,
+  Seen, comes_to_say, drop_coin, finish_with_a_nickel, hold_at, lead_into_crack, mondays_quiz,
+  on_the_rug, open_game, seen, text_of, waste_coins,
 }
 
 with test_tabs
@@ -80,4 +80,16 @@ test "a double click on Monday again doesn't roll its first coin" {
   tab.double_click("Monday again")
   wait(1s)
   expect text_of(tab, ".dock h2").starts_with("Coin 1 of 9") and tab.is_visible("Roll")
+}
+
+test "the seat takes no press for half a second after it appears or a click uncovers it" {
+  set_time_limit(3m)
+  (step, time) = (each("reload", "Carry on", "Take it back"), each(450ms, 550ms))
+  tab = open_game()
+  if step == "Carry on" { tab.press("p") }
+  if step == "Take it back" { waste_coins(tab, 1) }
+  if step == "reload" { tab.reload() } else { tab.click(step) }
+  wait(time)
+  hold_at(tab, on_the_rug)
+  expect tab.is_visible("Roll") == (time < 500ms)
 }

@@ -1,11 +1,11 @@
 // A browser sends no click for a tap if another finger is down at any time during it. A player
 // often has one on the seat, so this clicks the button instead.
 import browser
+import ./double_press { double_press_time }
 import ./rules/plane { Point, point }
 
 // A finger that ends more pixels than this from where it began was dragging, and not tapping.
 const longest_tap = 30.0
-const double_tap_time = 500ms
 
 // Where each finger came down, and whether there have been several since the screen was last clear.
 var landings = Map<Int, Point>()
@@ -56,6 +56,6 @@ action click(button: HTMLElement) {
 
   @just_clicked = (button, button.get_bounding_client_rect())
   await button.click()
-  await sleep(double_tap_time)
+  await sleep(double_press_time)
   @just_clicked = none
 }

@@ -1,6 +1,7 @@
 // The canvas on which the evening is played.
 import browser
 import ./controls
+import ./double_press
 import ./game
 import ./goal { Goal }
 import ./picture/camera { Frame, unproject }
@@ -9,8 +10,6 @@ import ./picture/scene { draw_scene, focus_of }
 import ./remarks { move_warning }
 import ./rules/plane { Point, point }
 import ./sound
-
-const double_click_time = 500ms
 
 live is_before_first_roll = game.evening.day == :monday
   and game.evening.show_number == 0
@@ -28,17 +27,6 @@ pub view Stage() {
     run while game.is_paused
 
     @pressed.clear()
-  }
-
-  var take_back_clicks = 0
-
-  // A dialog, the ending and "Take it back" each give way to the seat at a click. If that's the
-  // first half of a double click, the second half lands here, and mustn't spend a coin.
-  task outlast_double_click {
-    run while not game.is_paused
-    restart on @take_back_clicks
-
-    await sleep(double_click_time)
   }
 
   fn paint(canvas: HTMLCanvasElement) {
@@ -63,7 +51,7 @@ pub view Stage() {
   fn press(event: PointerEvent) {
     if event.button != 0 { return }
     @pressed[event.id] = in_window(event)
-    if not outlast_double_click.running { game.launch() }
+    if not double_press.is_seat_guarded { game.launch() }
   }
 
   fn release(event: PointerEvent) {
@@ -72,7 +60,7 @@ pub view Stage() {
   }
 
   fn take_back() {
-    @take_back_clicks += 1
+    double_press.guard_seat()
     game.take_back()
   }
 
