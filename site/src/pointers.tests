@@ -1,8 +1,8 @@
 // Which pointer leads the coin, and where it aims. The dots show the lean that it asks for.
 import test_tabs { BrowserTab, css, wait }
 import ./helpers {
-  comes_to_say, hold_at, lead_into_crack, open_game, open_game_on, open_on_touch_screen, pixel,
-  pixel_for, text_of,
+  comes_to_say, hold_at, lead_into_crack, on_the_rug, open_game, open_game_on, open_on_touch_screen,
+  pixel, pixel_for, text_of, waste_coins,
 }
 import ./picture/camera { on_seat }
 import ./rules/day { Day }
@@ -125,4 +125,16 @@ test "a pause forgets the pointer" {
   tab.press("escape")
   wait(2s)
   expect text_of(tab, ".remark").starts_with("One more deposit")
+}
+
+test "a pointer that's still down as the evening ends doesn't lead the next evening's coin" {
+  set_time_limit(5m)
+  tab = open_game_on(:thursday)
+  waste_coins(tab, 4)
+  hold_at(tab, on_the_rug)
+  wait(5.5s)
+  tab.pointer_up()
+  tab.press_in("Thursday again", "enter")
+  wait(1s)
+  expect leans_toward(tab, waited(Evening(:thursday), 1), point(1000.0, 98.0))
 }

@@ -5,7 +5,7 @@ import ./helpers {
   bring_dime_to_rest, comes_to_say, hold_at, mondays_quiz, open_game, open_game_on, pixel, seen,
   text_of, waste_coins,
 }
-import ./rules/plane { direction, point }
+import ./rules/plane { Point, direction, point }
 
 with test_tabs
 

@@ -76,3 +76,14 @@ fn fit(canvas: Point, wanted_width: F64, focus_x: F64) -> Frame {
 }
 
 pub fn Frame.to_scene(self, pixel: Point) -> Point { @corner + pixel / @zoom }
+
+// How far across the scene the camera looks. It moves by the game's clock, so it stops in a pause.
+pub type Pan { pub readonly x: F64, clock: F64 }
+
+pub fn Pan.new(clock: F64) -> Pan { Pan { x: 0.0, clock } }
+
+// The clock goes back when an evening starts afresh, and the camera then cuts to the focus.
+pub fn Pan.follow(edit self, focus: Point?, clock: F64) {
+  if focus is some(at) { @x += (at.x - @x) * min(4.0 * (clock - @clock).abs(), 1.0) }
+  @clock = clock
+}

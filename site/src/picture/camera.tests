@@ -50,3 +50,14 @@ test "a phone shows the part around the focus, and stops at the scene's ends" {
   lefts = [0.0, 500.0, 1280.0].map(focus => Frame(point(320.0, 400.0), focus).corner.x)
   expect lefts == [0.0, 180.0, 640.0]
 }
+
+test "the camera eases to its focus, waits while there's none, and cuts if the clock goes back" {
+  var pan = Pan(0.0)
+  pan.follow(point(800.0, 500.0), 0.125)
+  expect pan.x == 400.0
+  pan.follow(none, 9.0)
+  pan.follow(point(800.0, 500.0), 9.0)
+  expect pan.x == 400.0
+  pan.follow(point(100.0, 500.0), 0.0)
+  expect pan.x == 100.0
+}
