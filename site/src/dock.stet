@@ -3,11 +3,11 @@ import icons { Icon }
 import ./controls
 import ./game
 import ./keyboard
-import ./picture/coins { metal_of }
 import ./remarks { remark }
 import ./rules/coin { Coin }
 import ./rules/shows { start_time }
 import ./rules/turning { Lean }
+import ./token { Token }
 
 live day = game.evening.day
 live show_number = game.evening.show_number
@@ -66,17 +66,6 @@ view CoinButton(coin: Coin, ...button) {
     <Token coin={coin}/>
     <span>{coin.title}<small>{handling(coin)}</small></span>
   </button>
-}
-
-pub view Token(coin: Coin) {
-  <span
-    class="token"
-    aria-hidden="true"
-    style.width="{coin.radius * 6.5}px"
-    style.background-color={metal_of(coin).face}
-  >
-    {coin.figure()}
-  </span>
 }
 
 // The empty handler for moves makes the button hear a pointer that's let go outside it.

@@ -14,6 +14,9 @@ import ./statement { Receipt, Statement }
 // By this time the last of tonight's coins has landed.
 const settled_seconds = 6.0
 
+// All that the cutaway's picture depends on.
+data Drawing { seconds: F64, size: Point, coin_count: Int, things: List<LostThing> }
+
 pub view Ending() {
   <div class="ending">
     // This comes first, since on a phone the statement has to be scrolled to.
@@ -36,7 +39,7 @@ view Cutaway() {
   var is_captioned = true
 
   // What the canvas holds. A browser that resets its graphics gives it back empty.
-  var drawn: (F64, Point, Int, List<LostThing>)? = none
+  var drawn: Drawing? = none
 
   // A hoard can have thousands of coins, so it's only drawn again if something has changed.
   fn paint(canvas: HTMLCanvasElement) {
@@ -45,13 +48,18 @@ view Cutaway() {
     start = await Window.next_frame()
     var now = start
     loop {
-      seconds = min((now - start) / 1000.0, settled_seconds)
-      size = easel.size_of(canvas)
-      if @drawn != some((seconds, size, @heap.coins.size, @things)) {
-        frame = Frame.whole(size)
+      wanted = Drawing {
+        seconds: min((now - start) / 1000.0, settled_seconds),
+        size: easel.size_of(canvas),
+        coin_count: @heap.coins.size,
+        things: @things,
+      }
+
+      if @drawn != wanted {
+        frame = Frame.whole(wanted.size)
         easel.set_up(pen, frame)
-        draw_cutaway(pen, frame, @heap, @things, seconds)
-        @drawn = (seconds, size, @heap.coins.size, @things)
+        draw_cutaway(pen, frame, @heap, @things, wanted.seconds)
+        @drawn = wanted
         @is_captioned = has_room_for_captions(frame)
       }
 

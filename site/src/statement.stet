@@ -1,7 +1,6 @@
 // The sofa's accounts at the end of the evening.
 import fields
 import extra/data_table
-import ./dock { Token }
 import ./game
 import ./goal { Stars }
 import ./remarks { remark, whereabouts }
@@ -9,7 +8,8 @@ import ./results
 import ./rules/coin { Coin, dollars }
 import ./rules/hoard { Hoard }
 import ./savings
-import ./top_bar { SavingsWarning }
+import ./savings_warning { SavingsWarning }
+import ./token { Token }
 
 data Holding { coins: Text, count: Int, value: Text }
 Holding is fields.Fields

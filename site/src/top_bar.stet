@@ -2,6 +2,7 @@ import icons { Icon }
 import ./game
 import ./rules/coin { dollars }
 import ./savings
+import ./savings_warning { SavingsWarning }
 import ./sound
 
 live cents_tonight = game.evening.cents_banked()
@@ -33,11 +34,4 @@ pub view TopBar() {
       </button>
     </div>
   </header>
-}
-
-// This goes beside any balance that the page shows.
-pub view SavingsWarning(...p) {
-  if savings.is_short {
-    <p class="warning" ...>"Some savings couldn't be read, and aren't counted."</p>
-  }
 }

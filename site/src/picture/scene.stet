@@ -8,9 +8,9 @@ import ../rules/sitter { Sitter, hips_row }
 import ../rules/turning { Lean }
 import ./camera { Frame, project }
 import ./coins { Face, draw_coin, draw_roller, flat_face, rolling_face }
+import ./cues { draw_forecast, draw_move, draw_sight, draw_signposts, draw_thought }
 import ./cushions { draw_cushions }
 import ./exits { draw_exit }
-import ./guides { draw_forecast, draw_move, draw_sight, draw_signposts, draw_thought }
 import ./outlines { outline_hidden }
 import ./pen { Pen }
 import ./room { draw_room }

@@ -1,4 +1,4 @@
-// Marks that show the rules at work: where a coin is going, and where it would be grabbed.
+// Cues that show the rules at work: where a coin is going, and where it would be grabbed.
 import browser
 import math { pi }
 import ../rules/forecast { Forecast }
