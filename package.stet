@@ -8,7 +8,7 @@ limits site
   // can call it only through Savings.record. The mute switch and the results are texts.
   only site/src/savings, site/src/sound, site/src/results may use Storage
   only site/src/savings may use Storage.set_file
-  nobody may use site/src/savings.stet except site/src/savings.hoard, site/src/savings.is_counted, site/src/savings.is_short, site/src/savings.are_texts_refused, site/src/savings.BrowserSavings
+  nobody may use site/src/savings.stet except site/src/savings.hoard, site/src/savings.is_counted, site/src/savings.are_some_unread, site/src/savings.is_earlier_hoard_refused, site/src/savings.BrowserSavings
 
   // Clicking a button for the player counts as navigating. The page has no links or forms.
   only site/src/fingers may use browser.Navigation

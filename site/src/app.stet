@@ -32,12 +32,12 @@ claim never uses Scorebook.record except [play_tick]
 claim never uses results.save except [Scorebook.record]
 
 // Only the mute button may save a text, apart from results.save, which claims to keep to its own.
-// refuses_opening only reads, but by the browser's own API, where any call counts as a write.
+// refuses_earlier_hoard only reads, but by the browser's own API, where any call counts as a write.
 claim never uses Storage.set except [
   Storage.set_file,
   sound.toggle,
   results.save,
-  savings.refuses_opening,
+  savings.refuses_earlier_hoard,
 ]
 
 view Page() {

@@ -8,6 +8,7 @@ import ./results
 import ./rules/coin { dollars }
 import ./rules/day { Day }
 import ./rules/progress { Progress }
+import ./warnings { ResultsWarnings }
 
 data Listing { day: Day, purse: Text, goals: Text, best: Text, stars: Int, is_open: Bool }
 Listing is fields.Fields
@@ -56,8 +57,7 @@ pub view Guide() {
       <button on.click={game.resume()}>"Close"</button>
     </header>
     <p class="muted">"The goals earn one star and two. The whole purse earns three."</p>
-    if results.is_short { <p class="warning">"Some results couldn't be read."</p> }
-    if results.are_some_unsaved { <p class="warning">"Some results couldn't be saved."</p> }
+    <ResultsWarnings/>
     <data_table.Table table={@table} label="The week" cards={false}>
       view cell(listing, field) {
         match field {

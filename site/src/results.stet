@@ -4,7 +4,6 @@ import page
 import storage
 import ./rules/progress { DayResult, Progress, read_result }
 import ./rules/teller { Scorebook }
-import ./savings
 
 // Each result has a key of its own and is never rewritten, so no tab can save over another's. This
 // area outlasts a crash, which :local may not.
@@ -21,9 +20,7 @@ live other_tabs = storage.watch(prefix, on.outside_change: @saved = read_saved()
 
 pub live so_far = Progress { results: @saved.filter_map(found => found) + @unsaved }
 
-// Whether some results may be missing from that.
-pub live is_short = @saved.any(found => found is none) or savings.are_texts_refused
-
+pub live are_some_unreadable = @saved.any(found => found is none)
 pub live are_some_unsaved = not @unsaved.is_empty()
 
 // Whether the evening that last ended in this tab beat its day's best, and whether it was saved.

@@ -6,17 +6,17 @@ import ./rules/fate { Outcome }
 import ./rules/hoard { Deposit, Hoard, deposit_for }
 import ./rules/teller { Savings }
 
-const opening_key = "hoard"
+const earlier_hoard_key = "hoard"
 
 // This is only read. A browser that played an earlier version has its whole hoard saved here.
-live opening = storage.slot(opening_key, Hoard())
+live earlier_hoard = storage.slot(earlier_hoard_key, Hoard())
 
 // Each deposit has a key of its own and is never rewritten, so no tab can save over another's.
 live deposits = storage.records<Deposit>("deposits")
 
 pub live hoard = {
   // A slot goes on giving its last value after the saved text has been spoiled.
-  var whole = if @opening.is_unreadable { Hoard() } else { @opening.value }
+  var whole = if @earlier_hoard.is_unreadable { Hoard() } else { @earlier_hoard.value }
   whole.receive(@deposits.all.values())
   whole
 }
@@ -25,17 +25,18 @@ pub live hoard = {
 pub live is_counted = not @deposits.is_loading
 
 // A slot that the browser refuses to read looks just like one that was never saved.
-var was_opening_refused = refuses_opening()
-pub live are_texts_refused = @was_opening_refused and @opening.found is none
+var was_refused_at_start = refuses_earlier_hoard()
+pub live is_earlier_hoard_refused = @was_refused_at_start and @earlier_hoard.found is none
 
-fn refuses_opening() -> Bool {
-  _ = window.local_storage.get_item(opening_key) catch _ { return true }
+// This has to be in this file, since the browser's own API comes with the right to write a deposit.
+fn refuses_earlier_hoard() -> Bool {
+  _ = window.local_storage.get_item(earlier_hoard_key) catch _ { return true }
   false
 }
 
 // Whether the hoard may lack something that was saved.
-pub live is_short = @opening.is_unreadable
-  or @are_texts_refused
+pub live are_some_unread = @earlier_hoard.is_unreadable
+  or @is_earlier_hoard_refused
   or @deposits.is_unavailable
   or not @deposits.unreadable.is_empty()
 

@@ -8,8 +8,8 @@ import ./results
 import ./rules/coin { Coin, dollars }
 import ./rules/hoard { Hoard }
 import ./savings
-import ./savings_warning { SavingsWarning }
 import ./token { Token }
+import ./warnings { SavingsWarning }
 
 data Holding { coins: Text, count: Int, value: Text }
 Holding is fields.Fields

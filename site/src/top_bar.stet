@@ -2,8 +2,8 @@ import icons { Icon }
 import ./game
 import ./rules/coin { dollars }
 import ./savings
-import ./savings_warning { SavingsWarning }
 import ./sound
+import ./warnings { SavingsWarning }
 
 live cents_tonight = game.evening.cents_banked()
 live balance: Text = if savings.is_counted { dollars(savings.hoard.balance()) } else { "…" }
