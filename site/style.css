@@ -1,9 +1,11 @@
 @import "stet/look";
+@import "./guide.css";
 
 @palette { color: #ffd166; gray: warm }
 
 :root {
   --font-heading: Georgia, "Times New Roman", serif;
+  --font-title: 700 1.45rem var(--font-heading);
   --night: #1e1526;
   --panel: #2c2037;
   --edge: #4d3a5c;
@@ -152,57 +154,29 @@ h2 { margin: 0; font: 600 0.8rem var(--font-sans); letter-spacing: 0.04em; color
 .receipt li:not(.banked) .token { opacity: 0.55 }
 
 .statement { display: grid; grid-area: statement; grid-auto-rows: max-content; align-content: safe center; gap: 0.8rem; padding: 1.25rem; overflow-y: auto; background: var(--panel) }
-.statement h2, .help h2, .guide h2, .confirm h2 { font: 700 1.45rem var(--font-heading); letter-spacing: 0 }
+.statement h2, .help h2 { font: var(--font-title); letter-spacing: 0 }
 .rating { display: grid; grid-template-columns: auto 1fr; align-items: center; column-gap: 0.8rem }
 .rating .stars { grid-row: span 2; font-size: 2.2rem; line-height: 1 }
 .rating p { margin: 0 }
 .rating strong { color: var(--gold) }
 .offers { display: flex; flex-wrap: wrap; gap: 0.5rem }
 .offers button { flex: 1 1 auto; height: 3rem; padding: 0 0.5rem; font-size: 1rem; font-weight: 700 }
-.guide :is(div, table, thead, tr, th, td),
 .statement :is(div, table, thead, tr, th, td) { --row-background: var(--panel); background: var(--panel) }
 .total { display: flex; justify-content: space-between; margin: 0; font-size: 1.2rem }
 .total strong { color: var(--gold) }
-
-.guide { width: 52rem; max-width: calc(100vw - 1rem); max-height: calc(100dvh - 1rem) }
-.guide header { display: flex; align-items: center; justify-content: space-between; gap: 0.75rem }
-.guide > p { margin: 0.25rem 0 0.5rem }
-.guide small { display: block; color: var(--faint); white-space: normal }
-.guide .stars { font-size: 1.2rem }
-.confirm h2 { margin-bottom: 1rem }
 
 @keyframes lights-out { from { opacity: 0 } }
 
 @media (max-width: 900px) {
   main > header:has(.warning) { flex-wrap: wrap; row-gap: 0 }
   header .warning { order: 2; width: 100%; max-width: none; text-align: right }
+  .open-guide { padding-inline: 0.6rem }
+  .open-guide span { display: none }
 }
 
 @media (max-width: 720px) {
   main > header { flex-wrap: wrap; gap: 0 0.5rem; padding: 0.4rem 0.75rem }
   h1 { font-size: 1.2rem }
-
-  /* Each day takes two or three short lines, so that the week needs little scrolling. */
-  .guide { padding: 0.75rem }
-  .guide h2 { font-size: 1.15rem }
-  .guide :is(table, tbody) { display: block; min-width: 0 }
-  .guide :is(thead, colgroup) { display: none }
-  .guide tr { display: grid; grid-template: "day day earned" auto "purse best way-in" auto "goals goals way-in" auto / auto 1fr 6.5rem; gap: 0 0.6rem; height: auto; padding: 0.4rem 0; border-top: 1px solid var(--border) }
-  .guide td { display: block; height: auto; padding: 0; border: 0; font-size: 0.85rem }
-  .guide .day { grid-area: day; white-space: normal }
-  .guide .day small { display: inline }
-  .guide .purse { grid-area: purse; --label: "Purse " }
-  .guide .goals { grid-area: goals; --label: "Goals " }
-  .guide .best { grid-area: best; --label: "Best " }
-  .guide td::before { content: var(--label, none); color: var(--faint) }
-  .guide .earned { grid-area: earned; text-align: right }
-  .guide .way-in { grid-area: way-in; align-self: center; text-align: right; line-height: 1.15 }
-  .guide .way-in button { width: 100% }
-}
-
-@media (max-width: 900px) {
-  .open-guide { padding-inline: 0.6rem }
-  .open-guide span { display: none }
 }
 
 @media (max-width: 600px) {
