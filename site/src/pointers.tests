@@ -1,8 +1,8 @@
 // Which pointer leads the coin, and where it aims. The dots show the lean that it asks for.
 import test_tabs { BrowserTab, css, wait }
 import ./helpers {
-  comes_to_say, hold_at, lead_into_crack, on_the_rug, open_game, open_game_on, open_on_touch_screen,
-  pixel, pixel_for, text_of, waste_coins,
+  comes_to_say, figures, hold_at, lead_into_crack, on_the_rug, open_game, open_game_on,
+  open_on_touch_screen, pixel, pixel_for, text_of, waste_coins,
 }
 import ./picture/camera { on_seat }
 import ./rules/day { Day }
@@ -18,6 +18,18 @@ test "the pointer leads a coin into the crack" {
   tab = open_game()
   lead_into_crack(tab)
   expect text_of(tab, ".remark") == "One nickel, received with thanks."
+}
+
+// README.md gives this as a first roll.
+test "a pointer that's held on the middle of the gold crack banks Monday's nickel, at any moment" {
+  set_time_limit(3m)
+  (delay, at) =
+    each((0s, point(640.0, 505.0)), (4s, point(634.0, 485.0)), (8s, point(648.0, 525.0)))
+  tab = open_game()
+  wait(delay)
+  hold_at(tab, at)
+  expect comes_to_say(tab, "One nickel, received with thanks.")
+  expect figures(tab) == "$0.05|$10.18"
 }
 
 // Starts the day with the pointer held on a point of the scene. So early a press rolls nothing.
