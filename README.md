@@ -126,59 +126,33 @@ The game moves in ticks of 1/120 of a second, which stop in a pause. Lengths are
 - The hint on how to play shows only on Monday, until the first roll. In a small picture it goes above the sofa's back, under the goal.
 - The picture returns by itself when the browser resets its graphics.
 
-## What is proved, and what is only tested
+## What is proved
 
 The proofs hold on every day of the week. They're about the game's rules and not the page, and they say nothing about a tick that panics. The claims measure views, reaches, bodies, pockets and cracks for themselves, in rules/yardstick.stet, so a slip in the game's measurements can't hide. They take each coin's size, and each day's purse and goals, from the game.
 
-### Turning
+- **Turning.** A rolling coin turns at a rate set by its lean, divided by its radius and its speed, and no slope, bump or crumb turns it in any other way. It never turns against its lean, and a slower or smaller coin turns at least as fast. It goes the way that it's heading, at its speed, unless it's right against the back, an arm or a sitter.
+- **Grabbing.** A sitter who notices, reaches for or catches a coin is sitting right down with their eyes open. The coin is within about 40 degrees of where they face, and within their own reach of 54 to 72 units. Nobody catches a coin without reaching first, or grabs one that's flat, even in the tick that it falls flat. An idle hand notices any coin in view and reach, and catches only one that's under its palm, but that is proved of one hand and not of the game that uses it.
+- **Obstacles.** Every coin in play is on the seat, and wholly clear of the back and the arms. Its middle is outside every sitter, to within a thousandth of a unit, even as they sit down or get up. A rolling coin moves no more than 2 units in a tick, and any other ends each tick within 2 units of where a coin of its kind began it.
+- **Crumbs and moves.** No crumbs cover a crack or a starting mark. A mover's timetable has a warning for just the second before each move, which names the right cushion.
+- **Falling.** No coin appears, vanishes or turns into another. A coin is banked only over an open crack, and always is unless it's rolling across too fast. It's pocketed only in a pocket and dropped only past the front edge, neither of which is over a crack, and it always falls there.
+- **The balance.** The savings are told how each coin ended exactly once, and of nothing else. Only a banked coin can become a deposit, which is of that same coin. The balance is the face value of the starting coins plus the deposits. The compiler checks that only savings.stet can write or remove a deposit, and that other code can ask it to only by playing a tick.
+- **Taking back.** An evening has no more offers once a roll has been taken back, and with no offer, taking back does nothing. Waiting doesn't end an offer, unless the evening ends. Taking back restores the show, the sitters, the clock, the purse and the choice, and the banked coins stay the same. If none has been banked since the roll, every other coin goes back too.
+- **The ending.** It comes within 6 seconds of the last roll, unless that's taken back, and never sooner while a coin is sliding. An interval between shows ends as soon as its time is up.
+- **Results.** The tick that ends an evening records one result, with that day and what was banked. Nothing else records one, and no later tick changes that evening. A day's best is the highest of its results, and a further result never lowers a best or locks a day.
+- **Days.** A day can be started just when it's open, the page has no other way to start one, and an evening never changes its day. The opening day follows its rule, and is always open.
 
-- It's proved that a rolling coin turns at a rate set by its lean, divided by its radius and its speed. Not even a slope, a bump or crumbs can turn it in any other way. It never turns against its lean, and a slower or smaller coin turns at least as fast. It goes the way that it's heading, at its speed, unless it's right against the back, an arm or a sitter.
-- It's checked on every tick that its direction, lean and speed are valid numbers. The prover can't follow `sin` and `cos`, so a bad value would stop the game.
-- How the controls, slopes and bumps change the lean and speed is only tested. So are the last spiral, and that every roll ends.
+Three things are checked as the game runs. A coin's direction, lean and speed have to be valid numbers, or the game stops, since the prover can't follow `sin` and `cos`. A flat coin keeps its 2-unit limit because each slide is measured. And nothing is taken back unless each coin that was banked since the roll is one that lay on the seat.
 
-### Grabbing
+## What is only tested
 
-- It's proved that whenever a sitter notices a coin, reaches for it or catches it, they're sitting right down with their eyes open. The coin is within about 40 degrees of where they face, and within their own reach, which is from 54 to 72 units. Nobody catches a coin without reaching first, or grabs one that's flat, even in the tick that it falls flat.
-- It's proved of one hand, but not of the game that uses it, that an idle hand notices any coin in view and reach, and catches only one that's under its palm.
-- It's only tested that anyone notices or catches a coin at all in play. So are which way they look, when their eyes shut, how quick they are, where a hand aims, and that only one hand gets a coin.
-
-### Obstacles, crumbs and moves
-
-- It's proved that every coin in play is on the seat, and wholly clear of the back and the arms. Its middle is outside every sitter, to within a thousandth of a unit, even one who is sitting down or getting up. A rolling coin moves no more than 2 units in a tick. Any other coin ends each tick within 2 units of where a coin of its kind began it.
-- A flat coin keeps that limit because each slide is checked as it's made, and one that's too long is given up. That an ordinary slide isn't given up is only tested.
-- It's proved that no patch of crumbs covers a crack or a starting mark. It's also proved that a mover's timetable has a warning for just the second before each move, which names the right cushion.
-- It's only tested where along an obstacle a coin is held, and that the dots agree with the game. So is that crumbs slow a coin, do so only on their patch, don't lean it, and go with their show. So is that the warning and the mover keep to the timetable, and that the new cushion is empty.
-
-### The balance
-
-- It's proved that no coin appears, vanishes or turns into another. A coin is banked only over an open crack, and is always banked there unless it's rolling across too fast. It's pocketed only in a pocket and dropped only past the front edge, neither of which is over a crack, and it always falls there.
-- It's proved that the savings are told how each coin ended exactly once, and of nothing else. Only a banked coin can become a deposit, which is of that same coin. The balance is the face value of the coins that the sofa began with, plus the deposits.
-- The compiler checks that only savings.stet can write or remove a saved deposit, and that other code can ask it to only by playing a tick.
-- It's only tested that savings.stet saves each deposit once, and nothing more. So are the savings warning, and when a crack opens and shuts.
-
-### Taking back
-
-- It's proved that once a roll has been taken back, that evening has no more offers. With no offer, taking back does nothing. Waiting doesn't end an offer, unless the evening ends.
-- It's proved that taking back puts the show, the sitters, the clock, the purse and the choice as they were just before the roll. The banked coins stay the same, and no coin appears or vanishes. If none has been banked since the roll, every other coin goes back to where it was too.
-- It's checked on every call that a coin which has been banked since the roll is one that lay on the seat. If it weren't, nothing would be taken back.
-- Which rolls bring an offer is only tested, as is where the other coins go when one has been banked since. Six recorded Mondays with nothing taken back are replayed, to test that they play out exactly as recorded.
-
-### The ending, results and days
-
-- It's proved that once the last roll is over, the evening ends within 6 seconds unless that roll is taken back, and never sooner while a coin is sliding. An interval between shows ends as soon as its time is up, whatever is sliding. The 2.4 seconds, the second of quiet, and that the evening waits no longer than those call for are only tested.
-- It's proved that the tick which ends an evening records one result, with that day and what was banked. Nothing else records one, and no later tick changes that evening. A day's best is the highest of its results, and a further result never lowers a best or locks a day. The second and third stars, and what counts as a new best, are only tested.
-- It's proved that a day can be started just when it's open, that the page has no other way to start an evening, and that an evening never changes its day. The day that the page opens on is proved to follow its rule, and to be open.
-- It's only tested that any coin in a purse can reach the crack in any of that evening's shows. That the week gets harder is tested with a robot player, which banks less each day, and almost nothing along the front edge from Wednesday. No person has played it.
-
-### The page, which is only tested
-
-- Tests check that the page draws what the rules say, passes them the saved results, and carries on from the evening that it has just played, never from an older copy. They cover the controls, the first roll above, the figures on the page, and chosen pixels of the picture.
-- Saving and reading back are tested with two tabs, spoiled data, and a browser that's full or refuses to read. A deposit is tested across a crash, and a result only by hand. The warnings of an unsaved result are compared with what's really stored, over five evenings.
-- Mute is trusted to save only its own switch. One test looks for that, but no proof stops it from writing a result, or an earlier version's hoard.
-- The pointer's aim is compared with the drawing to within a unit, all over the seat and through every show of the week, and a few places are read back from the page.
-- The seat is checked to be uncovered in over a hundred sizes of window.
-- Taps are tried while another finger holds the seat, rests, slides, arrives or leaves. The touch screen is emulated.
-- test/graphics_reset.py restarts the GPU process at the seat, in a pause and at the ending. test/sound.py checks that tones start only once the browser allows sound, but nothing checks which tones they are.
+- **Rolling.** Tests cover how the controls, slopes and bumps change the lean and speed, the last spiral, and that every roll ends. They also cover where along an obstacle a coin is held, that an ordinary slide isn't given up, when a crack opens and shuts, and that the dots agree with the game.
+- **Sitters.** Tests cover that anyone notices or catches a coin at all, which way they look, when their eyes shut, how quick they are, where a hand aims, and that only one hand gets a coin. They also check that a mover and the warning keep to the timetable, and that the new cushion is empty.
+- **Crumbs.** Tests check that they slow a coin only on their patch, don't lean it, and go with their show.
+- **The evening.** Tests cover which rolls bring an offer, and where the other coins go when one has been banked since. They time the 2.4 seconds and the second of quiet, and check that the wait is no longer. Six recorded Mondays, with nothing taken back, have to replay exactly.
+- **The week.** Tests cover the second and third stars, what counts as a new best, and that every coin can reach the crack in every show of its evening. A robot player banks less each day, and almost nothing along the front edge from Wednesday. No person has played the week.
+- **Saving.** Tests check that each deposit is saved once, that nothing more is, and that the warnings agree with what's stored. They use two tabs, spoiled data, and a browser that's full or refuses to read. A deposit is tested across a crash, and a result only by hand. No proof stops Mute from writing a result or an earlier version's hoard.
+- **The page.** Tests check that it draws what the rules say, passes them the saved results, and never goes back to an older copy of the evening. They cover the controls, the first roll above, the figures and chosen pixels. They check the aim to within a unit through every show, the uncovered seat in over a hundred sizes of window, and taps among other fingers on an emulated touch screen.
+- **Graphics and sound.** One script restarts the GPU process at the seat, in a pause and at the ending. Another checks that tones start only once the browser allows sound, but nothing checks which tones they are.
 
 ## Limits
 
